@@ -1,0 +1,102 @@
+// What the editor has decided: the pieces in her order, and how they're printed. An edit that the
+// pins couldn't survive is refused here, so every Issue can be laid out.
+import ./piece { Piece }
+import ./press { Press }
+
+pub type Issue { pub press: Press = Press {}, pub readonly pieces: List<Piece> = [] }
+  claim every piece in @pieces { piece.has_valid_pin() }
+  // No two pinned advertisements want the same page.
+  claim every i in 0..@pieces.size {
+    every j in 0..@pieces.size { i == j or not @pieces[i].collides_with(@pieces[j]) }
+  }
+
+pub type Refusal = not_an_ad | spread_starts_on_left | page_is_pinned(Int) | is_pinned
+
+pub fn Refusal.message(self) -> Text {
+  match self {
+    :not_an_ad => "Only an advertisement can be pinned."
+    :spread_starts_on_left => "A double-page ad has to be pinned to an even, right-hand page."
+    :page_is_pinned(page) => "Another ad is pinned to page {page}."
+    :is_pinned => "A pinned ad never moves. Unpin it first."
+  }
+}
+
+pub fn Issue.new(press: Press = Press {}) -> Issue { Issue { press } }
+
+// Fails unless the piece can have its pin beside all of these, apart from the one that it replaces.
+fn check_pin(piece: Piece, others: [Piece], replaced: Size?) {
+  claim succeeds
+    == (piece.has_valid_pin()
+      and every i in 0..others.size { some(i) == replaced or not piece.collides_with(others[i]) })
+
+  start = piece.pin else return
+  if piece.kind is not :ad { fail Refusal.not_an_ad }
+  if not piece.has_valid_pin() { fail Refusal.spread_starts_on_left }
+
+  for index, other in others {
+    if some(index) != replaced and other.pin is some(other_start) and piece.collides_with(other) {
+      fail Refusal.page_is_pinned(max(start, other_start))
+    }
+  }
+}
+
+pub fn Issue.insert(edit self, index: Size, take piece: Piece) {
+  require index <= @pieces.size
+
+  claim if piece.pin is none { succeeds }
+  claim if succeeds {
+    @pieces == (old @pieces)[..index] + [piece] + (old @pieces)[index..]
+  }
+
+  claim if fails { @pieces == old @pieces }
+
+  check_pin(piece, @pieces, none)
+  @pieces.insert(index, piece)
+}
+
+pub fn Issue.replace(edit self, index: Size, take piece: Piece) {
+  require index < @pieces.size
+
+  claim if piece.pin is none { succeeds }
+  claim if succeeds {
+    @pieces == (old @pieces)[..index] + [piece] + (old @pieces)[index + 1..]
+  }
+
+  claim if fails { @pieces == old @pieces }
+
+  check_pin(piece, @pieces, index)
+  @pieces[index] = piece
+}
+
+pub fn Issue.remove(edit self, index: Size) {
+  require index < @pieces.size
+
+  claim @pieces == (old @pieces)[..index] + (old @pieces)[index + 1..]
+
+  _ = @pieces.remove(index)
+}
+
+// Moves a piece so that its index becomes `to`. The others keep their order.
+pub fn Issue.move(edit self, from: Size, to: Size) {
+  require from < @pieces.size and to < @pieces.size
+
+  claim fails == ((old @pieces)[from].pin is not none)
+  claim @pieces.size == old @pieces.size
+  claim if succeeds {
+    every i in 0..@pieces.size { @pieces[i] == (old @pieces)[index_before_move(i, from, to)] }
+  }
+
+  claim if fails { @pieces == old @pieces }
+
+  if @pieces[from].pin is not none { fail Refusal.is_pinned }
+  piece = @pieces.remove(from)
+  @pieces.insert(to, piece)
+}
+
+// Returns where the piece that's at `index` after a move was before it.
+pub fn index_before_move(index: Size, from: Size, to: Size) -> Int {
+  if index == to { return from }
+  if from <= index < to { return index + 1 }
+  if to < index <= from { return index - 1 }
+  index
+}

@@ -1,0 +1,37 @@
+// One row of the editor's table: an essay, a poem or an advertisement.
+import ./press
+
+// No magazine comes near this. It's here so that a slip of the finger can't fill the memory.
+pub const max_pages = 9999
+
+// A length, or a page number that the editor gave.
+pub type Pages = Int where 1 <= it <= max_pages
+
+// `other` is for the cover, the contents and the like.
+pub type Kind = essay | poem | ad | other
+
+pub data Piece {
+  title: Text,
+  kind: Kind,
+  length: Pages,
+  is_color: Bool = false,
+  // The page that a pinned advertisement starts on. Other pieces flow around it.
+  pin: Pages? = none,
+}
+
+pub fn Piece.is_double_page(self) -> Bool { @length == 2 }
+
+// A reader can follow an essay past an advertisement, but anything else is kept in one run.
+pub fn Piece.may_be_interrupted(self) -> Bool { @kind is :essay and not @is_double_page() }
+
+// Only an advertisement is pinned, and a double-page one only to a right-hand page.
+pub fn Piece.has_valid_pin(self) -> Bool {
+  page = @pin else return true
+  @kind is :ad and (not @is_double_page() or press.is_right_hand(page))
+}
+
+// Returns whether both pieces are pinned, and want the same page.
+pub fn Piece.collides_with(self, other: Piece) -> Bool {
+  (some(start), some(other_start)) = (@pin, other.pin) else return false
+  start < other_start + other.length and other_start < start + @length
+}
