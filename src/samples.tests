@@ -1,6 +1,7 @@
 // Short ways for tests to build pieces and issues.
 import ./issue { Issue }
 import ./piece { Kind, Pages, Piece }
+import ./plan { Plan }
 import ./press { Press }
 
 pub fn essay(length: Pages) -> Piece { Piece { title: "Essay", kind: :essay, length } }
@@ -17,4 +18,33 @@ pub fn issue_of(pieces: [Piece], press: Press = Press { section_size: 8 }) -> Is
   var issue = Issue.new(press)
   for index, piece in pieces { issue.insert(index, piece) }
   issue
+}
+
+pub fn plan_of(pieces: [Piece], press: Press = Press { section_size: 8 }) -> Plan {
+  Plan.of(issue_of(pieces, press))
+}
+
+// For generated tests. The numbers are small, so that pieces and pins get in each other's way.
+pub type ShortLength = Int where 1 <= it <= 5
+pub type EarlyPage = Int where 1 <= it <= 24
+pub data Sketch { kind: Kind, length: ShortLength, is_color: Bool, pin: EarlyPage? }
+
+// A sketch with a pin is an ad. If the pin is refused, the ad flows.
+pub fn plan_from(sketches: [Sketch], press: Press) -> Plan {
+  var issue = Issue.new(press)
+  for index, sketch in sketches {
+    piece = Piece {
+      title: "Piece {index}",
+      kind: sketch.kind,
+      length: sketch.length,
+      is_color: sketch.is_color,
+    }
+
+    kind = if sketch.pin is none { sketch.kind } else { Kind.ad }
+    issue.insert(index, Piece { ..piece, kind, pin: sketch.pin.map(page => Pages(page)) }) catch _ {
+      issue.insert(index, piece)
+    }
+  }
+
+  Plan.of(issue)
 }
