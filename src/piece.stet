@@ -10,6 +10,31 @@ pub type Pages = Int where 1 <= it <= max_pages
 // `other` is for the cover, the contents and the like.
 pub type Kind = essay | poem | ad | other
 
+// What an author or an advertiser was told about where a piece would be. The layout doesn't try to
+// keep a promise, but the editor is shown each one that's broken.
+pub type Promise =
+  | right_hand
+  | left_hand
+  | center_spread
+  | back_cover
+  | faces_editorial
+  | uninterrupted
+  | on_page(Pages)
+  | by_page(Pages)
+
+pub fn Promise.label(self) -> Text {
+  match self {
+    :right_hand => "right-hand page"
+    :left_hand => "left-hand page"
+    :center_spread => "center spread"
+    :back_cover => "back cover"
+    :faces_editorial => "faces editorial"
+    :uninterrupted => "uninterrupted"
+    :on_page(page) => "on page {page}"
+    :by_page(page) => "by page {page}"
+  }
+}
+
 pub data Piece {
   title: Text,
   kind: Kind,
@@ -17,6 +42,7 @@ pub data Piece {
   is_color: Bool = false,
   // The page that a pinned advertisement starts on. Other pieces flow around it.
   pin: Pages? = none,
+  promises: List<Promise> = [],
 }
 
 pub fn Piece.is_double_page(self) -> Bool { @length == 2 }

@@ -1,6 +1,6 @@
 // Short ways for tests to build pieces and issues.
 import ./issue { Issue }
-import ./piece { Kind, Pages, Piece }
+import ./piece { Kind, Pages, Piece, Promise }
 import ./plan { Plan }
 import ./press { Press }
 
@@ -13,6 +13,10 @@ pub fn ad(length: Pages, pin: Pages? = none) -> Piece {
 }
 
 pub fn in_color(piece: Piece) -> Piece { Piece { ..piece, is_color: true } }
+
+pub fn promised(piece: Piece, promise: Promise) -> Piece {
+  Piece { ..piece, promises: piece.promises + [promise] }
+}
 
 pub fn issue_of(pieces: [Piece], press: Press = Press { section_size: 8 }) -> Issue {
   var issue = Issue.new(press)

@@ -1,0 +1,52 @@
+import ./piece { Piece }
+import ./samples { ad, essay, plan_of, poem, promised }
+
+// Returns whether the promise would be kept, if it were made to the last of these pieces.
+fn keeps(pieces: [Piece], promise: Promise) -> Bool {
+  last = pieces.size - 1
+  broken(plan_of(pieces[..last] + [promised(pieces[last], promise)]), last).is_empty()
+}
+
+test "a right-hand page is an even one, and it's the first page that counts" {
+  expect keeps([poem(1), essay(4)], :right_hand) and not keeps([poem(1), essay(4)], :left_hand)
+  expect keeps([essay(4)], :left_hand) and not keeps([essay(4)], :right_hand)
+}
+
+test "the center spread has to be covered, or for a single page, be on it" {
+  expect keeps([essay(3), poem(2)], :center_spread)
+  expect keeps([essay(8)], :center_spread)
+  expect keeps([ad(1, pin: each(4, 5))], :center_spread)
+  expect not keeps([ad(1, pin: each(3, 6))], :center_spread)
+  expect not keeps([essay(4)], :center_spread)
+  expect not keeps([ad(1, pin: 5), essay(6)], :center_spread)
+}
+
+test "an ad pinned to the back cover stays put when the issue grows, and its promise breaks" {
+  expect keeps([essay(7), ad(1, pin: 8)], :back_cover)
+  expect not keeps([essay(8), ad(1, pin: 8)], :back_cover)
+}
+
+test "editorial is an essay or a poem on the facing page, and not just the next page" {
+  expect keeps([essay(4), ad(1)], :faces_editorial)
+  expect keeps([poem(1), essay(1), ad(1)], :faces_editorial)
+  expect not keeps([essay(3), ad(1)], :faces_editorial)
+  expect not keeps([poem(1), ad(1), ad(1)], :faces_editorial)
+  expect not keeps([essay(6), ad(1, pin: each(1, 8))], :faces_editorial)
+  expect not keeps([poem(1), poem(2)], :faces_editorial)
+}
+
+test "an essay is interrupted by a pinned ad" {
+  expect keeps([ad(1, pin: 4), essay(3)], :uninterrupted)
+  expect not keeps([ad(1, pin: 4), essay(4)], :uninterrupted)
+}
+
+test "a page number is about where the piece starts" {
+  pieces = [essay(3), essay(3)]
+  expect keeps(pieces, :on_page(4)) and not keeps(pieces, :on_page(each(3, 5)))
+  expect keeps(pieces, :by_page(each(4, 5))) and not keeps(pieces, :by_page(3))
+}
+
+test "each of a piece's promises is judged by itself" {
+  plan = plan_of([Piece { ..ad(1), promises: [:right_hand, :by_page(3), :back_cover] }])
+  expect broken(plan, 0) == [:right_hand, :back_cover] and broken_count(plan) == 2
+}
