@@ -1,0 +1,47 @@
+// An editor reorders Hebrew too, which would make these cases hard to read. So a capital from A to
+// V stands for a Hebrew letter.
+fn hebrew(text: Str) -> Text {
+  var result = ""
+  for char in text.chars {
+    code = if char is 'A'..='V' { Int(char) - 0x41 + 0x5d0 } else { Int(char) }
+    result.push_char(Char.of(u32(code)) else panic("that's a character"))
+  }
+
+  result
+}
+
+fn draws(typed: Str, drawn: Str) -> Bool { drawn_text(hebrew(typed)) == hebrew(drawn) }
+
+test "Hebrew is reversed, and English isn't" {
+  expect draws("ABC DE!", "!ED CBA")
+  expect draws("abc (de) 12!", "abc (de) 12!")
+  expect draws("", "")
+}
+
+test "numbers and English words in a Hebrew title read from the left" {
+  expect draws("AB 1948-1967 CD", "DC 1948-1967 BA")
+  expect draws("AB 20% CD", "DC 20% BA")
+  expect draws("AB new york 2 CD", "DC new york 2 BA")
+  expect draws("12 AB", "BA 12")
+}
+
+test "Hebrew in an English title is reversed where it stands" {
+  expect draws("on AB CD today", "on DC BA today")
+  expect draws("on AB 12 CD", "on DC 12 BA")
+}
+
+test "brackets face what they enclose" {
+  expect draws("AB (CD)", "(DC) BA")
+  expect draws("AB (live)", "(live) BA")
+  expect draws("AB live (2020)", "live (2020) BA")
+}
+
+test "a vowel point stays after its letter" { expect draws("A\u{5b8}B", "BA\u{5b8}") }
+
+test "every character is drawn once" (text: Text) {
+  glyphs = drawn_glyphs(text).sorted_by(glyph => glyph.offset)
+  expect glyphs.size == unicode.grapheme_count(text)
+  for index, part in unicode.graphemes(text).list() {
+    expect glyphs[index].text == part or glyphs[index].text == mirrored(part)
+  }
+}
