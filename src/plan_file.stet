@@ -1,0 +1,48 @@
+// Keeps an issue in plan.json, in the issue's folder.
+import file_changes { Snapshot }
+import io
+import json { Json }
+import ./issue { Issue, Refusal }
+import ./piece { Piece }
+import ./press { Press }
+
+// The file may have been edited by hand, so its pieces are entered again one by one.
+data Saved { press: Press, pieces: List<Piece> }
+Saved is Json { is_saved = true }
+
+// `number` counts from 1.
+pub data BadPiece { number: Int, refusal: Refusal }
+
+pub fn encode(issue: Issue) -> Text {
+  json.pretty(json.encode(Saved { press: issue.press, pieces: issue.pieces })) + "\n"
+}
+
+fn decode(bytes: [u8]) -> Issue {
+  saved = json.decode_saved<Saved>(bytes)
+  var issue = Issue.new(saved.press)
+  for index, piece in saved.pieces {
+    issue.insert(index, piece) catch refusal { fail BadPiece { number: index + 1, refusal } }
+  }
+
+  issue
+}
+
+// `issue` and `contents` are what the file held when it was last read or saved here.
+pub type PlanFile { pub readonly issue: Issue, contents: List<u8>? }
+
+// A folder that has no plan yet, or doesn't exist, is an empty issue.
+pub fn PlanFile.open(folder: Path) -> PlanFile {
+  contents = file_changes.snapshot("{folder}/plan.json").bytes
+  issue = if contents is some(bytes) { decode(bytes) } else { Issue.new() }
+  PlanFile { issue, contents }
+}
+
+// Fails with `changed` if someone else has written the file since, and leaves their version alone.
+pub fn PlanFile.save(edit self, folder: Path, issue: Issue) {
+  if issue == @issue { return }
+
+  contents = encode(issue).into_bytes()
+  io.make_folders(folder)
+  Snapshot { bytes: @contents }.replace_if_unchanged("{folder}/plan.json", contents)
+  (@issue, @contents) = (issue, contents)
+}

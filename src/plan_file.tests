@@ -1,0 +1,50 @@
+import system { FakeDisk }
+import ./samples { Sketch, ad, essay, issue_of, plan_from, poem }
+
+with Fs, Disk, FileInfo, FileControl = FakeDisk.new()
+
+test "an issue reads back as it was saved" (sketches: List<Sketch>, press: Press, last: Piece) {
+  var issue = plan_from(sketches, press).issue
+  issue.insert(sketches.size, Piece { ..last, pin: none })
+  expect decode(encode(issue).bytes) == issue
+}
+
+test "a new issue is empty, and its folder is made at the first save" {
+  var file = PlanFile.open("spring")
+  file.save("spring", Issue.new())
+  expect file.issue == Issue.new() and not io.exists("spring")
+  file.save("spring", issue_of([essay(3)]))
+  expect PlanFile.open("spring").issue == issue_of([essay(3)])
+}
+
+test "a file that was edited by hand has to follow the rules" {
+  text = encode(issue_of([ad(1, pin: 5), ad(1, pin: 6)]))
+  expect decode(text.replace(`"pin": 6`, `"pin": 5`).bytes) fails BadPiece {
+    number: 2,
+    refusal: :page_is_pinned(5),
+  }
+
+  expect decode(text.replace(`"pin": 6`, `"pin": 0`).bytes) fails json.Error { .. }
+  expect decode(text.replace(`"pin": 6`, `"pinn": 6`).bytes) fails json.Error { .. }
+  expect decode(text.replace(`"section_size": 8`, `"section_size": 6`).bytes) fails json.Error {
+    ..,
+  }
+}
+
+test "a save doesn't overwrite another window's" {
+  var first = PlanFile.open("spring"), second = PlanFile.open("spring")
+  first.save("spring", issue_of([essay(3)]))
+  expect second.save("spring", issue_of([poem(1)])) fails io.Error { reason: :changed, .. }
+  expect PlanFile.open("spring").issue == issue_of([essay(3)])
+}
+
+test "a power cut during a save leaves the old plan or the new one" {
+  (earlier, later) = (issue_of([essay(3)]), issue_of([essay(3), poem(1)]))
+  var file = PlanFile.open("spring")
+  file.save("spring", earlier)
+  Disk.power_loss_after = each(0..10)
+  file.save("spring", later) catch _ {}
+  Disk.restart(each(0..10))
+  found = PlanFile.open("spring").issue
+  expect found == later or (found == earlier and file.issue == earlier)
+}
