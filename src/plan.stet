@@ -199,3 +199,8 @@ pub fn Plan.last_page(self, index: Size) -> Int { @places[index][@places[index].
 pub fn Plan.piece_on(self, page: Int) -> read Piece? { @issue.pieces[try @owners[page - 1]] }
 
 pub fn Plan.side_of(self, page: Int) -> press.Side { @issue.press.side_of(page, @page_count()) }
+
+// Returns the index of each piece, in the order that a reader meets them.
+pub fn Plan.reading_order(self) -> List<Size> {
+  List.filled_by(@places.size, index => Size(index)).sorted_by(index => @first_page(index))
+}

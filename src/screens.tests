@@ -1,0 +1,31 @@
+// Runs the view with no terminal.
+import extra/term_ui as ui
+import extra/tui { Frame }
+import ./app { App }
+import ./piece { Piece }
+import ./samples { issue_of }
+import ./view
+
+pub const up = "\x1b[A"
+pub const down = "\x1b[B"
+
+pub type Screen { pub app: App, pub session: ui.Session }
+
+// The issue has stitched sections of 8 pages.
+pub fn Screen.of(pieces: [Piece], size: (Int, Int) = (80, 24)) -> Screen {
+  Screen { app: App.new(issue_of(pieces)), session: ui.Session.new(size) }
+}
+
+pub fn Screen.frame(edit self) -> Frame {
+  @session.render((edit provider) => with ui.View = edit provider { view.show(edit @app) })
+}
+
+pub fn Screen.press(edit self, keys: Str) {
+  @session.send_keys(keys, uses_alt: false)
+  _ = @frame()
+}
+
+// Returns whether some line has this text, with each run of spaces taken as one.
+pub fn Screen.shows(edit self, text: Str) -> Bool {
+  @frame().text().lines().any(line => line.words().list().join(" ").contains(text))
+}

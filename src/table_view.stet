@@ -1,0 +1,75 @@
+// The table of pieces.
+import extra/term_ui as ui
+import extra/tui { Run }
+import ./app { App }
+import ./bidi
+import ./plan { Plan }
+import ./promises
+import ./styles
+import ./words
+
+type Column = page | title | kind | length | ink | promises
+
+// With this many columns, the table has room to spell out the promises.
+const wide = 72
+
+fn heading(column: Column, is_wide: Bool) -> ui.TableColumn {
+  match column {
+    :page => ui.TableColumn { title: "Page", width: :fixed(4), align: :right }
+    :title => ui.TableColumn { title: "Title" }
+    :kind => ui.TableColumn { title: "Kind", width: :fixed(5) }
+    :length => ui.TableColumn { title: "Len", width: :fixed(3), align: :right }
+    :ink => ui.TableColumn { title: "●", width: :fixed(1) }
+    :promises if is_wide => ui.TableColumn { title: "Promises" }
+    :promises => ui.TableColumn { title: "✓", width: :fixed(1) }
+  }
+}
+
+pub fn show(edit app: App) {
+  if app.selected_piece() is none {
+    return ui.text("This issue has no pieces yet.", width: :fill)
+  }
+
+  ui.with_size((columns, _) => {
+    rows = app.plan.reading_order()
+    row = rows.find(app.selected) else panic("every piece has a row")
+    is_wide = columns >= wide
+    headings = Column.all.map(column => heading(column, is_wide))
+    chosen = ui.table_list("pieces", headings, rows.size, row, (at, column) => {
+      cell(app, app.plan, rows[at], Column.all[column], is_wide)
+    })
+
+    if chosen != row { app.select_row(chosen) }
+  })
+}
+
+fn cell(app: App, plan: Plan, index: Size, column: Column, is_wide: Bool) {
+  piece = plan.issue.pieces[index]
+  match column {
+    :page => ui.label("{plan.first_page(index)}", align: :right)
+    :title => ui.with_size(height: :fixed(1), (columns, _) => {
+      align: ui.Align = if bidi.is_right_to_left(piece.title) { :right } else { :left }
+      ui.label(words.title(piece.title, columns, app.reordering), align: align)
+    })
+    :kind => ui.label(if piece.pin is none { "{piece.kind.name}" } else { "{piece.kind.name} ⚑" })
+    :length => ui.label("{piece.length}", align: :right)
+    :ink => ui.label(if piece.is_color { "●" } else { "" }, style: styles.color_ink)
+    :promises => {
+      runs = promise_runs(plan, index)
+      ui.styled_text(if is_wide { runs } else { copy runs.first_items(1) }, wraps: false)
+    }
+  }
+}
+
+// Lists a piece's promises. The broken ones come first, so the first run sums them all up.
+pub fn promise_runs(plan: Plan, index: Size) -> List<Run> {
+  broken = promises.broken(plan, index)
+  var runs = List<Run>()
+  for promise in plan.issue.pieces[index].promises.sorted_by(promise => not broken.has(promise)) {
+    (mark, style) = if broken.has(promise) { ("✗", styles.bad) } else { ("✓", styles.good) }
+    runs.push(Run { text: mark, style })
+    runs.push(Run { text: " {promise.label()}  ", style })
+  }
+
+  runs
+}
