@@ -10,6 +10,8 @@ pub type App {
   // The index of a piece, or 0 if there are none.
   pub readonly selected: Size = 0,
   pub readonly reordering: Reordering,
+  // The first line that the pane shows, or none while it follows the selected piece.
+  pub pane_top: Size? = none,
 }
 
 pub fn App.new(take issue: Issue, reordering: Reordering = :by_program) -> App {
@@ -20,4 +22,7 @@ pub fn App.new(take issue: Issue, reordering: Reordering = :by_program) -> App {
 pub fn App.selected_piece(self) -> read Piece? { @plan.issue.pieces.get(@selected) }
 
 // The table's rows are in reading order.
-pub fn App.select_row(edit self, row: Size) { @selected = @plan.reading_order()[row] }
+pub fn App.select_row(edit self, row: Size) {
+  @selected = @plan.reading_order()[row]
+  @pane_top = none
+}

@@ -3,6 +3,7 @@ import extra/term_ui as ui
 import extra/tui { Run }
 import ./app { App }
 import ./bill { Bill }
+import ./pane_view
 import ./plan { Plan }
 import ./promises
 import ./styles
@@ -12,7 +13,11 @@ import ./words
 // This runs again after every key, so change the state only inside a handler.
 pub fn show(edit app: App) {
   summary(app.plan)
-  ui.row(height: :fill, gap: 1, () => table_view.show(edit app))
+  ui.row(height: :fill, gap: 1, () => {
+    table_view.show(edit app)
+    pane_view.show(edit app)
+  })
+
   ui.separator()
   ui.column(height: :fixed(2), () => selected_piece(app))
   if ui.is_pressed(:char('q'), help: "quit") { ui.quit() }

@@ -1,6 +1,6 @@
 import ./piece { Piece }
 import ./samples { ad, essay, in_color, poem, promised }
-import ./screens { Screen, down }
+import ./screens { Screen, down, left, right }
 
 test "the top line sums up the issue" {
   var screen = Screen.of([in_color(poem(1)), promised(essay(8), :left_hand)])
@@ -19,4 +19,15 @@ test "the table is in reading order, and marks pins, color and broken promises" 
 test "a Hebrew title is drawn from the right" {
   var screen = Screen.of([Piece { ..poem(1), title: "\u{5d0}\u{5d1} 12" }])
   expect screen.shows("12 \u{5d1}\u{5d0} poem")
+}
+
+test "the strip leafs onward with the left arrow, and returns to the selected piece" {
+  var screen = Screen.of([poem(1), essay(1), essay(46)])
+  expect screen.shows("1A○ 1▶") and not screen.shows("48 1A○")
+  screen.press(left + left + left)
+  expect not screen.shows("1A○ 1▶") and screen.shows("48 1A○")
+  screen.press(right)
+  expect screen.shows("1A○ 1▶")
+  screen.press(left + down)
+  expect screen.shows("1A○ 1 ") and screen.shows("◀ 2 1B○")
 }

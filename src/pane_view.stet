@@ -1,0 +1,36 @@
+// The pane beside the table, which shows the spreads.
+import extra/term_ui as ui
+import extra/tui { Run }
+import ./app { App }
+import ./strip { Picture }
+import ./styles
+
+pub fn show(edit app: App) {
+  ui.with_size(width: :percent(40), (columns, rows) => {
+    plan = app.plan
+    picture = Picture.of(plan, app.selected, app.reordering)
+    page = if picture.selected is some(index) { plan.first_page(index) } else { 1 }
+    ui.label("◀ Spreads read right to left", style: styles.strong, align: :center)
+    scrolled(edit app.pane_top, picture.spread_count(), strip.spread_of(page), rows - 1, spread => {
+      picture.spread_line(spread, columns)
+    })
+  })
+}
+
+// Draws the lines around `focus`, unless the editor has leafed to others.
+fn scrolled(
+  edit leafed_to: Size?,
+  count: Size,
+  focus: Int,
+  rows: Int,
+  line: fn(Size) -> List<Run>,
+) {
+  last_top = max(count - rows, 0)
+  top = (leafed_to else (focus - rows / 3)).clamp(0, last_top)
+  for at in top..min(top + rows, count) { ui.styled_text(line(at), wraps: false) }
+
+  // Leftward is onward, as in the magazine.
+  step = max(rows / 2, 1)
+  if ui.is_pressed(:left) { leafed_to = min(top + step, last_top) }
+  if ui.is_pressed(:right) { leafed_to = max(top - step, 0) }
+}
