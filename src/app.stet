@@ -5,11 +5,14 @@ import ./piece { Piece }
 import ./plan { Plan }
 import ./words { Reordering }
 
+pub type Pane = spreads | sheets
+
 pub type App {
   pub readonly plan: Frozen<Plan>,
   // The index of a piece, or 0 if there are none.
   pub readonly selected: Size = 0,
   pub readonly reordering: Reordering,
+  pub readonly pane: Pane = :spreads,
   // The first line that the pane shows, or none while it follows the selected piece.
   pub pane_top: Size? = none,
 }
@@ -24,5 +27,10 @@ pub fn App.selected_piece(self) -> read Piece? { @plan.issue.pieces.get(@selecte
 // The table's rows are in reading order.
 pub fn App.select_row(edit self, row: Size) {
   @selected = @plan.reading_order()[row]
+  @pane_top = none
+}
+
+pub fn App.switch_pane(edit self) {
+  @pane = if @pane is :spreads { :sheets } else { :spreads }
   @pane_top = none
 }

@@ -1,7 +1,8 @@
-// The pane beside the table, which shows the spreads.
+// The pane beside the table, which shows either the spreads or the sheets.
 import extra/term_ui as ui
 import extra/tui { Run }
 import ./app { App }
+import ./sheets { Sheets }
 import ./strip { Picture }
 import ./styles
 
@@ -10,11 +11,27 @@ pub fn show(edit app: App) {
     plan = app.plan
     picture = Picture.of(plan, app.selected, app.reordering)
     page = if picture.selected is some(index) { plan.first_page(index) } else { 1 }
-    ui.label("◀ Spreads read right to left", style: styles.strong, align: :center)
-    scrolled(edit app.pane_top, picture.spread_count(), strip.spread_of(page), rows - 1, spread => {
-      picture.spread_line(spread, columns)
-    })
+    match app.pane {
+      :spreads => {
+        ui.label("◀ Spreads read right to left", style: styles.strong, align: :center)
+        scrolled(
+          edit app.pane_top,
+          picture.spread_count(),
+          strip.spread_of(page),
+          rows - 1,
+          spread => { picture.spread_line(spread, columns) },
+        )
+      }
+      :sheets => {
+        ui.label("Pages that share a sheet side", style: styles.strong)
+        sheets = Sheets.of(picture, columns)
+        focus = sheets.first_line_of(plan.side_of(page))
+        scrolled(edit app.pane_top, sheets.line_count(), focus, rows - 1, at => sheets.line(at))
+      }
+    }
   })
+
+  if ui.is_pressed(:tab) { app.switch_pane() }
 }
 
 // Draws the lines around `focus`, unless the editor has leafed to others.

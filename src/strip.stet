@@ -91,12 +91,11 @@ fn Picture.block(self, page: Int, width: Size) -> Run {
     tui.truncate(piece.kind.name, width)
   }
 
-  Run {
-    text: unicode.center(name, width),
-    style: styles.page(
-      piece.is_color,
-      is_selected: some(index) == @selected,
-      is_odd: index % 2 == 1,
-    ),
-  }
+  Run { text: unicode.center(name, width), style: @page_style(index) }
+}
+
+// The style of the pages of the piece at this index.
+pub fn Picture.page_style(self, index: Size) -> Style {
+  is_color = @plan.issue.pieces[index].is_color
+  styles.page(is_color, is_selected: some(index) == @selected, is_odd: index % 2 == 1)
 }

@@ -31,3 +31,11 @@ test "the strip leafs onward with the left arrow, and returns to the selected pi
   screen.press(left + down)
   expect screen.shows("1A○ 1 ") and screen.shows("◀ 2 1B○")
 }
+
+test "Tab switches between the spreads and the sheets" {
+  var screen = Screen.of([in_color(poem(1))])
+  screen.press("\t")
+  expect screen.shows("1A● color ₪1,000") and not screen.shows("Spreads")
+  screen.press("\t")
+  expect screen.shows("Spreads")
+}
