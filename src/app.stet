@@ -1,11 +1,17 @@
 // The state of the interface, and what the editor can do to it. Nothing here knows about the
 // screen.
+import ./bill { Bill }
 import ./issue { Issue }
-import ./piece { Piece }
+import ./piece { Pages, Piece }
 import ./plan { Plan }
 import ./words { Reordering }
 
 pub type Pane = spreads | sheets
+
+// What the last key did, or why it did nothing.
+pub data Notice { text: Text = "", is_warning: Bool = false }
+
+type Version { plan: Frozen<Plan>, selected: Size }
 
 pub type App {
   pub readonly plan: Frozen<Plan>,
@@ -15,6 +21,9 @@ pub type App {
   pub readonly pane: Pane = :spreads,
   // The first line that the pane shows, or none while it follows the selected piece.
   pub pane_top: Size? = none,
+  pub notice: Notice = Notice {},
+  past: List<Version> = [],
+  future: List<Version> = [],
 }
 
 pub fn App.new(take issue: Issue, reordering: Reordering = :by_program) -> App {
@@ -28,9 +37,109 @@ pub fn App.selected_piece(self) -> read Piece? { @plan.issue.pieces.get(@selecte
 pub fn App.select_row(edit self, row: Size) {
   @selected = @plan.reading_order()[row]
   @pane_top = none
+  @notice = Notice {}
 }
 
 pub fn App.switch_pane(edit self) {
   @pane = if @pane is :spreads { :sheets } else { :spreads }
   @pane_top = none
+}
+
+pub fn App.warn(edit self, text: Str) { @notice = Notice { text, is_warning: true } }
+
+// Every edit goes through here.
+fn App.commit(edit self, take issue: Issue, selected: Size) {
+  if issue == @plan.issue { return }
+  @past.push(@version())
+  @future.clear()
+  @switch_to(Version { plan: Frozen.of(Plan.of(issue)), selected })
+}
+
+fn App.version(self) -> Version { Version { plan: @plan, selected: @selected } }
+
+fn App.switch_to(edit self, take version: Version) {
+  @notice = change_notice(@plan, version.plan)
+  (@plan, @selected, @pane_top) = (version.plan, version.selected, none)
+}
+
+// Says what an edit did to the printer's bill.
+fn change_notice(before: Plan, after: Plan) -> Notice {
+  (old_bill, new_bill) = (Bill.of(before), Bill.of(after))
+  newly_color = new_bill.newly_color(old_bill)
+  var parts = List<Text>()
+  if after.page_count() != before.page_count() {
+    parts.push("Now {after.page_count()} pages, not {before.page_count()}.")
+  }
+
+  if new_bill.total != old_bill.total {
+    parts.push(words.cost_change(new_bill.total - old_bill.total))
+  }
+
+  if not newly_color.is_empty() {
+    parts.push("Color is now on {words.side_names(newly_color)}.")
+  }
+
+  Notice {
+    text: parts.join(" "),
+    is_warning: not newly_color.is_empty() or new_bill.total > old_bill.total,
+  }
+}
+
+pub fn App.undo(edit self) {
+  version = @past.pop() else return @warn("There's nothing to undo.")
+  @future.push(@version())
+  @switch_to(version)
+}
+
+pub fn App.redo(edit self) {
+  version = @future.pop() else return @warn("There's nothing to redo.")
+  @past.push(@version())
+  @switch_to(version)
+}
+
+// Replaces the selected piece. An ad that loses its pin joins the flow where it stood.
+fn App.replace_selected(edit self, take piece: Piece) {
+  is_unpinned = @plan.issue.pieces[@selected].pin is not none and piece.pin is none
+  var issue = @plan.issue, index: Size = @selected
+  issue.replace(index, piece)
+  if is_unpinned {
+    next = @plan.next_flowing(index)
+    index = if next > index { next - 1 } else { next }
+    issue.move(@selected, index)
+  }
+
+  @commit(issue, index)
+}
+
+fn App.try_replacing(edit self, take piece: Piece) {
+  @replace_selected(piece) catch refusal { @warn(refusal.message()) }
+}
+
+pub fn App.lengthen(edit self, extra_pages: Int) {
+  piece = @selected_piece() else return
+  length = Pages.of(piece.length + extra_pages) else return @warn("A piece has 1 to 9,999 pages.")
+  @try_replacing(Piece { ..piece, length })
+}
+
+pub fn App.toggle_color(edit self) {
+  piece = @selected_piece() else return
+  @try_replacing(Piece { ..piece, is_color: not piece.is_color })
+}
+
+pub fn App.toggle_pin(edit self) {
+  piece = @selected_piece() else return
+  if piece.pin is not none { return @try_replacing(Piece { ..piece, pin: none }) }
+  pin = Pages.of(@plan.first_page(@selected)) else return @warn("A pin is on page 1 to 9,999.")
+  @try_replacing(Piece { ..piece, pin })
+}
+
+// The selection goes to the next row, or from the last row to the one above it.
+pub fn App.delete_selected(edit self) {
+  rows = @plan.reading_order()
+  row = rows.find(@selected) else return
+  neighbor = rows.get(row + 1) else rows.get(row - 1) else 0
+  var issue = @plan.issue
+  issue.remove(@selected)
+  @commit(issue, if neighbor > @selected { neighbor - 1 } else { neighbor })
+  @notice.text = "Deleted; u brings it back. {@notice.text}"
 }

@@ -204,3 +204,13 @@ pub fn Plan.side_of(self, page: Int) -> press.Side { @issue.press.side_of(page, 
 pub fn Plan.reading_order(self) -> List<Size> {
   List.filled_by(@places.size, index => Size(index)).sorted_by(index => @first_page(index))
 }
+
+// Returns the index of the first piece that isn't pinned and starts after this one, or the number
+// of pieces if there's none.
+pub fn Plan.next_flowing(self, index: Size) -> Size {
+  for other, piece in @issue.pieces {
+    if piece.pin is none and @first_page(other) > @first_page(index) { return other }
+  }
+
+  @places.size
+}

@@ -27,6 +27,15 @@ pub fn Screen.press(edit self, keys: Str) {
   _ = @frame()
 }
 
+// Draws each page as the first letter of its piece's title, or a dot if it's unfilled.
+pub fn Screen.pages(self) -> Text {
+  pages = List.filled_by(@app.plan.page_count(), at => {
+    if @app.plan.piece_on(at + 1) is some(piece) { "{piece.title.char_list()[0]}" } else { "." }
+  })
+
+  pages.join("")
+}
+
 // Returns whether some line has this text, with each run of spaces taken as one.
 pub fn Screen.shows(edit self, text: Str) -> Bool {
   @frame().text().lines().any(line => line.words().list().join(" ").contains(text))

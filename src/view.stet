@@ -3,6 +3,7 @@ import extra/term_ui as ui
 import extra/tui { Run }
 import ./app { App }
 import ./bill { Bill }
+import ./keys
 import ./pane_view
 import ./plan { Plan }
 import ./promises
@@ -20,8 +21,23 @@ pub fn show(edit app: App) {
 
   ui.separator()
   ui.column(height: :fixed(2), () => selected_piece(app))
-  if ui.is_pressed(:char('q'), help: "quit") { ui.quit() }
+  ui.label(
+    app.notice.text,
+    style: if app.notice.is_warning { styles.warning } else { styles.plain },
+  )
+  table_keys(edit app)
   ui.key_help()
+}
+
+fn table_keys(edit app: App) {
+  if ui.is_pressed(:char('+')) or ui.is_pressed(:char('=')) { app.lengthen(1) }
+  if ui.is_pressed(:char('-')) { app.lengthen(-1) }
+  if keys.is_pressed('c', help: "color") { app.toggle_color() }
+  if keys.is_pressed('p', help: "pin") { app.toggle_pin() }
+  if keys.is_pressed('d') or ui.is_pressed(:delete) { app.delete_selected() }
+  if keys.is_pressed('u', help: "undo") { app.undo() }
+  if keys.is_pressed('r') { app.redo() }
+  if keys.is_pressed('q', help: "quit") { ui.quit() }
 }
 
 fn summary(plan: Plan) {

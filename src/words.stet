@@ -14,6 +14,11 @@ pub fn title(text: Str, columns: Size, reordering: Reordering) -> Text {
 
 pub fn money(shekels: Int) -> Text { "₪{shekels.with_commas()}" }
 
+pub fn cost_change(shekels: Int) -> Text {
+  if shekels == 0 { return "Costs the same." }
+  if shekels > 0 { "Costs {money(shekels)} more." } else { "Saves {money(-shekels)}." }
+}
+
 // Writes rising page numbers, as in "4-7, 9".
 pub fn page_ranges(pages: [Int]) -> Text {
   var ranges = List<Text>(), start = 0

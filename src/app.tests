@@ -1,0 +1,65 @@
+// These drive the app by its keys.
+import ./samples { ad, essay, in_color, poem, promised }
+import ./screens { Screen, down, up }
+
+test "a longer piece reflows the issue around a pin, and flags what that breaks" {
+  var screen = Screen.of([essay(3), promised(poem(1), :right_hand), ad(1, pin: 6)])
+  expect screen.pages() == "EEEP.A.." and screen.shows("all kept")
+  screen.press("+")
+  expect screen.pages() == "EEEEPA.." and screen.shows("✗ 1 broken")
+  screen.press("+++")
+  expect screen.pages() == "EEEEEAEEP......."
+  expect screen.shows("Now 16 pages, not 8. Costs ₪800 more.")
+}
+
+test "a length stays within its range" {
+  var screen = Screen.of([poem(1)])
+  screen.press("-")
+  expect screen.pages() == "P......." and screen.shows("A piece has 1 to 9,999 pages.")
+}
+
+test "an edit says which sides it turned to color" {
+  var screen = Screen.of([essay(1), in_color(poem(1))])
+  screen.press("c")
+  expect screen.shows("Costs ₪600 more. Color is now on 1A.")
+  screen.press("c")
+  expect screen.shows("Saves ₪600.")
+}
+
+test "an ad is pinned where it is, and flows from there once it's unpinned" {
+  var screen = Screen.of([essay(3), ad(1), poem(1)])
+  screen.press(down + "p" + up + "--")
+  expect screen.pages() == "EP.A...."
+  screen.press(down + down + "p")
+  expect screen.pages() == "EPA....." and screen.app.selected_piece() == ad(1)
+}
+
+test "an edit that a pin couldn't survive is refused, with the reason" {
+  var screen = Screen.of([poem(1), ad(1, pin: 3)])
+  screen.press("p")
+  expect screen.shows("Only an advertisement can be pinned.")
+  screen.press(down + "+")
+  expect screen.shows("an even, right-hand page") and screen.pages() == "P.A....."
+}
+
+test "deleting selects the next row, and undo and redo go back and forth" {
+  var screen = Screen.of([ad(1, pin: 5), essay(1), poem(1)])
+  screen.press("d")
+  expect screen.pages() == "P...A..." and screen.app.selected_piece() == poem(1)
+  screen.press("ddd")
+  expect screen.pages() == "........"
+  screen.press("uuuu")
+  expect screen.pages() == "EP..A..." and screen.shows("There's nothing to undo.")
+  screen.press("r")
+  expect screen.pages() == "P...A..."
+  screen.press("+r")
+  expect screen.shows("There's nothing to redo.")
+}
+
+test "the keys work in the Hebrew layout" {
+  var screen = Screen.of([poem(1)])
+  screen.press("\u{5d2}")
+  expect screen.pages() == "........"
+  screen.press("\u{5d5}/")
+  expect screen.pages() == "P......." and screen.session.has_quit()
+}
