@@ -22,6 +22,8 @@ pub type App {
   // The first line that the pane shows, or none while it follows the selected piece.
   pub pane_top: Size? = none,
   pub notice: Notice = Notice {},
+  // Why the plan on the screen isn't in its file, if it isn't.
+  pub save_error: Text? = none,
   past: List<Version> = [],
   future: List<Version> = [],
 }

@@ -9,6 +9,7 @@ import system
 import terminal
 import extra/term_ui as ui
 import ./app { App }
+import ./issue { Issue }
 import ./plan_file { BadPiece, PlanFile }
 import ./view
 
@@ -28,15 +29,44 @@ const time_to_stop = 5s
 const stop_reordering = "\x1b[8l"
 const resume_reordering = "\x1b[8h"
 
+const save_retry_interval = 2s
+
+type State { app: App, file: PlanFile }
+
+// Saves each edit before it's drawn. After a failure the editor can go on working, and the save is
+// tried again.
+fn autosave(folder: Path, edit state: State) {
+  if state.app.save_error is none or ui.every("retry", save_retry_interval) {
+    state.app.save_error = none
+    state.file.save(folder, state.app.plan.issue) catch e {
+      state.app.save_error = "{e.unquoted()}"
+    }
+  }
+}
+
+// Keeps a plan that couldn't be saved: beside plan.json if it can, or else on standard output.
+fn rescue(folder: Path, issue: Issue, reason: io.Error) -> u8 {
+  name = "unsaved-{Clock.now().ms()}.json"
+  text = plan_file.encode(issue)
+  io.save_new("{folder}/{name}", text) catch _ {
+    Console.print(text)
+    return io.report(1, "pageplan: can't save the plan, so it's printed above: {reason}")
+  }
+
+  io.report(1, "pageplan: can't save the plan, so it's in {name} instead: {reason}")
+}
+
 // Takes over the terminal, runs the view until it ends, and then puts the terminal back.
-fn run_on_screen(edit app: App) -> ui.Ending {
+fn run_on_screen(folder: Path, edit state: State) -> ui.Ending {
+  reorders = state.app.reordering is :by_program
   (ending, received) = terminal.full_screen(time_to_stop, screen => with ScreenIo = screen.io() {
-    if app.reordering is :by_program { Stdout.write(stop_reordering) }
-    ended = ui.run(edit app, (edit draft, edit provider) => with ui.View = edit provider {
-      view.show(edit draft)
+    if reorders { Stdout.write(stop_reordering) }
+    ended = ui.run(edit state, (edit draft, edit provider) => with ui.View = edit provider {
+      autosave(folder, edit draft)
+      view.show(edit draft.app)
     })
 
-    if app.reordering is :by_program { Stdout.write(resume_reordering) }
+    if reorders { Stdout.write(resume_reordering) }
     ended
   })
 
@@ -47,7 +77,8 @@ fn run_on_screen(edit app: App) -> ui.Ending {
 
 fn main() -> u8 {
   options = cli.read<Options>("pageplan") catch e { return cli.report(e) }
-  file = PlanFile.open(options.folder.path()) catch e {
+  folder = options.folder.path()
+  file = PlanFile.open(folder) catch e {
     reason: LogLine = match e {
       io.Error(problem) => "{problem}"
       json.Error(problem) => "{problem}"
@@ -57,10 +88,14 @@ fn main() -> u8 {
     return io.report(1, "pageplan: can't open plan.json: {reason}")
   }
 
-  var app = App.new(file.issue, if options.terminal_bidi { :by_terminal } else { :by_program })
-  ending = run_on_screen(edit app) catch e {
+  app = App.new(file.issue, if options.terminal_bidi { :by_terminal } else { :by_program })
+  var state = State { app, file }
+  ending = run_on_screen(folder, edit state) catch e {
     return io.report(1, "pageplan: can't use the terminal: {e}")
   }
+
+  issue = state.app.plan.issue
+  state.file.save(folder, issue) catch e { return rescue(folder, issue, e) }
 
   match ending {
     :quit => 0

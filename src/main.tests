@@ -2,6 +2,7 @@
 import sockets { FakeSignals }
 import system { FakeDisk, FakeEnv, FakeLog, FakeStdin, FakeStdout }
 import unix { FakeTerminal }
+import ./samples { essay, issue_of }
 
 with Env = FakeEnv { vars: Map(), arguments: ["spring"] },
   Fs, Disk, FileInfo, FileControl = FakeDisk.new(),
@@ -42,4 +43,28 @@ test "a file that isn't a plan is refused, and left alone" {
   Fs.files["spring/plan.json"] = copy "shopping list".bytes
   expect main() == 1 and Fs.files["spring/plan.json"] == "shopping list"
   expect Log.lines.any(line => line.contains("can't open plan.json"))
+}
+
+fn start_with_an_essay() {
+  run_as_written()
+  Fs.files["spring/plan.json"] = plan_file.encode(issue_of([essay(3)])).into_bytes()
+}
+
+fn saved_length() -> Int { PlanFile.open("spring").issue.pieces[0].length }
+
+test "an edit is saved however the program ends" {
+  start_with_an_essay()
+  Stdin.after(1s, each("+q", "+\x03", "+"))
+  Signals.after(2s, :hup)
+  _ = main()
+  expect saved_length() == 4
+}
+
+test "a plan that can't be saved says so, and is printed at the end" {
+  start_with_an_essay()
+  Fs.free_bytes = 0
+  Stdin.after(1s, "+")
+  Stdin.after(9s, "q")
+  expect main() == 1 and saved_length() == 3
+  expect Stdout.out.contains("NOT SAVED") and Stdout.out.contains(`"length": 4`)
 }

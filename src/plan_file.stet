@@ -28,7 +28,7 @@ fn decode(bytes: [u8]) -> Issue {
 }
 
 // `issue` and `contents` are what the file held when it was last read or saved here.
-pub type PlanFile { pub readonly issue: Issue, contents: List<u8>? }
+pub type PlanFile { pub readonly issue: Issue, contents: List<u8>?, is_synced: Bool = true }
 
 // A folder that has no plan yet, or doesn't exist, is an empty issue.
 pub fn PlanFile.open(folder: Path) -> PlanFile {
@@ -39,10 +39,18 @@ pub fn PlanFile.open(folder: Path) -> PlanFile {
 
 // Fails with `changed` if someone else has written the file since, and leaves their version alone.
 pub fn PlanFile.save(edit self, folder: Path, issue: Issue) {
-  if issue == @issue { return }
+  if issue == @issue and @is_synced { return }
 
   contents = encode(issue).into_bytes()
   io.make_folders(folder)
-  Snapshot { bytes: @contents }.replace_if_unchanged("{folder}/plan.json", contents)
-  (@issue, @contents) = (issue, contents)
+  Snapshot { bytes: @contents }.replace_if_unchanged("{folder}/plan.json", contents) catch e {
+    // A save can fail after it has replaced the file. The next one mustn't take that for someone
+    // else's change.
+    is_written = (io.read("{folder}/plan.json") == contents) catch _ { false }
+    if is_written { (@issue, @contents, @is_synced) = (issue, contents, false) }
+
+    fail e
+  }
+
+  (@issue, @contents, @is_synced) = (issue, contents, true)
 }

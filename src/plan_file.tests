@@ -48,3 +48,14 @@ test "a power cut during a save leaves the old plan or the new one" {
   found = PlanFile.open("spring").issue
   expect found == later or (found == earlier and file.issue == earlier)
 }
+
+test "saving works again after the disk has failed at any step" {
+  var file = PlanFile.open("spring")
+  file.save("spring", issue_of([essay(3)]))
+  Fs.failing_changes = [each(0..10)]
+  file.save("spring", issue_of([essay(4)])) catch _ {}
+  Fs.failing_changes = []
+  latest = issue_of([essay(each(3, 4, 5))])
+  file.save("spring", latest)
+  expect PlanFile.open("spring").issue == latest
+}

@@ -19,7 +19,12 @@ pub fn show(edit app: App) {
     pane_view.show(edit app)
   })
 
-  ui.separator()
+  if app.save_error is some(reason) {
+    ui.label("NOT SAVED: {reason}", style: styles.bad)
+  } else {
+    ui.separator()
+  }
+
   ui.column(height: :fixed(2), () => selected_piece(app))
   ui.label(
     app.notice.text,
