@@ -1,7 +1,8 @@
 // The state of the interface, and what the editor can do to it. Nothing here knows about the
 // screen.
 import ./bill { Bill }
-import ./issue { Issue }
+import ./issue { Issue, Refusal }
+import ./moves { Move }
 import ./piece { Pages, Piece }
 import ./plan { Plan }
 import ./words { Reordering }
@@ -11,12 +12,16 @@ pub type Pane = spreads | sheets
 // What the last key did, or why it did nothing.
 pub data Notice { text: Text = "", is_warning: Bool = false }
 
+// The selected piece has been picked up, and would have the index `to` if it were dropped now.
+pub data Carry { to: Size, move: Move }
+
 type Version { plan: Frozen<Plan>, selected: Size }
 
 pub type App {
   pub readonly plan: Frozen<Plan>,
   // The index of a piece, or 0 if there are none.
   pub readonly selected: Size = 0,
+  pub readonly carry: Carry? = none,
   pub readonly reordering: Reordering,
   pub readonly pane: Pane = :spreads,
   // The first line that the pane shows, or none while it follows the selected piece.
@@ -35,12 +40,59 @@ pub fn App.new(take issue: Issue, reordering: Reordering = :by_program) -> App {
 
 pub fn App.selected_piece(self) -> read Piece? { @plan.issue.pieces.get(@selected) }
 
-// The table's rows are in reading order.
-pub fn App.select_row(edit self, row: Size) {
-  @selected = @plan.reading_order()[row]
+// While a piece is carried, the screen shows the plan that dropping it would make.
+pub fn App.shown_plan(self) -> Frozen<Plan> {
+  if @carry is some(carry) { carry.move.after } else { @plan }
+}
+
+// The index of the selected piece in the plan that's shown.
+pub fn App.cursor(self) -> Size { @carry?.to else @selected }
+
+// Selects a row of the table, or carries the piece there. The rows are in reading order.
+pub fn App.go_to_row(edit self, row: Size) {
+  if @carry is none { @selected = @plan.reading_order()[row] } else { @carry_to_row(row) }
   @pane_top = none
   @notice = Notice {}
 }
+
+// Returns what would come of moving the selected piece to the row of the one at this index. It's
+// none if either of them is pinned.
+pub fn App.move_to(self, index: Size) -> Move? {
+  if @shown_plan().issue.pieces[index].pin is not none { return none }
+  Move.of(@plan, @selected, index) catch _ { none }  // Only a pin refuses a move.
+}
+
+pub fn App.pick_up(edit self) {
+  if @selected_piece() is none { return }
+  move = @move_to(@selected) else return @warn(Refusal.is_pinned.message())
+  @carry = Carry { to: @selected, move }
+  @notice = Notice {}
+}
+
+// A pinned ad's row can't be taken, so the piece goes on past it. If only pinned rows lie that way,
+// it stops short of them.
+fn App.carry_to_row(edit self, row: Size) {
+  plan = @shown_plan()
+  rows = plan.reading_order()
+  is_downward = plan.first_page(rows[row]) > plan.first_page(@cursor())
+  candidates = if is_downward {
+    rows[row..] + rows[..row].reversed()
+  } else {
+    rows[..row + 1].reversed() + rows[row + 1..]
+  }
+
+  to = candidates.first_where(index => plan.issue.pieces[index].pin is none)
+    else panic("the carried piece isn't pinned")
+  move = @move_to(to) else panic("neither piece is pinned")
+  @carry = Carry { to, move }
+}
+
+pub fn App.drop(edit self) {
+  carry = @carry.take() else return
+  @commit(carry.move.after.issue, carry.to)
+}
+
+pub fn App.put_back(edit self) { (@carry, @pane_top) = (none, none) }
 
 pub fn App.switch_pane(edit self) {
   @pane = if @pane is :spreads { :sheets } else { :spreads }

@@ -1,6 +1,6 @@
 // These drive the app by its keys.
 import ./samples { ad, essay, in_color, poem, promised }
-import ./screens { Screen, down, up }
+import ./screens { Screen, down, end, escape, up }
 
 test "a longer piece reflows the issue around a pin, and flags what that breaks" {
   var screen = Screen.of([essay(3), promised(poem(1), :right_hand), ad(1, pin: 6)])
@@ -62,4 +62,34 @@ test "the keys work in the Hebrew layout" {
   expect screen.pages() == "........"
   screen.press("\u{5d5}/")
   expect screen.pages() == "P......." and screen.session.has_quit()
+}
+
+test "each row says what moving the selected piece there would do" {
+  var screen = Screen.of([in_color(poem(1)), promised(ad(1), :right_hand), essay(2), essay(1)])
+  expect screen.shows("2 Ad ad 1 ✓ ●1B ✗1")
+  expect screen.shows("4 Essay essay 2 ✗1")
+  expect screen.shows("6 Essay essay 1 ✗1")
+}
+
+test "a carried piece shows the move, which isn't made until it's dropped" {
+  var screen = Screen.of([in_color(poem(1)), promised(ad(1), :right_hand)])
+  screen.press("m" + down)
+  expect screen.shows("Costs the same. Breaks 1 promise. Puts color on mono 1B.")
+  expect screen.shows("Poem ◀2 1B!") and screen.pages() == "PA......"
+  screen.press(escape)
+  expect screen.shows("all kept") and screen.pages() == "PA......"
+  screen.press("m" + down + "\r")
+  expect screen.pages() == "AP......" and screen.app.selected_piece() == in_color(poem(1))
+  screen.press("u")
+  expect screen.pages() == "PA......"
+}
+
+test "a carried piece passes over pinned ads, which can't be picked up" {
+  var screen = Screen.of([ad(1, pin: 8), poem(1), ad(1, pin: 2), essay(1)])
+  screen.press("m" + each(down, down + down, end) + "m")
+  expect screen.pages() == "EAP....A"
+  screen.press("m" + up + "m")
+  expect screen.pages() == "PAE....A"
+  screen.press(down + "m")
+  expect screen.shows("A pinned ad never moves.") and screen.app.carry is none
 }

@@ -6,7 +6,7 @@ import ./press { Side }
 import ./promises
 
 pub data Move {
-  after: Plan,
+  after: Frozen<Plan>,
   // The sides that would get color and have none now, whichever piece would bring it.
   newly_color: List<Side>,
   extra_cost: Int,
@@ -35,7 +35,7 @@ pub fn Move.of(plan: Plan, from: Size, to: Size) -> Move {
 
   (old_bill, new_bill) = (Bill.of(plan), Bill.of(after))
   Move {
-    after,
+    after: Frozen.of(after),
     newly_color: new_bill.newly_color(old_bill),
     extra_cost: new_bill.total - old_bill.total,
     newly_broken,

@@ -14,16 +14,24 @@ pub data Picture {
   selected: Size?,
   // The sides that the selected piece is printed on.
   shared_sides: Set<Side>,
+  // The sides that the move being tried would turn to color.
+  newly_color: Set<Side>,
   reordering: Reordering,
 }
 
-pub fn Picture.of(plan: Plan, selected: Size, reordering: Reordering) -> Picture {
+pub fn Picture.of(
+  plan: Plan,
+  selected: Size,
+  reordering: Reordering,
+  newly_color: [Side] = [],
+) -> Picture {
   pages = plan.places.get(selected) else []
   Picture {
     plan,
     bill: Bill.of(plan),
     selected: if pages.is_empty() { none } else { selected },
     shared_sides: Set.of(pages.map(page => plan.side_of(page))),
+    newly_color: Set.of(newly_color),
     reordering,
   }
 }
@@ -70,7 +78,14 @@ fn Picture.margin(self, page: Int) -> List<Run> {
 
 pub fn Picture.side_label(self, side: Side) -> Run {
   width = press.side_name(@bill.is_color.size - 1).size
-  (mark, style) = if @bill.is_color[side] { ("●", styles.color_ink) } else { ("○", styles.muted) }
+  (mark, style) = if @newly_color.has(side) {
+    ("!", styles.alarm)
+  } else if @bill.is_color[side] {
+    ("●", styles.color_ink)
+  } else {
+    ("○", styles.muted)
+  }
+
   Run {
     text: "{press.side_name(side).pad_start(width)}{mark}",
     style: Style { ..style, underline: @shared_sides.has(side) },

@@ -7,6 +7,7 @@ pub const muted = Style { dim: true }
 pub const color_ink = Style { color: :magenta, bold: true }
 pub const good = Style { color: :green }
 pub const warning = Style { color: :yellow, bold: true }
+pub const alarm = Style { ..warning, reverse: true }
 pub const bad = Style { color: :red, bold: true }
 
 // A page in the strip. Neighbors get different shades, so that it's clear where each piece ends.

@@ -3,12 +3,13 @@ import extra/term_ui as ui
 import extra/tui { Run }
 import ./app { App }
 import ./bidi
+import ./moves { Move }
 import ./plan { Plan }
 import ./promises
 import ./styles
 import ./words
 
-type Column = page | title | kind | length | ink | promises
+type Column = page | title | kind | length | ink | promises | move
 
 // With this many columns, the table has room to spell out the promises.
 const wide = 72
@@ -22,6 +23,7 @@ fn heading(column: Column, is_wide: Bool) -> ui.TableColumn {
     :ink => ui.TableColumn { title: "●", width: :fixed(1) }
     :promises if is_wide => ui.TableColumn { title: "Promises" }
     :promises => ui.TableColumn { title: "✓", width: :fixed(1) }
+    :move => ui.TableColumn { title: "Move here", width: :fixed(10) }
   }
 }
 
@@ -31,19 +33,20 @@ pub fn show(edit app: App) {
   }
 
   ui.with_size((columns, _) => {
-    rows = app.plan.reading_order()
-    row = rows.find(app.selected) else panic("every piece has a row")
+    rows = app.shown_plan().reading_order()
+    row = rows.find(app.cursor()) else panic("every piece has a row")
     is_wide = columns >= wide
     headings = Column.all.map(column => heading(column, is_wide))
     chosen = ui.table_list("pieces", headings, rows.size, row, (at, column) => {
-      cell(app, app.plan, rows[at], Column.all[column], is_wide)
+      cell(app, rows[at], Column.all[column], is_wide)
     })
 
-    if chosen != row { app.select_row(chosen) }
+    if chosen != row { app.go_to_row(chosen) }
   })
 }
 
-fn cell(app: App, plan: Plan, index: Size, column: Column, is_wide: Bool) {
+fn cell(app: App, index: Size, column: Column, is_wide: Bool) {
+  plan = app.shown_plan()
   piece = plan.issue.pieces[index]
   match column {
     :page => ui.label("{plan.first_page(index)}", align: :right)
@@ -58,7 +61,33 @@ fn cell(app: App, plan: Plan, index: Size, column: Column, is_wide: Bool) {
       runs = promise_runs(plan, index)
       ui.styled_text(if is_wide { runs } else { copy runs.first_items(1) }, wraps: false)
     }
+    :move if index == app.selected and app.carry is none => {}
+    :move => if app.move_to(index) is some(move) { ui.styled_text(move_runs(move), wraps: false) }
   }
+}
+
+// Sums up a move in ten columns. The lines below the table spell it out once the piece is carried.
+fn move_runs(move: Move) -> List<Run> {
+  var runs = List<Run>()
+  if not move.newly_color.is_empty() {
+    names = words.side_names(move.newly_color)
+    text = if names.size <= 5 { "●{names} " } else { "●×{move.newly_color.size} " }
+    runs.push(Run { text, style: styles.warning })
+  }
+
+  if move.newly_broken > 0 {
+    runs.push(Run { text: "✗{move.newly_broken} ", style: styles.bad })
+  }
+
+  if runs.is_empty() and move.extra_cost > 0 {
+    return [Run { text: "costs more", style: styles.warning }]
+  }
+
+  if runs.is_empty() {
+    return [Run { text: if move.extra_cost < 0 { "saves" } else { "ok" }, style: styles.good }]
+  }
+
+  runs
 }
 
 // Lists a piece's promises. The broken ones come first, so the first run sums them all up.

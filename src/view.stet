@@ -4,6 +4,7 @@ import extra/tui { Run }
 import ./app { App }
 import ./bill { Bill }
 import ./keys
+import ./moves { Move }
 import ./pane_view
 import ./plan { Plan }
 import ./promises
@@ -13,7 +14,7 @@ import ./words
 
 // This runs again after every key, so change the state only inside a handler.
 pub fn show(edit app: App) {
-  summary(app.plan)
+  summary(app.shown_plan())
   ui.row(height: :fill, gap: 1, () => {
     table_view.show(edit app)
     pane_view.show(edit app)
@@ -26,15 +27,32 @@ pub fn show(edit app: App) {
   }
 
   ui.column(height: :fixed(2), () => selected_piece(app))
-  ui.label(
-    app.notice.text,
-    style: if app.notice.is_warning { styles.warning } else { styles.plain },
-  )
-  table_keys(edit app)
+  if app.carry is some(carry) {
+    move_warning(carry.move)
+    carry_keys(edit app)
+  } else {
+    ui.label(
+      app.notice.text,
+      style: if app.notice.is_warning { styles.warning } else { styles.plain },
+    )
+    table_keys(edit app)
+  }
+
   ui.key_help()
 }
 
+fn carry_keys(edit app: App) {
+  if ui.is_pressed(:enter, help: "drop it here")
+      or ui.is_pressed(:char(' '))
+      or keys.is_pressed('m') {
+    app.drop()
+  }
+
+  if ui.is_pressed(:escape, help: "put it back") or keys.is_pressed('q') { app.put_back() }
+}
+
 fn table_keys(edit app: App) {
+  if keys.is_pressed('m', help: "move") or ui.is_pressed(:char(' ')) { app.pick_up() }
   if ui.is_pressed(:char('+')) or ui.is_pressed(:char('=')) { app.lengthen(1) }
   if ui.is_pressed(:char('-')) { app.lengthen(-1) }
   if keys.is_pressed('c', help: "color") { app.toggle_color() }
@@ -69,18 +87,46 @@ fn summary(plan: Plan) {
 
 fn selected_piece(app: App) {
   piece = app.selected_piece() else return
-  pages = app.plan.places[app.selected]
+  plan = app.shown_plan()
+  pages = plan.places[app.cursor()]
   ink = if piece.is_color { "color" } else { "black" }
   pinned = if piece.pin is none { "" } else { "pinned " }
   noun = if pages.size == 1 { "page" } else { "pages" }
-  sides = Set.of(pages.map(page => app.plan.side_of(page))).keys().sorted()
+  sides = Set.of(pages.map(page => plan.side_of(page))).keys().sorted()
   line([
     Run { text: words.title(piece.title, 30, app.reordering), style: styles.strong },
     Run { text: "  {pinned}{ink} {piece.kind.name}, {noun} {words.page_ranges(pages)}" },
     Run { text: ", printed on {words.side_names(sides)}" },
   ])
 
-  line(table_view.promise_runs(app.plan, app.selected))
+  line(table_view.promise_runs(plan, app.cursor()))
+}
+
+// The list of sides comes last, since it can be too long for the line.
+fn move_warning(move: Move) {
+  var runs: List<Run> = [
+    Run { text: "Moving ↑↓", style: styles.alarm },
+    Run { text: " {words.cost_change(move.extra_cost)} " },
+  ]
+  if move.newly_broken > 0 {
+    runs.push(Run {
+      text: "Breaks {move.newly_broken.with_noun("promise", "promises")}. ",
+      style: styles.bad,
+    })
+  }
+
+  runs.push(
+    if move.newly_color.is_empty() {
+      Run { text: "No new color side.", style: styles.good }
+    } else {
+      Run {
+        text: "Puts color on mono {words.side_names(move.newly_color)}.",
+        style: styles.warning,
+      }
+    }
+  )
+
+  line(runs)
 }
 
 fn line(take runs: List<Run>) { ui.styled_text(runs, wraps: false) }
