@@ -1,6 +1,7 @@
 // The state of the interface, and what the editor can do to it. Nothing here knows about the
 // screen.
 import ./bill { Bill }
+import ./forms { Invalid, PieceForm }
 import ./issue { Issue, Refusal }
 import ./moves { Move }
 import ./piece { Pages, Piece }
@@ -26,6 +27,8 @@ pub type App {
   pub readonly pane: Pane = :spreads,
   // The first line that the pane shows, or none while it follows the selected piece.
   pub pane_top: Size? = none,
+  pub form: PieceForm? = none,
+  pub readonly form_error: Text = "",
   pub notice: Notice = Notice {},
   // Why the plan on the screen isn't in its file, if it isn't.
   pub save_error: Text? = none,
@@ -196,4 +199,35 @@ pub fn App.delete_selected(edit self) {
   issue.remove(@selected)
   @commit(issue, if neighbor > @selected { neighbor - 1 } else { neighbor })
   @notice.text = "Deleted; u brings it back. {@notice.text}"
+}
+
+pub fn App.start_adding(edit self) { @form = PieceForm.blank() }
+
+pub fn App.start_editing(edit self) { @form = PieceForm.of(@selected_piece() else return) }
+
+pub fn App.close_form(edit self) { (@form, @form_error) = (none, "") }
+
+// A form that's refused stays open, to be corrected.
+pub fn App.submit_form(edit self) {
+  form = @form else return
+  {
+    if form.is_new { @add(form.piece()) } else { @replace_selected(form.piece()) }
+  } catch e {
+    @form_error = match e {
+      Invalid(invalid) => invalid.message
+      Refusal(refusal) => refusal.message()
+    }
+
+    return
+  }
+
+  @close_form()
+}
+
+// A new piece goes after the selected one.
+fn App.add(edit self, take piece: Piece) {
+  index = if @selected_piece() is none { 0 } else { @plan.next_flowing(@selected) }
+  var issue = @plan.issue
+  issue.insert(index, piece)
+  @commit(issue, index)
 }

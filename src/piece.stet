@@ -35,6 +35,11 @@ pub fn Promise.label(self) -> Text {
   }
 }
 
+// The form has one field for each kind of page number, so it would lose a second.
+pub type Promises = List<Promise>
+  where it.count(promise => promise is :on_page(_)) <= 1
+      and it.count(promise => promise is :by_page(_)) <= 1, "has two promises of one kind"
+
 pub data Piece {
   title: Text,
   kind: Kind,
@@ -42,7 +47,7 @@ pub data Piece {
   is_color: Bool = false,
   // The page that a pinned advertisement starts on. Other pieces flow around it.
   pin: Pages? = none,
-  promises: List<Promise> = [],
+  promises: Promises = [],
 }
 
 pub fn Piece.is_double_page(self) -> Bool { @length == 2 }

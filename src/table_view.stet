@@ -29,7 +29,7 @@ fn heading(column: Column, is_wide: Bool) -> ui.TableColumn {
 
 pub fn show(edit app: App) {
   if app.selected_piece() is none {
-    return ui.text("This issue has no pieces yet.", width: :fill)
+    return ui.text("This issue has no pieces yet. Press a to add one.", width: :fill)
   }
 
   ui.with_size((columns, _) => {

@@ -7,7 +7,11 @@ import ./words { Reordering }
 
 pub fn show(name: Str, edit editor: Editor, reordering: Reordering) {
   ui.control(name, width: :fill, height: :fixed(1), has_focus => {
-    ui.on_event(event => editor.handle_event(as_seen(event, editor.text())))
+    // The editor would take Up and Down for its history, but they're for going between fields.
+    ui.on_event(event => {
+      event is not :key(:up | :down, _) and editor.handle_event(as_seen(event, editor.text()))
+    })
+
     ui.with_size((columns, _) => draw(editor, columns, has_focus, reordering))
   })
 }

@@ -3,6 +3,7 @@ import extra/term_ui as ui
 import extra/tui { Run }
 import ./app { App }
 import ./bill { Bill }
+import ./form_view
 import ./keys
 import ./moves { Move }
 import ./pane_view
@@ -39,6 +40,7 @@ pub fn show(edit app: App) {
   }
 
   ui.key_help()
+  form_view.show(edit app)
 }
 
 fn carry_keys(edit app: App) {
@@ -52,6 +54,8 @@ fn carry_keys(edit app: App) {
 }
 
 fn table_keys(edit app: App) {
+  if keys.is_pressed('a', help: "add") { app.start_adding() }
+  if keys.is_pressed('e', help: "edit") or ui.is_pressed(:enter) { app.start_editing() }
   if keys.is_pressed('m', help: "move") or ui.is_pressed(:char(' ')) { app.pick_up() }
   if ui.is_pressed(:char('+')) or ui.is_pressed(:char('=')) { app.lengthen(1) }
   if ui.is_pressed(:char('-')) { app.lengthen(-1) }

@@ -1,0 +1,82 @@
+// What the editor has typed into a form, and how that becomes a piece.
+import unicode
+import extra/tui { Editor }
+import ./piece { Kind, Pages, Piece, Promise, max_pages }
+
+pub data Invalid { message: Text }
+
+// The promises that have no page number.
+const plain_promises: List<Promise> = [
+  :right_hand,
+  :left_hand,
+  :center_spread,
+  :back_cover,
+  :faces_editorial,
+  :uninterrupted,
+]
+
+pub data Tick { promise: Promise, is_on: Bool }
+
+pub data PieceForm {
+  is_new: Bool,
+  title: Editor,
+  // A position in `Kind.all`.
+  kind: Size,
+  length: Text,
+  is_color: Bool,
+  pin: Text,
+  ticks: List<Tick>,
+  on_page: Text = "",
+  by_page: Text = "",
+}
+
+pub fn PieceForm.blank() -> PieceForm {
+  PieceForm {
+    ..PieceForm.of(Piece { title: "", kind: :essay, length: 1 }),
+    is_new: true,
+    length: "",
+  }
+}
+
+pub fn PieceForm.of(piece: Piece) -> PieceForm {
+  var form = PieceForm {
+    is_new: false,
+    title: Editor.with_text(piece.title, []),
+    kind: Int(piece.kind),
+    length: "{piece.length}",
+    is_color: piece.is_color,
+    pin: if piece.pin is some(page) { "{page}" } else { "" },
+    ticks: plain_promises.map(promise => Tick { promise, is_on: piece.promises.has(promise) }),
+  }
+
+  for promise in piece.promises {
+    if promise is :on_page(page) { form.on_page = "{page}" }
+    if promise is :by_page(page) { form.by_page = "{page}" }
+  }
+
+  form
+}
+
+pub fn PieceForm.piece(self) -> Piece {
+  title = unicode.words(@title.text()).join(" ")
+  if title.is_empty() { fail Invalid { message: "Give it a title." } }
+
+  var promises = @ticks.filter(tick => tick.is_on).map(tick => tick.promise)
+  if read_pages(@on_page, "\"Starts on page\"") is some(page) { promises.push(:on_page(page)) }
+  if read_pages(@by_page, "\"Starts by page\"") is some(page) { promises.push(:by_page(page)) }
+  Piece {
+    title,
+    kind: Kind.all[@kind],
+    length: read_pages(@length, "The length") else 1,
+    is_color: @is_color,
+    pin: read_pages(@pin, "The pin"),
+    promises,
+  }
+}
+
+// Returns none for a field that's left blank.
+fn read_pages(text: Str, field: Str) -> Pages? {
+  if text.is_blank() { return none }
+  if text.trim().to_int() is some(number) and Pages.of(number) is some(pages) { return pages }
+  fail Invalid { message: "{field} has to be a number from 1 to {max_pages.with_commas()}." }
+}

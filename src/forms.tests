@@ -1,0 +1,52 @@
+// These fill in the forms by their keys.
+import ./samples { ad, essay, poem }
+import ./screens { Screen, down, escape, right }
+
+const backspace = "\x7f"
+
+test "every field of a new piece can be filled in" {
+  var screen = Screen.of([])
+  keys = "a Bank  quest \t{right}{right}\t2\t \t4\t \t\t\t\t \t\t4\t10\r"
+  screen.press(keys.replace("\t", each("\t", down)))
+  expect screen.app.form is none and screen.pages() == "...BB..."
+  expect screen.app.selected_piece() == Piece {
+    title: "Bank quest",
+    kind: :ad,
+    length: 2,
+    is_color: true,
+    pin: 4,
+    promises: [:right_hand, :faces_editorial, :on_page(4), :by_page(10)],
+  }
+}
+
+test "a new piece goes after the selected one, even if that's pinned" {
+  var screen = Screen.of([ad(1, pin: 2), essay(1), poem(1)])
+  screen.press(down + "aNew\r")
+  expect screen.pages() == "EANP...."
+  screen.press("aLater\r")
+  expect screen.pages() == "EANLP..."
+}
+
+test "a form that's refused stays open and says why, and Esc changes nothing" {
+  var screen = Screen.of([ad(1, pin: 2)])
+  screen.press("a\r")
+  expect screen.shows("Give it a title.")
+  screen.press("New{down}{right}{right}{down}{each("0", "10000", "x", "-1", "1.5")}\r")
+  expect screen.shows("The length has to be a number from 1 to 9,999.")
+  screen.press(backspace.repeat(5) + "{down}{down}2\r")
+  expect screen.shows("Another ad is pinned to page 2.")
+  screen.press(escape)
+  expect screen.app.form is none and screen.pages() == ".A......"
+}
+
+test "the editor can pin an ad to another page herself" {
+  var screen = Screen.of([ad(1, pin: 2)])
+  screen.press("\r\t\t\t\t{backspace}7\r")
+  expect screen.pages() == "......A."
+}
+
+test "a piece goes through its form unchanged" (piece: Piece) {
+  back = PieceForm.of(Piece { ..piece, title: "A title" }).piece()
+  expect Piece { ..back, title: piece.title, promises: piece.promises } == piece
+  expect Set.of(back.promises) == Set.of(piece.promises) and back.title == "A title"
+}
