@@ -1,7 +1,7 @@
 // The state of the interface, and what the editor can do to it. Nothing here knows about the
 // screen.
 import ./bill { Bill }
-import ./forms { Invalid, PieceForm }
+import ./forms { Form, Invalid, PieceForm, PressForm }
 import ./issue { Issue, Refusal }
 import ./moves { Move }
 import ./piece { Pages, Piece }
@@ -27,7 +27,7 @@ pub type App {
   pub readonly pane: Pane = :spreads,
   // The first line that the pane shows, or none while it follows the selected piece.
   pub pane_top: Size? = none,
-  pub form: PieceForm? = none,
+  pub form: Form? = none,
   pub readonly form_error: Text = "",
   pub notice: Notice = Notice {},
   // Why the plan on the screen isn't in its file, if it isn't.
@@ -201,18 +201,17 @@ pub fn App.delete_selected(edit self) {
   @notice.text = "Deleted; u brings it back. {@notice.text}"
 }
 
-pub fn App.start_adding(edit self) { @form = PieceForm.blank() }
+pub fn App.start_adding(edit self) { @form = :new_piece(PieceForm.blank()) }
 
-pub fn App.start_editing(edit self) { @form = PieceForm.of(@selected_piece() else return) }
+pub fn App.start_editing(edit self) { @form = :piece(PieceForm.of(@selected_piece() else return)) }
+
+pub fn App.start_press_setup(edit self) { @form = :press(PressForm.of(@plan.issue.press)) }
 
 pub fn App.close_form(edit self) { (@form, @form_error) = (none, "") }
 
 // A form that's refused stays open, to be corrected.
 pub fn App.submit_form(edit self) {
-  form = @form else return
-  {
-    if form.is_new { @add(form.piece()) } else { @replace_selected(form.piece()) }
-  } catch e {
+  @apply(@form else return) catch e {
     @form_error = match e {
       Invalid(invalid) => invalid.message
       Refusal(refusal) => refusal.message()
@@ -222,6 +221,18 @@ pub fn App.submit_form(edit self) {
   }
 
   @close_form()
+}
+
+fn App.apply(edit self, form: Form) {
+  match form {
+    :new_piece(fields) => @add(fields.piece())
+    :piece(fields) => @replace_selected(fields.piece())
+    :press(fields) => {
+      var issue = @plan.issue
+      issue.press = fields.press()
+      @commit(issue, @selected)
+    }
+  }
 }
 
 // A new piece goes after the selected one.

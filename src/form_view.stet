@@ -1,8 +1,9 @@
 // The dialogs in which the editor types.
 import extra/term_ui as ui
 import ./app { App }
-import ./forms { PieceForm }
+import ./forms { PieceForm, PressForm, section_sizes }
 import ./piece { Kind }
+import ./press { Binding }
 import ./styles
 import ./title_input
 import ./words { Reordering }
@@ -22,16 +23,21 @@ pub fn show(edit app: App) {
   })
 
   edit form = app.form else return
-  ui.dialog(
-    "piece",
-    if form.is_new { "Add a piece" } else { "Edit the piece" },
-    width: :fixed(68),
-    () => {
-      piece_fields(edit form, app.reordering)
-      ui.label(app.form_error, style: styles.bad)
-      ui.label("↑↓ field  ←→ choose  Space tick  Enter done  Esc cancel", style: styles.muted)
-    },
-  )
+  title = match form {
+    :new_piece(_) => "Add a piece"
+    :piece(_) => "Edit the piece"
+    :press(_) => "Printing"
+  }
+
+  ui.dialog("form", title, width: :fixed(68), () => {
+    match edit form {
+      :new_piece(fields) | :piece(fields) => piece_fields(edit fields, app.reordering)
+      :press(fields) => press_fields(edit fields)
+    }
+
+    ui.label(app.form_error, style: styles.bad)
+    ui.label("↑↓ field  ←→ choose  Space tick  Enter done  Esc cancel", style: styles.muted)
+  })
 }
 
 fn piece_fields(edit form: PieceForm, reordering: Reordering) {
@@ -52,6 +58,22 @@ fn piece_fields(edit form: PieceForm, reordering: Reordering) {
 
   number_field("Starts on page", edit form.on_page, "any")
   number_field("Starts by page", edit form.by_page, "any")
+}
+
+fn press_fields(edit form: PressForm) {
+  sizes = section_sizes.map(size => "{size}")
+  field(
+    "Section pages",
+    "size",
+    () => ui.tabs("size", sizes.map(size => size[..]), edit form.section_size),
+  )
+  field(
+    "Binding",
+    "binding",
+    () => ui.tabs("binding", Binding.all.map(binding => binding.name), edit form.binding),
+  )
+  number_field("₪ a mono side", edit form.mono_price)
+  number_field("₪ a color side", edit form.color_price)
 }
 
 fn number_field(label: Str, edit value: Text, placeholder: Str = "") {

@@ -1,7 +1,10 @@
-// What the editor has typed into a form, and how that becomes a piece.
+// What the editor has typed into a form, and how that becomes a piece or a press.
 import unicode
 import extra/tui { Editor }
 import ./piece { Kind, Pages, Piece, Promise, max_pages }
+import ./press { Binding, Press, Price, SectionSize }
+
+pub type Form = new_piece(PieceForm) | piece(PieceForm) | press(PressForm)
 
 pub data Invalid { message: Text }
 
@@ -18,7 +21,6 @@ const plain_promises: List<Promise> = [
 pub data Tick { promise: Promise, is_on: Bool }
 
 pub data PieceForm {
-  is_new: Bool,
   title: Editor,
   // A position in `Kind.all`.
   kind: Size,
@@ -31,16 +33,11 @@ pub data PieceForm {
 }
 
 pub fn PieceForm.blank() -> PieceForm {
-  PieceForm {
-    ..PieceForm.of(Piece { title: "", kind: :essay, length: 1 }),
-    is_new: true,
-    length: "",
-  }
+  PieceForm { ..PieceForm.of(Piece { title: "", kind: :essay, length: 1 }), length: "" }
 }
 
 pub fn PieceForm.of(piece: Piece) -> PieceForm {
   var form = PieceForm {
-    is_new: false,
     title: Editor.with_text(piece.title, []),
     kind: Int(piece.kind),
     length: "{piece.length}",
@@ -79,4 +76,32 @@ fn read_pages(text: Str, field: Str) -> Pages? {
   if text.is_blank() { return none }
   if text.trim().to_int() is some(number) and Pages.of(number) is some(pages) { return pages }
   fail Invalid { message: "{field} has to be a number from 1 to {max_pages.with_commas()}." }
+}
+
+pub const section_sizes: List<SectionSize> = [4, 8, 16, 32]
+
+// The first two are positions in `section_sizes` and `Binding.all`.
+pub data PressForm { section_size: Size, binding: Size, mono_price: Text, color_price: Text }
+
+pub fn PressForm.of(press: Press) -> PressForm {
+  PressForm {
+    section_size: section_sizes.find(press.section_size) else panic("every size is listed"),
+    binding: Int(press.binding),
+    mono_price: "{press.mono_price}",
+    color_price: "{press.color_price}",
+  }
+}
+
+pub fn PressForm.press(self) -> Press {
+  Press {
+    section_size: section_sizes[@section_size],
+    binding: Binding.all[@binding],
+    mono_price: read_price(@mono_price),
+    color_price: read_price(@color_price),
+  }
+}
+
+fn read_price(text: Str) -> Price {
+  if text.trim().to_int() is some(number) and Price.of(number) is some(price) { return price }
+  fail Invalid { message: "A price is whole shekels, in at most nine digits." }
 }

@@ -50,3 +50,17 @@ test "a piece goes through its form unchanged" (piece: Piece) {
   expect Piece { ..back, title: piece.title, promises: piece.promises } == piece
   expect Set.of(back.promises) == Set.of(piece.promises) and back.title == "A title"
 }
+
+test "the printing form changes the sections and the prices, and can be undone" {
+  var screen = Screen.of([essay(9)])
+  screen.press("s{right}{right}{down}{right}{down}0{down}x\r")
+  expect screen.shows("A price is whole shekels")
+  screen.press("{backspace}\r")
+  expect screen.shows("32 pages (1×32 glued) 23 unfilled ● 0 of 2 sides ₪8,000")
+  screen.press("u")
+  expect screen.shows("16 pages (2×8 stitched)")
+}
+
+test "a press goes through its form unchanged" (press: Press) {
+  expect PressForm.of(press).press() == press
+}

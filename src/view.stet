@@ -62,6 +62,7 @@ fn table_keys(edit app: App) {
   if keys.is_pressed('c', help: "color") { app.toggle_color() }
   if keys.is_pressed('p', help: "pin") { app.toggle_pin() }
   if keys.is_pressed('d') or ui.is_pressed(:delete) { app.delete_selected() }
+  if keys.is_pressed('s') { app.start_press_setup() }
   if keys.is_pressed('u', help: "undo") { app.undo() }
   if keys.is_pressed('r') { app.redo() }
   if keys.is_pressed('q', help: "quit") { ui.quit() }
