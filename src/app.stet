@@ -6,6 +6,7 @@ import ./issue { Issue, Refusal }
 import ./moves { Move }
 import ./piece { Pages, Piece }
 import ./plan { Plan }
+import ./promises
 import ./words { Reordering }
 
 pub type Pane = spreads | sheets
@@ -32,6 +33,8 @@ pub type App {
   pub notice: Notice = Notice {},
   // Why the plan on the screen isn't in its file, if it isn't.
   pub save_error: Text? = none,
+  // The view sets this, and main writes the page list and clears it.
+  pub wants_export: Bool = false,
   past: List<Version> = [],
   future: List<Version> = [],
 }
@@ -241,4 +244,11 @@ fn App.add(edit self, take piece: Piece) {
   var issue = @plan.issue
   issue.insert(index, piece)
   @commit(issue, index)
+}
+
+// The list is written even if the issue isn't ready, so this says what's still wrong with it.
+pub fn App.note_export(edit self, file_name: Str) {
+  (unfilled, broken) = (@plan.unfilled_count(), promises.broken_count(@plan))
+  faults = "{unfilled.with_noun("unfilled page", "unfilled pages")} and {broken.with_noun("broken promise", "broken promises")}"
+  @notice = Notice { text: "Wrote {file_name}, with {faults}.", is_warning: unfilled + broken > 0 }
 }

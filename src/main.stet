@@ -10,6 +10,7 @@ import terminal
 import extra/term_ui as ui
 import ./app { App }
 import ./issue { Issue }
+import ./page_list
 import ./plan_file { BadPiece, PlanFile }
 import ./view
 
@@ -44,6 +45,18 @@ fn autosave(folder: Path, edit state: State) {
   }
 }
 
+fn export(folder: Path, edit app: App) {
+  app.wants_export = false
+  {
+    io.make_folders(folder)
+    io.save("{folder}/pages.csv", page_list.to_csv(app.plan))
+  } catch e {
+    return app.warn("NOT EXPORTED: {e.unquoted()}")
+  }
+
+  app.note_export("pages.csv")
+}
+
 // Keeps a plan that couldn't be saved: beside plan.json if it can, or else on standard output.
 fn rescue(folder: Path, issue: Issue, reason: io.Error) -> u8 {
   name = "unsaved-{Clock.now().ms()}.json"
@@ -64,6 +77,7 @@ fn run_on_screen(folder: Path, edit state: State) -> ui.Ending {
     ended = ui.run(edit state, (edit draft, edit provider) => with ui.View = edit provider {
       autosave(folder, edit draft)
       view.show(edit draft.app)
+      if draft.app.wants_export { export(folder, edit draft.app) }
     })
 
     if reorders { Stdout.write(resume_reordering) }

@@ -2,7 +2,7 @@
 import sockets { FakeSignals }
 import system { FakeDisk, FakeEnv, FakeLog, FakeStdin, FakeStdout }
 import unix { FakeTerminal }
-import ./samples { essay, issue_of }
+import ./samples { essay, issue_of, plan_of }
 
 with Env = FakeEnv { vars: Map(), arguments: ["spring"] },
   Fs, Disk, FileInfo, FileControl = FakeDisk.new(),
@@ -67,4 +67,22 @@ test "a plan that can't be saved says so, and is printed at the end" {
   Stdin.after(9s, "q")
   expect main() == 1 and saved_length() == 3
   expect Stdout.out.contains("NOT SAVED") and Stdout.out.contains(`"length": 4`)
+}
+
+test "x exports the plan as it is at that moment" {
+  start_with_an_essay()
+  Stdin.after(1s, "+x+")
+  Stdin.after(2s, "q")
+  expect main() == 0
+  expect io.read_text("spring/pages.csv") == page_list.to_csv(plan_of([essay(4)]))
+}
+
+test "an export says what's still wrong with the issue, or that it failed" {
+  var app = App.new(issue_of([essay(7)]))
+  run_as_written()
+  export("spring", edit app)
+  expect app.notice.text == "Wrote pages.csv, with 1 unfilled page and 0 broken promises."
+  Fs.free_bytes = 0
+  export("spring", edit app)
+  expect app.notice.text.starts_with("NOT EXPORTED")
 }

@@ -65,6 +65,7 @@ fn table_keys(edit app: App) {
   if keys.is_pressed('s') { app.start_press_setup() }
   if keys.is_pressed('u', help: "undo") { app.undo() }
   if keys.is_pressed('r') { app.redo() }
+  if keys.is_pressed('x', help: "export") { app.wants_export = true }
   if keys.is_pressed('q', help: "quit") { ui.quit() }
 }
 

@@ -1,0 +1,37 @@
+import ./piece { Piece }
+import ./press { Press }
+import ./samples { Sketch, ad, essay, in_color, plan_from, plan_of }
+
+test "the list has every page, filled or not" {
+  plan = plan_of([Piece { ..essay(3), title: "Jaffa, \"1948\"" }, in_color(ad(1, pin: 2))])
+  expect to_csv(plan).starts_with("\u{feff}")
+  expect to_csv(plan).lines() == [
+    "Page,Hand,Sheet,Side,Side ink,Kind,Piece page,Piece length,Page ink,Title",
+    `1,left,1,A,mono,essay,1,3,mono,"Jaffa, ""1948"""`,
+    "2,right,1,B,color,ad,1,1,color,Ad",
+    `3,left,1,B,color,essay,2,3,mono,"Jaffa, ""1948"""`,
+    `4,right,1,A,mono,essay,3,3,mono,"Jaffa, ""1948"""`,
+    "5,left,1,A,mono,unfilled,,,,",
+    "6,right,1,B,color,unfilled,,,,",
+    "7,left,1,B,color,unfilled,,,,",
+    "8,right,1,A,mono,unfilled,,,,",
+  ]
+}
+
+test "a title can't run as a formula" {
+  expect to_csv(plan_of([Piece { ..essay(1), title: "=1+1" }])).contains("'=1+1")
+}
+
+test "a printer who adds up the list gets our bill" (sketches: List<Sketch>, setup: Press) {
+  plan = plan_from(sketches, setup)
+  rows = csv.rows(to_csv(plan), ',')[1..].group_by(row => "{row[2]}{row[3]}")
+  var total = 0
+  for _, pages in rows {
+    has_color = pages.any(row => row[8] == "color")
+    expect pages.size == setup.section_size / 2
+    expect pages.all(row => (row[4] == "color") == has_color)
+    total += if has_color { setup.color_price } else { setup.mono_price }
+  }
+
+  expect total == Bill.of(plan).total
+}
