@@ -30,6 +30,7 @@ pub type App {
   pub pane_top: Size? = none,
   pub form: Form? = none,
   pub readonly form_error: Text = "",
+  pub shows_help: Bool = false,
   pub notice: Notice = Notice {},
   // Why the plan on the screen isn't in its file, if it isn't.
   pub save_error: Text? = none,

@@ -4,6 +4,7 @@ import extra/tui { Run }
 import ./app { App }
 import ./bill { Bill }
 import ./form_view
+import ./help_view
 import ./keys
 import ./moves { Move }
 import ./pane_view
@@ -41,6 +42,14 @@ pub fn show(edit app: App) {
 
   ui.key_help()
   form_view.show(edit app)
+  help_view.show(edit app)
+
+  // Ctrl-Z undoes. Suspending would leave the shell with its Hebrew reordering turned off.
+  ui.intercept_keys(event => {
+    if event is not :key(:char('z'), :ctrl) { return false }
+    if app.carry is none and app.form is none and not app.shows_help { app.undo() }
+    true
+  })
 }
 
 fn carry_keys(edit app: App) {
@@ -66,6 +75,7 @@ fn table_keys(edit app: App) {
   if keys.is_pressed('u', help: "undo") { app.undo() }
   if keys.is_pressed('r') { app.redo() }
   if keys.is_pressed('x', help: "export") { app.wants_export = true }
+  if ui.is_pressed(:char('?'), help: "help") { app.shows_help = true }
   if keys.is_pressed('q', help: "quit") { ui.quit() }
 }
 

@@ -1,6 +1,7 @@
 import ./piece { Piece }
-import ./samples { ad, essay, in_color, poem, promised }
-import ./screens { Screen, down, left, right }
+import ./press { Press }
+import ./samples { Sketch, ad, essay, in_color, plan_from, poem, promised }
+import ./screens { Screen, down, escape, left, right }
 
 test "the top line sums up the issue" {
   var screen = Screen.of([in_color(poem(1)), promised(essay(8), :left_hand)])
@@ -38,4 +39,27 @@ test "Tab switches between the spreads and the sheets" {
   expect screen.shows("1A● color ₪1,000") and not screen.shows("Spreads")
   screen.press("\t")
   expect screen.shows("Spreads")
+}
+
+test "? lists the keys, which do nothing until it's closed" {
+  var screen = Screen.of([poem(1)])
+  screen.press("?d")
+  expect screen.shows("pin or unpin an ad") and screen.pages() == "P......."
+  screen.press(escape + "d")
+  expect screen.pages() == "........"
+}
+
+test "Ctrl-Z undoes, but not from under a form" {
+  var screen = Screen.of([])
+  screen.press("aNew\re\x1a\r")
+  expect screen.pages() == "N......."
+  screen.press("\x1a")
+  expect screen.pages() == "........"
+}
+
+test "a screen of any size can be drawn" (columns: u8, rows: u8, sketches: List<Sketch>) {
+  var screen = Screen.of(plan_from(sketches, Press {}).issue.pieces, (Int(columns), Int(rows)))
+  for keys in [down, "m" + down + escape, "\t" + left, "?", escape + "a\u{5d0}", escape + "s"] {
+    screen.press(keys)
+  }
 }
