@@ -1,5 +1,6 @@
 // These drive the app by its keys.
-import ./samples { ad, essay, in_color, poem, promised }
+import ./press { Press }
+import ./samples { Sketch, ad, essay, in_color, plan_from, poem, promised }
 import ./screens { Screen, down, end, escape, up }
 
 test "a longer piece reflows the issue around a pin, and flags what that breaks" {
@@ -92,4 +93,43 @@ test "a carried piece passes over pinned ads, which can't be picked up" {
   expect screen.pages() == "PAE....A"
   screen.press(down + "m")
   expect screen.shows("A pinned ad never moves.") and screen.app.carry is none
+}
+
+table Step | keys: Str {
+  go_up    | "\x1b[A"
+  go_down  | "\x1b[B"
+  go_home  | "\x1b[H"
+  go_end   | "\x1b[F"
+  carry    | "m"
+  cancel   | "\x1b"
+  longer   | "+"
+  shorter  | "-"
+  color    | "c"
+  pin      | "p"
+  delete   | "d"
+}
+
+test "no edit to one piece moves another that's pinned, and all of them can be undone" (
+  sketches: List<Sketch>,
+  steps: List<Step>,
+) {
+  var screen = Screen.of(plan_from(sketches.first_items(12), Press {}).issue.pieces)
+  start = screen.app.plan
+  for step in steps.first_items(30) {
+    (before, selected) = (screen.app.plan, screen.app.selected)
+    screen.press(step.keys)
+    for index, piece in before.issue.pieces {
+      if index == selected or piece.pin is none { continue }
+      for page in before.places[index] {
+        expect screen.app.plan.piece_on(page) == piece
+          and screen.app.shown_plan().piece_on(page) == piece
+      }
+    }
+
+    expect screen.app.selected < max(screen.app.plan.places.size, 1)
+  }
+
+  screen.press(escape)
+  screen.press("u".repeat(screen.app.past.size))
+  expect screen.app.plan.issue == start.issue
 }

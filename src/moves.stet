@@ -16,10 +16,22 @@ pub data Move {
 
 // Fails if the piece is pinned.
 pub fn Move.of(plan: Plan, from: Size, to: Size) -> Move {
+  require from < plan.places.size and to < plan.places.size
+
+  claim fails == (plan.issue.pieces[from].pin is not none)
   claim if succeeds {
     every side: Side {
       result.newly_color.has(side)
         == (carries_color(result.after, side) and not carries_color(plan, side))
+    }
+  }
+
+  // Every pinned ad has the very pages that it had.
+  claim if succeeds {
+    result.after.places.size == plan.places.size and every index in 0..plan.places.size {
+      if result.after.issue.pieces[index].pin is not none {
+        result.after.places[index] == plan.places[index_before_move(index, from, to)]
+      }
     }
   }
 

@@ -1,0 +1,93 @@
+#!/usr/bin/env python3
+"""Types into the built program, $PROGRAM, on a pseudo-terminal, and checks what it writes."""
+import csv
+import fcntl
+import json
+import os
+import pty
+import select
+import struct
+import subprocess
+import termios
+import time
+
+
+class Window:
+    def __init__(self, folder):
+        self.keyboard, terminal = pty.openpty()
+        fcntl.ioctl(terminal, termios.TIOCSWINSZ, struct.pack("4H", 40, 120, 0, 0))
+        self.program = subprocess.Popen(
+            [os.environ["PROGRAM"], folder], stdin=terminal, stdout=terminal
+        )
+        os.close(terminal)
+        self.press("", "unfilled")
+
+    def read(self):
+        assert select.select([self.keyboard], [], [], 60)[0], "the program went quiet"
+        return os.read(self.keyboard, 1 << 16)
+
+    def press(self, keys, expected):
+        started = time.monotonic()
+        os.write(self.keyboard, keys.encode())
+        output = b""
+        while expected.encode() not in output:
+            output += self.read()
+        print(f"{time.monotonic() - started:.3f} s for {keys!r}")
+
+    def quit(self):
+        os.write(self.keyboard, b"q")
+        try:
+            while self.read():
+                pass
+        except OSError:
+            pass  # On Linux, this is how a read says that the program has closed the terminal.
+        assert self.program.wait() == 0
+
+
+def page_list(folder):
+    with open(f"{folder}/pages.csv", encoding="utf-8-sig", newline="") as file:
+        return list(csv.DictReader(file))
+
+
+def a_new_issue_is_entered_reopened_and_exported():
+    title = "\u05d2\u05e9\u05dd"
+    window = Window("spring")
+    window.press(f"a{title}\t\t2\t \r", "1B")
+    window.quit()
+
+    window = Window("spring")
+    window.press("x", "Wrote")
+    window.quit()
+    rows = page_list("spring")
+    assert [row["Title"] for row in rows] == ["", title, title] + [""] * 13, rows
+    assert [row["Side ink"] for row in rows[:4]] == ["mono", "color", "color", "mono"], rows
+
+
+def a_huge_issue_can_be_edited():
+    """It has the longest piece and the highest pin that are allowed, and 2,000 other pieces."""
+    pieces = [
+        {"title": f"Piece {n}", "kind": "essay", "length": n % 5 + 1, "is_color": n % 97 == 0}
+        for n in range(2000)
+    ]
+    pieces += [
+        {"title": "Longest", "kind": "essay", "length": 9999},
+        {"title": "Last pin", "kind": "ad", "length": 9999, "pin": 9999},
+    ]
+    os.mkdir("huge")
+    with open("huge/plan.json", "w") as file:
+        json.dump({"press": {"section_size": 32}, "pieces": pieces}, file)
+
+    window = Window("huge")
+    window.press("m", "Moving")
+    window.press("\x1b[B\r", "export")
+    window.press("\t", "mono")
+    window.press("x", "Wrote")
+    window.quit()
+    rows = page_list("huge")
+    assert len(rows) % 32 == 0 and rows[1]["Title"] == "Piece 1"
+    assert [row["Title"] for row in rows[9997:9999]] == ["Longest", "Last pin"]
+    assert sum(row["Title"] == "Longest" for row in rows) == 9999
+
+
+a_new_issue_is_entered_reopened_and_exported()
+a_huge_issue_can_be_edited()
