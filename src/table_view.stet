@@ -14,12 +14,13 @@ type Column = page | title | kind | length | ink | promises | move
 // With this many columns, the table has room to spell out the promises.
 const wide = 72
 
-fn heading(column: Column, is_wide: Bool) -> ui.TableColumn {
+// `digits` is how many the last page's number has.
+fn heading(column: Column, digits: Size, is_wide: Bool) -> ui.TableColumn {
   match column {
-    :page => ui.TableColumn { title: "Page", width: :fixed(4), align: :right }
+    :page => ui.TableColumn { title: "Page", width: :fixed(max(digits, 4)), align: :right }
     :title => ui.TableColumn { title: "Title" }
     :kind => ui.TableColumn { title: "Kind", width: :fixed(5) }
-    :length => ui.TableColumn { title: "Len", width: :fixed(3), align: :right }
+    :length => ui.TableColumn { title: "Len", width: :fixed(max(digits, 3)), align: :right }
     :ink => ui.TableColumn { title: "●", width: :fixed(1) }
     :promises if is_wide => ui.TableColumn { title: "Promises" }
     :promises => ui.TableColumn { title: "✓", width: :fixed(1) }
@@ -36,7 +37,8 @@ pub fn show(edit app: App) {
     rows = app.shown_plan().reading_order()
     row = rows.find(app.cursor()) else panic("every piece has a row")
     is_wide = columns >= wide
-    headings = Column.all.map(column => heading(column, is_wide))
+    digits = "{app.shown_plan().page_count()}".size
+    headings = Column.all.map(column => heading(column, digits, is_wide))
     chosen = ui.table_list("pieces", headings, rows.size, row, (at, column) => {
       cell(app, rows[at], Column.all[column], is_wide)
     })

@@ -63,3 +63,8 @@ test "a screen of any size can be drawn" (columns: u8, rows: u8, sketches: List<
     screen.press(keys)
   }
 }
+
+test "the longest numbers aren't cut off" {
+  var screen = Screen.of([essay(9999), poem(1)])
+  expect screen.shows("1 Essay essay 9999") and screen.shows("10000 Poem")
+}
