@@ -14,3 +14,37 @@
 5. A sheet side with any color on it is charged as color, and no other side is.
 6. Before I make a move, I'm told if it would put color on a monochrome side. After any edit, every broken promise is flagged.
 7. My plan is never lost or overwritten in silence, and the printer's list is the plan that I see.
+
+## Other rules
+**Layout**
+- Page 1 is the front cover, and is a left-hand page. The cover is printed with the rest, and the kind "other" is for it, the contents and the like.
+- Each piece takes the earliest pages that it can after the one before it. A later piece never jumps back into a gap.
+- An essay continues after a pinned ad that's in its way. Any other piece, and a two-page essay, waits until it fits in one run.
+- The issue has the fewest sections that hold its pieces and reach its pins, and at least one.
+- A piece is a whole number of pages, and is all color or all black. A length, a pin or a promised page is at most 9,999.
+
+**Pins**
+- Only an ad can be pinned, and a pin is a page number. So an ad pinned to the back cover stays on that page when the issue grows, and its "back cover" promise is then flagged.
+- An edit is refused if it would put two pins on one page, or pin a double-page ad to an odd page.
+- A pinned ad can't be picked up. The editor can change its page in its form, and is told afterward which sides that turned to color.
+- An ad that's unpinned joins the order where it stood.
+
+**Promises**
+- "Right-hand page", "left-hand page", "on page" and "by page" are about a piece's first page. "By page 6" includes page 6.
+- "Center spread" means that the piece has both middle pages, or one of them if it's a single page.
+- "Back cover" means that it ends on the last page.
+- "Faces editorial" means that one of its pages faces another piece that's an essay or a poem.
+- "Uninterrupted" means that no pinned ad splits it.
+
+**Printing**
+- A section has 4, 8, 16 or 32 pages, the same for the whole issue. Stitched sections are nested, with sheet 1 outermost, and glued ones are stacked.
+- Every side is charged, even an unfilled one. Prices are whole shekels for a side, up to nine digits.
+- A new issue has stitched sections of 16, at ₪400 for a monochrome side and ₪1,000 for a color one. Those prices are placeholders.
+- A move that adds a sheet with color on it is flagged like one that colors a monochrome side.
+- "Move here" says "ok", "saves" or "costs more" for a move that colors no new side and breaks no promise.
+
+**Files**
+- The page list can be exported with unfilled pages or broken promises, and the message counts them. It replaces the last one, has no promises or prices in it, and isn't updated by later edits.
+- A plan.json that's damaged or breaks a rule is refused and left alone.
+- If a save fails, or someone else has changed plan.json, the screen says NOT SAVED and editing goes on. If it still fails at the end, the plan goes to an unsaved-….json beside it, or failing that to standard output, and the exit code is 1.
+- Undo lasts until the program ends. Ctrl-Z undoes too, and doesn't suspend.
