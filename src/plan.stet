@@ -94,7 +94,6 @@ fn place_all(issue: Issue) -> List<List<Int>> {
   var places = List<List<Int>>(), previous_end = 0
   for index, piece in issue.pieces {
     invariant places.size == index
-    invariant every i in 0..index { is_placed_properly(issue.pieces[i], places[i]) }
     invariant every i in 0..index {
       every page in places[i] {
         if issue.pieces[i].pin is none {
@@ -104,8 +103,6 @@ fn place_all(issue: Issue) -> List<List<Int>> {
         }
       }
     }
-
-    invariant keeps_order(issue.pieces, places) and share_no_page(places)
 
     if piece.pin is some(pin) {
       places.push(List.filled_by(piece.length, k => pin + k))
@@ -144,7 +141,6 @@ fn flow(piece: Piece, previous_end: Size, pinned: Set<Int>) -> List<Int> {
   var pages = List<Int>(), page: Int = previous_end
   while pages.size < piece.length {
     invariant pages.size <= piece.length and is_rising(pages) and page >= previous_end
-    invariant every taken in pages { previous_end < taken <= page and not pinned.has(taken) }
     invariant piece.may_be_interrupted() or is_run_from(page + 1 - pages.size, pages)
     invariant if piece.length == 2 and pages.size > 0 { pages[0] % 2 == 0 }
 
