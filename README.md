@@ -59,8 +59,8 @@ The letter keys also work while the keyboard is set to Hebrew.
 - Every piece gets exactly as many pages as its length, and no page is given to two pieces. Those
   that aren't pinned are in your order, and only an essay is ever split.
 - A two-page piece starts on an even, right-hand page and ends on the next.
-- A pinned ad is on the pages that it was pinned to. Inserting, replacing or removing a piece changes
-  no other piece, and moving one leaves every pinned ad on its pages.
+- A pinned ad is on the pages that it was pinned to. Adding, changing, removing or moving a piece
+  leaves the pin of every other as it was.
 - A sheet side is charged as color just when a page of a color piece is on it, and the total is the
   sum of those charges.
 - A move's warning lists exactly the sides that would have color after it and have none before.
