@@ -1,4 +1,5 @@
 // How an issue is printed: which pages face each other, and which share a side of a sheet.
+part paper
 
 // A section is one sheet, printed on both sides and folded.
 pub type SectionSize = Int where it == 4 or it == 8 or it == 16 or it == 32
