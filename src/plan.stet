@@ -15,6 +15,7 @@ pub type Plan {
   claim @places.size == @issue.pieces.size
   claim every i in 0..@places.size { is_placed_properly(@issue.pieces[i], @places[i]) }
   claim keeps_order(@issue.pieces, @places)
+  claim every pages in @places { skips_only_pins(@issue.pieces, pages) }
   // A page belongs to a piece just if that was placed there, so no two pieces share one.
   claim owners_match(@owners, @places)
 
@@ -37,6 +38,18 @@ spec fn is_rising(pages: [Int]) -> Bool {
 
 spec fn is_run_from(start: Int, pages: [Int]) -> Bool {
   every k in 0..pages.size { pages[k] == start + k }
+}
+
+// Whether some advertisement is pinned over this page.
+pub spec fn is_pinned_page(pieces: [Piece], page: Int) -> Bool {
+  any piece in pieces { piece.pin is some(pin) and pin <= page < pin + piece.length }
+}
+
+// Whatever lies between two pages of a piece is a pinned advertisement.
+pub spec fn skips_only_pins(pieces: [Piece], pages: [Int]) -> Bool {
+  every k in 1..pages.size {
+    every page in pages[k - 1] + 1..pages[k] { is_pinned_page(pieces, page) }
+  }
 }
 
 // Of two pieces that aren't pinned, the earlier ends before the later starts.
@@ -89,6 +102,7 @@ fn place_all(issue: Issue) -> List<List<Int>> {
   claim result.size == issue.pieces.size
   claim every i in 0..result.size { is_placed_properly(issue.pieces[i], result[i]) }
   claim keeps_order(issue.pieces, result) and share_no_page(result)
+  claim every pages in result { skips_only_pins(issue.pieces, pages) }
 
   pinned = pinned_pages(issue.pieces)
   var places = List<List<Int>>(), previous_end = 0
@@ -123,6 +137,10 @@ fn pinned_pages(pieces: [Piece]) -> Set<Int> {
     }
   }
 
+  claim every page: Int {
+    if result.has(page) { is_pinned_page(pieces, page) }
+  }
+
   var pinned = Set<Int>()
   for piece in pieces {
     if piece.pin is some(pin) {
@@ -137,12 +155,18 @@ fn pinned_pages(pieces: [Piece]) -> Set<Int> {
 fn flow(piece: Piece, previous_end: Size, pinned: Set<Int>) -> List<Int> {
   claim if piece.pin is none { is_placed_properly(piece, result) }
   claim every page in result { page > previous_end and not pinned.has(page) }
+  claim every k in 1..result.size {
+    every page in result[k - 1] + 1..result[k] { pinned.has(page) }
+  }
 
   var pages = List<Int>(), page: Int = previous_end
   while pages.size < piece.length {
     invariant pages.size <= piece.length and is_rising(pages) and page >= previous_end
     invariant piece.may_be_interrupted() or is_run_from(page + 1 - pages.size, pages)
     invariant if piece.length == 2 and pages.size > 0 { pages[0] % 2 == 0 }
+    invariant if pages.last() is some(last) {
+      every skipped in last + 1..=page { pinned.has(skipped) }
+    }
 
     page += 1
     if pinned.has(page) {

@@ -1,20 +1,76 @@
 // Finds the placement promises that a plan breaks.
+part proofs/promises
+
 import ./piece { Promise }
-import ./plan { Plan }
+import ./plan { Plan, is_pinned_page }
 import ./press
+
+// What each promise means, as NOTES.md gives it. This shares no helper with the code below.
+pub spec fn honors(plan: Plan, index: Int, promise: Promise) -> Bool {
+  pages = plan.places.get(index) else return false
+  first = pages.first() else return false
+  middle = plan.owners.size / 2
+  match promise {
+    :right_hand => first % 2 == 0
+    :left_hand => first % 2 == 1
+    :center_spread => if pages.size == 1 {
+      pages.has(middle) or pages.has(middle + 1)
+    } else {
+      pages.has(middle) and pages.has(middle + 1)
+    }
+    :back_cover => pages.has(plan.owners.size)
+    :faces_editorial => any other in 0..plan.places.size {
+      other != index
+        and plan.issue.pieces[other].kind is :essay | :poem
+        and share_a_spread(pages, plan.places[other])
+    }
+    :uninterrupted => not any other in 0..plan.places.size {
+      other != index
+        and plan.issue.pieces[other].pin is not none
+        and splits(plan.places[other], pages)
+    }
+    :on_page(page) => first == page
+    :by_page(page) => first <= page
+  }
+}
+
+// Pages 2 and 3 lie open together, then 4 and 5, and so on.
+spec fn share_a_spread(pages: [Int], others: [Int]) -> Bool {
+  any page in pages {
+    any other in others { page / 2 == other / 2 }
+  }
+}
+
+spec fn splits(others: [Int], pages: [Int]) -> Bool {
+  pages.size > 0 and any other in others { pages[0] < other < pages[pages.size - 1] }
+}
+
+pub spec fn dishonored(plan: Plan, index: Int) -> [Promise] {
+  piece = plan.issue.pieces.get(index) else return []
+  piece.promises.filter(promise => not honors(plan, index, promise))
+}
 
 // Returns the promises to the piece at this index that the plan doesn't keep.
 pub fn broken(plan: Plan, index: Size) -> List<Promise> {
+  claim result == dishonored(plan, index)
+
   plan.issue.pieces[index].promises.filter(promise => not is_kept(promise, plan, index))
 }
 
 pub fn broken_count(plan: Plan) -> Int {
+  claim result == range_list(0, plan.places.size).sum(index => dishonored(plan, index).size)
+
   var count = 0
   for index in 0..plan.places.size { count += broken(plan, index).size }
   count
 }
 
 fn is_kept(promise: Promise, plan: Plan, index: Size) -> Bool {
+  require index < plan.places.size
+
+  claim result == honors(plan, index, promise)
+
+  proof only_a_pin_interrupts(plan, index)
   pages = plan.places[index]
   (first, last) = (plan.first_page(index), plan.last_page(index))
   middle = plan.page_count() / 2

@@ -1,5 +1,7 @@
+import ./by_hand
 import ./piece { Piece }
-import ./samples { ad, essay, plan_of, poem, promised }
+import ./press { Press }
+import ./samples { Sketch, ad, essay, plan_from, plan_of, poem, promised }
 
 // Returns whether the promise would be kept, if it were made to the last of these pieces.
 fn keeps(pieces: [Piece], promise: Promise) -> Bool {
@@ -49,4 +51,26 @@ test "a page number is about where the piece starts" {
 test "each of a piece's promises is judged by itself" {
   plan = plan_of([Piece { ..ad(1), promises: [:right_hand, :by_page(3), :back_cover] }])
   expect broken(plan, 0) == [:right_hand, :back_cover] and broken_count(plan) == 2
+}
+
+test "any promise to any piece is judged as a reader would" (sketches: List<Sketch>, setup: Press) {
+  plan = plan_from(sketches.first_items(12), setup)
+  for index, pages in plan.places {
+    var offers: List<Promise> = [
+      :right_hand,
+      :left_hand,
+      :center_spread,
+      :back_cover,
+      :faces_editorial,
+      :uninterrupted,
+    ]
+    for page in max(pages[0] - 1, 1)..=pages[0] + 1 { offers += [:on_page(page), :by_page(page)] }
+    for promise in offers {
+      expect is_kept(promise, plan, index) == by_hand.is_kept(promise, plan, index)
+    }
+
+    expect broken(plan, index) == by_hand.broken(plan, index)
+  }
+
+  expect broken_count(plan) == by_hand.broken_count(plan)
 }

@@ -1,6 +1,6 @@
 // Short ways for tests to build pieces and issues.
 import ./issue { Issue }
-import ./piece { Kind, Pages, Piece, Promise }
+import ./piece { Kind, Pages, Piece, Promise, Promises }
 import ./plan { Plan }
 import ./press { Press }
 
@@ -31,7 +31,14 @@ pub fn plan_of(pieces: [Piece], press: Press = Press { section_size: 8 }) -> Pla
 // For generated tests. The numbers are small, so that pieces and pins get in each other's way.
 pub type ShortLength = Int where 1 <= it <= 5
 pub type EarlyPage = Int where 1 <= it <= 24
-pub data Sketch { kind: Kind, length: ShortLength, is_color: Bool, pin: EarlyPage? }
+
+pub data Sketch {
+  kind: Kind,
+  length: ShortLength,
+  is_color: Bool,
+  pin: EarlyPage?,
+  promises: Promises,
+}
 
 // A sketch with a pin is an ad. If the pin is refused, the ad flows.
 pub fn plan_from(sketches: [Sketch], press: Press) -> Plan {
@@ -42,6 +49,7 @@ pub fn plan_from(sketches: [Sketch], press: Press) -> Plan {
       kind: sketch.kind,
       length: sketch.length,
       is_color: sketch.is_color,
+      promises: sketch.promises,
     }
 
     kind = if sketch.pin is none { sketch.kind } else { Kind.ad }
