@@ -76,12 +76,20 @@ pub fn Issue.remove(edit self, index: Size) {
   _ = @pieces.remove(index)
 }
 
+// The list with one item taken out, and put back so that its index is `to`.
+pub spec fn moved<T: Exact>(items: [T], from: Int, to: Int) -> [T] {
+  if not (0 <= from < items.size and 0 <= to < items.size) { return items }
+  rest = items.without(from)
+  rest[..to] + [items[from]] + rest[to..]
+}
+
 // Moves a piece so that its index becomes `to`. The others keep their order.
 pub fn Issue.move(edit self, from: Size, to: Size) {
   require from < @pieces.size and to < @pieces.size
 
   claim fails == ((old @pieces)[from].pin is not none)
   claim @pieces.size == old @pieces.size
+  claim if succeeds { @pieces == moved(old @pieces, from, to) }
   claim if succeeds {
     every i in 0..@pieces.size { @pieces[i] == (old @pieces)[index_before_move(i, from, to)] }
   }

@@ -1,9 +1,9 @@
 // Tries out a move, so that the editor sees what it would do before she makes it.
-import ./bill { Bill, carries_color }
-import ./issue { index_before_move }
+import ./bill { Bill, carries_color, cost_of }
+import ./issue { index_before_move, moved }
 import ./plan { Plan }
 import ./press { Side }
-import ./promises
+import ./promises { honors }
 
 pub data Move {
   after: Frozen<Plan>,
@@ -14,11 +14,38 @@ pub data Move {
   newly_broken: Int,
 }
 
+// How many of a piece's promises one plan keeps and another doesn't. Its index may differ in them.
+spec fn promises_lost(before: Plan, old_index: Int, after: Plan, new_index: Int) -> Int {
+  piece = before.issue.pieces.get(old_index) else return 0
+  piece.promises.count(
+    promise => honors(before, old_index, promise) and not honors(after, new_index, promise)
+  )
+}
+
+spec fn promises_lost_by_move(before: Plan, after: Plan, from: Int, to: Int) -> Int {
+  old_indexes = moved(range_list(0, before.places.size), from, to)
+  range_list(0, old_indexes.size)
+    .sum(index => promises_lost(before, old_indexes.get(index) else 0, after, index))
+}
+
 // Fails if the piece is pinned.
 pub fn Move.of(plan: Plan, from: Size, to: Size) -> Move {
   require from < plan.places.size and to < plan.places.size
 
   claim fails == (plan.issue.pieces[from].pin is not none)
+
+  // The plan that's judged is the layout of this issue with that piece moved, and no other change.
+  claim if succeeds {
+    result.after.issue.pieces == moved(plan.issue.pieces, from, to)
+      and result.after.issue.press == plan.issue.press
+      and result.after == Plan.of(result.after.issue)
+  }
+
+  claim if succeeds { result.extra_cost == cost_of(result.after) - cost_of(plan) }
+  claim if succeeds {
+    result.newly_broken == promises_lost_by_move(plan, result.after, from, to)
+  }
+
   claim if succeeds {
     every side: Side {
       result.newly_color.has(side)
@@ -38,18 +65,39 @@ pub fn Move.of(plan: Plan, from: Size, to: Size) -> Move {
   var issue = plan.issue
   issue.move(from, to)
   after = Plan.of(issue)
-
-  var newly_broken = 0
-  for index in 0..after.places.size {
-    already = promises.broken(plan, index_before_move(index, from, to))
-    newly_broken += promises.broken(after, index).count(promise => not already.has(promise))
-  }
-
   (old_bill, new_bill) = (Bill.of(plan), Bill.of(after))
   Move {
     after: Frozen.of(after),
     newly_color: new_bill.newly_color(old_bill),
     extra_cost: new_bill.total - old_bill.total,
-    newly_broken,
+    newly_broken: count_newly_broken(plan, after, from, to),
   }
+}
+
+fn count_newly_broken(before: Plan, after: Plan, from: Size, to: Size) -> Int {
+  proved require from < before.places.size and to < before.places.size
+  proved require after.issue.pieces == moved(before.issue.pieces, from, to)
+
+  claim result == promises_lost_by_move(before, after, from, to)
+
+  spec old_indexes = moved(range_list(0, before.places.size), from, to)
+  var count = 0
+  for index in 0..after.places.size {
+    invariant count == range_list(0, index)
+      .sum(at => promises_lost(before, old_indexes.get(at) else 0, after, at))
+
+    old_index = index_before_move(index, from, to)
+    prove old_indexes[index] == old_index
+    prove after.issue.pieces[index] == before.issue.pieces[old_index]
+    already = promises.broken(before, old_index)
+    lost = promises.broken(after, index).count(promise => not already.has(promise))
+    prove every promise in before.issue.pieces[old_index].promises {
+      already.has(promise) == not honors(before, old_index, promise)
+    }
+
+    prove lost == promises_lost(before, old_index, after, index)
+    count += lost
+  }
+
+  count
 }
