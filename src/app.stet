@@ -2,7 +2,7 @@
 // screen.
 import ./bill { Bill }
 import ./forms { Form, Invalid, PieceForm, PressForm }
-import ./issue { Issue, Refusal }
+import ./issue { Issue, Refusal, moved, moving_loses_nothing }
 import ./moves { Move }
 import ./piece { Pages, Piece }
 import ./plan { Plan }
@@ -39,6 +39,28 @@ pub type App {
   past: List<Version> = [],
   future: List<Version> = [],
 }
+  // The warning for a carried piece is about that piece, and the plan as it is now.
+  claim if @carry is some(carry) {
+    @selected < @plan.places.size
+      and carry.to < @plan.places.size
+      and carry.move.after.issue.pieces == moved(@plan.issue.pieces, @selected, carry.to)
+      and carry.move == Move.of(@plan, @selected, carry.to)
+  }
+  // An edit leaves every pinned ad but the selected one as it was. Undo and redo take back an edit
+  // of any piece, and the other two install whatever plan they're given.
+  claim every method except [undo, redo, commit, switch_to] {
+    keeps_pinned_ads(old @plan, @plan, apart_from: old @selected)
+  }
+
+// Each pinned ad is still in the issue with the same pin, so by Plan's claims it has the same
+// pages.
+spec fn keeps_pinned_ads(before: Plan, after: Plan, apart_from: Size?) -> Bool {
+  every index, piece in before.issue.pieces {
+    some(index) == apart_from or piece.pin is none or after.issue.pieces.has(piece)
+  }
+}
+
+spec fn pins_of(plan: Plan) -> [Pages?] { plan.issue.pieces.map(piece => piece.pin) }
 
 pub fn App.new(take issue: Issue, reordering: Reordering = :by_program) -> App {
   plan = Plan.of(issue)
@@ -95,7 +117,12 @@ fn App.carry_to_row(edit self, row: Size) {
 }
 
 pub fn App.drop(edit self) {
+  // The move that's made is the one that was shown.
+  claim if old @carry is some(carry) { @plan.issue == carry.move.after.issue }
+  claim keeps_pinned_ads(old @plan, @plan, apart_from: none)
+
   carry = @carry.take() else return
+  proof moving_loses_nothing(@plan.issue.pieces, @selected, carry.to)
   @commit(carry.move.after.issue, carry.to)
 }
 
@@ -110,6 +137,8 @@ pub fn App.warn(edit self, text: Str) { @notice = Notice { text, is_warning: tru
 
 // Every edit goes through here.
 fn App.commit(edit self, take issue: Issue, selected: Size) {
+  claim @plan.issue == issue
+
   if issue == @plan.issue { return }
   @past.push(@version())
   @future.clear()
@@ -120,7 +149,7 @@ fn App.version(self) -> Version { Version { plan: @plan, selected: @selected } }
 
 fn App.switch_to(edit self, take version: Version) {
   @notice = change_notice(@plan, version.plan)
-  (@plan, @selected, @pane_top) = (version.plan, version.selected, none)
+  (@plan, @selected, @carry, @pane_top) = (version.plan, version.selected, none, none)
 }
 
 // Says what an edit did to the printer's bill.
@@ -177,12 +206,16 @@ fn App.try_replacing(edit self, take piece: Piece) {
 }
 
 pub fn App.lengthen(edit self, extra_pages: Int) {
+  claim pins_of(@plan) == pins_of(old @plan)
+
   piece = @selected_piece() else return
   length = Pages.of(piece.length + extra_pages) else return @warn("A piece has 1 to 9,999 pages.")
   @try_replacing(Piece { ..piece, length })
 }
 
 pub fn App.toggle_color(edit self) {
+  claim pins_of(@plan) == pins_of(old @plan)
+
   piece = @selected_piece() else return
   @try_replacing(Piece { ..piece, is_color: not piece.is_color })
 }
@@ -215,6 +248,9 @@ pub fn App.close_form(edit self) { (@form, @form_error) = (none, "") }
 
 // A form that's refused stays open, to be corrected.
 pub fn App.submit_form(edit self) {
+  // Only its own form can move the selected ad.
+  claim old @form is some(:piece(_)) or keeps_pinned_ads(old @plan, @plan, apart_from: none)
+
   @apply(@form else return) catch e {
     @form_error = match e {
       Invalid(invalid) => invalid.message

@@ -83,6 +83,11 @@ pub spec fn moved<T: Exact>(items: [T], from: Int, to: Int) -> [T] {
   rest[..to] + [items[from]] + rest[to..]
 }
 
+pub proof fn moving_loses_nothing(pieces: [Piece], from: Size, to: Size) {
+  claim is_permutation(moved(pieces, from, to), pieces)
+  claim every piece in pieces { moved(pieces, from, to).has(piece) }
+}
+
 // Moves a piece so that its index becomes `to`. The others keep their order.
 pub fn Issue.move(edit self, from: Size, to: Size) {
   require from < @pieces.size and to < @pieces.size
