@@ -40,21 +40,25 @@ pub data Sketch {
   promises: Promises,
 }
 
-// A sketch with a pin is an ad. If the pin is refused, the ad flows.
+// A sketch with a pin is an ad.
+pub fn Sketch.piece(self, title: Str) -> Piece {
+  Piece {
+    title,
+    kind: if @pin is none { @kind } else { :ad },
+    length: @length,
+    is_color: @is_color,
+    pin: @pin.map(page => Pages(page)),
+    promises: @promises,
+  }
+}
+
+// If a pin is refused, the piece flows.
 pub fn plan_from(sketches: [Sketch], press: Press) -> Plan {
   var issue = Issue.new(press)
   for index, sketch in sketches {
-    piece = Piece {
-      title: "Piece {index}",
-      kind: sketch.kind,
-      length: sketch.length,
-      is_color: sketch.is_color,
-      promises: sketch.promises,
-    }
-
-    kind = if sketch.pin is none { sketch.kind } else { Kind.ad }
-    issue.insert(index, Piece { ..piece, kind, pin: sketch.pin.map(page => Pages(page)) }) catch _ {
-      issue.insert(index, piece)
+    piece = sketch.piece("Piece {index}")
+    issue.insert(index, piece) catch _ {
+      issue.insert(index, Piece { ..piece, kind: sketch.kind, pin: none })
     }
   }
 

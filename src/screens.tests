@@ -2,6 +2,7 @@
 import extra/term_ui as ui
 import extra/tui { Frame }
 import ./app { App }
+import ./issue { Issue }
 import ./piece { Piece }
 import ./samples { issue_of }
 import ./view
@@ -17,7 +18,11 @@ pub type Screen { pub app: App, pub session: ui.Session }
 
 // The issue has stitched sections of 8 pages.
 pub fn Screen.of(pieces: [Piece], size: (Int, Int) = (80, 24)) -> Screen {
-  Screen { app: App.new(issue_of(pieces)), session: ui.Session.new(size) }
+  Screen.of_issue(issue_of(pieces), size)
+}
+
+pub fn Screen.of_issue(issue: Issue, size: (Int, Int)) -> Screen {
+  Screen { app: App.new(issue), session: ui.Session.new(size) }
 }
 
 pub fn Screen.frame(edit self) -> Frame {

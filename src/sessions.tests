@@ -1,0 +1,203 @@
+// Drawn sessions at the keyboard, with the forms, undo and redo among the other keys.
+import ./forms { PieceForm, PressForm }
+import ./issue { Issue }
+import ./piece { Piece }
+import ./plan { Plan }
+import ./press { Binding, Press, SectionSize }
+import ./samples { Sketch, plan_from }
+import ./screens { Screen, down, escape, left, right }
+
+// Any of these may be pressed at any time, even in a form or while a piece is carried.
+table Stroke | keys: Str {
+  go_up      | "\x1b[A"
+  go_down    | "\x1b[B"
+  go_end     | "\x1b[F"
+  go_right   | "\x1b[C"
+  tab        | "\t"
+  enter      | "\r"
+  cancel     | "\x1b"
+  digit      | "2"
+  carry      | "m"
+  longer     | "+"
+  shorter    | "-"
+  color      | "c"
+  pin        | "p"
+  delete     | "d"
+  add        | "a"
+  set_up     | "s"
+  help       | "?"
+  undo       | "u"
+  ctrl_z     | "\x1a"
+  redo       | "r"
+}
+
+// All but the first first close whatever is open.
+type Step =
+  | stroke(Stroke)
+  | select(row: Row)
+  | move(row: Row)
+  | add(Sketch)
+  | rewrite(Sketch)
+  | set_up(SectionSize, Binding)
+  | undo
+  | redo
+
+type Row = Int where 0 <= it <= 7
+type Steps = List<Step> where it.size <= 24
+type Sketches = List<Sketch> where it.size <= 8
+
+// `versions` has each issue that undo and redo should reach, and `at` is the current one.
+type Session { screen: Screen, versions: List<Issue>, at: Size = 0, titles_used: Int = 0 }
+
+fn Session.of(sketches: [Sketch], press: Press) -> Session {
+  issue = plan_from(sketches, press).issue
+  Session { screen: Screen.of_issue(issue, (80, 40)), versions: [issue] }
+}
+
+fn Session.is_at_table(self) -> Bool {
+  @screen.app.form is none and @screen.app.carry is none and not @screen.app.shows_help
+}
+
+fn Session.take_step(edit self, step: Step) {
+  if step is not :stroke(_) and not @is_at_table() { @press(escape) }
+
+  match step {
+    :stroke(stroke) => @press(stroke.keys)
+    :select(row) => @press("\x1b[H" + down.repeat(row))
+    :move(row) => {
+      @press("m")
+      @press("\x1b[H" + down.repeat(row))
+      @press("m")
+    }
+    :add(sketch) => @enter_piece(sketch, is_new: true)
+    :rewrite(sketch) => if @screen.app.selected_piece() is not none {
+      @enter_piece(sketch, is_new: false)
+    }
+    :set_up(section_size, binding) => @set_up(section_size, binding)
+    :undo => @press("u")
+    :redo => @press("r")
+  }
+}
+
+// Presses keys that make at most one edit, and checks the pins and the history.
+fn Session.press(edit self, keys: Str) {
+  (before, selected) = (@screen.app.plan, @screen.app.selected)
+  is_undo = @is_at_table() and keys is "u" | "\x1a"
+  is_redo = @is_at_table() and keys == "r"
+
+  // Only these are meant to change the selected ad's pin.
+  is_repinning = (@is_at_table() and keys is "p" | "d") or @screen.app.form is some(:piece(_))
+  @screen.press(keys)
+  after = @screen.app.plan
+  if is_undo or is_redo {
+    @at = if is_undo { max(@at - 1, 0) } else { min(@at + 1, @versions.size - 1) }
+    expect after == Frozen.of(Plan.of(@versions[@at]))
+    return
+  }
+
+  for index, piece in before.issue.pieces {
+    if piece.pin is none or (index == selected and is_repinning) { continue }
+    for plan in [after, @screen.app.shown_plan()] {
+      if index == selected {
+        // Its length or its ink may have changed.
+        expect plan.piece_on(before.first_page(index)) is some(ad)
+          and (ad.title, ad.pin) == (piece.title, piece.pin)
+      } else {
+        expect before.places[index].all(page => plan.piece_on(page) == piece)
+      }
+    }
+  }
+
+  if after.issue != before.issue {
+    @at += 1
+    @versions.truncate(@at)
+    @versions.push(after.issue)
+  }
+}
+
+// Returns the arrow keys that go from one choice to another.
+fn arrows(from: Int, to: Int) -> Text {
+  (if from < to { right } else { left }).repeat((to - from).abs())
+}
+
+fn tick(is_on: Bool, should_be_on: Bool) -> Text {
+  if is_on == should_be_on { "" } else { " " }
+}
+
+// Ctrl-U empties a field.
+fn retyped(text: Str) -> Text { "\x15{text}" }
+
+// Returns the keys that turn one form into another, and finish it.
+fn keys_for(from: PieceForm, to: PieceForm) -> Text {
+  var fields: List<Text> = [
+    retyped(to.title.text()),
+    arrows(from.kind, to.kind),
+    retyped(to.length),
+    tick(from.is_color, to.is_color),
+    retyped(to.pin),
+  ]
+  for at, box in from.ticks { fields.push(tick(box.is_on, to.ticks[at].is_on)) }
+  (fields + [retyped(to.on_page), retyped(to.by_page)]).join("\t") + "\r"
+}
+
+// Whether a piece can have the pages that it asks for, beside all but the piece that it replaces.
+fn has_room(plan: Plan, piece: Piece, replaced: Size?) -> Bool {
+  pin = piece.pin else return true
+  if piece.length == 2 and pin % 2 == 1 { return false }
+  every page in pin..pin + piece.length {
+    if plan.owners.get(page - 1) is some(some(owner)) {
+      some(owner) == replaced or plan.issue.pieces[owner].pin is none
+    }
+  }
+}
+
+// Fills in a piece's form. A fair one has to be accepted, and any other has to change nothing.
+fn Session.enter_piece(edit self, sketch: Sketch, is_new: Bool) {
+  (before, selected) = (@screen.app.plan, @screen.app.selected)
+  @titles_used += 1
+  wanted = PieceForm.of(sketch.piece("N{@titles_used}"))
+  piece = wanted.piece()
+  @press(if is_new { "a" } else { "e" })
+  @press(
+    keys_for(
+      if is_new { PieceForm.blank() } else { PieceForm.of(before.issue.pieces[selected]) },
+      wanted,
+    )
+  )
+
+  after = @screen.app.plan
+  if has_room(before, piece, if is_new { none } else { selected }) {
+    var others = copy before.issue.pieces
+    if not is_new { _ = others.remove(selected) }
+
+    expect @is_at_table() and @screen.app.selected_piece() == piece
+    expect after.issue.pieces.filter(other => other != piece) == others
+    expect after.issue.press == before.issue.press
+    if piece.pin is some(pin) { expect after.piece_on(pin) == piece }
+  } else {
+    expect @screen.app.form is not none and after == before
+  }
+}
+
+fn Session.set_up(edit self, section_size: SectionSize, binding: Binding) {
+  before = @screen.app.plan.issue
+  (from, to) = (PressForm.of(before.press), PressForm.of(Press { section_size, binding }))
+  @press("s")
+  @press("{arrows(from.section_size, to.section_size)}\t{arrows(from.binding, to.binding)}\r")
+  expect @screen.app.plan.issue.press == Press { ..before.press, section_size, binding }
+  expect @is_at_table() and @screen.app.plan.issue.pieces == before.pieces
+}
+
+test "no key or form moves a pinned ad, and undo and redo retrace the edits" (
+  sketches: Sketches,
+  press: Press,
+  steps: Steps,
+) {
+  var session = Session.of(sketches, press)
+  for step in steps { session.take_step(step) }
+
+  // Everything can be undone, and then redone.
+  for step in [Step.undo, :redo] {
+    for _ in 0..session.versions.size { session.take_step(step) }
+  }
+}
