@@ -1,4 +1,5 @@
 // Drawn sessions at the keyboard, with the forms, undo and redo among the other keys.
+import ./by_hand
 import ./forms { PieceForm, PressForm }
 import ./issue { Issue }
 import ./piece { Piece }
@@ -76,6 +77,42 @@ fn Session.take_step(edit self, step: Step) {
     :set_up(section_size, binding) => @set_up(section_size, binding)
     :undo => @press("u")
     :redo => @press("r")
+  }
+
+  if @screen.app.form is none and not @screen.app.shows_help { expect_flags(edit @screen) }
+}
+
+// The top line counts the broken promises, each row marks its own, and a line names those of the
+// selected piece. While a piece is carried, they're the ones that dropping it would leave broken.
+fn expect_flags(edit screen: Screen) {
+  (plan, lines) = (screen.app.shown_plan(), screen.frame().text().lines().map(line => "{line}"))
+  count = by_hand.broken_count(plan)
+  expect lines[0].contains(if count > 0 { "✗ {count} broken" } else { "✓ all kept" })
+
+  column = lines[1].char_list().find('✓') else 0
+  var starts = Set<Size>()
+  for owner in plan.owners {
+    index = owner else continue
+    if starts.has(index) { continue }
+    starts.add(index)
+
+    piece = plan.issue.pieces[index]
+    row = lines[1 + starts.size]
+    mark = if not by_hand.broken(plan, index).is_empty() {
+      '✗'
+    } else if piece.promises.is_empty() {
+      ' '
+    } else {
+      '✓'
+    }
+
+    expect row.contains(" {piece.title} ") and (row.char_list().get(column) else ' ') == mark
+  }
+
+  if plan.places.is_empty() { return }
+  details = lines.last_items(4).join(" ").words().list().join(" ")
+  for promise in by_hand.broken(plan, screen.app.cursor()) {
+    expect details.contains("✗ {promise.label()}")
   }
 }
 

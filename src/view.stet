@@ -28,7 +28,7 @@ pub fn show(edit app: App) {
     ui.separator()
   }
 
-  ui.column(height: :fixed(2), () => selected_piece(app))
+  selected_piece(app)
   if app.carry is some(carry) {
     move_warning(carry.move)
     carry_keys(edit app)
@@ -84,7 +84,7 @@ fn summary(plan: Plan) {
   sections = "{plan.page_count() / press.section_size}×{press.section_size} {press.binding.name}"
   unfilled = plan.unfilled_count()
   broken = promises.broken_count(plan)
-  line([
+  totals: List<Run> = [
     Run { text: "{plan.page_count()} pages", style: styles.strong },
     Run { text: " ({sections})  " },
     Run {
@@ -93,16 +93,30 @@ fn summary(plan: Plan) {
     },
     Run { text: "● {bill.color_count()} of {bill.is_color.size} sides  ", style: styles.color_ink },
     Run { text: "{words.money(bill.total)}  ", style: styles.strong },
-    if broken > 0 {
-      Run { text: "✗ {broken} broken", style: styles.bad }
+  ]
+
+  verdict = if broken > 0 {
+    Run { text: "✗ {broken} broken", style: styles.bad }
+  } else {
+    Run { text: "✓ all kept", style: styles.good }
+  }
+
+  // A line that's too long loses the sections, and then the end of the totals, but not the verdict.
+  ui.with_size(height: :fixed(1), (columns, _) => ui.row(() => {
+    room = max(columns - tui.display_width(verdict.text), 0)
+    runs = if tui.row_width(totals) <= room {
+      totals
     } else {
-      Run { text: "✓ all kept", style: styles.good }
-    },
-  ])
+      [totals[0], Run { text: "  " }] + totals[2..]
+    }
+
+    ui.styled_text(runs, wraps: false, width: :at_most(room))
+    line([verdict])
+  }))
 }
 
 fn selected_piece(app: App) {
-  piece = app.selected_piece() else return
+  piece = app.selected_piece() else return ui.column(height: :fixed(2), () => {})
   plan = app.shown_plan()
   pages = plan.places[app.cursor()]
   ink = if piece.is_color { "color" } else { "black" }
@@ -115,7 +129,8 @@ fn selected_piece(app: App) {
     Run { text: ", printed on {words.side_names(sides)}" },
   ])
 
-  line(table_view.promise_runs(plan, app.cursor()))
+  // These wrap, so that none is cut off.
+  ui.styled_text(table_view.promise_runs(plan, app.cursor()))
 }
 
 // The list of sides comes last, since it can be too long for the line.

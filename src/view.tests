@@ -1,6 +1,6 @@
-import ./piece { Piece }
+import ./piece { Piece, Promise }
 import ./press { Press }
-import ./samples { Sketch, ad, essay, in_color, plan_from, poem, promised }
+import ./samples { Sketch, ad, essay, in_color, issue_of, plan_from, poem, promised }
 import ./screens { Screen, down, escape, left, right }
 
 test "the top line sums up the issue" {
@@ -67,4 +67,32 @@ test "a screen of any size can be drawn" (columns: u8, rows: u8, sketches: List<
 test "the longest numbers aren't cut off" {
   var screen = Screen.of([essay(9999), poem(1)])
   expect screen.shows("1 Essay essay 9999") and screen.shows("10000 Poem")
+}
+
+test "the count of broken promises is shown however long the top line is" {
+  press = Press { section_size: 4, mono_price: each(20_000, 999_999_999) }
+  pieces = [promised(essay(each(117, 9999)), :right_hand), in_color(ad(9)), ad(1, pin: 9998)]
+  var screen = Screen.of_issue(issue_of(pieces, press), (80, 24))
+  expect screen.shows("✗ 1 broken")
+}
+
+test "a top line that's too long drops the sections before the total" {
+  press = Press { section_size: 4, mono_price: 20_000 }
+  var screen = Screen.of_issue(issue_of([promised(essay(997), :right_hand)], press), (78, 24))
+  expect screen.shows("1000 pages 3 unfilled ● 0 of 500 sides ₪10,000,000 ✗ 1 broken")
+}
+
+test "a piece's promises take a second line if they need it, and none is named twice" {
+  promises: List<Promise> = [
+    :right_hand,
+    :center_spread,
+    :back_cover,
+    :faces_editorial,
+    :on_page(12),
+  ]
+  var screen = Screen.of([
+    Piece { ..poem(1), promises: List.filled(each(0, 40), Promise.back_cover) + promises },
+  ])
+  text = screen.frame().text().words().list().join(" ")
+  expect promises.all(promise => text.count("✗ {promise.label()}") == 1)
 }
