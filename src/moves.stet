@@ -65,12 +65,13 @@ pub fn Move.of(plan: Plan, from: Size, to: Size) -> Move {
   var issue = plan.issue
   issue.move(from, to)
   after = Plan.of(issue)
+  newly_broken = count_newly_broken(plan, after, from, to)
   (old_bill, new_bill) = (Bill.of(plan), Bill.of(after))
   Move {
     after: Frozen.of(after),
     newly_color: new_bill.newly_color(old_bill),
     extra_cost: new_bill.total - old_bill.total,
-    newly_broken: count_newly_broken(plan, after, from, to),
+    newly_broken,
   }
 }
 
