@@ -33,6 +33,25 @@ fn position_cells(plan: Plan, bill: Bill, page: Int) -> List<Text> {
 }
 
 fn content_cells(plan: Plan, page: Int) -> List<Text> {
+  // A page's cells describe the piece that's placed on it, and say which of its pages this is.
+  claim every index, piece in plan.issue.pieces {
+    every k, place in plan.places[index] {
+      if place == page {
+        result == [
+          "{piece.kind.name}",
+          "{k + 1}",
+          "{piece.length}",
+          if piece.is_color { "color" } else { "mono" },
+          piece.title,
+        ]
+      }
+    }
+  }
+
+  claim if every pages in plan.places { not pages.has(page) } {
+    result == ["unfilled", "", "", "", ""]
+  }
+
   index = plan.owners[page - 1] else return ["unfilled", "", "", "", ""]
   piece = plan.issue.pieces[index]
   earlier_pages = plan.places[index].partition_point(other => other < page)

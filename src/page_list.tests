@@ -35,3 +35,40 @@ test "a printer who adds up the list gets our bill" (sketches: List<Sketch>, set
 
   expect total == Bill.of(plan).total
 }
+
+test "each row has its own page's piece, title and page within the piece" (
+  titled: List<(Sketch, Text)>,
+  setup: Press,
+) {
+  var issue = plan_from(titled.map(((sketch, _)) => sketch), setup).issue
+  for index, (_, title) in titled { issue.replace(index, Piece { ..issue.pieces[index], title }) }
+  plan = Plan.of(issue)
+  rows = csv.rows(to_csv(plan), ',')[1..]
+  expect rows.size == plan.page_count()
+
+  // Leafs through the issue, counting the pages of each piece as they come.
+  var pages_seen = List.filled(titled.size, 0)
+  for at, owner in plan.owners {
+    row = rows[at]
+    expect row[0] == "{at + 1}" and row[1] == ["left", "right"][at % 2]
+    side = plan.side_of(at + 1)
+    expect row[2] == "{side / 2 + 1}" and row[3] == ["A", "B"][side % 2]
+    if owner is some(index) {
+      piece = issue.pieces[index]
+      pages_seen[index] += 1
+      expect row[5..9] == [
+        piece.kind.name,
+        "{pages_seen[index]}",
+        "{piece.length}",
+        if piece.is_color { "color" } else { "mono" },
+      ]
+
+      // A title that a spreadsheet would run as a formula is written with an apostrophe.
+      expect row.size == 10 and csv.unescape_formula(row[9]) == piece.title
+    } else {
+      expect row[5..] == ["unfilled", "", "", "", ""]
+    }
+  }
+
+  expect pages_seen == issue.pieces.map(piece => Int(piece.length))
+}
