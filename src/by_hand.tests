@@ -36,3 +36,18 @@ pub fn broken(plan: Plan, index: Size) -> List<Promise> {
 pub fn broken_count(plan: Plan) -> Int {
   List.filled_by(plan.issue.pieces.size, index => broken(plan, index).size).sum()
 }
+
+// Returns the name of each side that has a color page, as in 1A, in the printer's order.
+pub fn color_sides(plan: Plan) -> List<Text> {
+  var sides = Set<Int>()
+  for page in 1..=plan.owners.size {
+    if plan.piece_on(page) is some(piece) and piece.is_color { sides.add(plan.side_of(page)) }
+  }
+
+  sides.keys().sorted().map(side => "{side / 2 + 1}{["A", "B"][side % 2]}")
+}
+
+pub fn cost(plan: Plan) -> Int {
+  (press, color) = (plan.issue.press, color_sides(plan).size)
+  color * press.color_price + (plan.owners.size * 2 / press.section_size - color) * press.mono_price
+}

@@ -73,7 +73,8 @@ fn move_runs(move: Move) -> List<Run> {
   var runs = List<Run>()
   if not move.newly_color.is_empty() {
     names = words.side_names(move.newly_color)
-    text = if names.size <= 5 { "●{names} " } else { "●×{move.newly_color.size} " }
+    has_room = names.size <= 5 and names.size + "{move.newly_broken}".size <= 7
+    text = if has_room { "●{names} " } else { "●×{move.newly_color.size} " }
     runs.push(Run { text, style: styles.warning })
   }
 

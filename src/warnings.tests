@@ -1,0 +1,127 @@
+// Compares what the screen says of a move with what comes of making it.
+import extra/tui
+import ./by_hand
+import ./piece { Piece, Promise }
+import ./plan { Plan }
+import ./press { Press }
+import ./samples { Sketch, ad, in_color, issue_of, plan_from }
+import ./screens { Screen, down, up }
+
+data Outcome { after: Plan, new_sides: List<Text>, lost_promises: Int, extra_cost: Int }
+
+// Enters the pieces again in their new order. Drawn pieces have different titles.
+fn outcome_of(before: Plan, from: Size, to: Size) -> Outcome {
+  var pieces = copy before.issue.pieces
+  piece = pieces.remove(from)
+  pieces.insert(to, piece)
+  after = Plan.of(issue_of(pieces, before.issue.press))
+
+  var lost_promises = 0
+  for index, other in before.issue.pieces {
+    new_index = pieces.find(other) else panic("no piece was lost")
+    lost_promises += by_hand.broken(after, new_index)
+      .count(promise => by_hand.is_kept(promise, before, index))
+  }
+
+  new_sides = by_hand.color_sides(after).filter(side => not by_hand.color_sides(before).has(side))
+  extra_cost = by_hand.cost(after) - by_hand.cost(before)
+  Outcome { after, new_sides, lost_promises, extra_cost }
+}
+
+// What the "Move here" column should say.
+fn Outcome.cell(self) -> Text {
+  broken = if @lost_promises > 0 { " ✗{@lost_promises}" } else { "" }
+  if not @new_sides.is_empty() {
+    names = @new_sides.join(" ")
+    named = "●{names}{broken}"
+    return if names.size <= 5 and named.char_count() <= 10 {
+      named
+    } else {
+      "●×{@new_sides.size}{broken}"
+    }
+  }
+
+  if @lost_promises > 0 { return broken.trim() }
+  ["saves", "ok", "costs more"][@extra_cost.sign() + 1]
+}
+
+// What should be written below the table while the piece is carried.
+fn Outcome.line(self) -> Text {
+  amount = @extra_cost.abs().with_commas()
+  cost = ["Saves ₪{amount}.", "Costs the same.", "Costs ₪{amount} more."][@extra_cost.sign() + 1]
+  breaks = if @lost_promises == 0 {
+    ""
+  } else {
+    " Breaks {@lost_promises.with_noun("promise", "promises")}."
+  }
+
+  color = if @new_sides.is_empty() {
+    "No new color side."
+  } else {
+    "Puts color on mono {@new_sides.join(" ")}."
+  }
+
+  "{cost}{breaks} {color}"
+}
+
+// Returns the "Move here" cell of each row, from the top.
+fn move_cells(edit screen: Screen) -> List<Text> {
+  text = screen.frame().text()
+  lines = text.lines()
+  (before, _) = lines[1].cut_text("Move here")
+  at = before.char_count()
+  lines[2..2 + screen.app.plan.places.size].map(line => {
+    "{line.pad_end(at + 10).char_list()[at..at + 10].map(c => "{c}").join("").trim()}"
+  })
+}
+
+type Sketches = List<Sketch> where 1 <= it.size <= 10
+
+test "every row says what moving the selected piece there would do" (
+  sketches: Sketches,
+  press: Press,
+  row: u8,
+) {
+  plan = plan_from(sketches, press)
+  var screen = Screen.of_issue(plan.issue, (80, 24))
+  screen.press(down.repeat(row % sketches.size))
+  (from, pieces) = (screen.app.selected, plan.issue.pieces)
+  expect move_cells(edit screen) == plan.reading_order().map(to => {
+    is_offered = to != from and pieces[from].pin is none and pieces[to].pin is none
+    if is_offered { outcome_of(plan, from, to).cell() } else { "" }
+  })
+}
+
+test "a carried piece's warning is what happens when it's dropped" (
+  sketches: Sketches,
+  press: Press,
+  row: u8,
+  goes_down: List<Bool>,
+) {
+  plan = plan_from(sketches, press)
+  var screen = Screen.of_issue(plan.issue, (80, 24))
+  screen.press(down.repeat(row % sketches.size) + "m")
+  from = screen.app.selected
+  if plan.issue.pieces[from].pin is not none { return }
+
+  for is_down in goes_down.first_items(6) {
+    screen.press(if is_down { down } else { up })
+    outcome = outcome_of(plan, from, screen.app.cursor())
+
+    // A long list of sides is cut off, but never the fact that there are some.
+    expect screen.shows(tui.truncate("Moving ↑↓ {outcome.line()}", 80))
+    expect screen.shows("Puts color on mono") == not outcome.new_sides.is_empty()
+  }
+
+  (to, preview) = (screen.app.cursor(), screen.app.shown_plan())
+  screen.press("\r")
+  expect screen.app.plan == preview and preview == Frozen.of(outcome_of(plan, from, to).after)
+}
+
+test "a row counts the sides if naming them would cut off the broken promises" {
+  (count, cell) = each((10, "●1B 2A ✗10"), (100, "●×2 ✗100"))
+  last = Piece { ..ad(1), promises: List.filled(count, Promise.right_hand) }
+  issue = issue_of([ad(3), in_color(ad(2)), last], Press { section_size: 4 })
+  var screen = Screen.of_issue(issue, (80, 24))
+  expect move_cells(edit screen)[1] == cell
+}
