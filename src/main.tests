@@ -70,6 +70,23 @@ test "a plan that can't be saved says so, and is printed at the end" {
   expect Stdout.out.contains("NOT SAVED") and Stdout.out.contains(`"length": 4`)
 }
 
+test "a save that failed is tried again with no key, and the warning then goes" {
+  start_with_an_essay()
+  var state = State { app: App.new(issue_of([essay(4)])), file: PlanFile.open("spring") }
+  var session = ui.Session.new((80, 24))
+  for free_bytes in [0, 0, 1_000_000] {
+    Fs.free_bytes = free_bytes
+    session.advance(save_retry_interval)
+    frame = session.render((edit provider) => with ui.View = edit provider {
+      autosave("spring", edit state)
+      view.show(edit state.app)
+    })
+
+    expect frame.text().contains("NOT SAVED") == (free_bytes == 0)
+    expect saved_length() == if free_bytes == 0 { 3 } else { 4 }
+  }
+}
+
 test "x exports the plan as it is at that moment" {
   start_with_an_essay()
   Stdin.after(1s, "+x+")

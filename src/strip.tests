@@ -1,4 +1,7 @@
-import ./samples { ad, in_color, plan_of, poem }
+import ./by_hand
+import ./press { Press }
+import ./samples { Sketch, ad, in_color, plan_from, plan_of, poem }
+import ./screens { Screen }
 
 test "the strip shows facing pages from the right, with their sides and the unfilled ones" {
   plan = plan_of([poem(1), ad(1), in_color(poem(2)), ad(1, pin: 8)])
@@ -14,4 +17,53 @@ test "the strip shows facing pages from the right, with their sides and the unfi
     "1B○ 7 ░unfilled░│░unfilled░ 6 1B○",
     "                     Ad     8 1A●",
   ]
+}
+
+// Writes a spread from left to right, with no padding, gutter or arrows.
+fn spread_by_hand(plan: Plan, right: Int) -> Text {
+  (left, color_sides) = (right + 1, by_hand.color_sides(plan))
+  var parts = List<Text>()
+  for page in [left, right] {
+    if page < 1 or page > plan.page_count() { continue }
+    side = press.side_name(plan.side_of(page))
+    label = "{side}{if color_sides.has(side) { "●" } else { "○" }}"
+    title = plan.piece_on(page)?.title else "unfilled"
+    if page == left {
+      parts += [label, "{page}", title]
+    } else {
+      is_shared = left <= plan.page_count()
+        and title != "unfilled"
+        and plan.owners[left - 1] == plan.owners[right - 1]
+      if not is_shared { parts.push(title) }
+      parts += ["{page}", label]
+    }
+  }
+
+  parts.join(" ")
+}
+
+test "leafing through the strip shows every page, filled or not, with the even one on the right" (
+  sketches: List<Sketch>,
+  setup: Press,
+) {
+  plan = plan_from(sketches.first_items(8), setup)
+  var screen = Screen.of_issue(plan.issue, (160, 16)), seen = List<Text>()
+  screen.press(screens.right.repeat(plan.page_count() / 8 + 1))
+  for _ in 0..=plan.page_count() / 8 {
+    text = screen.frame().text()
+    for line in text.lines() {
+      var pane = ""
+      for at, c in line.char_list() {
+        if at >= 96 {
+          pane.push_char(if c is '░' | '│' | '◀' | '▶' { ' ' } else { c })
+        }
+      }
+
+      seen.push(pane.words().list().join(" "))
+    }
+
+    screen.press(screens.left)
+  }
+
+  for right in 0..=plan.page_count() by 2 { expect seen.has(spread_by_hand(plan, right)) }
 }
