@@ -39,6 +39,7 @@ type Step =
   | move(row: Row)
   | add(Sketch)
   | rewrite(Sketch)
+  | retitle
   | set_up(SectionSize, Binding)
   | undo
   | redo
@@ -74,6 +75,7 @@ fn Session.take_step(edit self, step: Step) {
     :rewrite(sketch) => if @screen.app.selected_piece() is not none {
       @enter_piece(sketch, is_new: false)
     }
+    :retitle => if @screen.app.selected_piece() is not none { @retitle() }
     :set_up(section_size, binding) => @set_up(section_size, binding)
     :undo => @press("u")
     :redo => @press("r")
@@ -106,7 +108,9 @@ fn expect_flags(edit screen: Screen) {
       '✓'
     }
 
-    expect row.contains(" {piece.title} ") and (row.char_list().get(column) else ' ') == mark
+    // A long title is cut to fit its column.
+    expect row.contains(" {piece.title} ".first_bytes(17))
+      and (row.char_list().get(column) else ' ') == mark
   }
 
   if plan.places.is_empty() { return }
@@ -214,6 +218,16 @@ fn Session.enter_piece(edit self, sketch: Sketch, is_new: Bool) {
   } else {
     expect @screen.app.form is not none and after == before
   }
+}
+
+// If the pin's field is left alone, even the selected ad stays where it is.
+fn Session.retitle(edit self) {
+  before = @screen.app.plan
+  @press("e")
+  @press("x\r")
+  expect @is_at_table() and @screen.app.plan.places == before.places
+  expect @screen.app.plan.issue.pieces.map(piece => piece.pin)
+    == before.issue.pieces.map(piece => piece.pin)
 }
 
 fn Session.set_up(edit self, section_size: SectionSize, binding: Binding) {
