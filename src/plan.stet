@@ -218,7 +218,12 @@ pub fn Plan.last_page(self, index: Size) -> Int { @places[index][@places[index].
 
 pub fn Plan.piece_on(self, page: Int) -> read Piece? { @issue.pieces[try @owners[page - 1]] }
 
-pub fn Plan.side_of(self, page: Int) -> press.Side { @issue.press.side_of(page, @page_count()) }
+pub fn Plan.side_of(self, page: Int) -> press.Side {
+  // This ties the bill to what src/paper.stet proves of an issue of this size.
+  claim result == @issue.press.side_of(page, @owners.size)
+
+  @issue.press.side_of(page, @page_count())
+}
 
 // Returns the index of each piece, in the order that a reader meets them.
 pub fn Plan.reading_order(self) -> List<Size> {
