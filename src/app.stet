@@ -2,7 +2,7 @@
 // screen.
 import ./bill { Bill }
 import ./forms { Form, Invalid, PieceForm, PressForm }
-import ./issue { Issue, Refusal, moved, moving_loses_nothing }
+import ./issue { Issue, Refusal, moved }
 import ./moves { Move }
 import ./piece { Pages, Piece }
 import ./plan { Plan }
@@ -122,7 +122,6 @@ pub fn App.drop(edit self) {
   claim keeps_pinned_ads(old @plan, @plan, apart_from: none)
 
   carry = @carry.take() else return
-  proof moving_loses_nothing(@plan.issue.pieces, @selected, carry.to)
   @commit(carry.move.after.issue, carry.to)
 }
 

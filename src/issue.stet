@@ -83,6 +83,7 @@ pub spec fn moved<T: Exact>(items: [T], from: Int, to: Int) -> [T] {
   rest[..to] + [items[from]] + rest[to..]
 }
 
+// No piece is lost or repeated by a move.
 pub proof fn moving_loses_nothing(pieces: [Piece], from: Size, to: Size) {
   claim is_permutation(moved(pieces, from, to), pieces)
   claim every piece in pieces { moved(pieces, from, to).has(piece) }

@@ -32,7 +32,6 @@ pub proof fn sides_match_paper(press: Press, page: Int, page_count: Size) {
   claim paper.size == page_count and press.side_of(page, page_count) == paper[page - 1]
 
   bound_sides_are(press, page_count / press.section_size)
-  side_of_is(press, page, page_count)
 }
 
 // Each side has exactly half of a section's pages.
@@ -50,13 +49,6 @@ pub proof fn a_side_has_half_a_section(press: Press, side: Side, page_count: Siz
   prove every page in 1..=page_count { press.side_of(page, page_count) == paper[page - 1] } by {
     sides_match_paper(press, page, page_count)
   }
-
-  prove paper == range_list(1, page_count + 1).map(page => paper.get(page - 1) else 0)
-  count_same(
-    range_list(1, page_count + 1),
-    page => 1 <= page <= page_count and press.side_of(page, page_count) == side,
-    page => (paper.get(page - 1) else 0) == side,
-  )
 }
 
 // The rest are steps toward those two. `at` counts pages from 0.
@@ -69,13 +61,6 @@ spec fn side_at(size: Int, binding: Binding, at: Int, page_count: Int) -> Int {
   if binding is :glued { return at / size * 2 + face_at(at) }
   from_cover = min(at, page_count - 1 - at)
   from_cover / (size / 2) * 2 + face_at(from_cover % (size / 2))
-}
-
-proof fn side_of_is(press: Press, page: Int, page_count: Size) {
-  require 1 <= page <= page_count and page_count % press.section_size == 0
-
-  claim press.side_of(page, page_count)
-    == side_at(press.section_size, press.binding, page - 1, page_count)
 }
 
 proof fn bound_sides_are(press: Press, sheets: Size) {

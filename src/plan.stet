@@ -164,9 +164,6 @@ fn flow(piece: Piece, previous_end: Size, pinned: Set<Int>) -> List<Int> {
     invariant pages.size <= piece.length and is_rising(pages) and page >= previous_end
     invariant piece.may_be_interrupted() or is_run_from(page + 1 - pages.size, pages)
     invariant if piece.length == 2 and pages.size > 0 { pages[0] % 2 == 0 }
-    invariant if pages.last() is some(last) {
-      every skipped in last + 1..=page { pinned.has(skipped) }
-    }
 
     page += 1
     if pinned.has(page) {

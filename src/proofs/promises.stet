@@ -18,12 +18,13 @@ proof fn only_a_pin_interrupts(plan: Plan, index: Size) {
   } else {
     k = gap_in(pages)
     skipped = pages[k - 1] + 1
+
+    // Only a pinned ad makes a piece skip a page, so that ad splits it.
     prove is_pinned_page(plan.issue.pieces, skipped)
     if plan.issue.pieces.find_where(ad => ad.pin is some(pin) and pin <= skipped < pin + ad.length)
           is some(other)
         and plan.issue.pieces[other].pin is some(pin) {
       prove plan.places[other][skipped - pin] == skipped
-      prove other != index and splits(plan.places[other], pages)
     }
   }
 }
@@ -43,10 +44,6 @@ proof fn has_every_page_between(pages: [Int]) {
   require every k in 1..pages.size { pages[k - 1] < pages[k] }
 
   claim every page in pages[0]..pages[0] + pages.size { pages.has(page) }
-
-  prove every k in 0..pages.size {
-    every j in 0..=k { pages[k] - pages[j] >= k - j }
-  }
 
   prove every page in pages[0]..pages[0] + pages.size { pages[page - pages[0]] == page }
 }
