@@ -35,16 +35,20 @@
 - "Back cover" means that it ends on the last page.
 - "Faces editorial" means that one of its pages faces another piece that's an essay or a poem.
 - "Uninterrupted" means that no pinned ad splits it.
+- A top line that's too long loses its sections and then the end of its totals, but not its count of broken promises. The selected piece's promises take more lines if they need them.
+- A promise that's written twice in plan.json is named once and counted twice.
 
 **Printing**
 - A section has 4, 8, 16 or 32 pages, the same for the whole issue. Stitched sections are nested, with sheet 1 outermost, and glued ones are stacked.
 - Every side is charged, even an unfilled one. Prices are whole shekels for a side, up to nine digits.
 - A new issue has stitched sections of 16, at ₪400 for a monochrome side and ₪1,000 for a color one. Those prices are placeholders.
 - A move that adds a sheet with color on it is flagged like one that colors a monochrome side.
-- "Move here" says "ok", "saves" or "costs more" for a move that colors no new side and breaks no promise.
+- "Move here" says "ok", "saves" or "costs more" for a move that colors no new side and breaks no promise. It counts the new sides, as in "●×3", if there's no room to name them.
+- A carried piece's warning is one line, so a long list of sides is cut off. The strip marks each with "!".
 
 **Files**
 - The page list can be exported with unfilled pages or broken promises, and the message counts them. It replaces the last one, has no promises or prices in it, and isn't updated by later edits.
+- A title that a spreadsheet would run as a formula is exported with an apostrophe in it.
 - A plan.json that's damaged or breaks a rule is refused and left alone.
 - If a save fails, or someone else has changed plan.json, the screen says NOT SAVED and editing goes on. If it still fails at the end, the plan goes to an unsaved-….json beside it, or failing that to standard output, and the exit code is 1.
 - Undo lasts until the program ends. Ctrl-Z undoes too, and doesn't suspend.

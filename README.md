@@ -54,26 +54,62 @@ The letter keys also work while the keyboard is set to Hebrew.
 
 ## What's proved
 
+**The layout**
 - The page count is a whole number of sections, and the last has something in it unless the issue is
   empty.
 - Every piece gets exactly as many pages as its length, and no page is given to two pieces. Those
-  that aren't pinned are in your order, and only an essay is ever split.
+  that aren't pinned are in your order. Only an essay is ever split, and only by pinned ads.
 - A two-page piece starts on an even, right-hand page and ends on the next.
-- A pinned ad is on the pages that it was pinned to. Adding, changing, removing or moving a piece
-  leaves the pin of every other as it was.
+
+**Pins**
+- A pinned ad is on the pages that it was pinned to.
+- No command but undo and redo changes or removes a pinned ad that isn't selected. The selected one
+  also keeps its pin through a change of its length or color by key, a move, a new piece, and a
+  change of section size, binding or prices.
+
+**Color**
+- For any number of sections, each page is on the side that it would have if the sheets were folded
+  and bound as NOTES.md says. Each side has exactly half of a section's pages. No proof can say that
+  your printer folds that way.
 - A sheet side is charged as color just when a page of a color piece is on it, and the total is the
   sum of those charges.
-- A move's warning lists exactly the sides that would have color after it and have none before.
+
+**Promises and moves**
+- In any plan, the promises that are found broken are exactly those that are, by their meanings in
+  NOTES.md, and so is their count.
+- A move is judged on the layout of the issue with that piece at that place, and nothing else
+  changed. Only a pinned ad's move is refused.
+- It finds exactly the sides that would have color after it and have none before. Its extra cost is
+  the difference between the two bills, and it counts exactly the promises that are kept before it
+  and broken after.
+- What's held for a carried piece is that judgment, of the plan as it is now. Dropping the piece
+  makes the issue that was judged.
+
+**The printer's list**
+- The cells for a page have the kind, length, ink and title of the piece that's on it, and which of
+  that piece's pages it is, or else say that it's unfilled.
+
+The proofs stop at these values. Drawing them on the screen, writing them to a file, and which key
+runs which command are only tested.
 
 ## What's only tested
 
-- Which pages share a side, which the last two proofs take as given. It's tested against a model of
-  folded paper. All that's proved of it is that the two pages of a leaf are on opposite sides of one
-  sheet.
+On drawn plans, against plain models:
 - That each piece gets the earliest pages that it can, so that none is left unfilled without need.
-- Finding broken promises.
-- The screen, the keys, the forms, undo, and the order of Hebrew letters.
-- The exported list, and saving, including with a full disk, a power cut and two windows on one issue.
+- That no key or form moves a pinned ad unless it's meant to, that a fair form is accepted, and that
+  undo and redo retrace the edits. These are sessions of up to 24 steps.
+- That the screen flags each broken promise after each of those steps, that "Move here" and a
+  carried piece's warning say what the move then does, and that the strip shows every page.
+- That pages.csv reads back with a row for each page, with its hand, side, inks and piece, and that
+  plan.json reads back as it was saved.
 
-The proofs don't rule out a crash: indexes and sums are checked as the program runs. A key that
-crashed would leave the plan as it was.
+On examples:
+- The rest of the screen, the forms' messages, where a new or unpinned piece joins the order, and
+  the order of Hebrew letters.
+- Saving, including with a full disk, a retry, a power cut and two windows on one issue.
+
+## What's checked as it runs
+
+A plan.json is checked against the rules for lengths, prices and pins when it's opened. The proofs
+don't rule out a crash: they're about the calls that return, and indexes and sums are checked as the
+program runs. A key that crashed would leave the plan as it was.
