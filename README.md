@@ -89,8 +89,8 @@ The letter keys also work while the keyboard is set to Hebrew.
 - The cells for a page have the kind, length, ink and title of the piece that's on it, and which of
   that piece's pages it is, or else say that it's unfilled.
 
-The proofs stop at these values. Drawing them on the screen, writing them to a file, and which key
-runs which command are only tested.
+The proofs stop at these values. Drawing them on the screen, writing them to a file, which key runs
+which command, and that an edit makes the change that you asked for are only tested.
 
 ## What's only tested
 
