@@ -1,6 +1,8 @@
 // Runs whole copies of the program on a simulated machine.
 import extra/tui
-import server/scenarios { HostProcess, becomes_true, read_file, start_command, write_file }
+import server/scenarios {
+  HostProcess, becomes_true, read_file, remove_file, start_command, write_file,
+}
 import ./main
 import ./plan_file
 import ./samples { essay, issue_of }
@@ -18,6 +20,13 @@ fn press(window: HostProcess, keys: Str, expected: Str) {
 }
 
 fn plan_with_essay(length: Int) -> Text { plan_file.encode(issue_of([essay(length)])) }
+
+// Returns what's in the file that a window named as it ended, if it named one.
+fn rescued_plan(window: HostProcess) -> Text? {
+  output = window.terminal_output()
+  rest = try output.cut_text("unsaved-").1
+  read_file("spring/unsaved-{rest.cut('.').0}.json")
+}
 
 test "an edit that's on the screen survives a kill" with scenarios {
   scenarios.run(main.main, autostart: false, () => {
@@ -40,9 +49,26 @@ test "when two windows edit one issue, the second is told, and both plans are ke
     second.type_text("q")
     expect second.wait_for_exit(1s) == 1
     expect read_file("spring/plan.json") == plan_with_essay(4)
+    expect rescued_plan(second) == plan_with_essay(2)
+  })
+}
 
-    output = second.terminal_output()
-    (_, some(rest)) = output.cut_text("unsaved-") else panic("it didn't name a file: {output}")
-    expect read_file("spring/unsaved-{rest.cut('.').0}.json") == plan_with_essay(2)
+test "a saved plan that's then replaced or removed isn't lost in silence" with scenarios {
+  (is_removed, keys) = (each(false, true), each("", "+u"))
+  scenarios.run(main.main, autostart: false, () => {
+    write_file("spring/plan.json", plan_with_essay(3))
+    window = start_command("spring", has_terminal: true)
+    press(window, "+", "pages 1-4")
+    if is_removed {
+      remove_file("spring/plan.json")
+    } else {
+      write_file("spring/plan.json", plan_with_essay(3))
+    }
+
+    window.type_text(keys)
+    scenarios.wait(3s)
+    expect screen(window).contains("NOT SAVED")
+    window.type_text("q")
+    expect window.wait_for_exit(1s) == 1 and rescued_plan(window) == plan_with_essay(4)
   })
 }
