@@ -5,7 +5,7 @@ import server/scenarios {
 }
 import ./main
 import ./plan_file
-import ./samples { essay, issue_of }
+import ./samples { essay, issue_of, poem }
 
 fn screen(window: HostProcess) -> Text {
   var pane = tui.Pane.new(80, 24, 0)
@@ -70,5 +70,87 @@ test "a saved plan that's then replaced or removed isn't lost in silence" with s
     expect screen(window).contains("NOT SAVED")
     window.type_text("q")
     expect window.wait_for_exit(1s) == 1 and rescued_plan(window) == plan_with_essay(4)
+  })
+}
+
+// The first four are the editor's, and the rest happen behind her back.
+type Step =
+  | longer
+  | shorter
+  | undo
+  | redo
+  | replace
+  | damage
+  | remove
+  | restore
+  | fill_disk
+  | free_disk
+
+// Her essay starts with more pages than this, so it always has some.
+type Steps = List<Step> where it.size <= 8
+
+fn essay_length_on(window: HostProcess) -> Int {
+  shown = screen(window)
+  rest = shown.cut_text("pages 1-").1 else panic("the essay isn't shown: {shown}")
+  rest.cut(',').0.to_int() else panic("that's its last page")
+}
+
+fn put_plan_file(contents: Text?) {
+  if contents is some(text) {
+    write_file("spring/plan.json", text)
+  } else {
+    remove_file("spring/plan.json")
+  }
+}
+
+test "the plan on the screen is in plan.json, or else she's told, and it's kept at the end" (
+  steps: Steps,
+  is_hung_up: Bool,
+) with scenarios {
+  run_as_written()  // If a key were lost, the program would rightly keep running.
+  scenarios.run(main.main, autostart: false, () => {
+    write_file("spring/plan.json", plan_with_essay(10))
+    window = start_command("spring", has_terminal: true)
+    press(window, "", "pages 1-10")
+
+    // What the window last had in plan.json, and what someone else has left there since.
+    var ours = read_file("spring/plan.json"), theirs: Text? = none, is_theirs = false
+    for step in steps {
+      match step {
+        :longer => window.type_text("+")
+        :shorter => window.type_text("-")
+        :undo => window.type_text("u")
+        :redo => window.type_text("r")
+        :replace => (theirs, is_theirs) = (plan_file.encode(issue_of([poem(1)])), true)
+        :damage => (theirs, is_theirs) = ("shopping list", true)
+        :remove => (theirs, is_theirs) = (none, true)
+        :restore => is_theirs = false
+        :fill_disk => scenarios.set_disk_fault(:full, optional: true)
+        :free_disk => scenarios.set_disk_fault(:ok, optional: true)
+      }
+
+      if step is :replace | :damage | :remove | :restore {
+        put_plan_file(if is_theirs { theirs } else { ours })
+      }
+
+      scenarios.wait(3s)
+      found = read_file("spring/plan.json")
+      if is_theirs { expect found == theirs } else { ours = found }
+      expect screen(window).contains("NOT SAVED")
+        == (found != plan_with_essay(essay_length_on(window)))
+    }
+
+    length = essay_length_on(window)
+    if is_hung_up { window.signal(:hup) } else { window.type_text("q") }
+    exit_code = window.wait_for_exit(10s)
+    if is_theirs { expect read_file("spring/plan.json") == theirs }
+
+    is_saved = read_file("spring/plan.json") == plan_with_essay(length)
+    is_rescued = rescued_plan(window) == plan_with_essay(length)
+      or window.terminal_output().contains("\"length\": {length},")
+    expect is_rescued == not is_saved
+    if not is_hung_up {
+      expect exit_code == if is_saved { 0 } else { 1 }
+    }
   })
 }
