@@ -50,5 +50,5 @@
 - The page list can be exported with unfilled pages or broken promises, and the message counts them. It replaces the last one, has no promises or prices in it, and isn't updated by later edits.
 - A title that a spreadsheet would run as a formula is exported with an apostrophe in it.
 - A plan.json that's damaged or breaks a rule is refused and left alone.
-- If a save fails, or someone else has changed plan.json, the screen says NOT SAVED and editing goes on. If it still fails at the end, the plan goes to an unsaved-….json beside it, or failing that to standard output, and the exit code is 1.
+- If a save fails, or someone else has changed or removed plan.json, the screen says NOT SAVED within two seconds, even in a window with no edits, and editing goes on. If that's still so at the end, the plan goes to an unsaved-….json beside it, or failing that to standard output, and the exit code is 1.
 - Undo lasts until the program ends. Ctrl-Z undoes too, and doesn't suspend.

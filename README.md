@@ -13,6 +13,9 @@ An issue is a folder, and a name that doesn't exist yet starts a new one. Every 
 plan.json, and `x` writes pages.csv there for the printer. The screen needs about 80 columns and 24
 rows, and spells out more when it's wider.
 
+If you quit while the screen says NOT SAVED, the program names a file, unsaved-….json, that has your
+plan. To go on from it, rename it to plan.json.
+
 The program puts Hebrew in drawing order itself. If titles come out backward, your terminal insists
 on doing that too, so run `tmp/main --terminal-bidi tmp/spring`.
 
@@ -102,6 +105,8 @@ On drawn plans, against plain models:
   carried piece's warning say what the move then does, and that the strip shows every page.
 - That pages.csv reads back with a row for each page, with its hand, side, inks and piece, and that
   plan.json reads back as it was saved.
+- That the screen says NOT SAVED just when plan.json doesn't hold your plan, and that the plan is
+  kept at the end, while the disk fills or someone replaces or removes the file.
 
 On examples:
 - The rest of the screen, the forms' messages, where a new or unpinned piece joins the order, and

@@ -30,14 +30,15 @@ const time_to_stop = 5s
 const stop_reordering = "\x1b[8l"
 const resume_reordering = "\x1b[8h"
 
-const save_retry_interval = 2s
+const save_interval = 2s
 
 type State { app: App, file: PlanFile }
 
-// Saves each edit before it's drawn. After a failure the editor can go on working, and the save is
-// tried again.
+// Saves each edit before it's drawn. The editor can go on working after a failure. It also saves on
+// a timer, which retries a save that failed, and notices if someone else has changed the file.
 fn autosave(folder: Path, edit state: State) {
-  if state.app.save_error is none or ui.every("retry", save_retry_interval) {
+  is_due = ui.every("save", save_interval)
+  if is_due or (state.app.save_error is none and state.app.plan.issue != state.file.issue) {
     state.app.save_error = none
     state.file.save(folder, state.app.plan.issue) catch e {
       state.app.save_error = "{e.unquoted()}"
@@ -61,7 +62,10 @@ fn export(folder: Path, edit app: App) {
 fn rescue(folder: Path, issue: Issue, reason: io.Error) -> u8 {
   name = "unsaved-{Clock.now().ms()}.json"
   text = plan_file.encode(issue)
-  io.save_new("{folder}/{name}", text) catch _ {
+  {
+    io.make_folders(folder)
+    io.save_new("{folder}/{name}", text)
+  } catch _ {
     Console.print(text)
     return io.report(1, "pageplan: can't save the plan, so it's printed above: {reason}")
   }

@@ -76,7 +76,7 @@ test "a save that failed is tried again with no key, and the warning then goes" 
   var session = ui.Session.new((80, 24))
   for free_bytes in [0, 0, 1_000_000] {
     Fs.free_bytes = free_bytes
-    session.advance(save_retry_interval)
+    session.advance(save_interval)
     frame = session.render((edit provider) => with ui.View = edit provider {
       autosave("spring", edit state)
       view.show(edit state.app)
@@ -85,6 +85,14 @@ test "a save that failed is tried again with no key, and the warning then goes" 
     expect frame.text().contains("NOT SAVED") == (free_bytes == 0)
     expect saved_length() == if free_bytes == 0 { 3 } else { 4 }
   }
+}
+
+test "a plan is rescued even if its folder has gone" {
+  run_as_written()
+  issue = issue_of([essay(3)])
+  expect rescue("spring", issue, io.error("spring/plan.json", :changed)) == 1
+  expect io.list_names("spring") is [name]
+    and io.read_text("spring/{name}") == plan_file.encode(issue)
 }
 
 test "x exports the plan as it is at that moment" {

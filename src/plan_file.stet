@@ -37,16 +37,21 @@ pub fn PlanFile.open(folder: Path) -> PlanFile {
   PlanFile { issue, contents }
 }
 
-// Fails with `changed` if someone else has written the file since, and leaves their version alone.
+// Succeeds only if the file then holds the issue. Fails with `changed` if someone else has written
+// or removed the file since, even if there's nothing new to save, and leaves their version alone.
 pub fn PlanFile.save(edit self, folder: Path, issue: Issue) {
-  if issue == @issue and @is_synced { return }
+  path: Path = "{folder}/plan.json"
+  if issue == @issue and @is_synced {
+    if file_changes.snapshot(path).bytes != @contents { fail io.error(path, :changed) }
+    return
+  }
 
   contents = encode(issue).into_bytes()
   io.make_folders(folder)
-  Snapshot { bytes: @contents }.replace_if_unchanged("{folder}/plan.json", contents) catch e {
+  Snapshot { bytes: @contents }.replace_if_unchanged(path, contents) catch e {
     // A save can fail after it has replaced the file. The next one mustn't take that for someone
     // else's change.
-    is_written = (io.read("{folder}/plan.json") == contents) catch _ { false }
+    is_written = (io.read(path) == contents) catch _ { false }
     if is_written { (@issue, @contents, @is_synced) = (issue, contents, false) }
 
     fail e
