@@ -47,3 +47,12 @@ pub fn Screen.pages(self) -> Text {
 pub fn Screen.shows(edit self, text: Str) -> Bool {
   @frame().text().lines().any(line => line.words().list().join(" ").contains(text))
 }
+
+// Returns what's written below the table and the strip, as one line.
+pub fn Screen.footer(edit self) -> Text {
+  text = @frame().text()
+  lines = text.lines()
+  top = lines.find_last_where(line => line.starts_with("───") or line.starts_with("NOT SAVED"))
+    else panic("the footer has a top line")
+  lines[top..].join(" ").words().list().join(" ")
+}

@@ -1,7 +1,7 @@
 import ./piece { Piece, Promise }
 import ./press { Press }
 import ./samples { Sketch, ad, essay, in_color, issue_of, plan_from, poem, promised }
-import ./screens { Screen, down, escape, left, right }
+import ./screens { Screen, down, end, escape, left, right }
 
 test "the top line sums up the issue" {
   var screen = Screen.of([in_color(poem(1)), promised(essay(8), :left_hand)])
@@ -95,4 +95,20 @@ test "a piece's promises take a second line if they need it, and none is named t
   ])
   text = screen.frame().text().words().list().join(" ")
   expect promises.all(promise => text.count("✗ {promise.label()}") == 1)
+}
+
+test "a warning names the sides that get color, even if that takes a second line" {
+  var pieces: List<Piece> = [poem(1)]
+  for _ in 0..12 { pieces += [in_color(ad(1)), essay(7)] }
+  var screen =
+    Screen.of_issue(issue_of(pieces, Press { section_size: 8, binding: :glued }), (80, 24))
+  screen.press(each("d", "m" + end))
+  expect screen.footer().contains("1A 2A 3A 4A 5A 6A 7A 8A 9A 10A 11A 12A.")
+}
+
+test "a failure's reason is shown after a long path" {
+  reason = "Documents/magazine/issues/2027/spring-and-passover-double/plan.json: the disk is full"
+  var screen = Screen.of([poem(1)])
+  if each(false, true) { screen.app.save_error = reason } else { screen.app.warn(reason) }
+  expect screen.footer().contains(reason)
 }
