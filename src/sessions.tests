@@ -114,7 +114,7 @@ fn expect_flags(edit screen: Screen) {
   }
 
   if plan.places.is_empty() { return }
-  details = lines.last_items(4).join(" ").words().list().join(" ")
+  details = screen.footer()
   for promise in by_hand.broken(plan, screen.app.cursor()) {
     expect details.contains("✗ {promise.label()}")
   }

@@ -1,10 +1,9 @@
-// Compares what the screen says of a move with what comes of making it.
-import extra/tui
+// Compares what the screen says of a move or an edit with what comes of making it.
 import ./by_hand
 import ./piece { Piece, Promise }
 import ./plan { Plan }
-import ./press { Press }
-import ./samples { Sketch, ad, in_color, issue_of, plan_from }
+import ./press { Press, side_name }
+import ./samples { Sketch, ad, essay, in_color, issue_of, plan_from }
 import ./screens { Screen, down, up }
 
 data Outcome { after: Plan, new_sides: List<Text>, lost_promises: Int, extra_cost: Int }
@@ -23,9 +22,23 @@ fn outcome_of(before: Plan, from: Size, to: Size) -> Outcome {
       .count(promise => by_hand.is_kept(promise, before, index))
   }
 
-  new_sides = by_hand.color_sides(after).filter(side => not by_hand.color_sides(before).has(side))
   extra_cost = by_hand.cost(after) - by_hand.cost(before)
-  Outcome { after, new_sides, lost_promises, extra_cost }
+  Outcome { after, new_sides: sides_colored(before, after), lost_promises, extra_cost }
+}
+
+fn sides_colored(before: Plan, after: Plan) -> List<Text> {
+  by_hand.color_sides(after).filter(side => not by_hand.color_sides(before).has(side))
+}
+
+// How a list of sides should be written below the table.
+fn listed(sides: [Text]) -> Text {
+  named = sides.first_items(24).join(" ")
+  if sides.size > 24 { "{named} and {sides.size - 24} more" } else { named }
+}
+
+fn cost_sentence(extra_cost: Int) -> Text {
+  amount = extra_cost.abs().with_commas()
+  ["Saves ₪{amount}.", "Costs the same.", "Costs ₪{amount} more."][extra_cost.sign() + 1]
 }
 
 // What the "Move here" column should say.
@@ -47,8 +60,6 @@ fn Outcome.cell(self) -> Text {
 
 // What should be written below the table while the piece is carried.
 fn Outcome.line(self) -> Text {
-  amount = @extra_cost.abs().with_commas()
-  cost = ["Saves ₪{amount}.", "Costs the same.", "Costs ₪{amount} more."][@extra_cost.sign() + 1]
   breaks = if @lost_promises == 0 {
     ""
   } else {
@@ -58,10 +69,10 @@ fn Outcome.line(self) -> Text {
   color = if @new_sides.is_empty() {
     "No new color side."
   } else {
-    "Puts color on mono {@new_sides.join(" ")}."
+    "Puts color on mono {listed(@new_sides)}."
   }
 
-  "{cost}{breaks} {color}"
+  "{cost_sentence(@extra_cost)}{breaks} {color}"
 }
 
 // Returns the "Move here" cell of each row, from the top.
@@ -107,15 +118,40 @@ test "a carried piece's warning is what happens when it's dropped" (
   for is_down in goes_down.first_items(6) {
     screen.press(if is_down { down } else { up })
     outcome = outcome_of(plan, from, screen.app.cursor())
-
-    // A long list of sides is cut off, but never the fact that there are some.
-    expect screen.shows(tui.truncate("Moving ↑↓ {outcome.line()}", 80))
-    expect screen.shows("Puts color on mono") == not outcome.new_sides.is_empty()
+    expect screen.footer().contains("Moving ↑↓ {outcome.line()}")
   }
 
   (to, preview) = (screen.app.cursor(), screen.app.shown_plan())
   screen.press("\r")
   expect screen.app.plan == preview and preview == Frozen.of(outcome_of(plan, from, to).after)
+}
+
+type Length = Int where 1 <= it <= 200
+
+test "an edit's warning has all that it did to the bill, and the piece's sides are all named" (
+  sketches: Sketches,
+  first_length: Length,
+  press: Press,
+  row: u8,
+) {
+  var issue = plan_from(sketches, press).issue
+  issue.insert(0, Piece { ..essay(first_length), title: "A title that is thirty letters" })
+  var screen = Screen.of_issue(issue, (80, 24))
+  screen.press(down.repeat(row % issue.pieces.size))
+  for key in ["c", "+", "p", "d", "u"] {
+    before = screen.app.plan
+    screen.press(key)
+    footer = screen.footer()
+    after = screen.app.plan
+    if after == before { continue }
+
+    (sides, extra_cost) = (sides_colored(before, after), by_hand.cost(after) - by_hand.cost(before))
+    expect footer.contains("Color is now on {listed(sides)}.") == not sides.is_empty()
+    expect footer.contains(cost_sentence(extra_cost)) == (extra_cost != 0)
+
+    own = Set.of(after.places[screen.app.selected].map(page => after.side_of(page))).keys().sorted()
+    expect footer.contains("printed on {listed(own.map(side => side_name(side)))}")
+  }
 }
 
 test "a row counts the sides if naming them would cut off the broken promises" {
