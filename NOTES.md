@@ -44,7 +44,7 @@
 - A new issue has stitched sections of 16, at ₪400 for a monochrome side and ₪1,000 for a color one. Those prices are placeholders.
 - A move that adds a sheet with color on it is flagged like one that colors a monochrome side.
 - "Move here" says "ok", "saves" or "costs more" for a move that colors no new side and breaks no promise. It counts the new sides, as in "●×3", if there's no room to name them.
-- A carried piece's warning is one line, so a long list of sides is cut off. The strip marks each with "!".
+- A warning takes more lines if it needs them. A list of sides or of page ranges names the first 24 and counts the rest. While a piece is carried, the strip marks each side that it would color with "!".
 
 **Files**
 - The page list can be exported with unfilled pages or broken promises, and the message counts them. It replaces the last one, has no promises or prices in it, and isn't updated by later edits.

@@ -102,7 +102,8 @@ On drawn plans, against plain models:
 - That no key or form moves a pinned ad unless it's meant to, that a fair form is accepted, and that
   undo and redo retrace the edits. These are sessions of up to 24 steps.
 - That the screen flags each broken promise after each of those steps, that "Move here" and a
-  carried piece's warning say what the move then does, and that the strip shows every page.
+  carried piece's warning say what the move then does, that an edit's warning has its cost and the
+  sides that it colored, and that the strip shows every page.
 - That pages.csv reads back with a row for each page, with its hand, side, inks and piece, and that
   plan.json reads back as it was saved.
 - That the screen says NOT SAVED just when plan.json doesn't hold your plan, and that the plan is

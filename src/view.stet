@@ -22,8 +22,9 @@ pub fn show(edit app: App) {
     pane_view.show(edit app)
   })
 
+  // What's below the table wraps, so that no warning is cut off.
   if app.save_error is some(reason) {
-    ui.label("NOT SAVED: {reason}", style: styles.bad)
+    ui.text("NOT SAVED: {reason}", style: styles.bad)
   } else {
     ui.separator()
   }
@@ -33,7 +34,7 @@ pub fn show(edit app: App) {
     move_warning(carry.move)
     carry_keys(edit app)
   } else {
-    ui.label(
+    ui.text(
       app.notice.text,
       style: if app.notice.is_warning { styles.warning } else { styles.plain },
     )
@@ -111,7 +112,7 @@ fn summary(plan: Plan) {
     }
 
     ui.styled_text(runs, wraps: false, width: :at_most(room))
-    line([verdict])
+    ui.styled_text([verdict], wraps: false)
   }))
 }
 
@@ -123,17 +124,15 @@ fn selected_piece(app: App) {
   pinned = if piece.pin is none { "" } else { "pinned " }
   noun = if pages.size == 1 { "page" } else { "pages" }
   sides = Set.of(pages.map(page => plan.side_of(page))).keys().sorted()
-  line([
+  ui.styled_text([
     Run { text: words.title(piece.title, 30, app.reordering), style: styles.strong },
     Run { text: "  {pinned}{ink} {piece.kind.name}, {noun} {words.page_ranges(pages)}" },
     Run { text: ", printed on {words.side_names(sides)}" },
   ])
 
-  // These wrap, so that none is cut off.
   ui.styled_text(table_view.promise_runs(plan, app.cursor()))
 }
 
-// The list of sides comes last, since it can be too long for the line.
 fn move_warning(move: Move) {
   var runs: List<Run> = [
     Run { text: "Moving ↑↓", style: styles.alarm },
@@ -157,7 +156,5 @@ fn move_warning(move: Move) {
     }
   )
 
-  line(runs)
+  ui.styled_text(runs)
 }
-
-fn line(take runs: List<Run>) { ui.styled_text(runs, wraps: false) }

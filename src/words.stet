@@ -19,6 +19,14 @@ pub fn cost_change(shekels: Int) -> Text {
   if shekels > 0 { "Costs {money(shekels)} more." } else { "Saves {money(-shekels)}." }
 }
 
+// A longer list would leave no room on the screen for the table.
+const max_listed = 24
+
+fn listed(items: [Text], separator: Str) -> Text {
+  named = items.first_items(max_listed).join(separator)
+  if items.size > max_listed { "{named} and {items.size - max_listed} more" } else { named }
+}
+
 // Writes rising page numbers, as in "4-7, 9".
 pub fn page_ranges(pages: [Int]) -> Text {
   var ranges = List<Text>(), start = 0
@@ -28,11 +36,12 @@ pub fn page_ranges(pages: [Int]) -> Text {
     start = at + 1
   }
 
-  ranges.join(", ")
+  listed(ranges, ", ")
 }
 
-pub fn side_names(sides: [Side]) -> Text { sides.map(side => press.side_name(side)).join(" ") }
+pub fn side_names(sides: [Side]) -> Text { listed(sides.map(side => press.side_name(side)), " ") }
 
 expect page_ranges([4, 5, 6, 7, 9, 11, 12]) == "4-7, 9, 11-12"
+expect page_ranges(List.filled_by(30, at => at * 2 + 1)).ends_with("45, 47 and 6 more")
 expect title("\u{5d0}\u{5d1}\u{5d2}\u{5d3}", 3, :by_program) == "…\u{5d1}\u{5d0}"
 expect title("\u{5d0}\u{5d1}\u{5d2}\u{5d3}", 3, :by_terminal) == "\u{5d0}\u{5d1}…"
