@@ -1,4 +1,5 @@
 import ./by_hand
+import ./piece { Piece }
 import ./press { Press }
 import ./samples { Sketch, ad, in_color, plan_from, plan_of, poem }
 import ./screens { Screen }
@@ -17,6 +18,11 @@ test "the strip shows facing pages from the right, with their sides and the unfi
     "1B○ 7 ░unfilled░│░unfilled░ 6 1B○",
     "                     Ad     8 1A●",
   ]
+}
+
+test "a control character in a title doesn't push its page's side off the screen" {
+  var screen = Screen.of([poem(1), Piece { ..in_color(ad(1)), title: each("a\u{1f}b", "\tb") }])
+  expect screen.shows("2 1B●")
 }
 
 // Writes a spread from left to right, with no padding, gutter or arrows.
