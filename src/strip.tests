@@ -1,7 +1,7 @@
 import ./by_hand
 import ./piece { Piece }
 import ./press { Press }
-import ./samples { Sketch, ad, in_color, plan_from, plan_of, poem }
+import ./samples { ShortLength, Sketch, ad, essay, in_color, plan_from, plan_of, poem }
 import ./screens { Screen }
 
 test "the strip shows facing pages from the right, with their sides and the unfilled ones" {
@@ -72,4 +72,25 @@ test "leafing through the strip shows every page, filled or not, with the even o
   }
 
   for right in 0..=plan.page_count() by 2 { expect seen.has(spread_by_hand(plan, right)) }
+}
+
+type Columns = Int where 20 <= it <= 80
+
+test "a spread is as wide with any titles as with plain ones" (
+  right: Text,
+  left: Text,
+  length: ShortLength,
+  columns: Columns,
+) {
+  widths = [(right, left), ("A", "B")].map(((first, second)) => {
+    plan =
+      plan_of([poem(1), Piece { ..essay(length), title: first }, Piece { ..ad(1), title: second }])
+    picture = Picture.of(plan, 0, :by_program)
+    List.filled_by(
+      picture.spread_count(),
+      spread => tui.row_width(picture.spread_line(spread, columns)),
+    )
+  })
+
+  expect widths[0] == widths[1]
 }
