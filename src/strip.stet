@@ -106,7 +106,13 @@ fn Picture.block(self, page: Int, width: Size) -> Run {
     tui.truncate(piece.kind.name, width)
   }
 
-  Run { text: unicode.center(name, width), style: @page_style(index) }
+  Run { text: centered(name, width), style: @page_style(index) }
+}
+
+// `unicode.center` gives a control character no width, but the screen draws it as a question mark.
+fn centered(text: Str, width: Size) -> Text {
+  spare = max(width - tui.display_width(text), 0)
+  "{" ".repeat(spare / 2)}{text}{" ".repeat(spare - spare / 2)}"
 }
 
 // The style of the pages of the piece at this index.

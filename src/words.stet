@@ -8,7 +8,8 @@ pub type Reordering = by_program | by_terminal
 
 // A title is cut before it's reordered, so that Hebrew loses its end and not its beginning.
 pub fn title(text: Str, columns: Size, reordering: Reordering) -> Text {
-  cut = tui.truncate(text, columns)
+  // A tab's width depends on where it's drawn, so it couldn't be measured here.
+  cut = tui.truncate(text.replace("\t", " "), columns)
   if reordering is :by_program { bidi.drawn_text(cut) } else { cut }
 }
 
