@@ -36,6 +36,14 @@ test "brackets face what they enclose" {
   expect draws("AB live (2020)", "live (2020) BA")
 }
 
+const rlm = "\u{200f}"
+const lrm = "\u{200e}"
+
+test "a direction mark sets the direction of a title, or of its punctuation" {
+  expect draws("{rlm}jazz AB", "BA jazz{rlm}")
+  expect draws("AB c++{lrm}", "c++{lrm} BA")
+}
+
 test "a vowel point stays after its letter" { expect draws("A\u{5b8}B", "BA\u{5b8}") }
 
 test "every character is drawn once" (text: Text) {
