@@ -53,3 +53,23 @@ test "every character is drawn once" (text: Text) {
     expect glyphs[index].text == part or glyphs[index].text == mirrored(part)
   }
 }
+
+// A mark and a letter of each direction, and whatever takes its direction from them.
+table Token  | text: Str  | as_letter: Str {
+  right_mark | "\u{200f}" | "\u{5d0}"
+  left_mark  | "\u{200e}" | "a"
+  hebrew     | "\u{5d1}"  | "\u{5d1}"
+  latin      | "b"        | "b"
+  digit      | "1"        | "1"
+  space      | " "        | " "
+  hyphen     | "-"        | "-"
+  open       | "("        | "("
+  close      | ")"        | ")"
+}
+
+test "a direction mark orders a title as a letter of its direction would" (tokens: List<Token>) {
+  marked = tokens.map(token => token.text).join("")
+  lettered = tokens.map(token => token.as_letter).join("")
+  expect drawn_text(marked).replace(rlm, "\u{5d0}").replace(lrm, "a") == drawn_text(lettered)
+  expect is_right_to_left(marked) == is_right_to_left(lettered)
+}
