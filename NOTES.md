@@ -46,6 +46,10 @@
 - "Move here" says "ok", "saves" or "costs more" for a move that colors no new side and breaks no promise. It counts the new sides, as in "●×3", if there's no room to name them.
 - A warning takes more lines if it needs them. A list of sides or of page ranges names the first 24 and counts the rest. While a piece is carried, the strip marks each side that it would color with "!".
 
+**Titles**
+- A title reads in the direction of its first letter. An invisible right-to-left or left-to-right mark counts as a letter, and Unicode's other direction controls are ignored.
+- With `--terminal-bidi`, the strip shows each piece's kind in place of its title.
+
 **Files**
 - The page list can be exported with unfilled pages or broken promises, and the message counts them. It replaces the last one, has no promises or prices in it, and isn't updated by later edits.
 - A title that a spreadsheet would run as a formula is exported with an apostrophe in it.

@@ -1,8 +1,8 @@
 // Puts a title's letters in the order that they're drawn, from left to right. Most terminals don't,
 // and would show Hebrew backward.
 //
-// This is the part of Unicode's bidirectional algorithm (UAX #9) that one line without direction
-// marks needs. The comments name its rules.
+// This is the part of Unicode's bidirectional algorithm (UAX #9) that one line needs, if it has no
+// embeddings, overrides or isolates. The comments name its rules.
 import unicode
 
 // One character as a reader sees it, such as a letter with its vowel points. `offset` is where it
@@ -11,9 +11,13 @@ pub data Glyph { offset: Size, text: Text }
 
 type Class = left | right | number | neutral
 
+// These can't be seen, and count as letters.
+const right_to_left_mark: Char = '\u{200f}'
+const left_to_right_mark: Char = '\u{200e}'
+
 const brackets = [("(", ")"), ("[", "]"), ("\{", "}")]
 
-// A title's direction is that of its first letter.
+// A title's direction is that of its first letter or direction mark.
 pub fn is_right_to_left(text: Str) -> Bool {
   for char in text.chars {
     if class_of(char) is :left | :right { return class_of(char) is :right }
@@ -49,6 +53,8 @@ pub fn drawn_glyphs(text: Str) -> List<Glyph> {
 
 fn class_of(char: Char) -> Class {
   if unicode.is_digit(char) { return :number }
+  if char == right_to_left_mark { return :right }
+  if char == left_to_right_mark { return :left }
 
   // Hebrew's own punctuation, such as maqaf and geresh, runs with its letters.
   if unicode.script(char) is :hebrew | :arabic { return :right }
