@@ -45,6 +45,18 @@ test "the editor can pin an ad to another page herself" {
   expect screen.pages() == "......A."
 }
 
+// A form changes whichever piece is selected when it's finished, and no claim says which that is.
+test "the mouse can't select another piece from under a form" {
+  click_second_row = "\x1b[<0;2;4M\x1b[<0;2;4m"
+  wheel_down = "\x1b[<65;2;4M"
+  mouse = each(click_second_row, wheel_down)
+  var screen = Screen.of([poem(1), ad(1, pin: 2)])
+  screen.press("e{mouse}s\r")
+  expect screen.app.plan.issue.pieces == [Piece { ..poem(1), title: "Poems" }, ad(1, pin: 2)]
+  screen.press(mouse)
+  expect screen.app.selected == 1
+}
+
 test "a piece goes through its form unchanged" (piece: Piece) {
   back = PieceForm.of(Piece { ..piece, title: "A title" }).piece()
   expect Piece { ..back, title: piece.title, promises: piece.promises } == piece
