@@ -5,6 +5,11 @@
 - **What is a "monochrome sheet"?** We take it to be a sheet side that carries no color as the issue stands. Nothing is booked with the printer ahead of time, so a move onto one is flagged and priced, but not refused.
 - **How are the sections folded and bound?** The spec doesn't say. A section is one sheet with the usual right-angle folds, and the editor chooses its size and the binding. The printer should confirm the sides in the first page list.
 - **Should a promise steer the layout?** We say no: the spec has broken promises flagged, so only a pin holds a page.
+- **Should a pinned ad keep its place in the order, as well as its page?** Today it leaves the order. So if a double-page ad on 4-5 has page 3 unfilled before it, pinning it lets the next essay start on page 3, and unpinning it then puts it after that essay. The alternative is to leave page 3 unfilled.
+- **Should the editor be warned before a pinned ad changes pages?** Today a new page in its form, or unpinning it, takes effect at once. She's told afterward which sides that turned to color, and can undo it. The alternative is a preview, as for a carried piece.
+- **Should an edit mark pages.csv as out of date?** Today nothing does, so she could send the printer an old list. The alternatives are a warning until she exports again, or rewriting the list at each edit.
+- **Will the printer open pages.csv in a spreadsheet?** A title such as "7.10" or "3-4" is written as it is, and a spreadsheet may show it as a number or a date. The alternative is an apostrophe before it, which some spreadsheets show.
+- **Is a promise that's written twice in plan.json one promise?** Today it's named once and counted twice. Only editing the file by hand can do that. The alternatives are to drop the second, or to refuse the file.
 
 ## Rules that must always hold
 1. The issue is always a whole number of printing sections, and I can see every unfilled page.
@@ -13,12 +18,12 @@
 4. A pinned advertisement never moves, whatever I do to the rest of the issue.
 5. A sheet side with any color on it is charged as color, and no other side is.
 6. Before I make a move, I'm told if it would put color on a monochrome side. After any edit, every broken promise is flagged.
-7. My plan is never lost or overwritten in silence, and the printer's list is the plan that I see.
+7. My plan is never lost or overwritten in silence, and the printer's list is the plan that I see when I export it.
 
 ## Other rules
 **Layout**
 - Page 1 is the front cover, and is a left-hand page. The cover is printed with the rest, and the kind "other" is for it, the contents and the like.
-- Each piece takes the earliest pages that it can after the one before it. A later piece never jumps back into a gap.
+- Each piece takes the earliest pages that it can after the unpinned one before it, and never jumps back past that one into a gap.
 - An essay continues after a pinned ad that's in its way. Any other piece, and a two-page essay, waits until it fits in one run.
 - The issue has the fewest sections that hold its pieces and reach its pins, and at least one.
 - A piece is a whole number of pages, and is all color or all black. A length, a pin or a promised page is at most 9,999.
@@ -36,7 +41,6 @@
 - "Faces editorial" means that one of its pages faces another piece that's an essay or a poem.
 - "Uninterrupted" means that no pinned ad splits it.
 - A top line that's too long loses its sections and then the end of its totals, but not its count of broken promises. The selected piece's promises take more lines if they need them.
-- A promise that's written twice in plan.json is named once and counted twice.
 
 **Printing**
 - A section has 4, 8, 16 or 32 pages, the same for the whole issue. Stitched sections are nested, with sheet 1 outermost, and glued ones are stacked.

@@ -58,8 +58,8 @@ The letter keys also work while the keyboard is set to Hebrew.
 ## What's proved
 
 **The layout**
-- The page count is a whole number of sections, and the last has something in it unless the issue is
-  empty.
+- The page count is a whole number of sections: the fewest that reach the last filled page, and at
+  least one.
 - Every piece gets exactly as many pages as its length, and no page is given to two pieces. Those
   that aren't pinned are in your order. Only an essay is ever split, and only by pinned ads.
 - A two-page piece starts on an even, right-hand page and ends on the next.
@@ -90,7 +90,8 @@ The letter keys also work while the keyboard is set to Hebrew.
 
 **The printer's list**
 - The cells for a page have the kind, length, ink and title of the piece that's on it, and which of
-  that piece's pages it is, or else say that it's unfilled.
+  that piece's pages it is, or else say that it's unfilled. The cells for its number, hand, sheet,
+  side and side ink are only tested.
 
 The proofs stop at these values. Drawing them on the screen, writing them to a file, which key runs
 which command, and that an edit makes the change that you asked for are only tested.
@@ -118,4 +119,5 @@ On examples:
 
 A plan.json is checked against the rules for lengths, prices and pins when it's opened. The proofs
 don't rule out a crash: they're about the calls that return, and indexes and sums are checked as the
-program runs. A key that crashed would leave the plan as it was.
+program runs. If a key crashed, the screen would go back to the plan as it was. If its edit had been
+saved by then, plan.json would keep the edit, and the screen would say NOT SAVED.
