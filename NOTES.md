@@ -1,14 +1,8 @@
 # Notes
 
 ## Open questions about the spec
-- **Is every piece of two pages a "double-page piece"?** We say yes, so a two-page essay faces too, even if that leaves a page unfilled before it.
-- **What is a "monochrome sheet"?** We take it to be a sheet side that carries no color as the issue stands. Nothing is booked with the printer ahead of time, so a move onto one is flagged and priced, but not refused.
-- **How are the sections folded and bound?** The spec doesn't say. A section is one sheet with the usual right-angle folds, and the editor chooses its size and the binding. The printer should confirm the sides in the first page list.
-- **Should a promise steer the layout?** We say no: the spec has broken promises flagged, so only a pin holds a page.
-- **Should a pinned ad keep its place in the order, as well as its page?** Today it leaves the order. So if a double-page ad on 4-5 has page 3 unfilled before it, pinning it lets the next essay start on page 3, and unpinning it then puts it after that essay. The alternative is to leave page 3 unfilled.
 - **Should the editor be warned before a pinned ad changes pages?** Today a new page in its form, or unpinning it, takes effect at once. She's told afterward which sides that turned to color, and can undo it. The alternative is a preview, as for a carried piece.
 - **Should an edit mark pages.csv as out of date?** Today nothing does, so she could send the printer an old list. The alternatives are a warning until she exports again, or rewriting the list at each edit.
-- **Will the printer open pages.csv in a spreadsheet?** A title such as "7.10" or "3-4" is written as it is, and a spreadsheet may show it as a number or a date. The alternative is an apostrophe before it, which some spreadsheets show.
 - **Is a promise that's written twice in plan.json one promise?** Today it's named once and counted twice. Only editing the file by hand can do that. The alternatives are to drop the second, or to refuse the file.
 
 ## Rules that must always hold
@@ -24,6 +18,7 @@
 **Layout**
 - Page 1 is the front cover, and is a left-hand page. The cover is printed with the rest, and the kind "other" is for it, the contents and the like.
 - Each piece takes the earliest pages that it can after the unpinned one before it, and never jumps back past that one into a gap.
+- Every piece of two pages is a double-page piece, so a two-page essay faces too, even if that leaves a page unfilled before it.
 - An essay continues after a pinned ad that's in its way. Any other piece, and a two-page essay, waits until it fits in one run.
 - The issue has the fewest sections that hold its pieces and reach its pins, and at least one.
 - A piece is a whole number of pages, and is all color or all black. A length, a pin or a promised page is at most 9,999.
@@ -32,9 +27,10 @@
 - Only an ad can be pinned, and a pin is a page number. So an ad pinned to the back cover stays on that page when the issue grows, and its "back cover" promise is then flagged.
 - An edit is refused if it would put two pins on one page, or pin a double-page ad to an odd page.
 - A pinned ad can't be picked up. The editor can change its page in its form, and is told afterward which sides that turned to color.
-- An ad that's unpinned joins the order where it stood.
+- A pinned ad holds its pages, and no place in the order. So pinning it may let a later piece start before it, and once it's unpinned it joins the order ahead of the first unpinned piece that starts after it.
 
 **Promises**
+- Promises don't steer the layout. Only a pin holds a page.
 - "Right-hand page", "left-hand page", "on page" and "by page" are about a piece's first page. "By page 6" includes page 6.
 - "Center spread" means that the piece has both middle pages, or one of them if it's a single page.
 - "Back cover" means that it ends on the last page.
@@ -44,6 +40,8 @@
 
 **Printing**
 - A section has 4, 8, 16 or 32 pages, the same for the whole issue. Stitched sections are nested, with sheet 1 outermost, and glued ones are stacked.
+- A section is one sheet, with the usual right-angle folds.
+- A monochrome side is one that has no color now. A move onto one is flagged and priced, but not refused.
 - Every side is charged, even an unfilled one. Prices are whole shekels for a side, up to nine digits.
 - A new issue has stitched sections of 16, at ₪400 for a monochrome side and ₪1,000 for a color one. Those prices are placeholders.
 - A move that adds a sheet with color on it is flagged like one that colors a monochrome side.
@@ -56,7 +54,7 @@
 
 **Files**
 - The page list can be exported with unfilled pages or broken promises, and the message counts them. It replaces the last one, has no promises or prices in it, and isn't updated by later edits.
-- A title that a spreadsheet would run as a formula is exported with an apostrophe in it.
+- A title that a spreadsheet would run as a formula is exported with an apostrophe in it. Any other, such as "3-4", is exported as it is.
 - A plan.json that's damaged or breaks a rule is refused and left alone.
 - If a save fails, or someone else has changed or removed plan.json, the screen says NOT SAVED within two seconds, even in a window with no edits, and editing goes on. If that's still so at the end, the plan goes to an unsaved-….json beside it, or failing that to standard output, and the exit code is 1.
 - Undo lasts until the program ends. Ctrl-Z undoes too, and doesn't suspend.

@@ -13,6 +13,10 @@ An issue is a folder, and a name that doesn't exist yet starts a new one. Every 
 plan.json, and `x` writes pages.csv there for the printer. The screen needs about 80 columns and 24
 rows, and spells out more when it's wider.
 
+The sides are worked out for the usual right-angle folds, so have your printer confirm the folds and
+the sides in your first page list. A title such as "3-4" is exported as it is, and a spreadsheet may
+show it as a date unless the Title column is read as text.
+
 If you quit while the screen says NOT SAVED, the program names a file, unsaved-….json, that has your
 plan. To go on from it, rename it to plan.json.
 

@@ -22,6 +22,11 @@ test "a title can't run as a formula" {
   expect to_csv(plan_of([Piece { ..essay(1), title: "=1+1" }])).contains("'=1+1")
 }
 
+test "a title that looks like a date or a number is exported as it is" {
+  title = each("3-4", "7.10")
+  expect to_csv(plan_of([Piece { ..essay(1), title }])).lines()[1].ends_with(",mono,{title}")
+}
+
 test "a printer who adds up the list gets our bill" (sketches: List<Sketch>, setup: Press) {
   plan = plan_from(sketches, setup)
   rows = csv.rows(to_csv(plan), ',')[1..].group_by(row => "{row[2]}{row[3]}")
