@@ -154,3 +154,21 @@ test "the plan on the screen is in plan.json, or else she's told, and it's kept 
     }
   })
 }
+
+test "a promise that's written twice is one promise, and the next save has it once" with scenarios {
+  promise = each(`"right_hand"`, `{"on_page": 2}`)
+  cover = `{"title": "Cover", "kind": "other", "length": 1, "promises": [P, P]}`
+  written = "\{\"press\": \{}, \"pieces\": [{cover.replace("P", promise)}]}"
+  scenarios.run(main.main, autostart: false, () => {
+    write_file("spring/plan.json", written)
+    first = start_command("spring", has_terminal: true)
+    press(first, "", "✗ 1 broken")
+    scenarios.wait(3s)
+    first.type_text("q")
+    expect first.wait_for_exit(1s) == 0 and read_file("spring/plan.json") == written
+
+    press(start_command("spring", has_terminal: true), "c", "Color is now on 1A.")
+    expect read_file("spring/plan.json") is some(saved)
+      and saved.count("right_hand") + saved.count("on_page") == 1
+  })
+}
