@@ -1,4 +1,5 @@
 import system { FakeDisk }
+import ./piece { Promise }
 import ./samples { Sketch, ad, essay, issue_of, plan_from, poem }
 
 with Fs, Disk, FileInfo, FileControl = FakeDisk.new()
@@ -29,6 +30,33 @@ test "a file that was edited by hand has to follow the rules" {
   expect decode(text.replace(`"section_size": 8`, `"section_size": 6`).bytes) fails json.Error {
     ..,
   }
+}
+
+// A plan as someone might type it, with any list of promises.
+data TypedPiece { title: Text, kind: Text = "poem", length: Int = 1, promises: List<Promise> }
+data TypedPlan { press: Press = Press {}, pieces: List<TypedPiece> }
+TypedPlan is Json
+
+fn typed_plan(lists: [List<Promise>]) -> Text {
+  json.encode(TypedPlan { pieces: lists.map(promises => TypedPiece { title: "Poem", promises }) })
+}
+
+// Each piece's promises are picked from its sketch's, in any order and any number of times.
+test "a piece has each promise once, however its file repeats them" (
+  drawn: List<(Sketch, List<u8>)>,
+) {
+  lists = drawn.map(((sketch, picks)) => {
+    picks.filter_map(pick => sketch.promises.get(pick % max(sketch.promises.size, 1)))
+  })
+
+  expect decode(typed_plan(lists).bytes).pieces.map(piece => piece.promises)
+    == lists.map(promises => Set.of(promises).keys())
+}
+
+test "two different page numbers of one kind are refused" {
+  promises: List<Promise> =
+    each([:on_page(2), :on_page(3)], [:by_page(2), :by_page(2), :by_page(3)])
+  expect decode(typed_plan([promises]).bytes) fails json.Error { path: "pieces[0].promises", .. }
 }
 
 test "a save doesn't overwrite another window's" {
