@@ -3,7 +3,6 @@
 ## Open questions about the spec
 - **Should the editor be warned before a pinned ad changes pages?** Today a new page in its form, or unpinning it, takes effect at once. She's told afterward which sides that turned to color, and can undo it. The alternative is a preview, as for a carried piece.
 - **Should an edit mark pages.csv as out of date?** Today nothing does, so she could send the printer an old list. The alternatives are a warning until she exports again, or rewriting the list at each edit.
-- **Is a promise that's written twice in plan.json one promise?** Today it's named once and counted twice. Only editing the file by hand can do that. The alternatives are to drop the second, or to refuse the file.
 
 ## Rules that must always hold
 1. The issue is always a whole number of printing sections, and I can see every unfilled page.
@@ -56,5 +55,6 @@
 - The page list can be exported with unfilled pages or broken promises, and the message counts them. It replaces the last one, has no promises or prices in it, and isn't updated by later edits.
 - A title that a spreadsheet would run as a formula is exported with an apostrophe in it. Any other, such as "3-4", is exported as it is.
 - A plan.json that's damaged or breaks a rule is refused and left alone.
+- A promise that plan.json gives a piece twice is one promise, in every count. Opening the file doesn't rewrite it, and the next save has the promise once. Two different "on page" or "by page" numbers for one piece are refused.
 - If a save fails, or someone else has changed or removed plan.json, the screen says NOT SAVED within two seconds, even in a window with no edits, and editing goes on. If that's still so at the end, the plan goes to an unsaved-….json beside it, or failing that to standard output, and the exit code is 1.
 - Undo lasts until the program ends. Ctrl-Z undoes too, and doesn't suspend.

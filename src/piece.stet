@@ -36,9 +36,13 @@ pub fn Promise.label(self) -> Text {
 }
 
 // The form has one field for each kind of page number, so it would lose a second.
-pub type Promises = List<Promise>
-  where it.count(promise => promise is :on_page(_)) <= 1
-      and it.count(promise => promise is :by_page(_)) <= 1, "has two promises of one kind"
+pub fn fit_the_form(promises: [Promise]) -> Bool {
+  promises.count(promise => promise is :on_page(_)) <= 1
+    and promises.count(promise => promise is :by_page(_)) <= 1
+}
+
+// None is there twice, so none is counted twice.
+pub type Promises = List<Promise> where Set.of(it).size == it.size and fit_the_form(it)
 
 pub data Piece {
   title: Text,

@@ -3,25 +3,52 @@ import file_changes { Snapshot }
 import io
 import json { Json }
 import ./issue { Issue, Refusal }
-import ./piece { Piece }
+import ./piece { Kind, Pages, Piece, Promise, fit_the_form }
 import ./press { Press }
 
 // The file may have been edited by hand, so its pieces are entered again one by one.
-data Saved { press: Press, pieces: List<Piece> }
+data Saved { press: Press, pieces: List<SavedPiece> }
 Saved is Json { is_saved = true }
+
+// This is a Piece, except that a promise may be written more than once.
+data SavedPiece {
+  title: Text,
+  kind: Kind,
+  length: Pages,
+  is_color: Bool = false,
+  pin: Pages? = none,
+  promises: SavedPromises = [],
+}
+
+type SavedPromises = List<Promise> where fit_the_form(each_once(it)), "has two promises of one kind"
+
+fn each_once(promises: [Promise]) -> List<Promise> { Set.of(promises).keys() }
+
+fn SavedPiece.of(take piece: Piece) -> SavedPiece {
+  Piece { title, kind, length, is_color, pin, promises } = take piece
+  SavedPiece { title, kind, length, is_color, pin, promises }
+}
+
+fn SavedPiece.piece(self) -> Piece {
+  SavedPiece { title, kind, length, is_color, pin, promises } = self
+  Piece { title, kind, length, is_color, pin, promises: each_once(promises) }
+}
 
 // `number` counts from 1.
 pub data BadPiece { number: Int, refusal: Refusal }
 
 pub fn encode(issue: Issue) -> Text {
-  json.pretty(json.encode(Saved { press: issue.press, pieces: issue.pieces })) + "\n"
+  pieces = issue.pieces.map(piece => SavedPiece.of(piece))
+  json.pretty(json.encode(Saved { press: issue.press, pieces })) + "\n"
 }
 
 fn decode(bytes: [u8]) -> Issue {
   saved = json.decode_saved<Saved>(bytes)
   var issue = Issue.new(saved.press)
-  for index, piece in saved.pieces {
-    issue.insert(index, piece) catch refusal { fail BadPiece { number: index + 1, refusal } }
+  for index, entry in saved.pieces {
+    issue.insert(index, entry.piece()) catch refusal {
+      fail BadPiece { number: index + 1, refusal }
+    }
   }
 
   issue

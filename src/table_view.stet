@@ -93,13 +93,11 @@ fn move_runs(move: Move) -> List<Run> {
   runs
 }
 
-// Lists a piece's promises, each once. The broken ones come first, so the first run sums them all
-// up.
+// Lists a piece's promises. The broken ones come first, so the first run sums them all up.
 pub fn promise_runs(plan: Plan, index: Size) -> List<Run> {
   broken = promises.broken(plan, index)
   var runs = List<Run>()
-  distinct = Set.of(plan.issue.pieces[index].promises).keys()
-  for promise in distinct.sorted_by(promise => not broken.has(promise)) {
+  for promise in plan.issue.pieces[index].promises.sorted_by(promise => not broken.has(promise)) {
     (mark, style) = if broken.has(promise) { ("✗", styles.bad) } else { ("✓", styles.good) }
     runs.push(Run { text: mark, style })
     runs.push(Run { text: " {promise.label()}  ", style })

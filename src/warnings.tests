@@ -1,9 +1,9 @@
 // Compares what the screen says of a move or an edit with what comes of making it.
 import ./by_hand
-import ./piece { Piece, Promise }
+import ./piece { Piece }
 import ./plan { Plan }
 import ./press { Press, side_name }
-import ./samples { Sketch, ad, essay, in_color, issue_of, plan_from }
+import ./samples { Sketch, ad, essay, in_color, issue_of, plan_from, promised }
 import ./screens { Screen, down, up }
 
 data Outcome { after: Plan, new_sides: List<Text>, lost_promises: Int, extra_cost: Int }
@@ -156,8 +156,8 @@ test "an edit's warning has all that it did to the bill, and the piece's sides a
 
 test "a row counts the sides if naming them would cut off the broken promises" {
   (count, cell) = each((10, "●1B 2A ✗10"), (100, "●×2 ✗100"))
-  last = Piece { ..ad(1), promises: List.filled(count, Promise.right_hand) }
-  issue = issue_of([ad(3), in_color(ad(2)), last], Press { section_size: 4 })
-  var screen = Screen.of_issue(issue, (80, 24))
+  rest = List.filled_by(count, at => promised(ad(1), :on_page(6 + at)))
+  issue = issue_of([ad(3), in_color(ad(2))] + rest, Press { section_size: 4 })
+  var screen = Screen.of_issue(issue, (80, 120))
   expect move_cells(edit screen)[1] == cell
 }
