@@ -7,14 +7,14 @@ import ./main
 import ./plan_file
 import ./samples { essay, issue_of, poem }
 
-fn screen(window: HostProcess) -> Text {
+pub fn screen(window: HostProcess) -> Text {
   var pane = tui.Pane.new(80, 24, 0)
   _ = pane.push(window.terminal_output().bytes)
   pane.frame(0).text()
 }
 
 // Types the keys, and waits for the screen to show the text.
-fn press(window: HostProcess, keys: Str, expected: Str) {
+pub fn press(window: HostProcess, keys: Str, expected: Str) {
   window.type_text(keys)
   expect becomes_true(1s, () => screen(window).contains(expected))
 }
