@@ -1,7 +1,10 @@
 // Runs the whole program, to see when it says that pages.csv is out of date.
 import server/scenarios { HostProcess, read_file, remove_file, start_command, write_file }
 import ./main
-import ./screens { down, escape }
+import ./page_list
+import ./plan_file
+import ./samples { ad, essay, in_color, poem }
+import ./screens { Screen, down, escape }
 import ./windows { press, screen }
 
 const sample: [u8] = embed "../sample/plan.json"
@@ -64,5 +67,83 @@ test "she's told at the end, when she reopens, and when someone changes the list
     remove_file("spring/pages.csv")
     scenarios.wait(2s)
     expect not is_warning(window)
+  })
+}
+
+// The steps that have no keys happen behind her back.
+table Step  | keys: Str {
+  export    | "x"
+  color     | "c"
+  longer    | "+"
+  delete    | "d"
+  undo      | "u"
+  redo      | "r"
+  pin       | "p"
+  carry     | "m\x1b[B"
+  next_row  | "\x1b[B"
+  retitle   | "e!"
+  enter     | "\r"
+  cancel    | "\x1b"
+  help      | "?"
+  put_right | ""
+  tamper    | ""
+  cut_short | ""
+  remove    | ""
+  fill_disk | ""
+  free_disk | ""
+}
+
+type Steps = List<Step> where it.size <= 10
+
+// `right` is the list for her plan.
+fn Step.happen(self, right: Str) {
+  match self {
+    :put_right => write_file("spring/pages.csv", right)
+    :tamper => write_file("spring/pages.csv", right.replace("left", "LEFT"))
+    :cut_short => write_file("spring/pages.csv", "")
+    :remove => remove_file("spring/pages.csv")
+    :fill_disk => scenarios.set_disk_fault(:full, optional: true)
+    :free_disk => scenarios.set_disk_fault(:ok, optional: true)
+    else => panic("the others are keys")
+  }
+}
+
+test "the list is her plan's, or else she's told, and only x writes it" (
+  steps: Steps,
+  has_list: Bool,
+) with scenarios {
+  run_as_written()  // If a key were lost, the program would rightly keep running.
+  scenarios.run(main.main, autostart: false, () => {
+    // This gets the same keys, and so has the plan that she has, even if that can't be saved.
+    var twin = Screen.of([in_color(ad(2)), essay(3), poem(1)])
+    write_file("spring/plan.json", plan_file.encode(twin.app.plan.issue))
+    if has_list {
+      write_file("spring/pages.csv", page_list.to_csv(twin.app.plan))
+    }
+
+    window = start_command("spring", has_terminal: true)
+    press(window, "", "8 pages")
+
+    var is_stale = false
+    for step in steps {
+      if step.keys.is_empty() {
+        step.happen(page_list.to_csv(twin.app.plan))
+        scenarios.wait(2s)
+      } else {
+        before = read_file("spring/pages.csv")
+        window.type_text(step.keys)
+        twin.press(step.keys)
+        scenarios.wait(100ms)
+        expect step is :export or read_file("spring/pages.csv") == before
+      }
+
+      is_stale =
+        read_file("spring/pages.csv") is some(list) and list != page_list.to_csv(twin.app.plan)
+      expect is_warning(window) == is_stale
+    }
+
+    window.type_text("\x03")
+    expect window.wait_for_exit(10s) is not none
+    expect window.terminal_output().count("pages.csv is out of date") == Int(is_stale)
   })
 }
