@@ -2,7 +2,6 @@
 
 ## Open questions about the spec
 - **Should the editor be warned before a pinned ad changes pages?** Today a new page in its form, or unpinning it, takes effect at once. She's told afterward which sides that turned to color, and can undo it. The alternative is a preview, as for a carried piece.
-- **Should an edit mark pages.csv as out of date?** Today nothing does, so she could send the printer an old list. The alternatives are a warning until she exports again, or rewriting the list at each edit.
 
 ## Rules that must always hold
 1. The issue is always a whole number of printing sections, and I can see every unfilled page.
@@ -11,7 +10,8 @@
 4. A pinned advertisement never moves, whatever I do to the rest of the issue.
 5. A sheet side with any color on it is charged as color, and no other side is.
 6. Before I make a move, I'm told if it would put color on a monochrome side. After any edit, every broken promise is flagged.
-7. My plan is never lost or overwritten in silence, and the printer's list is the plan that I see when I export it.
+7. My plan is never lost or overwritten in silence.
+8. The printer's list in the folder is the plan that I have, or the screen says that it's out of date.
 
 ## Other rules
 **Layout**
@@ -52,7 +52,9 @@
 - With `--terminal-bidi`, the strip shows each piece's kind in place of its title.
 
 **Files**
-- The page list can be exported with unfilled pages or broken promises, and the message counts them. It replaces the last one, has no promises or prices in it, and isn't updated by later edits.
+- The page list can be exported with unfilled pages or broken promises, and the message counts them. It replaces the last one, and has no promises or prices in it. Only `x` writes it.
+- While the folder has a pages.csv that can't be read, or differs by a byte from what `x` would write, the screen's second line says PAGE LIST OUT OF DATE. That follows edits, undos and exports at once, and anyone else's change within two seconds. A preview doesn't affect it.
+- If the list is out of date when the program ends, even by Ctrl-C or a signal, one line on standard error says so. That doesn't affect the exit code.
 - A title that a spreadsheet would run as a formula is exported with an apostrophe in it. Any other, such as "3-4", is exported as it is.
 - A plan.json that's damaged or breaks a rule is refused and left alone.
 - A promise that plan.json gives a piece twice is one promise, in every count. Opening the file doesn't rewrite it, and the next save has the promise once. Two different "on page" or "by page" numbers for one piece are refused.

@@ -13,6 +13,9 @@ An issue is a folder, and a name that doesn't exist yet starts a new one. Every 
 plan.json, and `x` writes pages.csv there for the printer. The screen needs about 80 columns and 24
 rows, and spells out more when it's wider.
 
+Edits don't rewrite pages.csv. While it isn't the list for your plan, the screen says PAGE LIST OUT
+OF DATE, and so does a line after you quit. Press `x` before you send it.
+
 The sides are worked out for the usual right-angle folds, so have your printer confirm the folds and
 the sides in your first page list. A title such as "3-4" is exported as it is, and a spreadsheet may
 show it as a date unless the Title column is read as text.
@@ -113,6 +116,8 @@ On drawn plans, against plain models:
   plan.json reads back as it was saved.
 - That the screen says NOT SAVED just when plan.json doesn't hold your plan, and that the plan is
   kept at the end, while the disk fills or someone replaces or removes the file.
+- That the screen, and a line at the end, say that the page list is out of date just when it is,
+  while you edit, the disk fills or someone changes the list, and that only `x` writes it.
 
 On examples:
 - The rest of the screen, the forms' messages, where a new or unpinned piece joins the order, and

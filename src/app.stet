@@ -34,6 +34,8 @@ pub type App {
   pub notice: Notice = Notice {},
   // Why the plan on the screen isn't in its file, if it isn't.
   pub save_error: Text? = none,
+  // Whether the folder has a page list that isn't this plan's.
+  pub is_list_stale: Bool = false,
   // The view sets this, and main writes the page list and clears it.
   pub wants_export: Bool = false,
   past: List<Version> = [],

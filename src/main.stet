@@ -10,7 +10,8 @@ import terminal
 import extra/term_ui as ui
 import ./app { App }
 import ./issue { Issue }
-import ./page_list
+import ./list_file
+import ./plan { Plan }
 import ./plan_file { BadPiece, PlanFile }
 import ./view
 
@@ -32,7 +33,12 @@ const resume_reordering = "\x1b[8h"
 
 const save_interval = 2s
 
-type State { app: App, file: PlanFile }
+// This leaves time to notice and draw someone else's change to the list within two seconds.
+const list_interval = 1s
+
+// `compared` is the plan that the page list was last compared with, if it has been since it was
+// exported.
+type State { app: App, file: PlanFile, compared: Frozen<Plan>? = none }
 
 // Saves each edit before it's drawn. The editor can go on working after a failure. It also saves on
 // a timer, which retries a save that failed, and notices if someone else has changed the file.
@@ -46,16 +52,19 @@ fn autosave(folder: Path, edit state: State) {
   }
 }
 
+// Compares the page list with each new plan before that's drawn, and again on a timer.
+fn watch_list(folder: Path, edit state: State) {
+  is_due = ui.every("list", list_interval)
+  if is_due or state.compared?.issue != state.app.plan.issue {
+    state.app.is_list_stale = list_file.is_stale(folder, state.app.plan)
+    state.compared = state.app.plan
+  }
+}
+
 fn export(folder: Path, edit app: App) {
   app.wants_export = false
-  {
-    io.make_folders(folder)
-    io.save("{folder}/pages.csv", page_list.to_csv(app.plan))
-  } catch e {
-    return app.warn("NOT EXPORTED: {e.unquoted()}")
-  }
-
-  app.note_export("pages.csv")
+  list_file.save(folder, app.plan) catch e { return app.warn("NOT EXPORTED: {e.unquoted()}") }
+  app.note_export(list_file.name)
 }
 
 // Keeps a plan that couldn't be saved: beside plan.json if it can, or else on standard output.
@@ -80,8 +89,12 @@ fn run_on_screen(folder: Path, edit state: State) -> ui.Ending {
     if reorders { Stdout.write(stop_reordering) }
     ended = ui.run(edit state, (edit draft, edit provider) => with ui.View = edit provider {
       autosave(folder, edit draft)
+      watch_list(folder, edit draft)
       view.show(edit draft.app)
-      if draft.app.wants_export { export(folder, edit draft.app) }
+      if draft.app.wants_export {
+        export(folder, edit draft.app)
+        draft.compared = none
+      }
     })
 
     if reorders { Stdout.write(resume_reordering) }
@@ -110,6 +123,10 @@ fn main() -> u8 {
   var state = State { app, file }
   ending = run_on_screen(folder, edit state) catch e {
     return io.report(1, "pageplan: can't use the terminal: {e}")
+  }
+
+  if list_file.is_stale(folder, state.app.plan) {
+    Log.line("pageplan: pages.csv is out of date. Open the issue and press x to export it again.")
   }
 
   issue = state.app.plan.issue

@@ -2,6 +2,7 @@
 import sockets { FakeSignals }
 import system { FakeDisk, FakeEnv, FakeLog, FakeStdin, FakeStdout }
 import unix { FakeTerminal }
+import ./page_list
 import ./samples { essay, issue_of, plan_of }
 
 with Env = FakeEnv { vars: Map(), arguments: ["spring"] },
@@ -111,4 +112,27 @@ test "an export says what's still wrong with the issue, or that it failed" {
   Fs.free_bytes = 0
   export("spring", edit app)
   expect app.notice.text.starts_with("NOT EXPORTED")
+}
+
+test "a list that can't be read is out of date" {
+  start_with_an_essay()
+  if each(false, true) {
+    io.make_folders("spring/pages.csv")
+  } else {
+    list_file.save("spring", plan_of([essay(3)]))
+    Fs.denied = ["spring/pages.csv"]
+  }
+
+  Stdin.after(1s, "q")
+  expect main() == 0 and Stdout.out.contains("PAGE LIST OUT OF DATE")
+  expect Log.lines is [line] and line.contains("pages.csv is out of date")
+}
+
+test "after a signal, standard error says that the list is out of date just if it is" {
+  start_with_an_essay()
+  keys = each("x+", "+x")
+  Stdin.after(1s, keys)
+  Signals.after(2s, :term)
+  _ = main()
+  expect Log.lines.size == Int(keys == "x+")
 }

@@ -17,6 +17,12 @@ import ./words
 // This runs again after every key, so change the state only inside a handler.
 pub fn show(edit app: App) {
   summary(app.shown_plan())
+
+  // Up here, no dialog covers it, and it pushes no other warning under one.
+  if app.is_list_stale {
+    ui.text("PAGE LIST OUT OF DATE: x exports pages.csv again.", style: styles.bad)
+  }
+
   ui.row(height: :fill, gap: 1, () => {
     table_view.show(edit app)
     pane_view.show(edit app)
