@@ -4,6 +4,8 @@ import ./piece { Kind, Pages, Piece, Promise, Promises }
 import ./plan { Plan }
 import ./press { Press }
 
+pub const sample_file: [u8] = embed "../sample/plan.json"
+
 pub fn essay(length: Pages) -> Piece { Piece { title: "Essay", kind: :essay, length } }
 
 pub fn poem(length: Pages) -> Piece { Piece { title: "Poem", kind: :poem, length } }

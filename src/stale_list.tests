@@ -3,18 +3,17 @@ import server/scenarios { HostProcess, read_file, remove_file, start_command, wr
 import ./main
 import ./page_list
 import ./plan_file
-import ./samples { ad, essay, in_color, poem }
+import ./samples { ad, essay, in_color, poem, sample_file }
 import ./screens { Screen, down, escape }
 import ./windows { press, screen }
 
-const sample: [u8] = embed "../sample/plan.json"
 const stale = "PAGE LIST OUT OF DATE"
 
 fn is_warning(window: HostProcess) -> Bool { screen(window).contains(stale) }
 
 // Opens the sample, exports it, and selects the contents on page 3.
 fn export_the_sample() -> HostProcess {
-  write_file("spring/plan.json", sample)
+  write_file("spring/plan.json", sample_file)
   window = start_command("spring", has_terminal: true)
   press(window, "", "32 pages")
   expect not is_warning(window)
