@@ -1,12 +1,14 @@
 // Drawn sessions at the keyboard, with the forms, undo and redo among the other keys.
+import ./app { App }
 import ./by_hand
 import ./forms { PieceForm, PressForm }
 import ./issue { Issue }
 import ./piece { Piece }
 import ./plan { Plan }
 import ./press { Binding, Press, SectionSize }
-import ./samples { Sketch, plan_from }
+import ./samples { EarlyPage, Sketch, plan_from }
 import ./screens { Screen, down, escape, left, right }
+import ./warnings { warning_for }
 
 // Any of these may be pressed at any time, even in a form or while a piece is carried.
 table Stroke | keys: Str {
@@ -30,6 +32,10 @@ table Stroke | keys: Str {
   undo       | "u"
   ctrl_z     | "\x1a"
   redo       | "r"
+  space      | " "
+  export     | "x"
+  click      | "\x1b[<0;2;4M\x1b[<0;2;4m"
+  wheel      | "\x1b[<65;2;4M"
 }
 
 // All but the first first close whatever is open.
@@ -40,11 +46,14 @@ type Step =
   | add(Sketch)
   | rewrite(Sketch)
   | retitle
+  | pin(then: Strokes)
+  | repin(EarlyPage?, then: Strokes)
   | set_up(SectionSize, Binding)
   | undo
   | redo
 
 type Row = Int where 0 <= it <= 7
+type Strokes = List<Stroke> where it.size <= 2
 type Steps = List<Step> where it.size <= 24
 type Sketches = List<Sketch> where it.size <= 8
 
@@ -76,12 +85,47 @@ fn Session.take_step(edit self, step: Step) {
       @enter_piece(sketch, is_new: false)
     }
     :retitle => if @screen.app.selected_piece() is not none { @retitle() }
+    :pin(strokes) => {
+      @press("p")
+      @answer(strokes)
+    }
+    :repin(page, strokes) => if @screen.app.selected_piece() is not none {
+      @press("e")
+      @press("\t\t\t\t{retyped(page.map(number => "{number}") else "")}\r")
+      @answer(strokes)
+    }
     :set_up(section_size, binding) => @set_up(section_size, binding)
     :undo => @press("u")
     :redo => @press("r")
   }
 
   if @screen.app.form is none and not @screen.app.shows_help { expect_flags(edit @screen) }
+}
+
+fn Session.is_previewing(self) -> Bool { @screen.app.shown_plan() != @screen.app.plan }
+
+// Presses some keys, and then accepts the preview if there's one.
+fn Session.answer(edit self, strokes: [Stroke]) {
+  for stroke in strokes { @press(stroke.keys) }
+  if @is_previewing() { @press("\r") }
+}
+
+// Whether any piece has other pages, where one piece's index went from `from` to `to`.
+fn changes_pages(before: Plan, from: Size, after: Plan, to: Size) -> Bool {
+  var old_places = copy before.places, new_places = copy after.places
+  old_places.remove(from) != new_places.remove(to) or old_places != new_places
+}
+
+// A piece is never moved, pinned or unpinned so that pages change, unless the screen showed that
+// very plan and warned of what it would do. `app` and `footer` are from before the keys.
+fn Session.expect_she_was_told(self, app: App, footer: Str) {
+  (before, from, after, to) = (app.plan, app.selected, @screen.app.plan, @screen.app.selected)
+  if after == before or after.places.size != before.places.size { return }
+
+  is_moved = from != to or before.issue.pieces[from].pin != after.issue.pieces[to].pin
+  if is_moved and changes_pages(before, from, after, to) {
+    expect after == app.shown_plan() and footer.contains(warning_for(before, from, after, to))
+  }
 }
 
 // The top line counts the broken promises, each row marks its own, and a line names those of the
@@ -122,7 +166,9 @@ fn expect_flags(edit screen: Screen) {
 
 // Presses keys that make at most one edit, and checks the pins and the history.
 fn Session.press(edit self, keys: Str) {
-  (before, selected) = (@screen.app.plan, @screen.app.selected)
+  footer = if @is_previewing() { @screen.footer() } else { "" }
+  app = @screen.app
+  (before, selected) = (app.plan, app.selected)
   is_undo = @is_at_table() and keys is "u" | "\x1a"
   is_redo = @is_at_table() and keys == "r"
 
@@ -136,6 +182,7 @@ fn Session.press(edit self, keys: Str) {
     return
   }
 
+  @expect_she_was_told(app, footer)
   for index, piece in before.issue.pieces {
     if piece.pin is none or (index == selected and is_repinning) { continue }
     for plan in [after, @screen.app.shown_plan()] {
@@ -205,6 +252,7 @@ fn Session.enter_piece(edit self, sketch: Sketch, is_new: Bool) {
       wanted,
     )
   )
+  @answer([])
 
   after = @screen.app.plan
   if has_room(before, piece, if is_new { none } else { selected }) {
@@ -239,7 +287,7 @@ fn Session.set_up(edit self, section_size: SectionSize, binding: Binding) {
   expect @is_at_table() and @screen.app.plan.issue.pieces == before.pieces
 }
 
-test "no key or form moves a pinned ad, and undo and redo retrace the edits" (
+test "no key or form moves a pinned ad, or any piece unannounced, and undo and redo retrace it all" (
   sketches: Sketches,
   press: Press,
   steps: Steps,

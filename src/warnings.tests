@@ -8,22 +8,35 @@ import ./screens { Screen, down, up }
 
 data Outcome { after: Plan, new_sides: List<Text>, lost_promises: Int, extra_cost: Int }
 
-// Enters the pieces again in their new order. Drawn pieces have different titles.
-fn outcome_of(before: Plan, from: Size, to: Size) -> Outcome {
-  var pieces = copy before.issue.pieces
-  piece = pieces.remove(from)
-  pieces.insert(to, piece)
-  after = Plan.of(issue_of(pieces, before.issue.press))
+// One piece's index went from `from` to `to`, and the piece may have changed too.
+fn Outcome.between(before: Plan, from: Size, after: Plan, to: Size) -> Outcome {
+  var old_indexes = List.filled_by(before.places.size, index => Size(index))
+  _ = old_indexes.remove(from)
+  old_indexes.insert(to, from)
 
   var lost_promises = 0
-  for index, other in before.issue.pieces {
-    new_index = pieces.find(other) else panic("no piece was lost")
-    lost_promises += by_hand.broken(after, new_index)
-      .count(promise => by_hand.is_kept(promise, before, index))
+  for index, old_index in old_indexes {
+    lost_promises += by_hand.broken(after, index).count(promise => {
+      before.issue.pieces[old_index].promises.has(promise)
+        and by_hand.is_kept(promise, before, old_index)
+    })
   }
 
   extra_cost = by_hand.cost(after) - by_hand.cost(before)
   Outcome { after, new_sides: sides_colored(before, after), lost_promises, extra_cost }
+}
+
+// What she should be told before she makes such a change.
+pub fn warning_for(before: Plan, from: Size, after: Plan, to: Size) -> Text {
+  Outcome.between(before, from, after, to).line()
+}
+
+// Enters the pieces again in their new order.
+fn outcome_of(before: Plan, from: Size, to: Size) -> Outcome {
+  var pieces = copy before.issue.pieces
+  piece = pieces.remove(from)
+  pieces.insert(to, piece)
+  Outcome.between(before, from, Plan.of(issue_of(pieces, before.issue.press)), to)
 }
 
 fn sides_colored(before: Plan, after: Plan) -> List<Text> {
