@@ -1,7 +1,7 @@
 # Notes
 
 ## Open questions about the spec
-- **Should the editor be warned before a pinned ad changes pages?** Today a new page in its form, or unpinning it, takes effect at once. She's told afterward which sides that turned to color, and can undo it. The alternative is a preview, as for a carried piece.
+None.
 
 ## Rules that must always hold
 1. The issue is always a whole number of printing sections, and I can see every unfilled page.
@@ -9,7 +9,7 @@
 3. A double-page piece is always on facing pages: it starts on the right and ends on the left.
 4. A pinned advertisement never moves, whatever I do to the rest of the issue.
 5. A sheet side with any color on it is charged as color, and no other side is.
-6. Before I make a move, I'm told if it would put color on a monochrome side. After any edit, every broken promise is flagged.
+6. Before I move, pin or unpin a piece, I'm told of each monochrome side that this would turn to color, and what I confirm is exactly what was shown. After any edit, every broken promise is flagged.
 7. My plan is never lost or overwritten in silence.
 8. The printer's list in the folder is the plan that I have, or the screen says that it's out of date.
 
@@ -25,7 +25,10 @@
 **Pins**
 - Only an ad can be pinned, and a pin is a page number. So an ad pinned to the back cover stays on that page when the issue grows, and its "back cover" promise is then flagged.
 - An edit is refused if it would put two pins on one page, or pin a double-page ad to an odd page.
-- A pinned ad can't be picked up. The editor can change its page in its form, and is told afterward which sides that turned to color.
+- A pinned ad can't be picked up. The editor can change its page in its form.
+- If `p`, or an existing piece's form that sets, changes or clears its pin, would change any piece's pages, it's previewed with the form's other changes. The warning has the change in cost, the sides that would turn to color, and the count of promises that are kept now and would break. A promise that the form adds or takes away isn't in that count.
+- Enter makes a previewed pin, as one edit. Esc or `q` leaves the plan, undo and redo as they were, and returns to the form if there was one, with what was typed and the cursor in its title. Until then she can only leaf and switch panes, and "Move here" is blank.
+- A pin that changes no pages takes effect at once, even if its form also makes the ad color. So does a new piece's pin.
 - A pinned ad holds its pages, and no place in the order. So pinning it may let a later piece start before it, and once it's unpinned it joins the order ahead of the first unpinned piece that starts after it.
 
 **Promises**
@@ -45,7 +48,7 @@
 - A new issue has stitched sections of 16, at ₪400 for a monochrome side and ₪1,000 for a color one. Those prices are placeholders.
 - A move that adds a sheet with color on it is flagged like one that colors a monochrome side.
 - "Move here" says "ok", "saves" or "costs more" for a move that colors no new side and breaks no promise. It counts the new sides, as in "●×3", if there's no room to name them.
-- A warning takes more lines if it needs them. A list of sides or of page ranges names the first 24 and counts the rest. While a piece is carried, the strip marks each side that it would color with "!".
+- A warning takes more lines if it needs them. A list of sides or of page ranges names the first 24 and counts the rest. During a preview, the strip marks each side that it would color with "!".
 
 **Titles**
 - A title reads in the direction of its first letter. An invisible right-to-left or left-to-right mark counts as a letter, and Unicode's other direction controls are ignored.

@@ -60,6 +60,10 @@ The letter keys also work while the keyboard is set to Hebrew.
 | `x` | Export the page list |
 | `?`, `q` | Help, quit |
 
+If `p`, or a new pin in a piece's form, would change any piece's pages, you get a preview first, with
+its cost, the sides that it would turn to color and the promises that it would break. Enter makes
+the change, and Esc goes back.
+
 [NOTES.md](NOTES.md) has the rules of the layout, and what each promise means.
 
 ## What's proved

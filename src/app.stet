@@ -14,8 +14,11 @@ pub type Pane = spreads | sheets
 // What the last key did, or why it did nothing.
 pub data Notice { text: Text = "", is_warning: Bool = false }
 
-// The selected piece has been picked up, and would have the index `to` if it were dropped now.
-pub data Carry { to: Size, move: Move }
+// The selected piece has been picked up, or its pin changed, by a form if there's one to return to.
+pub type Cause = carry | pin(Form?)
+
+// An edit that's shown, and not yet made. The selected piece would have the index `to`.
+pub data Preview { cause: Cause, to: Size, move: Move }
 
 type Version { plan: Frozen<Plan>, selected: Size }
 
@@ -23,7 +26,7 @@ pub type App {
   pub readonly plan: Frozen<Plan>,
   // The index of a piece, or 0 if there are none.
   pub readonly selected: Size = 0,
-  pub readonly carry: Carry? = none,
+  pub readonly preview: Preview? = none,
   pub readonly reordering: Reordering,
   pub readonly pane: Pane = :spreads,
   // The first line that the pane shows, or none while it follows the selected piece.
@@ -41,12 +44,18 @@ pub type App {
   past: List<Version> = [],
   future: List<Version> = [],
 }
-  // The warning for a carried piece is about that piece, and the plan as it is now.
-  claim if @carry is some(carry) {
+  // A preview's warning is about the selected piece, and the plan as it is now.
+  claim if @preview is some(preview) {
     @selected < @plan.places.size
-      and carry.to < @plan.places.size
-      and carry.move.after.issue.pieces == moved(@plan.issue.pieces, @selected, carry.to)
-      and carry.move == Move.of(@plan, @selected, carry.to)
+      and preview.to < @plan.places.size
+      and preview.move.after.places.size == @plan.places.size
+      and match preview.cause {
+        :carry => preview.move.after.issue.pieces
+            == moved(@plan.issue.pieces, @selected, preview.to)
+          and preview.move == Move.of(@plan, @selected, preview.to)
+        :pin(_) => keeps_pinned_ads(@plan, preview.move.after, apart_from: @selected)
+          and preview.move == Move.onto(@plan, preview.move.after.issue, @selected, preview.to)
+      }
   }
   // An edit leaves every pinned ad but the selected one as it was. Undo and redo take back an edit
   // of any piece, and the other two install whatever plan they're given.
@@ -71,17 +80,20 @@ pub fn App.new(take issue: Issue, reordering: Reordering = :by_program) -> App {
 
 pub fn App.selected_piece(self) -> read Piece? { @plan.issue.pieces.get(@selected) }
 
-// While a piece is carried, the screen shows the plan that dropping it would make.
+// During a preview, the screen shows the plan that confirming it would make.
 pub fn App.shown_plan(self) -> Frozen<Plan> {
-  if @carry is some(carry) { carry.move.after } else { @plan }
+  if @preview is some(preview) { preview.move.after } else { @plan }
 }
 
 // The index of the selected piece in the plan that's shown.
-pub fn App.cursor(self) -> Size { @carry?.to else @selected }
+pub fn App.cursor(self) -> Size { @preview?.to else @selected }
+
+pub fn App.is_previewing_pin(self) -> Bool { @preview?.cause is some(:pin(_)) }
 
 // Selects a row of the table, or carries the piece there. The rows are in reading order.
 pub fn App.go_to_row(edit self, row: Size) {
-  if @carry is none { @selected = @plan.reading_order()[row] } else { @carry_to_row(row) }
+  if @is_previewing_pin() { return }
+  if @preview is none { @selected = @plan.reading_order()[row] } else { @carry_to_row(row) }
   @pane_top = none
   @notice = Notice {}
 }
@@ -96,7 +108,7 @@ pub fn App.move_to(self, index: Size) -> Move? {
 pub fn App.pick_up(edit self) {
   if @selected_piece() is none { return }
   move = @move_to(@selected) else return @warn(Refusal.is_pinned.message())
-  @carry = Carry { to: @selected, move }
+  @preview = Preview { cause: :carry, to: @selected, move }
   @notice = Notice {}
 }
 
@@ -115,19 +127,24 @@ fn App.carry_to_row(edit self, row: Size) {
   to = candidates.first_where(index => plan.issue.pieces[index].pin is none)
     else panic("the carried piece isn't pinned")
   move = @move_to(to) else panic("neither piece is pinned")
-  @carry = Carry { to, move }
+  @preview = Preview { cause: :carry, to, move }
 }
 
-pub fn App.drop(edit self) {
-  // The move that's made is the one that was shown.
-  claim if old @carry is some(carry) { @plan.issue == carry.move.after.issue }
-  claim keeps_pinned_ads(old @plan, @plan, apart_from: none)
+pub fn App.confirm_preview(edit self) {
+  // The edit that's made is the one that was shown.
+  claim if old @preview is some(preview) { @plan.issue == preview.move.after.issue }
+  claim (old self).is_previewing_pin() or keeps_pinned_ads(old @plan, @plan, apart_from: none)
 
-  carry = @carry.take() else return
-  @commit(carry.move.after.issue, carry.to)
+  preview = @preview.take() else return
+  @commit(preview.move.after.issue, preview.to)
 }
 
-pub fn App.put_back(edit self) { (@carry, @pane_top) = (none, none) }
+pub fn App.cancel_preview(edit self) {
+  claim @plan == old @plan and @past == old @past and @future == old @future
+
+  if @preview?.cause is some(:pin(form)) { @form = form }
+  (@preview, @pane_top) = (none, none)
+}
 
 pub fn App.switch_pane(edit self) {
   @pane = if @pane is :spreads { :sheets } else { :spreads }
@@ -150,7 +167,7 @@ fn App.version(self) -> Version { Version { plan: @plan, selected: @selected } }
 
 fn App.switch_to(edit self, take version: Version) {
   @notice = change_notice(@plan, version.plan)
-  (@plan, @selected, @carry, @pane_top) = (version.plan, version.selected, none, none)
+  (@plan, @selected, @preview, @pane_top) = (version.plan, version.selected, none, none)
 }
 
 // Says what an edit did to the printer's bill.
@@ -188,15 +205,26 @@ pub fn App.redo(edit self) {
   @switch_to(version)
 }
 
-// Replaces the selected piece. An ad that loses its pin joins the flow where it stood.
+// Replaces the selected piece. An ad that loses its pin joins the flow where it stood. If its pin
+// changes and so would any piece's pages, that's only previewed.
 fn App.replace_selected(edit self, take piece: Piece) {
-  is_unpinned = @plan.issue.pieces[@selected].pin is not none and piece.pin is none
+  is_repinned = piece.pin != @plan.issue.pieces[@selected].pin
+  is_unpinned = is_repinned and piece.pin is none
   var issue = @plan.issue, index: Size = @selected
   issue.replace(index, piece)
   if is_unpinned {
     next = @plan.next_flowing(index)
     index = if next > index { next - 1 } else { next }
     issue.move(@selected, index)
+  }
+
+  if is_repinned {
+    move = Move.onto(@plan, issue, @selected, index)
+    if not moves.keeps_pages(@plan, move.after, @selected, index) {
+      @preview = Preview { cause: :pin(@form), to: index, move }
+      (@pane_top, @notice) = (none, Notice {})
+      return
+    }
   }
 
   @commit(issue, index)

@@ -1,7 +1,7 @@
 // These drive the app by its keys.
 import ./press { Press }
 import ./samples { Sketch, ad, essay, in_color, plan_from, poem, promised }
-import ./screens { Screen, down, end, escape, up }
+import ./screens { Screen, down, end, escape, left, up }
 
 test "a longer piece reflows the issue around a pin, and flags what that breaks" {
   var screen = Screen.of([essay(3), promised(poem(1), :right_hand), ad(1, pin: 6)])
@@ -31,8 +31,21 @@ test "an ad is pinned where it is, and flows from there once it's unpinned" {
   var screen = Screen.of([essay(3), ad(1), poem(1)])
   screen.press(down + "p" + up + "--")
   expect screen.pages() == "EP.A...."
-  screen.press(down + down + "p")
+  screen.press(down + down + "p\r")
   expect screen.pages() == "EPA....." and screen.app.selected_piece() == ad(1)
+}
+
+test "a pin's preview lets her leaf and switch panes, and leaving it keeps undo and redo" {
+  var screen = Screen.of([ad(1, pin: 48), poem(1)])
+  screen.press("c+u" + down + "p")
+  expect screen.shows("Pin preview Saves ₪4,000.") and screen.shows("8 pages")
+  screen.press("\x1a m+-cpdaesurx?\x1b[3~\x1b[<0;2;3M\x1b[<0;2;3m" + up)
+  expect screen.shows("Pin preview") and not screen.app.wants_export
+  screen.press("\t" + left)
+  expect screen.shows("Pages that share a sheet side") and screen.app.pane_top is not none
+  screen.press(each(escape, "q"))
+  expect screen.app.selected_piece() == ad(1, pin: 48) and not screen.session.has_quit()
+  expect (screen.app.past.size, screen.app.future.size) == (1, 1)
 }
 
 test "an edit that a pin couldn't survive is refused, with the reason" {
@@ -92,7 +105,7 @@ test "a carried piece passes over pinned ads, which can't be picked up" {
   screen.press("m" + up + "m")
   expect screen.pages() == "PAE....A"
   screen.press(down + "m")
-  expect screen.shows("A pinned ad never moves.") and screen.app.carry is none
+  expect screen.shows("A pinned ad never moves.") and screen.app.preview is none
 }
 
 table Step | keys: Str {
@@ -118,6 +131,7 @@ test "no edit to one piece moves another that's pinned, and all of them can be u
   for step in steps.first_items(30) {
     (before, selected) = (screen.app.plan, screen.app.selected)
     screen.press(step.keys)
+    if screen.app.is_previewing_pin() { screen.press("\r") }
     for index, piece in before.issue.pieces {
       if index == selected or piece.pin is none { continue }
       for page in before.places[index] {

@@ -1,5 +1,5 @@
 // These fill in the forms by their keys.
-import ./samples { ad, essay, poem }
+import ./samples { ad, essay, poem, promised }
 import ./screens { Screen, down, escape, right }
 
 const backspace = "\x7f"
@@ -41,8 +41,26 @@ test "a form that's refused stays open and says why, and Esc changes nothing" {
 
 test "the editor can pin an ad to another page herself" {
   var screen = Screen.of([ad(1, pin: 2)])
-  screen.press("\r\t\t\t\t{backspace}7\r")
+  screen.press("\r\t\t\t\t{backspace}7\r\r")
   expect screen.pages() == "......A."
+}
+
+test "a pin's preview doesn't count a promise that its form adds or takes away" {
+  var screen = Screen.of([promised(promised(ad(1, pin: 2), :right_hand), :by_page(2))])
+  screen.press("e\t\t\t\t{backspace}3\t \t\t\t \r")
+  expect screen.shows("✗ back cover ✗ by page 2") and screen.shows("✗ 2 broken")
+  expect screen.shows("Breaks 1 promise.")
+}
+
+test "a form has no preview unless it changes both a pin and some piece's pages" {
+  (keys, pages) = each(
+    ("e\t\t\t \t1\r", "AP......"),
+    ("e\t\t{backspace}3\r", "AAAP...."),
+    ("aNew\t{right}{right}\t\t\t1\r", "NAP....."),
+  )
+  var screen = Screen.of([ad(1), poem(1)])
+  screen.press(keys)
+  expect screen.app.preview is none and screen.app.past.size == 1 and screen.pages() == pages
 }
 
 // A form changes whichever piece is selected when it's finished, and no claim says which that is.

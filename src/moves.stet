@@ -1,6 +1,6 @@
-// Tries out a move, so that the editor sees what it would do before she makes it.
+// Tries out a move or a pin, so that the editor sees what it would do before she makes it.
 import ./bill { Bill, carries_color, cost_of }
-import ./issue { index_before_move, moved }
+import ./issue { Issue, index_before_move, moved }
 import ./plan { Plan }
 import ./press { Side }
 import ./promises { honors }
@@ -14,12 +14,16 @@ pub data Move {
   newly_broken: Int,
 }
 
-// How many of a piece's promises one plan keeps and another doesn't. Its index may differ in them.
+// How many of a piece's promises one plan keeps and another breaks. Its index may differ in them. A
+// promise that it has in only one of them doesn't count.
 spec fn promises_lost(before: Plan, old_index: Int, after: Plan, new_index: Int) -> Int {
-  piece = before.issue.pieces.get(old_index) else return 0
-  piece.promises.count(
-    promise => honors(before, old_index, promise) and not honors(after, new_index, promise)
-  )
+  was = before.issue.pieces.get(old_index) else return 0
+  piece = after.issue.pieces.get(new_index) else return 0
+  piece.promises.count(promise => {
+    was.promises.has(promise)
+      and honors(before, old_index, promise)
+      and not honors(after, new_index, promise)
+  })
 }
 
 spec fn promises_lost_by_move(before: Plan, after: Plan, from: Int, to: Int) -> Int {
@@ -64,6 +68,23 @@ pub fn Move.of(plan: Plan, from: Size, to: Size) -> Move {
 
   var issue = plan.issue
   issue.move(from, to)
+  Move.onto(plan, issue, from, to)
+}
+
+// Judges an issue that has the plan's pieces, with the one at `from` now at `to`. That one may have
+// changed too, as it does when it's pinned.
+pub fn Move.onto(plan: Plan, take issue: Issue, from: Size, to: Size) -> Move {
+  require from < plan.places.size and to < plan.places.size
+  require issue.pieces.size == plan.places.size
+
+  claim result.after.issue == issue and result.after == Plan.of(issue)
+  claim result.extra_cost == cost_of(result.after) - cost_of(plan)
+  claim result.newly_broken == promises_lost_by_move(plan, result.after, from, to)
+  claim every side: Side {
+    result.newly_color.has(side)
+      == (carries_color(result.after, side) and not carries_color(plan, side))
+  }
+
   after = Plan.of(issue)
   newly_broken = count_newly_broken(plan, after, from, to)
   (old_bill, new_bill) = (Bill.of(plan), Bill.of(after))
@@ -75,9 +96,21 @@ pub fn Move.of(plan: Plan, from: Size, to: Size) -> Move {
   }
 }
 
+// Returns whether every piece has the pages that it had, with the one at `from` now at `to`.
+pub fn keeps_pages(before: Plan, after: Plan, from: Size, to: Size) -> Bool {
+  require from < before.places.size and to < before.places.size
+
+  claim result == (after.places == moved(before.places, from, to))
+
+  var places = before.places
+  pages = places.remove(from)
+  places.insert(to, pages)
+  after.places == places
+}
+
 fn count_newly_broken(before: Plan, after: Plan, from: Size, to: Size) -> Int {
   proved require from < before.places.size and to < before.places.size
-  proved require after.issue.pieces == moved(before.issue.pieces, from, to)
+  proved require after.places.size == before.places.size
 
   claim result == promises_lost_by_move(before, after, from, to)
 
@@ -89,9 +122,9 @@ fn count_newly_broken(before: Plan, after: Plan, from: Size, to: Size) -> Int {
 
     old_index = index_before_move(index, from, to)
     prove old_indexes[index] == old_index
-    prove after.issue.pieces[index] == before.issue.pieces[old_index]
-    already = promises.broken(before, old_index)
-    lost = promises.broken(after, index).count(promise => not already.has(promise))
+    (made, already) = (before.issue.pieces[old_index].promises, promises.broken(before, old_index))
+    lost =
+      promises.broken(after, index).count(promise => made.has(promise) and not already.has(promise))
     prove every promise in before.issue.pieces[old_index].promises {
       already.has(promise) == not honors(before, old_index, promise)
     }

@@ -32,7 +32,7 @@ test "p previews a pin or an unpinning that moves pages" with scenarios {
   scenarios.run(main.main, autostart: false, () => {
     window = open_plan(unpinned)
     press(window, down + down + "p", "Costs the same. No new color side.")
-    expect shows(window, ["3 Essay essay 3", "7 Essay │ Essay 6", "pinned color ad, pages 4-5"])
+    expect shows(window, ["3 Essay essay 3", "7 Essay 6", "pinned color ad, pages 4-5"])
     expect read_file("spring/plan.json") == unpinned
     press(window, "\r", "x export")
     expect read_file("spring/plan.json") == pinned

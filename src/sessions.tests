@@ -66,11 +66,14 @@ fn Session.of(sketches: [Sketch], press: Press) -> Session {
 }
 
 fn Session.is_at_table(self) -> Bool {
-  @screen.app.form is none and @screen.app.carry is none and not @screen.app.shows_help
+  @screen.app.form is none and @screen.app.preview is none and not @screen.app.shows_help
 }
 
 fn Session.take_step(edit self, step: Step) {
-  if step is not :stroke(_) and not @is_at_table() { @press(escape) }
+  // Leaving a pin's preview may return to its form.
+  for _ in 0..2 {
+    if step is not :stroke(_) and not @is_at_table() { @press(escape) }
+  }
 
   match step {
     :stroke(stroke) => @press(stroke.keys)
@@ -173,9 +176,24 @@ fn Session.press(edit self, keys: Str) {
   is_redo = @is_at_table() and keys == "r"
 
   // Only these are meant to change the selected ad's pin.
-  is_repinning = (@is_at_table() and keys is "p" | "d") or @screen.app.form is some(:piece(_))
+  is_repinning =
+    (@is_at_table() and keys is "p" | "d") or app.form is some(:piece(_)) or app.is_previewing_pin()
   @screen.press(keys)
   after = @screen.app.plan
+
+  // Only Enter gets anything done during a pin's preview, which there is only if pages would
+  // change.
+  if app.is_previewing_pin() and keys != "\r" {
+    expect after == before and @screen.app.selected == selected
+    expect @screen.app.wants_export == app.wants_export
+    expect keys == escape or @screen.app.shown_plan() == app.shown_plan()
+  }
+
+  if @screen.app.is_previewing_pin() {
+    expect after == before
+    expect changes_pages(before, selected, @screen.app.shown_plan(), @screen.app.cursor())
+  }
+
   if is_undo or is_redo {
     @at = if is_undo { max(@at - 1, 0) } else { min(@at + 1, @versions.size - 1) }
     expect after == Frozen.of(Plan.of(@versions[@at]))

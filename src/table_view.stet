@@ -63,7 +63,7 @@ fn cell(app: App, index: Size, column: Column, is_wide: Bool) {
       runs = promise_runs(plan, index)
       ui.styled_text(if is_wide { runs } else { copy runs.first_items(1) }, wraps: false)
     }
-    :move if index == app.selected and app.carry is none => {}
+    :move if app.is_previewing_pin() or (index == app.selected and app.preview is none) => {}
     :move => if app.move_to(index) is some(move) { ui.styled_text(move_runs(move), wraps: false) }
   }
 }

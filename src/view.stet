@@ -36,9 +36,10 @@ pub fn show(edit app: App) {
   }
 
   selected_piece(app)
-  if app.carry is some(carry) {
-    move_warning(carry.move)
-    carry_keys(edit app)
+  if app.preview is some(preview) {
+    is_carried = preview.cause is :carry
+    move_warning(if is_carried { "Moving ↑↓" } else { "Pin preview" }, preview.move)
+    if is_carried { carry_keys(edit app) } else { pin_keys(edit app) }
   } else {
     ui.text(
       app.notice.text,
@@ -54,7 +55,7 @@ pub fn show(edit app: App) {
   // Ctrl-Z undoes. Suspending would leave the shell with its Hebrew reordering turned off.
   ui.intercept_keys(event => {
     if event is not :key(:char('z'), :ctrl) { return false }
-    if app.carry is none and app.form is none and not app.shows_help { app.undo() }
+    if app.preview is none and app.form is none and not app.shows_help { app.undo() }
     true
   })
 }
@@ -63,10 +64,15 @@ fn carry_keys(edit app: App) {
   if ui.is_pressed(:enter, help: "drop it here")
       or ui.is_pressed(:char(' '))
       or keys.is_pressed('m') {
-    app.drop()
+    app.confirm_preview()
   }
 
-  if ui.is_pressed(:escape, help: "put it back") or keys.is_pressed('q') { app.put_back() }
+  if ui.is_pressed(:escape, help: "put it back") or keys.is_pressed('q') { app.cancel_preview() }
+}
+
+fn pin_keys(edit app: App) {
+  if ui.is_pressed(:enter, help: "make this change") { app.confirm_preview() }
+  if ui.is_pressed(:escape, help: "go back") or keys.is_pressed('q') { app.cancel_preview() }
 }
 
 fn table_keys(edit app: App) {
@@ -123,8 +129,8 @@ fn summary(plan: Plan) {
 }
 
 fn selected_piece(app: App) {
-  piece = app.selected_piece() else return ui.column(height: :fixed(2), () => {})
   plan = app.shown_plan()
+  piece = plan.issue.pieces.get(app.cursor()) else return ui.column(height: :fixed(2), () => {})
   pages = plan.places[app.cursor()]
   ink = if piece.is_color { "color" } else { "black" }
   pinned = if piece.pin is none { "" } else { "pinned " }
@@ -139,9 +145,9 @@ fn selected_piece(app: App) {
   ui.styled_text(table_view.promise_runs(plan, app.cursor()))
 }
 
-fn move_warning(move: Move) {
+fn move_warning(heading: Str, move: Move) {
   var runs: List<Run> = [
-    Run { text: "Moving ↑↓", style: styles.alarm },
+    Run { text: heading, style: styles.alarm },
     Run { text: " {words.cost_change(move.extra_cost)} " },
   ]
   if move.newly_broken > 0 {

@@ -154,6 +154,7 @@ test "an edit's warning has all that it did to the bill, and the piece's sides a
   for key in ["c", "+", "p", "d", "u"] {
     before = screen.app.plan
     screen.press(key)
+    if screen.app.is_previewing_pin() { screen.press("\r") }
     footer = screen.footer()
     after = screen.app.plan
     if after == before { continue }
