@@ -80,6 +80,8 @@ the change, and Esc goes back.
 - No command but undo and redo changes or removes a pinned ad that isn't selected. The selected one
   also keeps its pin through a change of its length or color by key, a move, a new piece, and a
   change of section size, binding or prices.
+- Setting, changing or clearing a pin, by `p` or in an existing piece's form, changes no piece's
+  pages until you confirm a preview.
 
 **Color**
 - For any number of sections, each page is on the side that it would have if the sheets were folded
@@ -93,11 +95,11 @@ the change, and Esc goes back.
   NOTES.md, and so is their count.
 - A move is judged on the layout of the issue with that piece at that place, and nothing else
   changed. Only a pinned ad's move is refused.
-- It finds exactly the sides that would have color after it and have none before. Its extra cost is
-  the difference between the two bills, and it counts exactly the promises that are kept before it
-  and broken after.
-- What's held for a carried piece is that judgment, of the plan as it is now. Dropping the piece
-  makes the issue that was judged.
+- The judgment of a move or a pin finds exactly the sides that would have color after it and have
+  none before. Its extra cost is the difference between the two bills, and it counts exactly the
+  promises that are kept before it and broken after.
+- What's held for a preview is that judgment, of the plan as it is now. Confirming it makes the
+  issue that was judged, and leaving it changes neither the plan nor undo and redo.
 
 **The printer's list**
 - The cells for a page have the kind, length, ink and title of the piece that's on it, and which of
@@ -113,11 +115,13 @@ On drawn plans, against plain models:
 - That each piece gets the earliest pages that it can, so that none is left unfilled without need.
 - That no key or form moves a pinned ad unless it's meant to, that a fair form is accepted, and that
   undo and redo retrace the edits. These are sessions of up to 24 steps.
+- That in those sessions a pin is previewed just when it would change pages, that its warning says
+  what it then does, and that meanwhile only Enter edits, and nothing exports or selects.
 - That the screen flags each broken promise after each of those steps, that "Move here" and a
   carried piece's warning say what the move then does, that an edit's warning has its cost and the
   sides that it colored, and that the strip shows every page.
 - That pages.csv reads back with a row for each page, with its hand, side, inks and piece, and that
-  plan.json reads back as it was saved.
+  plan.json reads back as it was saved, with each promise once however often it was written.
 - That the screen says NOT SAVED just when plan.json doesn't hold your plan, and that the plan is
   kept at the end, while the disk fills or someone replaces or removes the file.
 - That the screen, and a line at the end, say that the page list is out of date just when it is,
@@ -130,7 +134,9 @@ On examples:
 
 ## What's checked as it runs
 
-A plan.json is checked against the rules for lengths, prices and pins when it's opened. The proofs
-don't rule out a crash: they're about the calls that return, and indexes and sums are checked as the
-program runs. If a key crashed, the screen would go back to the plan as it was. If its edit had been
-saved by then, plan.json would keep the edit, and the screen would say NOT SAVED.
+A plan.json is checked against the rules for lengths, prices and pins when it's opened, and every
+piece is checked to have no promise twice.
+
+The proofs don't rule out a crash: they're about the calls that return, and indexes and sums are
+checked as the program runs. If a key crashed, the screen would go back to the plan as it was. If
+its edit had been saved by then, plan.json would keep the edit, and the screen would say NOT SAVED.

@@ -71,6 +71,12 @@ spec fn keeps_pinned_ads(before: Plan, after: Plan, apart_from: Size?) -> Bool {
   }
 }
 
+// Every piece has the pages that it had, wherever the selected one now is in the order.
+spec fn moves_no_page(before: App, after: App) -> Bool {
+  after.plan == before.plan
+    or after.plan.places == moved(before.plan.places, before.selected, after.selected)
+}
+
 spec fn pins_of(plan: Plan) -> [Pages?] { plan.issue.pieces.map(piece => piece.pin) }
 
 pub fn App.new(take issue: Issue, reordering: Reordering = :by_program) -> App {
@@ -205,29 +211,47 @@ pub fn App.redo(edit self) {
   @switch_to(version)
 }
 
-// Replaces the selected piece. An ad that loses its pin joins the flow where it stood. If its pin
-// changes and so would any piece's pages, that's only previewed.
-fn App.replace_selected(edit self, take piece: Piece) {
-  is_repinned = piece.pin != @plan.issue.pieces[@selected].pin
-  is_unpinned = is_repinned and piece.pin is none
-  var issue = @plan.issue, index: Size = @selected
-  issue.replace(index, piece)
-  if is_unpinned {
-    next = @plan.next_flowing(index)
-    index = if next > index { next - 1 } else { next }
-    issue.move(@selected, index)
+// Returns the issue with one piece replaced, and that piece's index in it. An ad that loses its pin
+// joins the flow where it stood.
+fn with_replaced(plan: Plan, index: Size, take piece: Piece) -> (Issue, Size) {
+  require index < plan.places.size
+
+  spec pieces = plan.issue.pieces
+  claim if succeeds {
+    result.1 < pieces.size
+      and result.0.pieces == moved(pieces[..index] + [piece] + pieces[index + 1..], index, result.1)
   }
 
+  claim if succeeds and piece.pin == pieces[index].pin { result.1 == index }
+  claim if succeeds {
+    every at, other in pieces { at == index or result.0.pieces.has(other) }
+  }
+
+  is_unpinned = plan.issue.pieces[index].pin is not none and piece.pin is none
+  var issue = plan.issue
+  issue.replace(index, piece)
+  if not is_unpinned { return (issue, index) }
+
+  next = plan.next_flowing(index)
+  to = if next > index { next - 1 } else { next }
+  issue.move(index, to)
+  (issue, to)
+}
+
+// If the piece's pin changes and so would any piece's pages, that's only previewed.
+fn App.replace_selected(edit self, take piece: Piece) {
+  is_repinned = piece.pin != @plan.issue.pieces[@selected].pin
+  (issue, to) = with_replaced(@plan, @selected, piece)
   if is_repinned {
-    move = Move.onto(@plan, issue, @selected, index)
-    if not moves.keeps_pages(@plan, move.after, @selected, index) {
-      @preview = Preview { cause: :pin(@form), to: index, move }
+    move = Move.onto(@plan, issue, @selected, to)
+    if not moves.keeps_pages(@plan, move.after, @selected, to) {
+      @preview = Preview { cause: :pin(@form), to, move }
       (@pane_top, @notice) = (none, Notice {})
       return
     }
   }
 
-  @commit(issue, index)
+  @commit(issue, to)
 }
 
 fn App.try_replacing(edit self, take piece: Piece) {
@@ -250,6 +274,8 @@ pub fn App.toggle_color(edit self) {
 }
 
 pub fn App.toggle_pin(edit self) {
+  claim moves_no_page(old self, self)
+
   piece = @selected_piece() else return
   if piece.pin is not none { return @try_replacing(Piece { ..piece, pin: none }) }
   pin = Pages.of(@plan.first_page(@selected)) else return @warn("A pin is on page 1 to 9,999.")
@@ -279,6 +305,11 @@ pub fn App.close_form(edit self) { (@form, @form_error) = (none, "") }
 pub fn App.submit_form(edit self) {
   // Only its own form can move the selected ad.
   claim old @form is some(:piece(_)) or keeps_pinned_ads(old @plan, @plan, apart_from: none)
+
+  // A piece's form either leaves every pin as it was, or moves nothing before it's confirmed.
+  claim if old @form is some(:piece(_)) {
+    pins_of(@plan) == pins_of(old @plan) or moves_no_page(old self, self)
+  }
 
   @apply(@form else return) catch e {
     @form_error = match e {
