@@ -17,7 +17,7 @@ class Window:
         self.keyboard, terminal = pty.openpty()
         fcntl.ioctl(terminal, termios.TIOCSWINSZ, struct.pack("4H", 40, 120, 0, 0))
         self.program = subprocess.Popen(
-            [os.environ["PROGRAM"], folder], stdin=terminal, stdout=terminal
+            [os.environ["PROGRAM"], folder], stdin=terminal, stdout=terminal, stderr=subprocess.PIPE
         )
         os.close(terminal)
         self.press("", "unfilled")
@@ -34,14 +34,16 @@ class Window:
             output += self.read()
         print(f"{time.monotonic() - started:.3f} s for {keys!r}")
 
-    def quit(self):
+    def quit(self, is_list_stale=False):
         os.write(self.keyboard, b"q")
         try:
             while self.read():
                 pass
         except OSError:
             pass  # On Linux, this is how a read says that the program has closed the terminal.
-        assert self.program.wait() == 0
+        errors = self.program.stderr.read().decode().splitlines()
+        assert self.program.wait() == 0, errors
+        assert ["pages.csv is out of date" in line for line in errors] == [True] * is_list_stale, errors
 
 
 def page_list(folder):
@@ -88,6 +90,19 @@ def a_huge_issue_can_be_edited():
     assert [row["Title"] for row in rows[9997:9999]] == ["Longest", "Last pin"]
     assert sum(row["Title"] == "Longest" for row in rows) == 9999
 
+    window = Window("huge")
+    window.press("\x1b[Fp", "Pin preview")
+    window.press("\r", "PAGE LIST OUT OF DATE")
+    window.quit(is_list_stale=True)
+    assert page_list("huge") == rows
+
+
+def a_pipe_in_place_of_the_list_does_not_freeze_the_screen():
+    os.mkdir("piped")
+    os.mkfifo("piped/pages.csv")
+    Window("piped").quit(is_list_stale=True)
+
 
 a_new_issue_is_entered_reopened_and_exported()
 a_huge_issue_can_be_edited()
+a_pipe_in_place_of_the_list_does_not_freeze_the_screen()
