@@ -123,7 +123,9 @@ fn changes_pages(before: Plan, from: Size, after: Plan, to: Size) -> Bool {
 // very plan and warned of what it would do. `app` and `footer` are from before the keys.
 fn Session.expect_she_was_told(self, app: App, footer: Str) {
   (before, from, after, to) = (app.plan, app.selected, @screen.app.plan, @screen.app.selected)
-  if after == before or after.places.size != before.places.size { return }
+  if after == before or after.places.size != before.places.size or after.places.is_empty() {
+    return
+  }
 
   is_moved = from != to or before.issue.pieces[from].pin != after.issue.pieces[to].pin
   if is_moved and changes_pages(before, from, after, to) {
