@@ -45,5 +45,6 @@ proof fn has_every_page_between(pages: [Int]) {
 
   claim every page in pages[0]..pages[0] + pages.size { pages.has(page) }
 
+  // With no room for a gap, each page is as far along the list as it is from the first.
   prove every page in pages[0]..pages[0] + pages.size { pages[page - pages[0]] == page }
 }
