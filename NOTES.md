@@ -10,8 +10,7 @@ None.
 4. A pinned advertisement never moves, whatever I do to the rest of the issue.
 5. A sheet side with any color on it is charged as color, and no other side is.
 6. Before I move, pin or unpin a piece, I'm told of each monochrome side that this would turn to color, and what I confirm is exactly what was shown. After any edit, every broken promise is flagged.
-7. My plan is never lost or overwritten in silence.
-8. The printer's list in the folder is the plan that I have, or the screen says that it's out of date.
+7. My plan is never lost or overwritten in silence. The printer's list in the folder is the plan that I have, or the screen says that it's out of date.
 
 ## Other rules
 **Layout**
