@@ -5,38 +5,46 @@ None.
 
 ## Rules that must always hold
 1. The issue is always a whole number of printing sections, and I can see every unfilled page.
-2. Every piece gets exactly its pages, in my order, and no page is given to two pieces.
+2. No page holds more than a page's worth, and every piece gets exactly its length, in my order.
 3. A double-page piece is always on facing pages: it starts on the right and ends on the left.
-4. A pinned advertisement never moves, whatever I do to the rest of the issue.
-5. A sheet side with any color on it is charged as color, and no other side is.
+4. A pinned advertisement never moves or loses any of its room, whatever I do to the rest of the issue.
+5. A sheet side with even a quarter page of color is charged as color, and no other side is.
 6. Before I move, pin or unpin a piece, I'm told of each monochrome side that this would turn to color, and what I confirm is exactly what was shown. After any edit, every broken promise is flagged.
 7. My plan is never lost or overwritten in silence. The printer's list in the folder is the plan that I have, or the screen says that it's out of date.
 
 ## Other rules
+**Lengths**
+- A length is a multiple of ¼ page, from ¼ to 9,999. A pin or a promised page is at most 9,999.
+- The form takes a decimal, a fraction, or a whole number and a fraction under 1, if it comes to such a length. So "2/4" is ½, and "7/2" is 3½. A blank is one page.
+- `g`, `t`, `+` and `-` are refused if the length would leave that range.
+
 **Layout**
 - Page 1 is the front cover, and is a left-hand page. The cover is printed with the rest, and the kind "other" is for it, the contents and the like.
-- Each piece takes the earliest pages that it can after the unpinned one before it, and never jumps back past that one into a gap.
-- Every piece of two pages is a double-page piece, so a two-page essay faces too, even if that leaves a page unfilled before it.
-- An essay continues after a pinned ad that's in its way. Any other piece, and a two-page essay, waits until it fits in one run.
+- A piece under a page is never split. It takes the earliest page with room enough, beginning with the page where the unpinned piece before it ends. No piece jumps back past that one into a gap.
+- A piece of a page or more starts on a later page than that one. An essay takes whatever room pinned ads leave on each page, until it has its length. Any other piece waits for a run of pages that it has to itself, except that a final fraction needs only room enough.
+- Only a length of exactly 2 is a double-page piece, and it has both facing pages to itself. So a two-page essay faces too, even if that leaves a page unfilled before it.
+- On one page, unpinned pieces are listed in her order, and then pinned ads, which keep their order among themselves through every edit and a reopening. The table, the strip and the printer's list all follow that.
 - The issue has the fewest sections that hold its pieces and reach its pins, and at least one.
-- A piece is a whole number of pages, and is all color or all black. A length, a pin or a promised page is at most 9,999.
+- A piece is all color or all black, and is on every page of which it has a part. A page is color if any piece on it is.
+- "Unfilled" counts all the room that's left, on partly filled pages too.
 
 **Pins**
 - Only an ad can be pinned, and a pin is a page number. So an ad pinned to the back cover stays on that page when the issue grows, and its "back cover" promise is then flagged.
-- An edit is refused if it would put two pins on one page, or pin a double-page ad to an odd page.
+- Pinned ads may share a page, and get their room first. One that's longer than a page has whole pages from its pin, and any fraction on its last.
+- An edit is refused if pins would need more than a page, and the message names the first such page. So is one that would pin a double-page ad to an odd page.
 - A pinned ad can't be picked up. The editor can change its page in its form.
 - If `p`, or an existing piece's form that sets, changes or clears its pin, would change any piece's pages, it's previewed with the form's other changes. The warning has the change in cost, the sides that would turn to color, and the count of promises that are kept now and would break. A promise that the form adds or takes away isn't in that count.
 - Enter makes a previewed pin, as one edit. Esc or `q` leaves the plan, undo and redo as they were, and returns to the form if there was one, with what was typed and the cursor in its title. Until then she can only leaf and switch panes, and "Move here" is blank.
 - A pin that changes no pages takes effect at once, even if its form also makes the ad color. So does a new piece's pin.
-- A pinned ad holds its pages, and no place in the order. So pinning it may let a later piece start before it, and once it's unpinned it joins the order ahead of the first unpinned piece that starts after it.
+- A pinned ad holds its pages, and no place in the order. So pinning it may let a later piece start before it, and once it's unpinned it joins the order ahead of the first unpinned piece that starts on a later page.
 
 **Promises**
 - Promises don't steer the layout. Only a pin holds a page.
 - "Right-hand page", "left-hand page", "on page" and "by page" are about a piece's first page. "By page 6" includes page 6.
-- "Center spread" means that the piece has both middle pages, or one of them if it's a single page.
+- "Center spread" means that the piece has both middle pages, or one of them if it's on a single page. Any part of a page counts.
 - "Back cover" means that it ends on the last page.
-- "Faces editorial" means that one of its pages faces another piece that's an essay or a poem.
-- "Uninterrupted" means that no pinned ad splits it.
+- "Faces editorial" means that one of its pages faces another piece that's an essay or a poem. One on the same page isn't enough.
+- "Uninterrupted" means that it skips no page, and shares none but its last.
 - A top line that's too long loses its sections and then the end of its totals, but not its count of broken promises. The selected piece's promises take more lines if they need them.
 
 **Printing**
@@ -49,16 +57,22 @@ None.
 - "Move here" says "ok", "saves" or "costs more" for a move that colors no new side and breaks no promise. It counts the new sides, as in "●×3", if there's no room to name them.
 - A warning takes more lines if it needs them. A list of sides or of page ranges names the first 24 and counts the rest. During a preview, the strip marks each side that it would color with "!".
 
+**The strip**
+- A spread with a shared or partly filled page has a line for its page numbers and sides, and below that a line for each piece, with its share, and for any room that's left.
+- The strip follows the selected piece's own line, until she leafs away.
+
 **Titles**
 - A title reads in the direction of its first letter. An invisible right-to-left or left-to-right mark counts as a letter, and Unicode's other direction controls are ignored.
 - With `--terminal-bidi`, the strip shows each piece's kind in place of its title.
 
 **Files**
+- The page list has a row for each piece on a page, and then an "unfilled" row for any room that's left. Its last column, Share, is 0.25, 0.5, 0.75 or 1. So a list from before it had that column is out of date.
+- "Piece length" is a decimal, and "Piece page" counts the pages that the piece is on. "Page ink" is the whole page's, and is blank on unfilled rows.
 - The page list can be exported with unfilled pages or broken promises, and the message counts them. It replaces the last one, and has no promises or prices in it. Only `x` writes it.
 - While the folder has a pages.csv that can't be read, or differs by a byte from what `x` would write, the screen's second line says PAGE LIST OUT OF DATE. That follows edits, undos and exports at once, and anyone else's change within two seconds. A preview doesn't affect it.
 - If the list is out of date when the program ends, even by Ctrl-C or a signal, one line on standard error says so. That doesn't affect the exit code.
 - A title that a spreadsheet would run as a formula is exported with an apostrophe in it. Any other, such as "3-4", is exported as it is.
-- A plan.json that's damaged or breaks a rule is refused and left alone.
+- In plan.json a length is in pages, such as 3 or 2.5. A plan.json that's damaged or breaks a rule is refused and left alone.
 - A promise that plan.json gives a piece twice is one promise, in every count. Opening the file doesn't rewrite it, and the next save has the promise once. Two different "on page" or "by page" numbers for one piece are refused.
 - If a save fails, or someone else has changed or removed plan.json, the screen says NOT SAVED within two seconds, even in a window with no edits, and editing goes on. If that's still so at the end, the plan goes to an unsaved-….json beside it, or failing that to standard output, and the exit code is 1.
 - Undo lasts until the program ends. Ctrl-Z undoes too, and doesn't suspend.
