@@ -7,6 +7,12 @@ pub const max_pages = 9999
 // A length, or a page number that the editor gave.
 pub type Pages = Int where 1 <= it <= max_pages
 
+// In quarters of a page.
+pub const whole_page = 4
+
+// A length, in quarters of a page.
+pub type Quarters = Int where 1 <= it <= max_pages * whole_page
+
 // `other` is for the cover, the contents and the like.
 pub type Kind = essay | poem | ad | other
 
