@@ -4,7 +4,7 @@ import ./bill { Bill }
 import ./forms { Form, Invalid, PieceForm, PressForm }
 import ./issue { Issue, Refusal, moved }
 import ./moves { Move }
-import ./piece { Pages, Piece }
+import ./piece { Pages, Piece, Quarters }
 import ./plan { Plan }
 import ./promises
 import ./words { Reordering }
@@ -258,12 +258,13 @@ fn App.try_replacing(edit self, take piece: Piece) {
   @replace_selected(piece) catch refusal { @warn(refusal.message()) }
 }
 
-pub fn App.lengthen(edit self, extra_pages: Int) {
+pub fn App.lengthen(edit self, extra_quarters: Int) {
   claim pins_of(@plan) == pins_of(old @plan)
 
   piece = @selected_piece() else return
-  length = Pages.of(piece.length + extra_pages) else return @warn("A piece has 1 to 9,999 pages.")
-  @try_replacing(Piece { ..piece, length })
+  quarters =
+    Quarters.of(piece.quarters + extra_quarters) else return @warn("A piece has ¼ to 9,999 pages.")
+  @try_replacing(Piece { ..piece, quarters })
 }
 
 pub fn App.toggle_color(edit self) {

@@ -16,7 +16,7 @@ test "a longer piece reflows the issue around a pin, and flags what that breaks"
 test "a length stays within its range" {
   var screen = Screen.of([poem(1)])
   screen.press("-")
-  expect screen.pages() == "P......." and screen.shows("A piece has 1 to 9,999 pages.")
+  expect screen.pages() == "P......." and screen.shows("A piece has ¼ to 9,999 pages.")
 }
 
 test "an edit says which sides it turned to color" {

@@ -15,7 +15,7 @@ pub fn is_kept(promise: Promise, plan: Plan, index: Size) -> Bool {
     :left_hand => first % 2 == 0
     :center_spread => {
       (right, left) = spreads[spreads.size / 2]
-      Int(right == this) + Int(left == this) == min(pieces[index].length, 2)
+      Int(right == this) + Int(left == this) == min(pieces[index].run_size(), 2)
     }
     :back_cover => book[book.size - 1] == this
     :faces_editorial => spreads.any(((right, left)) => {

@@ -43,7 +43,7 @@ pub fn show(edit app: App) {
 fn piece_fields(edit form: PieceForm, reordering: Reordering) {
   field("Title", "title", () => title_input.show("title", edit form.title, reordering))
   field("Kind", "kind", () => ui.tabs("kind", Kind.all.map(kind => kind.name), edit form.kind))
-  number_field("Length", edit form.length, "1 page (2 is a double page)")
+  number_field("Length", edit form.length, "1 page (or 1/4, 3.5; 2 is a double page)")
   field("Ink", "color", () => ui.checkbox("color", "color", edit form.is_color))
   number_field("Pin to page", edit form.pin, "not pinned (for ads only)")
   ui.separator()

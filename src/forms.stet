@@ -1,7 +1,8 @@
 // What the editor has typed into a form, and how that becomes a piece or a press.
 import unicode
 import extra/tui { Editor }
-import ./piece { Kind, Pages, Piece, Promise, max_pages }
+import ./lengths
+import ./piece { Kind, Pages, Piece, Promise, Quarters, max_pages, whole_page }
 import ./press { Binding, Press, Price, SectionSize }
 
 pub type Form = new_piece(PieceForm) | piece(PieceForm) | press(PressForm)
@@ -33,14 +34,14 @@ pub data PieceForm {
 }
 
 pub fn PieceForm.blank() -> PieceForm {
-  PieceForm { ..PieceForm.of(Piece { title: "", kind: :essay, length: 1 }), length: "" }
+  PieceForm { ..PieceForm.of(Piece { title: "", kind: :essay, quarters: whole_page }), length: "" }
 }
 
 pub fn PieceForm.of(piece: Piece) -> PieceForm {
   var form = PieceForm {
     title: Editor.with_text(piece.title, []),
     kind: Int(piece.kind),
-    length: "{piece.length}",
+    length: lengths.text(piece.quarters),
     is_color: piece.is_color,
     pin: if piece.pin is some(page) { "{page}" } else { "" },
     ticks: plain_promises.map(promise => Tick { promise, is_on: piece.promises.has(promise) }),
@@ -64,10 +65,17 @@ pub fn PieceForm.piece(self) -> Piece {
   Piece {
     title,
     kind: Kind.all[@kind],
-    length: read_pages(@length, "The length") else 1,
+    quarters: read_length(@length),
     is_color: @is_color,
     pin: read_pages(@pin, "The pin"),
     promises,
+  }
+}
+
+fn read_length(text: Str) -> Quarters {
+  if text.is_blank() { return whole_page }
+  lengths.read(text) else fail Invalid {
+    message: "The length has to be a multiple of ¼, from ¼ to {max_pages.with_commas()}.",
   }
 }
 

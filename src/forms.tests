@@ -12,7 +12,7 @@ test "every field of a new piece can be filled in" {
   expect screen.app.selected_piece() == Piece {
     title: "Bank quest",
     kind: :ad,
-    length: 2,
+    quarters: 8,
     is_color: true,
     pin: 4,
     promises: [:right_hand, :faces_editorial, :on_page(4), :by_page(10)],
@@ -31,12 +31,35 @@ test "a form that's refused stays open and says why, and Esc changes nothing" {
   var screen = Screen.of([ad(1, pin: 2)])
   screen.press("a\r")
   expect screen.shows("Give it a title.")
-  screen.press("New{down}{right}{right}{down}{each("0", "10000", "x", "-1", "1.5")}\r")
-  expect screen.shows("The length has to be a number from 1 to 9,999.")
+  screen.press("New{down}{right}{right}{down}{each("0", "10000", "x", "-1", "1.3")}\r")
+  expect screen.shows("The length has to be a multiple of ¼, from ¼ to 9,999.")
   screen.press(backspace.repeat(5) + "{down}{down}2\r")
   expect screen.shows("Another ad is pinned to page 2.")
   screen.press(escape)
   expect screen.app.form is none and screen.pages() == ".A......"
+}
+
+test "a length can be typed in quarters, in several ways" {
+  (typed, quarters, shown) = each(
+    ("3.5", 14, "3½"),
+    ("3 1/2", 14, "3½"),
+    ("3½", 14, "3½"),
+    ("0.25", 1, "¼"),
+    ("1/4", 1, "¼"),
+    ("¼", 1, "¼"),
+  )
+  var screen = Screen.of([])
+  screen.press("aNew\t\t{typed}\r")
+  expect screen.app.selected_piece()?.quarters == quarters and screen.shows("New essay {shown}")
+  screen.press("e")
+  expect screen.shows("Length {shown}")
+}
+
+test "any other fraction is refused, and the form stays open" {
+  var screen = Screen.of([poem(1)])
+  screen.press("e\t\t{backspace}{each("1/3", "0.3", "0", "9999.25")}\r")
+  expect screen.shows("The length has to be a multiple of ¼, from ¼ to 9,999.")
+  expect screen.app.form is not none and screen.app.plan.issue.pieces == [poem(1)]
 }
 
 test "the editor can pin an ad to another page herself" {

@@ -28,8 +28,8 @@ test "only an ad can be pinned" {
 test "a piece moves up or down, unless it's pinned" {
   var issue = issue_of([essay(1), essay(2), essay(3), ad(4, pin: 9)])
   issue.move(0, 2)
-  expect issue.pieces.map(piece => piece.length) == [2, 3, 1, 4]
+  expect issue.pieces.map(piece => piece.quarters / 4) == [2, 3, 1, 4]
   issue.move(1, 0)
-  expect issue.pieces.map(piece => piece.length) == [3, 2, 1, 4]
+  expect issue.pieces.map(piece => piece.quarters / 4) == [3, 2, 1, 4]
   expect issue.move(3, 0) fails :is_pinned
 }

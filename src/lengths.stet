@@ -20,16 +20,18 @@ pub fn read(typed: Str) -> Quarters? {
   spelled = typed.replace("¼", " 1/4 ").replace("½", " 1/2 ").replace("¾", " 3/4 ")
   match spelled.words().list() {
     [fraction] if fraction.has('/') => Quarters.of(try read_fraction(fraction))
-    [number] => {
-      pages = try Hundredths.read(number)
-      if pages % quarter == 0 { Quarters.of(pages.units / quarter.units) } else { none }
-    }
+    [number] => read_decimal(number)
     [pages, fraction] => {
       part = try read_fraction(fraction)
       if part < whole_page { Quarters.of(try read_digits(pages) * whole_page + part) } else { none }
     }
     else => none
   }
+}
+
+pub fn read_decimal(number: Str) -> Quarters? {
+  pages = try Hundredths.read(number)
+  if pages % quarter == 0 { Quarters.of(pages.units / quarter.units) } else { none }
 }
 
 // Returns how many quarters it is, if that's a whole number.

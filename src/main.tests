@@ -52,7 +52,7 @@ fn start_with_an_essay() {
   Fs.files["spring/plan.json"] = plan_file.encode(issue_of([essay(3)])).into_bytes()
 }
 
-fn saved_length() -> Int { PlanFile.open("spring").issue.pieces[0].length }
+fn saved_length() -> Int { PlanFile.open("spring").issue.pieces[0].quarters / 4 }
 
 test "an edit is saved however the program ends" {
   start_with_an_essay()

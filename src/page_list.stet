@@ -1,6 +1,7 @@
 // The page list for the printer, with a row for every page.
 import csv
 import ./bill { Bill }
+import ./lengths
 import ./plan { Plan }
 import ./press
 
@@ -40,7 +41,7 @@ fn content_cells(plan: Plan, page: Int) -> List<Text> {
         result == [
           "{piece.kind.name}",
           "{k + 1}",
-          "{piece.length}",
+          lengths.decimal(piece.quarters),
           if piece.is_color { "color" } else { "mono" },
           piece.title,
         ]
@@ -55,7 +56,13 @@ fn content_cells(plan: Plan, page: Int) -> List<Text> {
   index = plan.owners[page - 1] else return ["unfilled", "", "", "", ""]
   piece = plan.issue.pieces[index]
   earlier_pages = plan.places[index].partition_point(other => other < page)
-  ["{piece.kind.name}", "{earlier_pages + 1}", "{piece.length}", ink(piece.is_color), piece.title]
+  [
+    "{piece.kind.name}",
+    "{earlier_pages + 1}",
+    lengths.decimal(piece.quarters),
+    ink(piece.is_color),
+    piece.title,
+  ]
 }
 
 fn ink(is_color: Bool) -> Text {

@@ -64,7 +64,7 @@ test "each row has its own page's piece, title and page within the piece" (
       expect row[5..9] == [
         piece.kind.name,
         "{pages_seen[index]}",
-        "{piece.length}",
+        "{F64(piece.quarters) / 4.0}",
         if piece.is_color { "color" } else { "mono" },
       ]
 
@@ -75,5 +75,5 @@ test "each row has its own page's piece, title and page within the piece" (
     }
   }
 
-  expect pages_seen == issue.pieces.map(piece => Int(piece.length))
+  expect pages_seen == issue.pieces.map(piece => piece.run_size())
 }

@@ -4,7 +4,7 @@ import ./press
 // No magazine comes near this. It's here so that a slip of the finger can't fill the memory.
 pub const max_pages = 9999
 
-// A length, or a page number that the editor gave.
+// A page number that the editor gave.
 pub type Pages = Int where 1 <= it <= max_pages
 
 // In quarters of a page.
@@ -53,14 +53,17 @@ pub type Promises = List<Promise> where Set.of(it).size == it.size and fit_the_f
 pub data Piece {
   title: Text,
   kind: Kind,
-  length: Pages,
+  quarters: Quarters,
   is_color: Bool = false,
   // The page that a pinned advertisement starts on. Other pieces flow around it.
   pin: Pages? = none,
   promises: Promises = [],
 }
 
-pub fn Piece.is_double_page(self) -> Bool { @length == 2 }
+pub fn Piece.is_double_page(self) -> Bool { @quarters == 2 * whole_page }
+
+// How many pages it's on, if it's in one run.
+pub fn Piece.run_size(self) -> Int { @quarters.ceil_div(whole_page) }
 
 // A reader can follow an essay past an advertisement, but anything else is kept in one run.
 pub fn Piece.may_be_interrupted(self) -> Bool { @kind is :essay and not @is_double_page() }
@@ -74,5 +77,5 @@ pub fn Piece.has_valid_pin(self) -> Bool {
 // Returns whether both pieces are pinned, and want the same page.
 pub fn Piece.collides_with(self, other: Piece) -> Bool {
   (some(start), some(other_start)) = (@pin, other.pin) else return false
-  start < other_start + other.length and other_start < start + @length
+  start < other_start + other.run_size() and other_start < start + @run_size()
 }

@@ -7,7 +7,7 @@ import ./samples { ad, essay, in_color, issue_of, promised, sample_file }
 import ./screens { down, escape }
 import ./windows { press, screen }
 
-const cover = Piece { title: "Cover", kind: :other, length: 1, is_color: true }
+const cover = Piece { title: "Cover", kind: :other, quarters: 4, is_color: true }
 
 fn open_plan(contents: [u8]) -> HostProcess {
   write_file("spring/plan.json", contents)
@@ -25,7 +25,7 @@ fn shows(window: HostProcess, texts: [Str]) -> Bool {
 }
 
 test "p previews a pin or an unpinning that moves pages" with scenarios {
-  contents = Piece { title: "Contents", kind: :other, length: 1 }
+  contents = Piece { title: "Contents", kind: :other, quarters: 4 }
   bank = Piece { ..in_color(ad(2)), title: "Bank" }
   unpinned = file_of([cover, contents, bank, essay(3)])
   pinned = file_of([cover, contents, Piece { ..bank, pin: 4 }, essay(3)])

@@ -20,12 +20,12 @@ pub type Plan {
   claim owners_match(@owners, @places)
 
 spec fn is_placed_properly(piece: Piece, pages: [Int]) -> Bool {
-  pages.size == piece.length
+  pages.size == piece.run_size()
     and is_rising(pages)
     // Anything but an essay is in one run.
     and (piece.kind is :essay or is_run_from(pages[0], pages))
     // A double page starts on the right, and ends on the page that faces it.
-    and (piece.length != 2 or (pages[0] % 2 == 0 and pages[1] == pages[0] + 1))
+    and (piece.quarters != 8 or (pages[0] % 2 == 0 and pages[1] == pages[0] + 1))
     // A pinned advertisement is where it was pinned.
     and if piece.pin is some(pin) { is_run_from(pin, pages) } else { true }
 }
@@ -42,7 +42,9 @@ spec fn is_run_from(start: Int, pages: [Int]) -> Bool {
 
 // Whether some advertisement is pinned over this page.
 pub spec fn is_pinned_page(pieces: [Piece], page: Int) -> Bool {
-  any piece in pieces { piece.pin is some(pin) and pin <= page < pin + piece.length }
+  any piece in pieces {
+    piece.pin is some(pin) and pin <= page < pin + piece.run_size()
+  }
 }
 
 // Whatever lies between two pages of a piece is a pinned advertisement.
@@ -119,7 +121,7 @@ fn place_all(issue: Issue) -> List<List<Int>> {
     }
 
     if piece.pin is some(pin) {
-      places.push(List.filled_by(piece.length, k => pin + k))
+      places.push(List.filled_by(piece.run_size(), k => pin + k))
     } else {
       pages = flow(piece, previous_end, pinned)
       previous_end = pages[pages.size - 1]
@@ -133,7 +135,7 @@ fn place_all(issue: Issue) -> List<List<Int>> {
 fn pinned_pages(pieces: [Piece]) -> Set<Int> {
   claim every piece in pieces {
     if piece.pin is some(pin) {
-      every page in pin..pin + piece.length { result.has(page) }
+      every page in pin..pin + piece.run_size() { result.has(page) }
     }
   }
 
@@ -144,7 +146,7 @@ fn pinned_pages(pieces: [Piece]) -> Set<Int> {
   var pinned = Set<Int>()
   for piece in pieces {
     if piece.pin is some(pin) {
-      for page in pin..pin + piece.length { pinned.add(page) }
+      for page in pin..pin + piece.run_size() { pinned.add(page) }
     }
   }
 
@@ -160,10 +162,10 @@ fn flow(piece: Piece, previous_end: Size, pinned: Set<Int>) -> List<Int> {
   }
 
   var pages = List<Int>(), page: Int = previous_end
-  while pages.size < piece.length {
-    invariant pages.size <= piece.length and is_rising(pages) and page >= previous_end
+  while pages.size < piece.run_size() {
+    invariant pages.size <= piece.run_size() and is_rising(pages) and page >= previous_end
     invariant piece.may_be_interrupted() or is_run_from(page + 1 - pages.size, pages)
-    invariant if piece.length == 2 and pages.size > 0 { pages[0] % 2 == 0 }
+    invariant if piece.quarters == 8 and pages.size > 0 { pages[0] % 2 == 0 }
 
     page += 1
     if pinned.has(page) {

@@ -33,9 +33,9 @@ test "a pin past the last piece keeps its page, and the issue reaches it" {
 // Tries each start in turn, as someone would with a pencil.
 fn pages_by_hand(piece: Piece, free: [Int]) -> List<Int> {
   for at in 0..free.size {
-    pages = copy free[at..at + piece.length]
-    is_run = pages[piece.length - 1] - pages[0] == piece.length - 1
-    if piece.length == 2 {
+    pages = copy free[at..at + piece.run_size()]
+    is_run = pages[piece.run_size() - 1] - pages[0] == piece.run_size() - 1
+    if piece.quarters == 8 {
       if is_run and pages[0] % 2 == 0 { return pages }
     } else if is_run or piece.kind is :essay {
       return pages
@@ -49,7 +49,9 @@ test "each piece gets the earliest pages that it can have" (sketches: List<Sketc
   plan = plan_from(sketches, press)
   pieces = plan.issue.pieces
   var free = List.filled_by(40 + 6 * pieces.size, i => i + 1)
-  free.retain(page => not pieces.any(ad => ad.pin is some(pin) and pin <= page < pin + ad.length))
+  free.retain(
+    page => not pieces.any(ad => ad.pin is some(pin) and pin <= page < pin + ad.run_size())
+  )
   for index, piece in pieces {
     if piece.pin is some(pin) {
       expect plan.first_page(index) == pin
@@ -59,5 +61,5 @@ test "each piece gets the earliest pages that it can have" (sketches: List<Sketc
     }
   }
 
-  expect plan.unfilled_count() == plan.page_count() - pieces.sum(piece => Int(piece.length))
+  expect plan.unfilled_count() == plan.page_count() - pieces.sum(piece => piece.run_size())
 }

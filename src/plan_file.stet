@@ -1,23 +1,41 @@
 // Keeps an issue in plan.json, in the issue's folder.
 import file_changes { Snapshot }
+import format
 import io
 import json { Json }
 import ./issue { Issue, Refusal }
-import ./piece { Kind, Pages, Piece, Promise, fit_the_form }
+import ./lengths
+import ./piece { Kind, Pages, Piece, Promise, Quarters, fit_the_form }
 import ./press { Press }
 
 // The file may have been edited by hand, so its pieces are entered again one by one.
 data Saved { press: Press, pieces: List<SavedPiece> }
 Saved is Json { is_saved = true }
 
-// This is a Piece, except that a promise may be written more than once.
+// This is a Piece, except that its length is in pages and a promise may be written more than once.
 data SavedPiece {
   title: Text,
   kind: Kind,
-  length: Pages,
+  length: SavedLength,
   is_color: Bool = false,
   pin: Pages? = none,
   promises: SavedPromises = [],
+}
+
+// It's written as a number of pages, with no point if that's whole, as it was before quarters.
+data SavedLength { quarters: Quarters }
+
+SavedLength is Json {
+  fn put_to(self, edit out: json.Out, _: format.Levels) {
+    out.put_json(text => text.add(lengths.decimal(@quarters)))
+  }
+
+  fn get_from<I: format.Reader of json.In>(edit input: I, _: format.Levels) -> SavedLength? {
+    quarters = lengths.read_decimal(try input.json(number => "{number}"))
+    SavedLength {
+      quarters: try input.read_or_unfit(quarters, "must be a multiple of 0.25, from 0.25 to 9999"),
+    }
+  }
 }
 
 type SavedPromises = List<Promise> where fit_the_form(each_once(it)), "has two promises of one kind"
@@ -25,13 +43,13 @@ type SavedPromises = List<Promise> where fit_the_form(each_once(it)), "has two p
 fn each_once(promises: [Promise]) -> List<Promise> { Set.of(promises).keys() }
 
 fn SavedPiece.of(take piece: Piece) -> SavedPiece {
-  Piece { title, kind, length, is_color, pin, promises } = take piece
-  SavedPiece { title, kind, length, is_color, pin, promises }
+  Piece { title, kind, quarters, is_color, pin, promises } = take piece
+  SavedPiece { title, kind, length: SavedLength { quarters }, is_color, pin, promises }
 }
 
 fn SavedPiece.piece(self) -> Piece {
   SavedPiece { title, kind, length, is_color, pin, promises } = self
-  Piece { title, kind, length, is_color, pin, promises: each_once(promises) }
+  Piece { title, kind, quarters: length.quarters, is_color, pin, promises: each_once(promises) }
 }
 
 // `number` counts from 1.

@@ -32,6 +32,20 @@ test "a file that was edited by hand has to follow the rules" {
   }
 }
 
+test "a length is saved in pages, and has to be a multiple of a quarter" {
+  text = encode(issue_of([essay(3), poem(2.25)]))
+  expect text.contains(`"length": 3,`) and text.contains(`"length": 2.25,`)
+  typed = each("0", "0.1", "2.3", "2.251", "-0.25", "9999.25", "1e300", `"2"`, "null")
+  expect decode(text.replace("2.25", typed).bytes) fails json.Error { path: "pieces[1].length", .. }
+}
+
+test "every length that was saved before quarters is read and written as it was" {
+  for pages in 1..=9999 {
+    length = json.decode<SavedLength>("{pages}")
+    expect length.quarters == pages * 4 and json.encode(length) == "{pages}"
+  }
+}
+
 // A plan as someone might type it, with any list of promises.
 data TypedPiece { title: Text, kind: Text = "poem", length: Int = 1, promises: List<Promise> }
 data TypedPlan { press: Press = Press {}, pieces: List<TypedPiece> }

@@ -1,17 +1,30 @@
 // Short ways for tests to build pieces and issues.
 import ./issue { Issue }
-import ./piece { Kind, Pages, Piece, Promise, Promises }
+import ./piece { Kind, Pages, Piece, Promise, Promises, Quarters }
 import ./plan { Plan }
 import ./press { Press }
 
 pub const sample_file: [u8] = embed "../sample/plan.json"
 
-pub fn essay(length: Pages) -> Piece { Piece { title: "Essay", kind: :essay, length } }
+// In pages, as in 3 or 2.5.
+pub type Length = Decimal(2)
 
-pub fn poem(length: Pages) -> Piece { Piece { title: "Poem", kind: :poem, length } }
+fn quarters_in(length: Length) -> Quarters {
+  require length % 0.25 == 0
 
-pub fn ad(length: Pages, pin: Pages? = none) -> Piece {
-  Piece { title: "Ad", kind: :ad, length, pin }
+  length.units / 25
+}
+
+pub fn titled(title: Str, kind: Kind, length: Length) -> Piece {
+  Piece { title, kind, quarters: quarters_in(length) }
+}
+
+pub fn essay(length: Length) -> Piece { titled("Essay", :essay, length) }
+
+pub fn poem(length: Length) -> Piece { titled("Poem", :poem, length) }
+
+pub fn ad(length: Length, pin: Pages? = none) -> Piece {
+  Piece { ..titled("Ad", :ad, length), pin }
 }
 
 pub fn in_color(piece: Piece) -> Piece { Piece { ..piece, is_color: true } }
@@ -47,7 +60,7 @@ pub fn Sketch.piece(self, title: Str) -> Piece {
   Piece {
     title,
     kind: if @pin is none { @kind } else { :ad },
-    length: @length,
+    quarters: @length * 4,
     is_color: @is_color,
     pin: @pin.map(page => Pages(page)),
     promises: @promises,

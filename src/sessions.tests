@@ -251,8 +251,8 @@ fn keys_for(from: PieceForm, to: PieceForm) -> Text {
 // Whether a piece can have the pages that it asks for, beside all but the piece that it replaces.
 fn has_room(plan: Plan, piece: Piece, replaced: Size?) -> Bool {
   pin = piece.pin else return true
-  if piece.length == 2 and pin % 2 == 1 { return false }
-  every page in pin..pin + piece.length {
+  if piece.quarters == 8 and pin % 2 == 1 { return false }
+  every page in pin..pin + piece.run_size() {
     if plan.owners.get(page - 1) is some(some(owner)) {
       some(owner) == replaced or plan.issue.pieces[owner].pin is none
     }

@@ -1,7 +1,7 @@
 import ./by_hand
 import ./piece { Piece }
 import ./press { Press }
-import ./samples { ShortLength, Sketch, ad, essay, in_color, plan_from, plan_of, poem }
+import ./samples { Length, ShortLength, Sketch, ad, essay, in_color, plan_from, plan_of, poem }
 import ./screens { Screen }
 
 test "the strip shows facing pages from the right, with their sides and the unfilled ones" {
@@ -83,8 +83,11 @@ test "a spread is as wide with any titles as with plain ones" (
   columns: Columns,
 ) {
   widths = [(right, left), ("A", "B")].map(((first, second)) => {
-    plan =
-      plan_of([poem(1), Piece { ..essay(length), title: first }, Piece { ..ad(1), title: second }])
+    plan = plan_of([
+      poem(1),
+      Piece { ..essay(Length(length)), title: first },
+      Piece { ..ad(1), title: second },
+    ])
     picture = Picture.of(plan, 0, :by_program)
     List.filled_by(
       picture.spread_count(),

@@ -3,6 +3,7 @@ import extra/term_ui as ui
 import extra/tui { Run }
 import ./app { App }
 import ./bidi
+import ./lengths
 import ./moves { Move }
 import ./plan { Plan }
 import ./promises
@@ -15,12 +16,12 @@ type Column = page | title | kind | length | ink | promises | move
 const wide = 72
 
 // `digits` is how many the last page's number has.
-fn heading(column: Column, digits: Size, is_wide: Bool) -> ui.TableColumn {
+fn heading(column: Column, digits: Size, length_width: Size, is_wide: Bool) -> ui.TableColumn {
   match column {
     :page => ui.TableColumn { title: "Page", width: :fixed(max(digits, 4)), align: :right }
     :title => ui.TableColumn { title: "Title" }
     :kind => ui.TableColumn { title: "Kind", width: :fixed(5) }
-    :length => ui.TableColumn { title: "Len", width: :fixed(max(digits, 3)), align: :right }
+    :length => ui.TableColumn { title: "Len", width: :fixed(max(length_width, 3)), align: :right }
     :ink => ui.TableColumn { title: "●", width: :fixed(1) }
     :promises if is_wide => ui.TableColumn { title: "Promises" }
     :promises => ui.TableColumn { title: "✓", width: :fixed(1) }
@@ -38,13 +39,20 @@ pub fn show(edit app: App) {
     row = rows.find(app.cursor()) else panic("every piece has a row")
     is_wide = columns >= wide
     digits = "{app.shown_plan().page_count()}".size
-    headings = Column.all.map(column => heading(column, digits, is_wide))
+    length_width = length_width_of(app.shown_plan(), digits)
+    headings = Column.all.map(column => heading(column, digits, length_width, is_wide))
     chosen = ui.table_list("pieces", headings, rows.size, row, (at, column) => {
       cell(app, rows[at], Column.all[column], is_wide)
     })
 
     if chosen != row { app.go_to_row(chosen) }
   })
+}
+
+// A fraction's sign may make a length wider than any page number.
+fn length_width_of(plan: Plan, digits: Size) -> Size {
+  has_wider = plan.issue.pieces.any(piece => lengths.text(piece.quarters).char_count() > digits)
+  digits + Int(has_wider)
 }
 
 fn cell(app: App, index: Size, column: Column, is_wide: Bool) {
@@ -57,7 +65,7 @@ fn cell(app: App, index: Size, column: Column, is_wide: Bool) {
       ui.label(words.title(piece.title, columns, app.reordering), align: align)
     })
     :kind => ui.label(if piece.pin is none { "{piece.kind.name}" } else { "{piece.kind.name} ⚑" })
-    :length => ui.label("{piece.length}", align: :right)
+    :length => ui.label(lengths.text(piece.quarters), align: :right)
     :ink => ui.label(if piece.is_color { "●" } else { "" }, style: styles.color_ink)
     :promises => {
       runs = promise_runs(plan, index)

@@ -8,6 +8,7 @@ import ./help_view
 import ./keys
 import ./moves { Move }
 import ./pane_view
+import ./piece { whole_page }
 import ./plan { Plan }
 import ./promises
 import ./styles
@@ -79,8 +80,8 @@ fn table_keys(edit app: App) {
   if keys.is_pressed('a', help: "add") { app.start_adding() }
   if keys.is_pressed('e', help: "edit") or ui.is_pressed(:enter) { app.start_editing() }
   if keys.is_pressed('m', help: "move") or ui.is_pressed(:char(' ')) { app.pick_up() }
-  if ui.is_pressed(:char('+')) or ui.is_pressed(:char('=')) { app.lengthen(1) }
-  if ui.is_pressed(:char('-')) { app.lengthen(-1) }
+  if ui.is_pressed(:char('+')) or ui.is_pressed(:char('=')) { app.lengthen(whole_page) }
+  if ui.is_pressed(:char('-')) { app.lengthen(-whole_page) }
   if keys.is_pressed('c', help: "color") { app.toggle_color() }
   if keys.is_pressed('p', help: "pin") { app.toggle_pin() }
   if keys.is_pressed('d') or ui.is_pressed(:delete) { app.delete_selected() }

@@ -69,6 +69,12 @@ test "the longest numbers aren't cut off" {
   expect screen.shows("1 Essay essay 9999") and screen.shows("10000 Poem")
 }
 
+test "a length's fraction isn't cut off" {
+  (length, shown) = each((samples.Length(100.5), "100½"), (samples.Length(9000.75), "9000¾"))
+  var screen = Screen.of([essay(length)])
+  expect screen.shows("1 Essay essay {shown}")
+}
+
 test "the count of broken promises is shown however long the top line is" {
   press = Press { section_size: 4, mono_price: each(20_000, 999_999_999) }
   pieces = [promised(essay(each(117, 9999)), :right_hand), in_color(ad(9)), ad(1, pin: 9998)]

@@ -148,7 +148,11 @@ test "an edit's warning has all that it did to the bill, and the piece's sides a
   row: u8,
 ) {
   var issue = plan_from(sketches, press).issue
-  issue.insert(0, Piece { ..essay(first_length), title: "A title that is thirty letters" })
+  issue.insert(0, Piece {
+    ..essay(samples.Length(first_length)),
+    title: "A title that is thirty letters",
+  })
+
   var screen = Screen.of_issue(issue, (80, 24))
   screen.press(down.repeat(row % issue.pieces.size))
   for key in ["c", "+", "p", "d", "u"] {

@@ -5,7 +5,7 @@ import server/scenarios {
 }
 import ./main
 import ./plan_file
-import ./samples { essay, issue_of, poem }
+import ./samples { Length, essay, issue_of, poem }
 
 pub fn screen(window: HostProcess) -> Text {
   var pane = tui.Pane.new(80, 24, 0)
@@ -19,7 +19,7 @@ pub fn press(window: HostProcess, keys: Str, expected: Str) {
   expect becomes_true(1s, () => screen(window).contains(expected))
 }
 
-fn plan_with_essay(length: Int) -> Text { plan_file.encode(issue_of([essay(length)])) }
+fn plan_with_essay(length: Int) -> Text { plan_file.encode(issue_of([essay(Length(length))])) }
 
 // Returns what's in the file that a window named as it ended, if it named one.
 fn rescued_plan(window: HostProcess) -> Text? {

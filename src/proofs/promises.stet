@@ -21,9 +21,9 @@ proof fn only_a_pin_interrupts(plan: Plan, index: Size) {
 
     // Only a pinned ad makes a piece skip a page, so that ad splits it.
     prove is_pinned_page(plan.issue.pieces, skipped)
-    if plan.issue.pieces.find_where(ad => ad.pin is some(pin) and pin <= skipped < pin + ad.length)
-          is some(other)
-        and plan.issue.pieces[other].pin is some(pin) {
+    if plan.issue.pieces.find_where(
+      ad => ad.pin is some(pin) and pin <= skipped < pin + ad.run_size()
+    ) is some(other) and plan.issue.pieces[other].pin is some(pin) {
       prove plan.places[other][skipped - pin] == skipped
     }
   }
