@@ -3,8 +3,9 @@
 import ./bill { Bill }
 import ./forms { Form, Invalid, PieceForm, PressForm }
 import ./issue { Issue, Refusal, moved }
+import ./lengths
 import ./moves { Move }
-import ./piece { Pages, Piece, Quarters }
+import ./piece { Pages, Piece, Quarters, whole_page }
 import ./plan { Plan }
 import ./promises
 import ./words { Reordering }
@@ -123,7 +124,7 @@ pub fn App.pick_up(edit self) {
 fn App.carry_to_row(edit self, row: Size) {
   plan = @shown_plan()
   rows = plan.reading_order()
-  is_downward = plan.first_page(rows[row]) > plan.first_page(@cursor())
+  is_downward = rows[..row].has(@cursor())
   candidates = if is_downward {
     rows[row..] + rows[..row].reversed()
   } else {
@@ -346,7 +347,8 @@ fn App.add(edit self, take piece: Piece) {
 
 // The list is written even if the issue isn't ready, so this says what's still wrong with it.
 pub fn App.note_export(edit self, file_name: Str) {
-  (unfilled, broken) = (@plan.unfilled_count(), promises.broken_count(@plan))
-  faults = "{unfilled.with_noun("unfilled page", "unfilled pages")} and {broken.with_noun("broken promise", "broken promises")}"
+  (unfilled, broken) = (@plan.unfilled_quarters(), promises.broken_count(@plan))
+  noun = if 0 < unfilled <= whole_page { "page" } else { "pages" }
+  faults = "{lengths.text_with_commas(unfilled)} unfilled {noun} and {broken.with_noun("broken promise", "broken promises")}"
   @notice = Notice { text: "Wrote {file_name}, with {faults}.", is_warning: unfilled + broken > 0 }
 }

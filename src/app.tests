@@ -1,6 +1,7 @@
 // These drive the app by its keys.
+import ./by_hand
 import ./press { Press }
-import ./samples { Sketch, ad, essay, in_color, plan_from, poem, promised }
+import ./samples { Sketch, ad, essay, in_color, plan_from, poem, promised, shared_pages }
 import ./screens { Screen, down, end, escape, left, up }
 
 test "a longer piece reflows the issue around a pin, and flags what that breaks" {
@@ -108,6 +109,24 @@ test "a carried piece passes over pinned ads, which can't be picked up" {
   expect screen.shows("A pinned ad never moves.") and screen.app.preview is none
 }
 
+test "a piece is carried among the pieces of a shared page, and off it" {
+  var screen = Screen.of(shared_pages())
+  screen.press(down + down)
+  expect screen.shows("5 Dusk poem ½ ok") and screen.shows("6 Letter essay 1 ●1B")
+  screen.press("m" + down + down + down)
+  expect screen.shows("4 Rain") and screen.shows("5 Dusk")
+  expect screen.shows("6 Letter") and screen.shows("7 Cafe")
+  expect screen.shows("Costs ₪600 more. Puts color on mono 1B.")
+  screen.press("\r")
+  expect screen.pages() == "CEE(ER)DLC." and screen.shows("₪2,000")
+}
+
+test "a carried piece passes over a pinned ad on its own page" {
+  var screen = Screen.of([poem(0.25), ad(0.25, pin: 1), essay(1)])
+  screen.press("m" + down + "m")
+  expect screen.pages() == "(EA)(EP)......"
+}
+
 table Step | keys: Str {
   go_up    | "\x1b[A"
   go_down  | "\x1b[B"
@@ -132,12 +151,8 @@ test "no edit to one piece moves another that's pinned, and all of them can be u
     (before, selected) = (screen.app.plan, screen.app.selected)
     screen.press(step.keys)
     if screen.app.is_previewing_pin() { screen.press("\r") }
-    for index, piece in before.issue.pieces {
-      if index == selected or piece.pin is none { continue }
-      for page in before.places[index] {
-        expect screen.app.plan.piece_on(page) == piece
-          and screen.app.shown_plan().piece_on(page) == piece
-      }
+    for after in [screen.app.plan, screen.app.shown_plan()] {
+      expect by_hand.keeps_pinned_ads(before, after, apart_from: selected)
     }
 
     expect screen.app.selected < max(screen.app.plan.places.size, 1)

@@ -33,7 +33,7 @@ pub fn Bill.of(plan: Plan) -> Bill {
 
   // No color page is run in black.
   claim every page in 1..=plan.page_count() {
-    if plan.piece_on(page) is some(piece) and piece.is_color { result.is_color[plan.side_of(page)] }
+    if plan.is_color_page(page) { result.is_color[plan.side_of(page)] }
   }
 
   press = plan.issue.press

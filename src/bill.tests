@@ -15,6 +15,11 @@ test "one color page makes its whole side color, and leaves the other side alone
   expect color_sides(plan) == ["1B"] and Bill.of(plan).total == 1000 + 400
 }
 
+test "a quarter page of color makes its side color, whatever shares the page" {
+  plan = plan_of([essay(1.75), in_color(ad(0.25)), poem(0.25)])
+  expect color_sides(plan) == ["1B"] and Bill.of(plan).total == 1000 + 400
+}
+
 test "pages far apart share the cost of their side" {
   covers = [in_color(ad(1, pin: 1)), in_color(ad(1, pin: 32))]
   expect color_sides(plan_of(covers)) == ["1A"]

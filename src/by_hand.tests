@@ -1,12 +1,56 @@
 // Judges a plan as someone would who leafed through the printed magazine. It looks only at what's
 // on each page, and calls none of the code that it's compared with.
-import ./piece { Promise }
+import ./piece { Piece, Promise }
 import ./plan { Plan }
 
+// Returns the index of each piece on a page: first those that flow, and then the pinned ones.
+pub fn indexes_on(plan: Plan, page: Int) -> List<Size> {
+  owners = plan.owners_on(page)
+  owners.filter(owner => plan.issue.pieces[owner].pin is none)
+    + owners.filter(owner => plan.issue.pieces[owner].pin is not none)
+}
+
+pub fn pieces_on(plan: Plan, page: Int) -> List<Piece> {
+  indexes_on(plan, page).map(index => plan.issue.pieces[index])
+}
+
+// In quarters.
+pub fn share_on(plan: Plan, index: Size, page: Int) -> Int {
+  plan.shares[index][plan.places[index].find(page) else return 0]
+}
+
+// Returns the share of each page that a piece has, as in (4, 2) for half of page 4.
+pub fn room_of(plan: Plan, index: Size) -> List<(Int, Int)> {
+  plan.places[index].map(page => (page, share_on(plan, index, page)))
+}
+
+// Whether each pinned ad but the one that's left out is still there, with all the room that it had.
+pub fn keeps_pinned_ads(before: Plan, after: Plan, apart_from: Size? = none) -> Bool {
+  var found = pinned_ads(after, none)
+  for ad in pinned_ads(before, apart_from) {
+    // They keep their order too.
+    at = found.find(ad) else return false
+    found.remove_range(0, at + 1)
+  }
+
+  true
+}
+
+fn pinned_ads(plan: Plan, apart_from: Size?) -> List<(Piece, List<(Int, Int)>)> {
+  var ads = List<(Piece, List<(Int, Int)>)>()
+  for index, piece in plan.issue.pieces {
+    if piece.pin is not none and some(index) != apart_from {
+      ads.push((piece, room_of(plan, index)))
+    }
+  }
+
+  ads
+}
+
 pub fn is_kept(promise: Promise, plan: Plan, index: Size) -> Bool {
-  (book, pieces, this) = (plan.owners, plan.issue.pieces, some(index))
-  first = book.find(this) else panic("every piece is in the magazine")
-  last = book.find_last_where(owner => owner == this) else panic("it has a first page")
+  (book, pieces) = (plan.owners.map(page => copy page.indexes()), plan.issue.pieces)
+  first = book.find_where(page => page.has(index)) else panic("every piece is in the magazine")
+  last = book.find_last_where(page => page.has(index)) else panic("it has a first page")
 
   // The covers aren't in a spread. Each spread has its right-hand page first.
   spreads = List.filled_by(book.size / 2 - 1, at => (book[at * 2 + 1], book[at * 2 + 2]))
@@ -15,17 +59,18 @@ pub fn is_kept(promise: Promise, plan: Plan, index: Size) -> Bool {
     :left_hand => first % 2 == 0
     :center_spread => {
       (right, left) = spreads[spreads.size / 2]
-      Int(right == this) + Int(left == this) == min(pieces[index].run_size(), 2)
+      Int(right.has(index)) + Int(left.has(index)) == if first == last { 1 } else { 2 }
     }
-    :back_cover => book[book.size - 1] == this
+    :back_cover => book[book.size - 1].has(index)
     :faces_editorial => spreads.any(((right, left)) => {
-      other =
-        (if right == this { left } else if left == this { right } else { none }) else return false
-      other != index and pieces[other].kind is :essay | :poem
+      [(right, left), (left, right)].any(((near, far)) => {
+        near.has(index)
+          and far.any(other => other != index and pieces[other].kind is :essay | :poem)
+      })
     })
-    :uninterrupted => book[first..last].all(owner => owner == this)
+    :uninterrupted => book[first..last].all(page => page.has(index) and page.size == 1)
     :on_page(page) => page == first + 1
-    :by_page(page) => book.first_items(page).has(this)
+    :by_page(page) => book.first_items(page).any(owners => owners.has(index))
   }
 }
 
@@ -41,7 +86,7 @@ pub fn broken_count(plan: Plan) -> Int {
 pub fn color_sides(plan: Plan) -> List<Text> {
   var sides = Set<Int>()
   for page in 1..=plan.owners.size {
-    if plan.piece_on(page) is some(piece) and piece.is_color { sides.add(plan.side_of(page)) }
+    if pieces_on(plan, page).any(piece => piece.is_color) { sides.add(plan.side_of(page)) }
   }
 
   sides.keys().sorted().map(side => "{side / 2 + 1}{["A", "B"][side % 2]}")

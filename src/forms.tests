@@ -27,6 +27,12 @@ test "a new piece goes after the selected one, even if that's pinned" {
   expect screen.pages() == "EANLP..."
 }
 
+test "on a shared page, a new piece goes right after the selected one" {
+  var screen = Screen.of([poem(0.25), essay(0.25)])
+  screen.press("aNew\t\t1/4\r")
+  expect screen.pages() == "(PNE)......."
+}
+
 test "a form that's refused stays open and says why, and Esc changes nothing" {
   var screen = Screen.of([ad(1, pin: 2)])
   screen.press("a\r")

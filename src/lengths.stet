@@ -12,6 +12,12 @@ pub fn text(quarters: Size) -> Text {
   if 0 < quarters < whole_page { sign } else { "{pages}{sign}" }
 }
 
+// As in 1,200½, for a sentence.
+pub fn text_with_commas(quarters: Size) -> Text {
+  if quarters < whole_page { return text(quarters) }
+  "{(quarters / whole_page).with_commas()}{fraction_signs[quarters % whole_page]}"
+}
+
 // As in 3.5, since a spreadsheet reads 1/2 as a date.
 pub fn decimal(quarters: Size) -> Text { (quarter * quarters).text().without_trailing_zeros() }
 

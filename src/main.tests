@@ -3,7 +3,7 @@ import sockets { FakeSignals }
 import system { FakeDisk, FakeEnv, FakeLog, FakeStdin, FakeStdout }
 import unix { FakeTerminal }
 import ./page_list
-import ./samples { essay, issue_of, plan_of }
+import ./samples { ad, essay, issue_of, plan_of, shared_pages }
 
 with Env = FakeEnv { vars: Map(), arguments: ["spring"] },
   Fs, Disk, FileInfo, FileControl = FakeDisk.new(),
@@ -112,6 +112,19 @@ test "an export says what's still wrong with the issue, or that it failed" {
   Fs.free_bytes = 0
   export("spring", edit app)
   expect app.notice.text.starts_with("NOT EXPORTED")
+}
+
+test "an export counts all the room that's left" {
+  (pieces, unfilled) = each(
+    (shared_pages(), "2¼ unfilled pages"),
+    (issue_of([essay(7.5)]).pieces, "½ unfilled page"),
+    (issue_of([essay(8)]).pieces, "0 unfilled pages"),
+    (issue_of([ad(0.5, pin: 1200)]).pieces, "1,199½ unfilled pages"),
+  )
+  var app = App.new(issue_of(pieces))
+  run_as_written()
+  export("spring", edit app)
+  expect app.notice.text == "Wrote pages.csv, with {unfilled} and 0 broken promises."
 }
 
 test "a list that can't be read is out of date" {

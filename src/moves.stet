@@ -57,11 +57,12 @@ pub fn Move.of(plan: Plan, from: Size, to: Size) -> Move {
     }
   }
 
-  // Every pinned ad has the very pages that it had.
+  // Every pinned ad has the very pages that it had, and as much of each.
   claim if succeeds {
     result.after.places.size == plan.places.size and every index in 0..plan.places.size {
       if result.after.issue.pieces[index].pin is not none {
         result.after.places[index] == plan.places[index_before_move(index, from, to)]
+          and result.after.shares[index] == plan.shares[index_before_move(index, from, to)]
       }
     }
   }

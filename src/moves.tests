@@ -1,3 +1,4 @@
+import ./by_hand
 import ./press { Press, side_name }
 import ./samples { Sketch, ad, essay, in_color, plan_from, plan_of, poem, promised }
 
@@ -39,9 +40,5 @@ test "no move disturbs a pinned ad" (sketches: List<Sketch>, press: Press, a: u8
   plan = plan_from(sketches, press)
   if sketches.is_empty() or plan.issue.pieces[a % sketches.size].pin is not none { return }
   after = Move.of(plan, a % sketches.size, b % sketches.size).after
-  for page in 1..=plan.page_count() {
-    if plan.piece_on(page) is some(piece) and piece.pin is not none {
-      expect after.piece_on(page) == piece
-    }
-  }
+  expect by_hand.keeps_pinned_ads(plan, after)
 }

@@ -1,13 +1,14 @@
-// The page list for the printer, with a row for every page.
+// The page list for the printer, with a row for each piece on each page, and for any room that's
+// left.
 import csv
 import ./bill { Bill }
 import ./lengths
-import ./plan { Plan }
+import ./plan { Part, Plan }
 import ./press
 
 const headings: List<Text> = [
   "Page", "Hand", "Sheet", "Side", "Side ink", "Kind", "Piece page", "Piece length", "Page ink",
-  "Title",
+  "Title", "Share",
 ]
 
 // Without the byte-order mark, Excel garbles Hebrew.
@@ -16,7 +17,9 @@ pub fn to_csv(plan: Plan) -> Text {
   var writer = csv.Writer.for_people(',')
   writer.write_row(headings)
   for page in 1..=plan.page_count() {
-    writer.write_row(position_cells(plan, bill, page) + content_cells(plan, page))
+    for cells in content_rows(plan, page) {
+      writer.write_row(position_cells(plan, bill, page) + cells)
+    }
   }
 
   "\u{feff}{writer.take_text()}"
@@ -33,36 +36,46 @@ fn position_cells(plan: Plan, bill: Bill, page: Int) -> List<Text> {
   ]
 }
 
-fn content_cells(plan: Plan, page: Int) -> List<Text> {
-  // A page's cells describe the piece that's placed on it, and say which of its pages this is.
-  claim every index, piece in plan.issue.pieces {
-    every k, place in plan.places[index] {
-      if place == page {
-        result == [
-          "{piece.kind.name}",
-          "{k + 1}",
-          lengths.decimal(piece.quarters),
-          if piece.is_color { "color" } else { "mono" },
-          piece.title,
-        ]
-      }
+fn content_rows(plan: Plan, page: Int) -> List<List<Text>> {
+  var rows = plan.parts_on(page).map(part => piece_cells(plan, part, page))
+  room = plan.room_on(page)
+  if room > 0 {
+    rows.push(["unfilled", "", "", "", "", lengths.decimal(room)])
+  }
+
+  rows
+}
+
+fn piece_cells(plan: Plan, part: Part, page: Int) -> List<Text> {
+  spec listed = plan.issue.pieces[part.index]
+
+  // The cells describe the piece, and say which of its pages this is.
+  claim every k, place in plan.places[part.index] {
+    if place == page {
+      result == [
+        "{listed.kind.name}",
+        "{k + 1}",
+        lengths.decimal(listed.quarters),
+        if has_color(plan, page) { "color" } else { "mono" },
+        listed.title,
+        lengths.decimal(part.quarters),
+      ]
     }
   }
 
-  claim if every pages in plan.places { not pages.has(page) } {
-    result == ["unfilled", "", "", "", ""]
-  }
-
-  index = plan.owners[page - 1] else return ["unfilled", "", "", "", ""]
-  piece = plan.issue.pieces[index]
-  earlier_pages = plan.places[index].partition_point(other => other < page)
+  piece = plan.issue.pieces[part.index]
   [
     "{piece.kind.name}",
-    "{earlier_pages + 1}",
+    "{plan.pages_before(part.index, page) + 1}",
     lengths.decimal(piece.quarters),
-    ink(piece.is_color),
+    ink(plan.is_color_page(page)),
     piece.title,
+    lengths.decimal(part.quarters),
   ]
+}
+
+spec fn has_color(plan: Plan, page: Int) -> Bool {
+  any index, piece in plan.issue.pieces { piece.is_color and plan.places[index].has(page) }
 }
 
 fn ink(is_color: Bool) -> Text {

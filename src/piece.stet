@@ -65,8 +65,43 @@ pub fn Piece.is_double_page(self) -> Bool { @quarters == 2 * whole_page }
 // How many pages it's on, if it's in one run.
 pub fn Piece.run_size(self) -> Int { @quarters.ceil_div(whole_page) }
 
+// How many quarters it has of the page at this position in such a run.
+pub fn Piece.run_share(self, at: Int) -> Int { min(@quarters - at * whole_page, whole_page) }
+
 // A reader can follow an essay past an advertisement, but anything else is kept in one run.
-pub fn Piece.may_be_interrupted(self) -> Bool { @kind is :essay and not @is_double_page() }
+pub fn Piece.may_be_interrupted(self) -> Bool {
+  @kind is :essay and @quarters >= whole_page and not @is_double_page()
+}
+
+// How many quarters of a page its pin holds. Any fraction is on its last page.
+pub spec fn pinned_share(piece: Piece, page: Int) -> Int {
+  pin = piece.pin else return 0
+  if page < pin { 0 } else { max(min(piece.quarters - (page - pin) * 4, 4), 0) }
+}
+
+// How many quarters of a page these pieces' pins need.
+pub spec fn pinned_on(pieces: [Piece], page: Int) -> Int {
+  pieces.sum(piece => pinned_share(piece, page))
+}
+
+// Returns how many quarters the pins need of each of `count` pages, starting with `first`.
+pub fn pinned_quarters(pieces: [Piece], first: Pages, count: Size) -> List<Int> {
+  claim result.size == count
+  claim every at in 0..count { result[at] == pinned_on(pieces, first + at) }
+
+  var needed = List.filled(count, 0)
+  for index, piece in pieces {
+    invariant needed.size == count
+    invariant every at in 0..count { needed[at] == pinned_on(pieces[..index], first + at) }
+
+    pin = piece.pin else continue
+    for page in max(pin, first)..min(pin + piece.run_size(), first + count) {
+      needed[page - first] += piece.run_share(page - pin)
+    }
+  }
+
+  needed
+}
 
 // Only an advertisement is pinned, and a double-page one only to a right-hand page.
 pub fn Piece.has_valid_pin(self) -> Bool {

@@ -3,11 +3,9 @@ import server/scenarios { HostProcess, read_file, read_file_bytes, start_command
 import ./main
 import ./piece { Piece }
 import ./plan_file
-import ./samples { ad, essay, in_color, issue_of, promised, sample_file }
+import ./samples { ad, cover, essay, in_color, issue_of, promised, sample_file }
 import ./screens { down, escape }
 import ./windows { press, screen }
-
-const cover = Piece { title: "Cover", kind: :other, quarters: 4, is_color: true }
 
 fn open_plan(contents: [u8]) -> HostProcess {
   write_file("spring/plan.json", contents)

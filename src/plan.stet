@@ -1,33 +1,60 @@
 // Lays an issue out on pages. Every edit makes a new Plan, so none is ever stale.
 import ./issue { Issue }
-import ./piece { Piece }
+import ./piece { Piece, pinned_on, pinned_quarters, whole_page }
 import ./press
 
 pub type Plan {
   pub readonly issue: Issue,
   // The page numbers of each piece.
   pub readonly places: List<List<Int>>,
-  // The index of the piece on each page, starting with page 1, or none if it's unfilled.
-  pub readonly owners: List<Size?>,
+  // How many quarters each piece has of each of those pages.
+  pub readonly shares: List<List<Int>>,
+  // The pieces on each page, starting with page 1.
+  pub readonly owners: List<Owners>,
 }
   // The issue is a whole number of sections.
   claim @owners.size > 0 and @owners.size % @issue.press.section_size == 0
-  claim @places.size == @issue.pieces.size
-  claim every i in 0..@places.size { is_placed_properly(@issue.pieces[i], @places[i]) }
+  claim @places.size == @issue.pieces.size and @shares.size == @places.size
+  claim every i in 0..@places.size { is_placed_properly(@issue.pieces[i], @places[i], @shares[i]) }
   claim keeps_order(@issue.pieces, @places)
-  claim every pages in @places { skips_only_pins(@issue.pieces, pages) }
-  // A page belongs to a piece just if that was placed there, so no two pieces share one.
+  claim every i in 0..@places.size { yields_only_to_pins(@issue.pieces, @places[i], @shares[i]) }
+  // No page holds more than a page's worth.
+  claim every page in 1..=@owners.size { filled_on(@places, @shares, page) <= 4 }
   claim owners_match(@owners, @places)
 
-spec fn is_placed_properly(piece: Piece, pages: [Int]) -> Bool {
-  pages.size == piece.run_size()
+// The pieces on one page. Each has at least a quarter of it, so there are at most four. A List for
+// each page would double the time that a layout takes.
+pub type Owners { slots: [Size; 4] = [0; 4], count: OwnerCount = 0 }
+
+type OwnerCount = Int where 0 <= it <= 4
+
+// They're in rising order.
+pub fn Owners.indexes(self) -> [Size] { @slots[..@count] }
+
+fn Owners.add(edit self, index: Size) {
+  claim @indexes() == (old self).indexes() + [index]
+
+  @slots[@count] = index
+  @count += 1
+}
+
+// The piece at this index has so many quarters of a page.
+pub data Part { index: Size, quarters: Size }
+
+spec fn is_placed_properly(piece: Piece, pages: [Int], shares: [Int]) -> Bool {
+  pages.size > 0
+    and shares.size == pages.size
     and is_rising(pages)
-    // Anything but an essay is in one run.
-    and (piece.kind is :essay or is_run_from(pages[0], pages))
-    // A double page starts on the right, and ends on the page that faces it.
-    and (piece.quarters != 8 or (pages[0] % 2 == 0 and pages[1] == pages[0] + 1))
-    // A pinned advertisement is where it was pinned.
-    and if piece.pin is some(pin) { is_run_from(pin, pages) } else { true }
+    and (every share in shares { 1 <= share <= 4 })
+    // It gets exactly its length.
+    and shares.sum() == piece.quarters
+    // Only an essay of a page or more is ever split.
+    and ((piece.kind is :essay and piece.quarters >= 4)
+      or is_run_from(pages[0], piece, pages, shares))
+    // A double page has all of a right-hand page, and of the one that faces it.
+    and (piece.quarters != 8 or (pages[0] % 2 == 0 and is_run_from(pages[0], piece, pages, shares)))
+    // A pinned advertisement is where it was pinned, with all of its room.
+    and if piece.pin is some(pin) { is_run_from(pin, piece, pages, shares) } else { true }
 }
 
 spec fn is_rising(pages: [Int]) -> Bool {
@@ -36,54 +63,64 @@ spec fn is_rising(pages: [Int]) -> Bool {
   }
 }
 
-spec fn is_run_from(start: Int, pages: [Int]) -> Bool {
-  every k in 0..pages.size { pages[k] == start + k }
+// It has whole pages, one after another, and then any fraction.
+spec fn is_run_from(start: Int, piece: Piece, pages: [Int], shares: [Int]) -> Bool {
+  pages.size == (piece.quarters + 3) / 4
+    and shares.size == pages.size
+    and every k in 0..pages.size {
+      pages[k] == start + k and shares[k] == min(piece.quarters - 4 * k, 4)
+    }
 }
 
-// Whether some advertisement is pinned over this page.
-pub spec fn is_pinned_page(pieces: [Piece], page: Int) -> Bool {
-  any piece in pieces {
-    piece.pin is some(pin) and pin <= page < pin + piece.run_size()
+// Whatever a piece doesn't have, from its first page until its last, is held by pinned ads.
+spec fn yields_only_to_pins(pieces: [Piece], pages: [Int], shares: [Int]) -> Bool {
+  shares.size == pages.size and every k in 1..pages.size {
+    shares[k - 1] + pinned_on(pieces, pages[k - 1]) >= 4
+      and every page in pages[k - 1] + 1..pages[k] { pinned_on(pieces, page) >= 4 }
   }
 }
 
-// Whatever lies between two pages of a piece is a pinned advertisement.
-pub spec fn skips_only_pins(pieces: [Piece], pages: [Int]) -> Bool {
-  every k in 1..pages.size {
-    every page in pages[k - 1] + 1..pages[k] { is_pinned_page(pieces, page) }
-  }
-}
-
-// Of two pieces that aren't pinned, the earlier ends before the later starts.
+// Of two pieces that aren't pinned, the later starts on a later page than the earlier ends on. If
+// it's under a page, it may also start on that one.
 spec fn keeps_order(pieces: [Piece], places: [List<Int>]) -> Bool {
   places.size <= pieces.size and every j in 0..places.size {
     every i in 0..j {
       if pieces[i].pin is none and pieces[j].pin is none {
         every earlier in places[i] {
-          every later in places[j] { earlier < later }
+          every later in places[j] {
+            earlier < later or (earlier == later and pieces[j].quarters < 4)
+          }
         }
       }
     }
   }
 }
 
-spec fn owners_match(owners: [Size?], places: [List<Int>]) -> Bool {
-  (every i in 0..places.size {
-    every page in places[i] { 1 <= page <= owners.size and owners[page - 1] == some(i) }
-  })
-    and every at in 0..owners.size {
-      if owners[at] is some(i) { i < places.size and places[i].has(at + 1) }
-    }
+// How many quarters of a page a piece has, given its pages and its shares of them.
+pub spec fn share_on(pages: [Int], shares: [Int], page: Int) -> Int {
+  k = pages.find(page) else return 0
+  shares.get(k) else 0
 }
 
-spec fn share_no_page(places: [List<Int>]) -> Bool {
-  every j in 0..places.size {
-    every i in 0..j {
-      every page in places[i] {
-        every other in places[j] { page != other }
+// How many quarters of a page all the pieces have.
+pub spec fn filled_on(places: [List<Int>], shares: [List<Int>], page: Int) -> Int {
+  range_list(0, places.size).sum(i => share_on(places.get(i) else [], shares.get(i) else [], page))
+}
+
+// A page lists just the pieces that were placed on it, each once.
+spec fn owners_match(owners: [Owners], places: [List<Int>]) -> Bool {
+  (every i in 0..places.size {
+    every page in places[i] {
+      1 <= page <= owners.size and owners[page - 1].indexes().has(i)
+    }
+  })
+    and every at in 0..owners.size {
+      every k, i in owners[at].indexes() {
+        i < places.size
+          and places[i].has(at + 1)
+          and every j in 0..k { owners[at].indexes()[j] < i }
       }
     }
-  }
 }
 
 pub fn Plan.of(take issue: Issue) -> Plan {
@@ -94,88 +131,83 @@ pub fn Plan.of(take issue: Issue) -> Plan {
     any page in pages { page > result.owners.size - issue.press.section_size }
   }
 
-  places = place_all(issue)
+  (places, shares) = place_all(issue)
   page_count = last_filled_page(places).round_up(issue.press.section_size)
   owners = owners_of(places, page_count)
-  Plan { issue, places, owners }
+  Plan { issue, places, shares, owners }
 }
 
-fn place_all(issue: Issue) -> List<List<Int>> {
-  claim result.size == issue.pieces.size
-  claim every i in 0..result.size { is_placed_properly(issue.pieces[i], result[i]) }
-  claim keeps_order(issue.pieces, result) and share_no_page(result)
-  claim every pages in result { skips_only_pins(issue.pieces, pages) }
+// Returns each piece's pages, and its shares of them.
+fn place_all(issue: Issue) -> (List<List<Int>>, List<List<Int>>) {
+  claim result.0.size == issue.pieces.size and result.1.size == issue.pieces.size
+  claim every i in 0..result.0.size {
+    is_placed_properly(issue.pieces[i], result.0[i], result.1[i])
+  }
 
-  pinned = pinned_pages(issue.pieces)
-  var places = List<List<Int>>(), previous_end = 0
-  for index, piece in issue.pieces {
-    invariant places.size == index
-    invariant every i in 0..index {
-      every page in places[i] {
-        if issue.pieces[i].pin is none {
-          page <= previous_end and not pinned.has(page)
-        } else {
-          pinned.has(page)
-        }
-      }
-    }
+  claim keeps_order(issue.pieces, result.0)
+  claim every i in 0..result.0.size { yields_only_to_pins(issue.pieces, result.0[i], result.1[i]) }
+  claim every page: Int { filled_on(result.0, result.1, page) <= 4 }
 
+  pinned = pinned_quarters(issue.pieces, 1, last_pinned_page(issue.pieces))
+  var places = List<List<Int>>(), shares = List<List<Int>>()
+
+  // The page where the last unpinned piece ends, and how much of it is left.
+  var previous_end: Size = 0, room_left = 0
+  for piece in issue.pieces {
     if piece.pin is some(pin) {
-      places.push(List.filled_by(piece.run_size(), k => pin + k))
+      places.push(List.filled_by(piece.run_size(), at => pin + at))
+      shares.push(List.filled_by(piece.run_size(), at => piece.run_share(at)))
+    } else if piece.quarters <= room_left {
+      room_left -= piece.quarters
+      places.push([previous_end])
+      shares.push([piece.quarters])
     } else {
-      pages = flow(piece, previous_end, pinned)
+      (pages, taken) = flow(piece, previous_end, pinned)
       previous_end = pages[pages.size - 1]
+      room_left = room_beside_pins(pinned, previous_end) - taken[taken.size - 1]
       places.push(pages)
+      shares.push(taken)
     }
   }
 
-  places
+  (places, shares)
 }
 
-fn pinned_pages(pieces: [Piece]) -> Set<Int> {
-  claim every piece in pieces {
-    if piece.pin is some(pin) {
-      every page in pin..pin + piece.run_size() { result.has(page) }
-    }
-  }
-
-  claim every page: Int {
-    if result.has(page) { is_pinned_page(pieces, page) }
-  }
-
-  var pinned = Set<Int>()
+// This is 0 if nothing is pinned.
+fn last_pinned_page(pieces: [Piece]) -> Size {
+  var last: Size = 0
   for piece in pieces {
-    if piece.pin is some(pin) {
-      for page in pin..pin + piece.run_size() { pinned.add(page) }
-    }
+    if piece.pin is some(pin) { last = max(last, pin + piece.run_size() - 1) }
   }
 
-  pinned
+  last
 }
 
-// Returns the earliest pages after `previous_end` that a piece can have.
-fn flow(piece: Piece, previous_end: Size, pinned: Set<Int>) -> List<Int> {
-  claim if piece.pin is none { is_placed_properly(piece, result) }
-  claim every page in result { page > previous_end and not pinned.has(page) }
-  claim every k in 1..result.size {
-    every page in result[k - 1] + 1..result[k] { pinned.has(page) }
-  }
+// `pinned` has the quarters that pins need of each page, as far as the last that has any.
+fn room_beside_pins(pinned: [Int], page: Int) -> Int {
+  if page <= pinned.size { whole_page - pinned[page - 1] } else { whole_page }
+}
 
-  var pages = List<Int>(), page: Int = previous_end
-  while pages.size < piece.run_size() {
-    invariant pages.size <= piece.run_size() and is_rising(pages) and page >= previous_end
-    invariant piece.may_be_interrupted() or is_run_from(page + 1 - pages.size, pages)
-    invariant if piece.quarters == 8 and pages.size > 0 { pages[0] % 2 == 0 }
-
+// Returns the earliest pages after `previous_end` that a piece can have, and its shares of them.
+fn flow(piece: Piece, previous_end: Size, pinned: [Int]) -> (List<Int>, List<Int>) {
+  var pages = List<Int>(), shares = List<Int>()
+  var page: Int = previous_end, unplaced: Int = piece.quarters
+  while unplaced > 0 {
     page += 1
-    if pinned.has(page) {
-      if not piece.may_be_interrupted() { pages.clear() }
-    } else if not (pages.is_empty() and piece.is_double_page()) or press.is_right_hand(page) {
+    share = min(room_beside_pins(pinned, page), unplaced)
+    if share < min(unplaced, whole_page) and not piece.may_be_interrupted() {
+      pages.clear()
+      shares.clear()
+      unplaced = piece.quarters
+    } else if share > 0
+        and (not (pages.is_empty() and piece.is_double_page()) or press.is_right_hand(page)) {
       pages.push(page)
+      shares.push(share)
+      unplaced -= share
     }
   }
 
-  pages
+  (pages, shares)
 }
 
 // This is 1 if there are no pieces.
@@ -194,14 +226,14 @@ fn last_filled_page(places: [List<Int>]) -> Size {
   last
 }
 
-fn owners_of(places: [List<Int>], page_count: Size) -> List<Size?> {
-  proved require share_no_page(places)
+fn owners_of(places: [List<Int>], page_count: Size) -> List<Owners> {
+  proved require every pages in places { is_rising(pages) }
 
   claim result.size == page_count and owners_match(result, places)
 
-  var owners = List<Size?>.filled(page_count, none)
+  var owners = List.filled(page_count, Owners {})
   for index, pages in places {
-    for page in pages { owners[page - 1] = index }
+    for page in pages { owners[page - 1].add(index) }
   }
 
   owners
@@ -209,13 +241,36 @@ fn owners_of(places: [List<Int>], page_count: Size) -> List<Size?> {
 
 pub fn Plan.page_count(self) -> Size { @owners.size }
 
-pub fn Plan.unfilled_count(self) -> Size { @owners.count(owner => owner is none) }
+pub fn Plan.unfilled_quarters(self) -> Size {
+  @page_count() * whole_page - @issue.pieces.sum(piece => Int(piece.quarters))
+}
 
 pub fn Plan.first_page(self, index: Size) -> Int { @places[index][0] }
 
 pub fn Plan.last_page(self, index: Size) -> Int { @places[index][@places[index].size - 1] }
 
-pub fn Plan.piece_on(self, page: Int) -> read Piece? { @issue.pieces[try @owners[page - 1]] }
+pub fn Plan.owners_on(self, page: Int) -> [Size] { @owners[page - 1].indexes() }
+
+// Returns how many of a piece's pages come before this one.
+pub fn Plan.pages_before(self, index: Size, page: Int) -> Size {
+  @places[index].partition_point(other => other < page)
+}
+
+// Returns what's on a page: the unpinned pieces in the editor's order, and then the pinned ads.
+pub fn Plan.parts_on(self, page: Int) -> List<Part> {
+  @owners_on(page)
+    .sorted_by(index => @issue.pieces[index].pin is not none)
+    .map(index => Part { index, quarters: @shares[index][@pages_before(index, page)] })
+}
+
+// In quarters.
+pub fn Plan.room_on(self, page: Int) -> Size {
+  whole_page - @parts_on(page).sum(part => part.quarters)
+}
+
+pub fn Plan.is_color_page(self, page: Int) -> Bool {
+  @owners_on(page).any(index => @issue.pieces[index].is_color)
+}
 
 pub fn Plan.side_of(self, page: Int) -> press.Side {
   // This ties the bill to what src/paper.stet proves of an issue of this size.
@@ -224,16 +279,21 @@ pub fn Plan.side_of(self, page: Int) -> press.Side {
   @issue.press.side_of(page, @page_count())
 }
 
-// Returns the index of each piece, in the order that a reader meets them.
+// Returns the index of each piece, in the order that a reader meets them. Those that start on one
+// page are as `parts_on` lists them.
 pub fn Plan.reading_order(self) -> List<Size> {
-  List.filled_by(@places.size, index => Size(index)).sorted_by(index => @first_page(index))
+  List
+    .filled_by(@places.size, index => Size(index))
+    .sorted_by(index => (@first_page(index), @issue.pieces[index].pin is not none))
 }
 
-// Returns the index of the first piece that isn't pinned and starts after this one, or the number
+// Returns the index of the first piece that isn't pinned and is read after this one, or the number
 // of pieces if there's none.
 pub fn Plan.next_flowing(self, index: Size) -> Size {
+  is_pinned = @issue.pieces[index].pin is not none
   for other, piece in @issue.pieces {
-    if piece.pin is none and @first_page(other) > @first_page(index) { return other }
+    is_later = if is_pinned { @first_page(other) > @first_page(index) } else { other > index }
+    if piece.pin is none and is_later { return other }
   }
 
   @places.size

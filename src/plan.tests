@@ -1,9 +1,16 @@
+import ./by_hand
 import ./press { Press }
-import ./samples { Sketch, ad, essay, plan_from, plan_of, poem }
+import ./samples { Sketch, ad, essay, plan_from, plan_of, poem, shared_pages }
 
-// Draws each page as the index of its piece, or a dot if it's unfilled.
+// Draws each page as the index of its piece, or a dot if it's unfilled. Those of a shared page are
+// in brackets.
 fn drawn(plan: Plan) -> Text {
-  plan.owners.map(owner => if owner is some(index) { "{index}" } else { "." }).join("")
+  pages = List.filled_by(plan.page_count(), at => {
+    indexes = plan.parts_on(at + 1).map(part => "{part.index}")
+    if indexes.size > 1 { "({indexes.join("")})" } else { indexes.first() else "." }
+  })
+
+  pages.join("")
 }
 
 test "the issue is filled out to a whole section" {
@@ -11,7 +18,7 @@ test "the issue is filled out to a whole section" {
   expect drawn(plan_of([essay(3), poem(1)])) == "0001...."
   expect drawn(plan_of([essay(8)])) == "00000000"
   expect drawn(plan_of([essay(8), poem(1)])) == "000000001......."
-  expect plan_of([essay(8), poem(1)]).unfilled_count() == 7
+  expect plan_of([essay(8), poem(1)]).unfilled_quarters() == 7 * 4
 }
 
 test "a double page waits for a right-hand page, and nothing jumps into the gap" {
@@ -30,36 +37,84 @@ test "a pin past the last piece keeps its page, and the issue reaches it" {
   expect drawn(plan_of([ad(2, pin: 8), poem(1)])) == "1......00......."
 }
 
-// Tries each start in turn, as someone would with a pencil.
-fn pages_by_hand(piece: Piece, free: [Int]) -> List<Int> {
-  for at in 0..free.size {
-    pages = copy free[at..at + piece.run_size()]
-    is_run = pages[piece.run_size() - 1] - pages[0] == piece.run_size() - 1
-    if piece.quarters == 8 {
-      if is_run and pages[0] % 2 == 0 { return pages }
-    } else if is_run or piece.kind is :essay {
-      return pages
-    }
-  }
-
-  panic("there are always enough free pages")
+test "a short piece takes the room after the one before it, if that's enough" {
+  plan = plan_of(shared_pages())
+  expect drawn(plan) == "011(12)(34)5.." and plan.unfilled_quarters() == 9
+  expect plan.shares == [[4], [4, 4, 2], [1], [2], [2], [4]]
 }
 
-test "each piece gets the earliest pages that it can have" (sketches: List<Sketch>, press: Press) {
-  plan = plan_from(sketches, press)
+test "a short piece isn't split, even if it's an essay, and never jumps back" {
+  expect drawn(plan_of([poem(0.5), essay(0.75), poem(0.5), poem(0.25)])) == "01(23)....."
+  expect drawn(plan_of([essay(0.75), ad(0.5, pin: 1)])) == "10......"
+}
+
+test "a piece of a page or more starts on a later page than the one before it ends on" {
+  expect drawn(plan_of([poem(0.25), each(essay(1), poem(1))])) == "01......"
+}
+
+test "an essay takes whatever room the pins leave" {
+  plan = plan_of([ad(0.75, pin: 1), essay(1.5), ad(1, pin: 2), ad(0.25, pin: 3)])
+  expect drawn(plan) == "(10)2(13)1...." and plan.shares[1] == [1, 3, 2]
+}
+
+test "any other piece waits for pages to itself, though a final fraction only needs room" {
+  expect drawn(plan_of([poem(1.5), ad(0.5, pin: 2)])) == "0(01)......"
+  expect drawn(plan_of([poem(1.75), ad(0.5, pin: 2)])) == ".100...."
+  expect drawn(plan_of([poem(1), ad(0.25, pin: 1)])) == "10......"
+}
+
+test "only a length of exactly 2 is a double page, and it shares neither page" {
+  expect drawn(plan_of([each(poem(1.75), essay(1.75))])) == "00......"
+  expect drawn(plan_of([poem(2.25)])) == "000....."
+  expect drawn(plan_of([each(poem(2), essay(2)), ad(0.25, pin: 3)])) == "..100..."
+}
+
+// Returns the pages and shares of a piece that starts here, if it can. `room` is by page number.
+fn room_from(start: Int, piece: Piece, room: [Int]) -> List<(Int, Int)>? {
+  var taken = List<(Int, Int)>()
+  if piece.kind is :essay and piece.quarters >= 4 and piece.quarters != 8 {
+    for page in start..room.size {
+      share = min(room[page], piece.quarters - taken.sum(part => part.1))
+      if share > 0 { taken.push((page, share)) }
+    }
+
+    return taken
+  }
+
+  if piece.quarters == 8 and start % 2 == 1 { return none }
+  for page in start..start + piece.quarters / 4 { taken.push((page, 4)) }
+  if piece.quarters % 4 > 0 { taken.push((start + piece.quarters / 4, piece.quarters % 4)) }
+  if taken.all(((page, share)) => share <= room[page]) { taken } else { none }
+}
+
+// Gives the pins their room, and then tries each start in turn, as someone would with a pencil.
+fn expect_layout_by_hand(plan: Plan) {
   pieces = plan.issue.pieces
-  var free = List.filled_by(40 + 6 * pieces.size, i => i + 1)
-  free.retain(
-    page => not pieces.any(ad => ad.pin is some(pin) and pin <= page < pin + ad.run_size())
-  )
-  for index, piece in pieces {
-    if piece.pin is some(pin) {
-      expect plan.first_page(index) == pin
-    } else {
-      expect plan.places[index] == pages_by_hand(piece, free)
-      free.retain(page => page > plan.last_page(index))
+  var room = List.filled(64 + 6 * pieces.size, 4), previous_end = 0
+  for is_pinned in [true, false] {
+    for index, piece in pieces {
+      if (piece.pin is not none) != is_pinned { continue }
+      var start = piece.pin
+        else if piece.quarters < 4 { max(previous_end, 1) } else { previous_end + 1 }
+      while not is_pinned and room_from(start, piece, room) is none { start += 1 }
+
+      taken = room_from(start, piece, room) else panic("the pins were given too little room")
+      expect by_hand.room_of(plan, index) == taken
+      for (page, share) in taken {
+        room[page] -= share
+        if not is_pinned { previous_end = page }
+      }
     }
   }
 
-  expect plan.unfilled_count() == plan.page_count() - pieces.sum(piece => piece.run_size())
+  for page in 1..=plan.page_count() {
+    expect plan.room_on(page) == room[page]
+    expect plan.parts_on(page).map(part => part.index) == by_hand.indexes_on(plan, page)
+  }
+
+  expect plan.unfilled_quarters() == room[1..plan.page_count() + 1].sum()
+}
+
+test "each piece gets the earliest room that it can have" (sketches: List<Sketch>, press: Press) {
+  expect_layout_by_hand(plan_from(sketches, press))
 }

@@ -1,8 +1,6 @@
 // Finds the placement promises that a plan breaks.
-part proofs/promises
-
 import ./piece { Promise }
-import ./plan { Plan, is_pinned_page }
+import ./plan { Plan }
 import ./press
 
 // What each promise means, as NOTES.md gives it. This shares no helper with the code below.
@@ -22,12 +20,12 @@ pub spec fn honors(plan: Plan, index: Int, promise: Promise) -> Bool {
     :faces_editorial => any other in 0..plan.places.size {
       other != index
         and plan.issue.pieces[other].kind is :essay | :poem
-        and share_a_spread(pages, plan.places[other])
+        and face_each_other(pages, plan.places[other])
     }
-    :uninterrupted => not any other in 0..plan.places.size {
-      other != index
-        and plan.issue.pieces[other].pin is not none
-        and splits(plan.places[other], pages)
+    :uninterrupted => every page in first..pages[pages.size - 1] {
+      pages.has(page) and every other in 0..plan.places.size {
+        other == index or not plan.places[other].has(page)
+      }
     }
     :on_page(page) => first == page
     :by_page(page) => first <= page
@@ -35,14 +33,10 @@ pub spec fn honors(plan: Plan, index: Int, promise: Promise) -> Bool {
 }
 
 // Pages 2 and 3 lie open together, then 4 and 5, and so on.
-spec fn share_a_spread(pages: [Int], others: [Int]) -> Bool {
+spec fn face_each_other(pages: [Int], others: [Int]) -> Bool {
   any page in pages {
-    any other in others { page / 2 == other / 2 }
+    any other in others { page != other and page / 2 == other / 2 }
   }
-}
-
-spec fn splits(others: [Int], pages: [Int]) -> Bool {
-  pages.size > 0 and any other in others { pages[0] < other < pages[pages.size - 1] }
 }
 
 pub spec fn dishonored(plan: Plan, index: Int) -> [Promise] {
@@ -70,7 +64,6 @@ fn is_kept(promise: Promise, plan: Plan, index: Size) -> Bool {
 
   claim result == honors(plan, index, promise)
 
-  proof only_a_pin_interrupts(plan, index)
   pages = plan.places[index]
   (first, last) = (plan.first_page(index), plan.last_page(index))
   middle = plan.page_count() / 2
@@ -84,7 +77,7 @@ fn is_kept(promise: Promise, plan: Plan, index: Size) -> Bool {
     }
     :back_cover => last == plan.page_count()
     :faces_editorial => pages.any(page => faces_editorial(plan, index, page))
-    :uninterrupted => last - first + 1 == pages.size
+    :uninterrupted => plan.owners[first - 1..last - 1].all(owners => owners.indexes() == [index])
     :on_page(page) => first == page
     :by_page(page) => first <= page
   }
@@ -93,6 +86,7 @@ fn is_kept(promise: Promise, plan: Plan, index: Size) -> Bool {
 // A piece that faces only itself doesn't count.
 fn faces_editorial(plan: Plan, index: Size, page: Int) -> Bool {
   opposite = press.facing_page(page, plan.page_count()) else return false
-  other = plan.owners[opposite - 1] else return false
-  other != index and plan.issue.pieces[other].kind is :essay | :poem
+  plan.owners_on(opposite).any(other => {
+    other != index and plan.issue.pieces[other].kind is :essay | :poem
+  })
 }

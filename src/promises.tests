@@ -1,7 +1,7 @@
 import ./by_hand
 import ./piece { Piece }
 import ./press { Press }
-import ./samples { Sketch, ad, essay, plan_from, plan_of, poem, promised }
+import ./samples { Sketch, ad, cover, essay, plan_from, plan_of, poem, promised }
 
 // Returns whether the promise would be kept, if it were made to the last of these pieces.
 fn keeps(pieces: [Piece], promise: Promise) -> Bool {
@@ -40,6 +40,20 @@ test "editorial is an essay or a poem on the facing page, and not just the next 
 test "an essay is interrupted by a pinned ad" {
   expect keeps([ad(1, pin: 4), essay(3)], :uninterrupted)
   expect not keeps([ad(1, pin: 4), essay(4)], :uninterrupted)
+}
+
+test "an essay is interrupted if it shares any page but its last" {
+  expect keeps([ad(0.5, pin: 3), essay(2.5)], :uninterrupted)
+  expect not keeps([ad(0.25, pin: each(1, 2)), essay(2.5)], :uninterrupted)
+  expect keeps([poem(0.5), essay(0.5)], :uninterrupted)
+}
+
+test "part of a page is on the center spread, but doesn't face the rest of that page" {
+  shop = Piece { ..ad(0.5), promises: [:center_spread, :faces_editorial] }
+  pieces: List<Piece> = [cover, essay(2.5), shop]
+  expect plan_of(pieces).owners_on(4) == [1, 2] and broken(plan_of(pieces), 2) == [:faces_editorial]
+  with_rain = plan_of(pieces + [poem(0.25)])
+  expect with_rain.places[3] == [5] and broken(with_rain, 2).is_empty()
 }
 
 test "a page number is about where the piece starts" {

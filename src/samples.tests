@@ -33,6 +33,21 @@ pub fn promised(piece: Piece, promise: Promise) -> Piece {
   Piece { ..piece, promises: piece.promises + [promise] }
 }
 
+// Each of the ticket's issues on sharing a page begins with this.
+pub const cover = Piece { title: "Cover", kind: :other, quarters: 4, is_color: true }
+
+// The first of those issues. Page 4 is shared and partly filled, and page 5 is shared and full.
+pub fn shared_pages() -> List<Piece> {
+  [
+    cover,
+    essay(2.5),
+    in_color(titled("Cafe", :ad, 0.25)),
+    titled("Rain", :poem, 0.5),
+    titled("Dusk", :poem, 0.5),
+    titled("Letter", :essay, 1),
+  ]
+}
+
 pub fn issue_of(pieces: [Piece], press: Press = Press { section_size: 8 }) -> Issue {
   var issue = Issue.new(press)
   for index, piece in pieces { issue.insert(index, piece) }
@@ -45,11 +60,14 @@ pub fn plan_of(pieces: [Piece], press: Press = Press { section_size: 8 }) -> Pla
 
 // For generated tests. The numbers are small, so that pieces and pins get in each other's way.
 pub type ShortLength = Int where 1 <= it <= 5
+pub type Trim = Int where 1 <= it <= 3
 pub type EarlyPage = Int where 1 <= it <= 24
 
 pub data Sketch {
   kind: Kind,
   length: ShortLength,
+  // It's this many quarters short of that.
+  trim: Trim?,
   is_color: Bool,
   pin: EarlyPage?,
   promises: Promises,
@@ -60,7 +78,7 @@ pub fn Sketch.piece(self, title: Str) -> Piece {
   Piece {
     title,
     kind: if @pin is none { @kind } else { :ad },
-    quarters: @length * 4,
+    quarters: @length * 4 - (@trim else 0),
     is_color: @is_color,
     pin: @pin.map(page => Pages(page)),
     promises: @promises,

@@ -2,6 +2,7 @@
 import extra/term_ui as ui
 import extra/tui { Frame }
 import ./app { App }
+import ./by_hand
 import ./issue { Issue }
 import ./piece { Piece }
 import ./samples { issue_of }
@@ -34,10 +35,12 @@ pub fn Screen.press(edit self, keys: Str) {
   _ = @frame()
 }
 
-// Draws each page as the first letter of its piece's title, or a dot if it's unfilled.
+// Draws each page as the first letter of its piece's title, or a dot if it's unfilled. The letters
+// of a shared page are in brackets.
 pub fn Screen.pages(self) -> Text {
   pages = List.filled_by(@app.plan.page_count(), at => {
-    if @app.plan.piece_on(at + 1) is some(piece) { "{piece.title.char_list()[0]}" } else { "." }
+    letters = by_hand.pieces_on(@app.plan, at + 1).map(piece => "{piece.title.char_list()[0]}")
+    if letters.size > 1 { "({letters.join("")})" } else { letters.first() else "." }
   })
 
   pages.join("")

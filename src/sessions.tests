@@ -142,8 +142,7 @@ fn expect_flags(edit screen: Screen) {
 
   column = lines[1].char_list().find('✓') else 0
   var starts = Set<Size>()
-  for owner in plan.owners {
-    index = owner else continue
+  for index in List.filled_by(plan.owners.size, at => by_hand.indexes_on(plan, at + 1)).join([]) {
     if starts.has(index) { continue }
     starts.add(index)
 
@@ -203,16 +202,12 @@ fn Session.press(edit self, keys: Str) {
   }
 
   @expect_she_was_told(app, footer)
-  for index, piece in before.issue.pieces {
-    if piece.pin is none or (index == selected and is_repinning) { continue }
-    for plan in [after, @screen.app.shown_plan()] {
-      if index == selected {
-        // Its length or its ink may have changed.
-        expect plan.piece_on(before.first_page(index)) is some(ad)
-          and (ad.title, ad.pin) == (piece.title, piece.pin)
-      } else {
-        expect before.places[index].all(page => plan.piece_on(page) == piece)
-      }
+  for plan in [after, @screen.app.shown_plan()] {
+    expect by_hand.keeps_pinned_ads(before, plan, apart_from: selected)
+
+    // The selected ad's length or its ink may have changed.
+    if not is_repinning and app.selected_piece() is some(piece) and piece.pin is some(pin) {
+      expect by_hand.pieces_on(plan, pin).any(ad => (ad.title, ad.pin) == (piece.title, piece.pin))
     }
   }
 
@@ -253,8 +248,8 @@ fn has_room(plan: Plan, piece: Piece, replaced: Size?) -> Bool {
   pin = piece.pin else return true
   if piece.quarters == 8 and pin % 2 == 1 { return false }
   every page in pin..pin + piece.run_size() {
-    if plan.owners.get(page - 1) is some(some(owner)) {
-      some(owner) == replaced or plan.issue.pieces[owner].pin is none
+    if plan.owners.get(page - 1) is some(owners) {
+      owners.indexes().all(owner => some(owner) == replaced or plan.issue.pieces[owner].pin is none)
     }
   }
 }
@@ -282,7 +277,7 @@ fn Session.enter_piece(edit self, sketch: Sketch, is_new: Bool) {
     expect @is_at_table() and @screen.app.selected_piece() == piece
     expect after.issue.pieces.filter(other => other != piece) == others
     expect after.issue.press == before.issue.press
-    if piece.pin is some(pin) { expect after.piece_on(pin) == piece }
+    if piece.pin is some(pin) { expect by_hand.pieces_on(after, pin).has(piece) }
   } else {
     expect @screen.app.form is not none and after == before
   }

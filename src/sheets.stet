@@ -47,7 +47,11 @@ fn Sheets.heading(self, side: Side) -> List<Run> {
 fn Sheets.cell(self, page: Int) -> Run {
   plan = @picture.plan
   number = "{page}".pad_start("{plan.page_count()}".size + 1)
-  index = plan.owners[page - 1] else return Run { text: "{number}░", style: styles.muted }
-  mark = if plan.issue.pieces[index].is_color { "●" } else { " " }
+
+  // A shared page is styled as the selected piece if that's on it, or else as one that has color.
+  index = plan.owners_on(page)
+      .max_by(owner => (some(owner) == @picture.selected, plan.issue.pieces[owner].is_color))
+    else return Run { text: "{number}░", style: styles.muted }
+  mark = if plan.is_color_page(page) { "●" } else { " " }
   Run { text: "{number}{mark}", style: @picture.page_style(index) }
 }

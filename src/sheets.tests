@@ -20,6 +20,12 @@ test "each side lists its charge and the pages that share it" {
   ]
 }
 
+test "a shared page is marked as color if any piece on it is" {
+  plan = plan_of([essay(0.5), in_color(ad(0.25))])
+  picture = Picture.of(plan, 0, :by_program)
+  expect Sheets.of(picture, 30).line(1)[0] == Run { text: " 1●", style: picture.page_style(0) }
+}
+
 test "in a narrow pane, a side takes more lines" {
   expect drawn(15)[..3] == ["1A● color ₪1,000", "  1   4 ", " 13░ 16●"]
 }

@@ -53,8 +53,8 @@ pub fn Picture.spread_line(self, spread: Size, columns: Size) -> List<Run> {
   }
 
   // A piece that has both pages is drawn straight across the gutter.
-  owner = @plan.owners[left - 1]
-  if owner is not none and owner == @plan.owners[right - 1] {
+  owners = @plan.owners_on(left)
+  if not owners.is_empty() and owners == @plan.owners_on(right) {
     return @margin(left) + [@block(left, width * 2 + 1)] + outer
   }
 
@@ -65,7 +65,7 @@ pub fn Picture.spread_line(self, spread: Size, columns: Size) -> List<Run> {
 // What's written beside a page: its side and its number, with the number nearer the page.
 fn Picture.margin(self, page: Int) -> List<Run> {
   digits = "{@plan.page_count()}".size
-  is_selected = @selected is not none and @plan.owners[page - 1] == @selected
+  is_selected = @selected is some(index) and @plan.owners_on(page).has(index)
   style = if is_selected { styles.strong } else { styles.plain }
   number = "{page}".pad_start(digits)
   side = @side_label(@plan.side_of(page))
@@ -93,7 +93,7 @@ pub fn Picture.side_label(self, side: Side) -> Run {
 }
 
 fn Picture.block(self, page: Int, width: Size) -> Run {
-  index = @plan.owners[page - 1] else return Run {
+  index = @plan.owners_on(page).first() else return Run {
     text: unicode.center(tui.truncate("unfilled", width), width, '░'),
     style: styles.muted,
   }

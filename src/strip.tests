@@ -33,13 +33,14 @@ fn spread_by_hand(plan: Plan, right: Int) -> Text {
     if page < 1 or page > plan.page_count() { continue }
     side = press.side_name(plan.side_of(page))
     label = "{side}{if color_sides.has(side) { "●" } else { "○" }}"
-    title = plan.piece_on(page)?.title else "unfilled"
+    title =
+      plan.owners_on(page).first().map(index => "{plan.issue.pieces[index].title}") else "unfilled"
     if page == left {
       parts += [label, "{page}", title]
     } else {
       is_shared = left <= plan.page_count()
         and title != "unfilled"
-        and plan.owners[left - 1] == plan.owners[right - 1]
+        and plan.owners_on(left) == plan.owners_on(right)
       if not is_shared { parts.push(title) }
       parts += ["{page}", label]
     }

@@ -6,6 +6,7 @@ import ./bill { Bill }
 import ./form_view
 import ./help_view
 import ./keys
+import ./lengths
 import ./moves { Move }
 import ./pane_view
 import ./piece { whole_page }
@@ -96,13 +97,13 @@ fn table_keys(edit app: App) {
 fn summary(plan: Plan) {
   (bill, press) = (Bill.of(plan), plan.issue.press)
   sections = "{plan.page_count() / press.section_size}×{press.section_size} {press.binding.name}"
-  unfilled = plan.unfilled_count()
+  unfilled = plan.unfilled_quarters()
   broken = promises.broken_count(plan)
   totals: List<Run> = [
     Run { text: "{plan.page_count()} pages", style: styles.strong },
     Run { text: " ({sections})  " },
     Run {
-      text: "{unfilled} unfilled  ",
+      text: "{lengths.text(unfilled)} unfilled  ",
       style: if unfilled > 0 { styles.warning } else { styles.plain },
     },
     Run { text: "● {bill.color_count()} of {bill.is_color.size} sides  ", style: styles.color_ink },

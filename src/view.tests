@@ -1,11 +1,16 @@
 import ./piece { Piece, Promise }
 import ./press { Press }
-import ./samples { Sketch, ad, essay, in_color, issue_of, plan_from, poem, promised }
+import ./samples { Sketch, ad, essay, in_color, issue_of, plan_from, poem, promised, shared_pages }
 import ./screens { Screen, down, end, escape, left, right }
 
 test "the top line sums up the issue" {
   var screen = Screen.of([in_color(poem(1)), promised(essay(8), :left_hand)])
   expect screen.shows("16 pages (2×8 stitched) 7 unfilled ● 1 of 4 sides ₪2,200 ✗ 1 broken")
+}
+
+test "the top line counts the room on partly filled pages" {
+  var screen = Screen.of(shared_pages())
+  expect screen.shows("8 pages (1×8 stitched) 2¼ unfilled ● 1 of 2 sides ₪1,400 ✓ all kept")
 }
 
 test "the table is in reading order, and marks pins, color and broken promises" {
