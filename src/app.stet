@@ -64,8 +64,8 @@ pub type App {
     keeps_pinned_ads(old @plan, @plan, apart_from: old @selected)
   }
 
-// Each pinned ad is still in the issue with the same pin, so by Plan's claims it has the same
-// pages.
+// Each pinned ad is still in the issue with the same pin and length, so by Plan's claims it has the
+// same room.
 spec fn keeps_pinned_ads(before: Plan, after: Plan, apart_from: Size?) -> Bool {
   every index, piece in before.issue.pieces {
     some(index) == apart_from or piece.pin is none or after.issue.pieces.has(piece)

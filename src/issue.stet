@@ -1,14 +1,12 @@
 // What the editor has decided: the pieces in her order, and how they're printed. An edit that the
 // pins couldn't survive is refused here, so every Issue can be laid out.
-import ./piece { Piece }
+import ./piece { Piece, pinned_on, pinned_quarters, pinned_share, whole_page }
 import ./press { Press }
 
 pub type Issue { pub press: Press = Press {}, pub readonly pieces: List<Piece> = [] }
   claim every piece in @pieces { piece.has_valid_pin() }
-  // No two pinned advertisements want the same page.
-  claim every i in 0..@pieces.size {
-    every j in 0..@pieces.size { i == j or not @pieces[i].collides_with(@pieces[j]) }
-  }
+  // Pinned advertisements never need more of a page than there is.
+  claim every page: Int { pinned_on(@pieces, page) <= 4 }
 
 pub type Refusal = not_an_ad | spread_starts_on_left | page_is_pinned(Int) | is_pinned
 
@@ -16,7 +14,7 @@ pub fn Refusal.message(self) -> Text {
   match self {
     :not_an_ad => "Only an advertisement can be pinned."
     :spread_starts_on_left => "A double-page ad has to be pinned to an even, right-hand page."
-    :page_is_pinned(page) => "Another ad is pinned to page {page}."
+    :page_is_pinned(page) => "Another ad is pinned to page {page}. Too little room is left."
     :is_pinned => "A pinned ad never moves. Unpin it first."
   }
 }
@@ -26,18 +24,27 @@ pub fn Issue.new(press: Press = Press {}) -> Issue { Issue { press } }
 // Fails unless the piece can have its pin beside all of these, apart from the one that it replaces.
 fn check_pin(piece: Piece, others: [Piece], replaced: Size?) {
   claim succeeds
-    == (piece.has_valid_pin()
-      and every i in 0..others.size { some(i) == replaced or not piece.collides_with(others[i]) })
+    == (piece.has_valid_pin() and every page: Int { has_room_on(page, piece, others, replaced) })
+  claim if fails Refusal.page_is_pinned(page) { not has_room_on(page, piece, others, replaced) }
 
   start = piece.pin else return
   if piece.kind is not :ad { fail Refusal.not_an_ad }
   if not piece.has_valid_pin() { fail Refusal.spread_starts_on_left }
 
-  for index, other in others {
-    if some(index) != replaced and other.pin is some(other_start) and piece.collides_with(other) {
-      fail Refusal.page_is_pinned(max(start, other_start))
-    }
+  for at, needed in pinned_quarters(others, start, piece.run_size()) {
+    freed = if replaced is some(index) { others[index].pinned_part(start + at) } else { 0 }
+    if needed - freed + piece.run_share(at) > whole_page { fail Refusal.page_is_pinned(start + at) }
   }
+}
+
+spec fn has_room_on(page: Int, piece: Piece, others: [Piece], replaced: Size?) -> Bool {
+  rest = if replaced is some(index) and index < others.size {
+    others.without(index)
+  } else {
+    others
+  }
+
+  pinned_share(piece, page) == 0 or pinned_on(rest, page) + pinned_share(piece, page) <= 4
 }
 
 pub fn Issue.insert(edit self, index: Size, take piece: Piece) {

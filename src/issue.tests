@@ -17,8 +17,19 @@ test "a pinned ad can grow over its own pages, but not over its neighbor's" {
   expect issue.pieces[0] == ad(2, pin: 4)
 }
 
+test "pins share a page until they'd need more than all of it" {
+  var issue = issue_of([ad(1.5, pin: 2), ad(0.25, pin: 3)])
+  expect issue.insert(0, ad(0.25, pin: 2)) fails :page_is_pinned(2)
+  expect issue.insert(0, each(ad(0.5, pin: 3), ad(1.25, pin: 3))) fails :page_is_pinned(3)
+  issue.insert(2, ad(0.25, pin: 3))
+  expect issue.replace(0, ad(1.75, pin: 2)) fails :page_is_pinned(3)
+  issue.replace(1, ad(0.25, pin: 3))
+  expect issue.pieces == [ad(1.5, pin: 2), ad(0.25, pin: 3), ad(0.25, pin: 3)]
+}
+
 test "a double-page ad can't be pinned back to back" {
   expect issue_of([ad(2, pin: 3)]) fails :spread_starts_on_left
+  expect issue_of([ad(each(1.75, 2.25), pin: 3)]).pieces.size == 1
 }
 
 test "only an ad can be pinned" {

@@ -84,6 +84,13 @@ pub spec fn pinned_on(pieces: [Piece], page: Int) -> Int {
   pieces.sum(piece => pinned_share(piece, page))
 }
 
+pub fn Piece.pinned_part(self, page: Int) -> Int {
+  claim result == pinned_share(self, page)
+
+  pin = @pin else return 0
+  if pin <= page < pin + @run_size() { @run_share(page - pin) } else { 0 }
+}
+
 // Returns how many quarters the pins need of each of `count` pages, starting with `first`.
 pub fn pinned_quarters(pieces: [Piece], first: Pages, count: Size) -> List<Int> {
   claim result.size == count
@@ -107,10 +114,4 @@ pub fn pinned_quarters(pieces: [Piece], first: Pages, count: Size) -> List<Int> 
 pub fn Piece.has_valid_pin(self) -> Bool {
   page = @pin else return true
   @kind is :ad and (not @is_double_page() or press.is_right_hand(page))
-}
-
-// Returns whether both pieces are pinned, and want the same page.
-pub fn Piece.collides_with(self, other: Piece) -> Bool {
-  (some(start), some(other_start)) = (@pin, other.pin) else return false
-  start < other_start + other.run_size() and other_start < start + @run_size()
 }

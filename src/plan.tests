@@ -69,6 +69,11 @@ test "only a length of exactly 2 is a double page, and it shares neither page" {
   expect drawn(plan_of([each(poem(2), essay(2)), ad(0.25, pin: 3)])) == "..100..."
 }
 
+test "a page lists the unpinned pieces, and then the pinned ads" {
+  plan = plan_of([ad(0.25, pin: 1), poem(0.25), ad(0.25, pin: 1), poem(0.25), poem(0.25)])
+  expect drawn(plan) == "(1302)4......" and plan.reading_order() == [1, 3, 0, 2, 4]
+}
+
 // Returns the pages and shares of a piece that starts here, if it can. `room` is by page number.
 fn room_from(start: Int, piece: Piece, room: [Int]) -> List<(Int, Int)>? {
   var taken = List<(Int, Int)>()
@@ -117,4 +122,8 @@ fn expect_layout_by_hand(plan: Plan) {
 
 test "each piece gets the earliest room that it can have" (sketches: List<Sketch>, press: Press) {
   expect_layout_by_hand(plan_from(sketches, press))
+}
+
+test "so it does where short pieces and pins crowd a few pages" (sketches: List<Sketch>) {
+  expect_layout_by_hand(plan_from(sketches.map(sketch => sketch.crowded()), Press {}))
 }

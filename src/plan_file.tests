@@ -32,6 +32,15 @@ test "a file that was edited by hand has to follow the rules" {
   }
 }
 
+test "a file's pins may share a page, but not overfill it" {
+  issue = issue_of([ad(0.75, pin: 5), ad(0.25, pin: 5)])
+  expect decode(encode(issue).bytes) == issue
+  expect decode(encode(issue).replace("0.25", "0.5").bytes) fails BadPiece {
+    number: 2,
+    refusal: :page_is_pinned(5),
+  }
+}
+
 test "a length is saved in pages, and has to be a multiple of a quarter" {
   text = encode(issue_of([essay(3), poem(2.25)]))
   expect text.contains(`"length": 3,`) and text.contains(`"length": 2.25,`)

@@ -85,6 +85,18 @@ pub fn Sketch.piece(self, title: Str) -> Piece {
   }
 }
 
+pub fn crowded_page(page: EarlyPage) -> EarlyPage { (page - 1) % 4 + 1 }
+
+// Makes it shorter and its pin earlier, so that many pieces and pins meet on one page.
+pub fn Sketch.crowded(self) -> Sketch {
+  Sketch {
+    ..self,
+    length: if @length == 5 { 2 } else { 1 },
+    trim: @trim else if @length < 4 { Trim(4 - @length) } else { none },
+    pin: @pin.map(page => crowded_page(page)),
+  }
+}
+
 // If a pin is refused, the piece flows.
 pub fn plan_from(sketches: [Sketch], press: Press) -> Plan {
   var issue = Issue.new(press)

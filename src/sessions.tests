@@ -6,7 +6,7 @@ import ./issue { Issue }
 import ./piece { Piece }
 import ./plan { Plan }
 import ./press { Binding, Press, SectionSize }
-import ./samples { EarlyPage, Sketch, plan_from }
+import ./samples { EarlyPage, Sketch, crowded_page, plan_from }
 import ./screens { Screen, down, escape, left, right }
 import ./warnings { warning_for }
 
@@ -243,15 +243,19 @@ fn keys_for(from: PieceForm, to: PieceForm) -> Text {
   (fields + [retyped(to.on_page), retyped(to.by_page)]).join("\t") + "\r"
 }
 
-// Whether a piece can have the pages that it asks for, beside all but the piece that it replaces.
+// Whether a piece can have the room that it asks for, beside all but the piece that it replaces.
 fn has_room(plan: Plan, piece: Piece, replaced: Size?) -> Bool {
   pin = piece.pin else return true
   if piece.quarters == 8 and pin % 2 == 1 { return false }
-  every page in pin..pin + piece.run_size() {
-    if plan.owners.get(page - 1) is some(owners) {
-      owners.indexes().all(owner => some(owner) == replaced or plan.issue.pieces[owner].pin is none)
-    }
+
+  var needed = Map<Int, Int>()
+  for quarter in 0..piece.quarters { needed.increment(pin + quarter / 4) }
+  for index, other in plan.issue.pieces {
+    if other.pin is none or some(index) == replaced { continue }
+    for (page, share) in by_hand.room_of(plan, index) { needed.get_or_insert(page, 0) += share }
   }
+
+  needed.values().all(quarters => quarters <= 4)
 }
 
 // Fills in a piece's form. A fair one has to be accepted, and any other has to change nothing.
@@ -302,11 +306,7 @@ fn Session.set_up(edit self, section_size: SectionSize, binding: Binding) {
   expect @is_at_table() and @screen.app.plan.issue.pieces == before.pieces
 }
 
-test "no key or form moves a pinned ad, or any piece unannounced, and undo and redo retrace it all" (
-  sketches: Sketches,
-  press: Press,
-  steps: Steps,
-) {
+fn run_session(sketches: [Sketch], press: Press, steps: [Step]) {
   var session = Session.of(sketches, press)
   for step in steps { session.take_step(step) }
 
@@ -314,4 +314,26 @@ test "no key or form moves a pinned ad, or any piece unannounced, and undo and r
   for step in [Step.undo, :redo] {
     for _ in 0..session.versions.size { session.take_step(step) }
   }
+}
+
+test "no key or form moves a pinned ad, or any piece unannounced, and undo and redo retrace it all" (
+  sketches: Sketches,
+  press: Press,
+  steps: Steps,
+) {
+  run_session(sketches, press, steps)
+}
+
+test "that holds too where short pieces and pins crowd a few pages" (
+  sketches: Sketches,
+  steps: Steps,
+) {
+  crowded_steps = steps.map(step => match step {
+    :add(sketch) => Step.add(sketch.crowded())
+    :rewrite(sketch) => :rewrite(sketch.crowded())
+    :repin(page, strokes) => :repin(page.map(number => crowded_page(number)), strokes)
+    else => step
+  })
+
+  run_session(sketches.map(sketch => sketch.crowded()), Press { section_size: 4 }, crowded_steps)
 }
