@@ -11,21 +11,23 @@ pub fn show(edit app: App) {
     plan = app.shown_plan()
     newly_color = if app.preview is some(preview) { preview.move.newly_color } else { [] }
     picture = Picture.of(plan, app.cursor(), app.reordering, newly_color)
-    page = if picture.selected is some(index) { plan.first_page(index) } else { 1 }
     match app.pane {
       :spreads => {
         ui.label("◀ Spreads read right to left", style: styles.strong, align: :center)
+        lines = picture.lines()
+        focus = lines.find(picture.selected_line()) else panic("every line is listed")
         scrolled(
           edit app.pane_top,
-          picture.spread_count(),
-          strip.spread_of(page),
+          lines.size,
+          focus,
           rows - 1,
-          spread => { picture.spread_line(spread, columns) },
+          at => picture.draw(lines[at], columns),
         )
       }
       :sheets => {
         ui.label("Pages that share a sheet side", style: styles.strong)
         sheets = Sheets.of(picture, columns)
+        page = if picture.selected is some(index) { plan.first_page(index) } else { 1 }
         focus = sheets.first_line_of(plan.side_of(page))
         scrolled(edit app.pane_top, sheets.line_count(), focus, rows - 1, at => sheets.line(at))
       }

@@ -256,16 +256,21 @@ pub fn Plan.pages_before(self, index: Size, page: Int) -> Size {
   @places[index].partition_point(other => other < page)
 }
 
+// In quarters, for a page that the piece is on.
+pub fn Plan.share_of(self, index: Size, page: Int) -> Size {
+  @shares[index][@pages_before(index, page)]
+}
+
 // Returns what's on a page: the unpinned pieces in the editor's order, and then the pinned ads.
 pub fn Plan.parts_on(self, page: Int) -> List<Part> {
   @owners_on(page)
     .sorted_by(index => @issue.pieces[index].pin is not none)
-    .map(index => Part { index, quarters: @shares[index][@pages_before(index, page)] })
+    .map(index => Part { index, quarters: @share_of(index, page) })
 }
 
 // In quarters.
 pub fn Plan.room_on(self, page: Int) -> Size {
-  whole_page - @parts_on(page).sum(part => part.quarters)
+  whole_page - @owners_on(page).sum(index => @share_of(index, page))
 }
 
 pub fn Plan.is_color_page(self, page: Int) -> Bool {
