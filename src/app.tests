@@ -20,6 +20,23 @@ test "a length stays within its range" {
   expect screen.pages() == "P......." and screen.shows("A piece has ¼ to 9,999 pages.")
 }
 
+test "g and t go by a quarter, and + and - by a page, in either layout" {
+  (grow, trim) = each(("g", "t"), ("\u{5e2}", "\u{5d0}"))
+  var screen = Screen.of([poem(1), essay(1)])
+  screen.press(down)
+  for (keys, length) in [(grow, "1¼"), ("+", "2¼"), (trim + trim, "1¾"), ("-", "¾"), ("u", "1¾")] {
+    screen.press(keys)
+    expect screen.shows("2 Essay essay {length}") and screen.app.selected == 1
+  }
+}
+
+test "a quarter can't take a length out of its range either" {
+  (piece, key) = each((poem(0.25), "t"), (poem(9999), "g"), (poem(9998.25), "+"))
+  var screen = Screen.of([piece])
+  screen.press(key)
+  expect screen.app.past.is_empty() and screen.shows("A piece has ¼ to 9,999 pages.")
+}
+
 test "an edit says which sides it turned to color" {
   var screen = Screen.of([essay(1), in_color(poem(1))])
   screen.press("c")
@@ -40,7 +57,7 @@ test "a pin's preview lets her leaf and switch panes, and leaving it keeps undo 
   var screen = Screen.of([ad(1, pin: 48), poem(1)])
   screen.press("c+u" + down + "p")
   expect screen.shows("Pin preview Saves ₪4,000.") and screen.shows("8 pages")
-  screen.press("\x1a m+-cpdaesurx?\x1b[3~\x1b[<0;2;3M\x1b[<0;2;3m" + up)
+  screen.press("\x1a m+-gtcpdaesurx?\x1b[3~\x1b[<0;2;3M\x1b[<0;2;3m" + up)
   expect screen.shows("Pin preview") and not screen.app.wants_export
   screen.press("\t" + left)
   expect screen.shows("Pages that share a sheet side") and screen.app.pane_top is not none
@@ -136,6 +153,8 @@ table Step | keys: Str {
   cancel   | "\x1b"
   longer   | "+"
   shorter  | "-"
+  grow     | "g"
+  trim     | "t"
   color    | "c"
   pin      | "p"
   delete   | "d"

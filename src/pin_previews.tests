@@ -7,17 +7,17 @@ import ./samples { ad, cover, essay, in_color, issue_of, promised, sample_file }
 import ./screens { down, escape }
 import ./windows { press, screen }
 
-fn open_plan(contents: [u8]) -> HostProcess {
+pub fn open_plan(contents: [u8]) -> HostProcess {
   write_file("spring/plan.json", contents)
   window = start_command("spring", has_terminal: true)
   press(window, "", "stitched")
   window
 }
 
-fn file_of(pieces: [Piece]) -> Text { plan_file.encode(issue_of(pieces)) }
+pub fn file_of(pieces: [Piece]) -> Text { plan_file.encode(issue_of(pieces)) }
 
 // Returns whether the screen has all of these, with each run of spaces taken as one.
-fn shows(window: HostProcess, texts: [Str]) -> Bool {
+pub fn shows(window: HostProcess, texts: [Str]) -> Bool {
   shown = screen(window).words().list().join(" ")
   texts.all(text => shown.contains(text))
 }

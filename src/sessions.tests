@@ -23,6 +23,8 @@ table Stroke | keys: Str {
   carry      | "m"
   longer     | "+"
   shorter    | "-"
+  grow       | "g"
+  trim       | "t"
   color      | "c"
   pin        | "p"
   delete     | "d"

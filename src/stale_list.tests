@@ -74,6 +74,8 @@ table Step  | keys: Str {
   export    | "x"
   color     | "c"
   longer    | "+"
+  grow      | "g"
+  trim      | "t"
   delete    | "d"
   undo      | "u"
   redo      | "r"

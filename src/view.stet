@@ -83,6 +83,8 @@ fn table_keys(edit app: App) {
   if keys.is_pressed('m', help: "move") or ui.is_pressed(:char(' ')) { app.pick_up() }
   if ui.is_pressed(:char('+')) or ui.is_pressed(:char('=')) { app.lengthen(whole_page) }
   if ui.is_pressed(:char('-')) { app.lengthen(-whole_page) }
+  if keys.is_pressed('g') { app.lengthen(1) }
+  if keys.is_pressed('t') { app.lengthen(-1) }
   if keys.is_pressed('c', help: "color") { app.toggle_color() }
   if keys.is_pressed('p', help: "pin") { app.toggle_pin() }
   if keys.is_pressed('d') or ui.is_pressed(:delete) { app.delete_selected() }

@@ -155,7 +155,7 @@ test "an edit's warning has all that it did to the bill, and the piece's sides a
 
   var screen = Screen.of_issue(issue, (80, 24))
   screen.press(down.repeat(row % issue.pieces.size))
-  for key in ["c", "+", "p", "d", "u"] {
+  for key in ["c", "+", "g", "t", "p", "d", "u"] {
     before = screen.app.plan
     screen.press(key)
     if screen.app.is_previewing_pin() { screen.press("\r") }

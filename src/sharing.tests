@@ -1,0 +1,139 @@
+// Runs the whole program on issues whose pieces share pages.
+import csv
+import server/scenarios { HostProcess, read_file, read_file_bytes, start_command, write_file }
+import ./main
+import ./piece { Piece }
+import ./pin_previews { file_of, open_plan, shows }
+import ./samples { cover, essay, in_color, promised, sample_file, shared_pages, titled }
+import ./screens { down, end, escape, right, up }
+import ./windows { press, screen }
+
+const stale = "PAGE LIST OUT OF DATE"
+
+// Exports the list, and returns its lines without the headings.
+fn exported(window: HostProcess) -> List<Text> {
+  press(window, "x", "Wrote pages.csv")
+  list = read_file("spring/pages.csv") else panic("it was exported")
+  list.lines()[1..].map(line => "{line}")
+}
+
+fn quit(window: HostProcess) {
+  window.type_text("q")
+  expect window.wait_for_exit(1s) == 0
+}
+
+test "g and t reflow shared pages, and the list's warning follows them" with scenarios {
+  original = file_of(shared_pages())
+  scenarios.run(main.main, autostart: false, () => {
+    window = open_plan(original)
+    expect exported(window).size == 11
+    expect shows(window, ["with 2¼ unfilled pages", "½ Essay", "¼ Cafe", "¼ unfilled░"])
+    press(window, down + "g", stale)
+    expect shows(window, ["2 Essay essay 2¾", "4 Cafe", "5 Rain", "5 Dusk", "6 Letter"])
+    expect shows(window, [") 2 unfilled", "pages 2-4"])
+    press(window, "g", "1¾ unfilled")
+    expect shows(window, ["5 Cafe", "5 Rain", "6 Dusk", "7 Letter"])
+    press(window, "uu", "2¼ unfilled")
+    expect read_file("spring/plan.json") == original and not shows(window, [stale])
+
+    press(window, "t", "2½ unfilled")
+    expect shows(window, ["pages 2-4", "4 Cafe", "4 Rain", "5 Dusk", "6 Letter"])
+    trimmed = read_file("spring/plan.json")
+    for (key, selected) in [("t", "Cafe color ad"), ("-", "Rain black poem")] {
+      press(window, down + key, "A piece has ¼ to 9,999 pages.")
+      scenarios.wait(100ms)
+      expect shows(window, [selected, "A piece has"]) and read_file("spring/plan.json") == trimmed
+    }
+  })
+}
+
+fn essay_around_bank() -> List<Piece> {
+  bank = Piece { ..in_color(titled("Bank", :ad, 0.5)), pin: 3 }
+  [cover, promised(essay(3), :uninterrupted), bank, titled("Rain", :poem, 0.5)]
+}
+
+test "an essay shares a page with a pin, and moving the pin is previewed" with scenarios {
+  scenarios.run(main.main, autostart: false, () => {
+    window = open_plan(file_of(essay_around_bank()))
+    expect shows(window, [") 3 unfilled", "₪2,000", "✗ 1 broken"])
+    expect exported(window)[1..7] == [
+      "2,right,1,B,color,essay,1,3,mono,Essay,1",
+      "3,left,1,B,color,essay,2,3,color,Essay,0.5",
+      "3,left,1,B,color,ad,1,0.5,color,Bank,0.5",
+      "4,right,1,A,color,essay,3,3,mono,Essay,1",
+      "5,left,1,A,color,essay,4,3,mono,Essay,0.5",
+      "5,left,1,A,color,poem,1,0.5,mono,Rain,0.5",
+    ]
+
+    press(window, down + down + "e\t\t\t\t\x155\r", "Pin preview Saves ₪600. No new color side.")
+    expect shows(window, ["✓ all kept", "3 Essay 2", "½ Rain │ Essay", "▶½ Bank │"])
+  })
+}
+
+test "lengths, pins and pages are as they were when the issue is reopened" with scenarios {
+  scenarios.run(main.main, autostart: false, () => {
+    first = open_plan(file_of([cover]))
+    press(first, "aEssay\t\t3\t\t\t\t\t\t\t\t \r", "✓ uninterrupted")
+    press(first, "aBank\t{right}{right}\t1/2\t \t3\r", "pinned color ad")
+    press(first, "aRain\t{right}\t0.5\r", "black poem, page 5")
+    list = exported(first)
+    quit(first)
+    expect read_file("spring/plan.json") == file_of(essay_around_bank())
+
+    second = start_command("spring", has_terminal: true)
+    press(second, "", "3 unfilled")
+    expect not shows(second, [stale]) and exported(second) == list
+  })
+}
+
+test "pins fill a page, and an edit that would overfill it is refused" with scenarios {
+  original = file_of([
+    cover,
+    titled("Ode", :poem, 1.5),
+    in_color(titled("Photo", :other, 2)),
+    titled("Haiku", :poem, 0.25),
+    Piece { ..titled("Bank", :ad, 0.5), pin: 3 },
+    Piece { ..titled("Shop", :ad, 0.25), pin: 5 },
+  ])
+  refusal = "Another ad is pinned to page 3. Too little room is left."
+  scenarios.run(main.main, autostart: false, () => {
+    window = open_plan(original)
+    expect shows(window, ["2½ unfilled", "₪2,000", "½ Ode │ Ode", "7 Photo 6", "8 Haiku"])
+    press(window, end + "aNew\t{right}{right}\t3/4\t\t3\r", refusal)
+    expect shows(window, ["Add a piece"]) and read_file("spring/plan.json") == original
+
+    press(window, "{up}{up}\x151/2\r", "pinned black ad, page 3")
+    expect shows(window, [") 2 unfilled", "4 Ode", "½ Bank │░░░unfilled", "▶½ New", "½ Ode │ Ode"])
+    accepted = read_file("spring/plan.json")
+    press(window, up + "g", refusal)
+    expect shows(window, ["Bank pinned"]) and read_file("spring/plan.json") == accepted
+  })
+}
+
+test "a plan whose lengths or pins break the rules is refused, and left alone" with scenarios {
+  pieces = essay_around_bank() + [Piece { ..titled("Shop", :ad, 0.25), pin: 3 }]
+  (length, reason) = each(("0.3", "must be a multiple of 0.25"), ("0.75", "pinned to page 3"))
+  broken = file_of(pieces).replace("0.25", length)
+  scenarios.run(main.main, autostart: false, () => {
+    write_file("spring/plan.json", broken)
+    window = start_command("spring", has_terminal: true)
+    expect window.wait_for_exit(1s) == 1 and window.terminal_output().contains(reason)
+    expect read_file("spring/plan.json") == broken
+  })
+}
+
+test "the sample opens as it did before quarters, and isn't rewritten" with scenarios {
+  scenarios.run(main.main, autostart: false, () => {
+    window = open_plan(sample_file)
+    expect shows(window, ["32 pages (4×8 stitched) 2 unfilled ● 2 of 8 sides ₪4,400 ✗ 1 broken"])
+    rows = csv.rows(exported(window).join("\n"), ',')
+    expect rows.size == 32 and rows.all(row => row[10] == "1")
+
+    // Each page's kind, and which of its piece's pages it is.
+    expect rows.map(row => row[5].first_bytes(1) + row[6]).join(" ")
+      == "o1 a1 o1 a1 e1 e2 a1 e3 e4 e5 p1 e1 e2 e3 e4 o1 "
+        + "o2 p1 p2 p3 a1 e1 e2 e3 e4 e5 e6 p1 p2 u u a1"
+    quit(window)
+    expect read_file_bytes("spring/plan.json") == sample_file
+  })
+}
