@@ -12,6 +12,8 @@ import ./words { Reordering }
 
 pub type Pane = spreads | sheets
 
+pub type HelpPage = keys | sharing
+
 // What the last key did, or why it did nothing.
 pub data Notice { text: Text = "", is_warning: Bool = false }
 
@@ -35,6 +37,7 @@ pub type App {
   pub form: Form? = none,
   pub readonly form_error: Text = "",
   pub shows_help: Bool = false,
+  pub help_page: HelpPage = :keys,
   pub notice: Notice = Notice {},
   // Why the plan on the screen isn't in its file, if it isn't.
   pub save_error: Text? = none,

@@ -92,7 +92,7 @@ fn table_keys(edit app: App) {
   if keys.is_pressed('u', help: "undo") { app.undo() }
   if keys.is_pressed('r') { app.redo() }
   if keys.is_pressed('x', help: "export") { app.wants_export = true }
-  if ui.is_pressed(:char('?'), help: "help") { app.shows_help = true }
+  if ui.is_pressed(:char('?'), help: "help") { (app.shows_help, app.help_page) = (true, :keys) }
   if keys.is_pressed('q', help: "quit") { ui.quit() }
 }
 

@@ -128,6 +128,6 @@ test "an out-of-date list is flagged beside the other warnings, and above a dial
   screen.press("c")
   expect screen.shows("✗ 1 broken") and screen.footer().contains("NOT SAVED: the disk is full")
   expect screen.shows("✗ right-hand page") and screen.shows("Color is now on 1A.")
-  screen.press(each("", "m" + down, "e", "s", "?"))
+  screen.press(each("", "m" + down, "e", "s", "?", "?\t"))
   expect screen.shows("PAGE LIST OUT OF DATE: x exports")
 }
