@@ -68,10 +68,13 @@ pub type App {
   }
 
 // Each pinned ad is still in the issue with the same pin and length, so by Plan's claims it has the
-// same room.
+// same room. They're counted, since two that share a page may be alike in every way.
 spec fn keeps_pinned_ads(before: Plan, after: Plan, apart_from: Size?) -> Bool {
-  every index, piece in before.issue.pieces {
-    some(index) == apart_from or piece.pin is none or after.issue.pieces.has(piece)
+  pieces = before.issue.pieces
+  every piece in pieces {
+    is_left_out = apart_from is some(index) and pieces.get(index) == some(piece)
+    piece.pin is none
+      or after.issue.pieces.count_of(piece) >= pieces.count_of(piece) - Int(is_left_out)
   }
 }
 
@@ -228,7 +231,9 @@ fn with_replaced(plan: Plan, index: Size, take piece: Piece) -> (Issue, Size) {
 
   claim if succeeds and piece.pin == pieces[index].pin { result.1 == index }
   claim if succeeds {
-    every at, other in pieces { at == index or result.0.pieces.has(other) }
+    every other in pieces {
+      result.0.pieces.count_of(other) >= pieces.count_of(other) - Int(other == pieces[index])
+    }
   }
 
   is_unpinned = plan.issue.pieces[index].pin is not none and piece.pin is none

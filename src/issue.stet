@@ -32,6 +32,8 @@ fn check_pin(piece: Piece, others: [Piece], replaced: Size?) {
   if not piece.has_valid_pin() { fail Refusal.spread_starts_on_left }
 
   for at, needed in pinned_quarters(others, start, piece.run_size()) {
+    invariant every page in start..start + at { has_room_on(page, piece, others, replaced) }
+
     freed = if replaced is some(index) { others[index].pinned_part(start + at) } else { 0 }
     if needed - freed + piece.run_share(at) > whole_page { fail Refusal.page_is_pinned(start + at) }
   }

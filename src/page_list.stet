@@ -3,7 +3,7 @@
 import csv
 import ./bill { Bill }
 import ./lengths
-import ./plan { Part, Plan }
+import ./plan { Part, Plan, filled_on }
 import ./press
 
 const headings: List<Text> = [
@@ -37,6 +37,14 @@ fn position_cells(plan: Plan, bill: Bill, page: Int) -> List<Text> {
 }
 
 fn content_rows(plan: Plan, page: Int) -> List<List<Text>> {
+  // Each piece on the page has a row, and then any room that's left has one.
+  spec parts = plan.parts_on(page)
+  spec is_full = filled_on(plan.places, plan.shares, page) == 4
+  claim result.size == parts.size + Int(not is_full)
+  claim every at, part in parts { result[at] == piece_cells(plan, part, page) }
+  claim is_full
+    or result[parts.size] == ["unfilled", "", "", "", "", lengths.decimal(plan.room_on(page))]
+
   var rows = plan.parts_on(page).map(part => piece_cells(plan, part, page))
   room = plan.room_on(page)
   if room > 0 {

@@ -1,6 +1,8 @@
 // Lays an issue out on pages. Every edit makes a new Plan, so none is ever stale.
+part proofs/plan
+
 import ./issue { Issue }
-import ./piece { Piece, pinned_on, pinned_quarters, whole_page }
+import ./piece { Piece, pinned_on, pinned_quarters, pinned_share, whole_page }
 import ./press
 
 pub type Plan {
@@ -149,14 +151,34 @@ fn place_all(issue: Issue) -> (List<List<Int>>, List<List<Int>>) {
   claim every page: Int { filled_on(result.0, result.1, page) <= 4 }
 
   pinned = pinned_quarters(issue.pieces, 1, last_pinned_page(issue.pieces))
+  prove every page: Int { held(pinned, page) == pinned_on(issue.pieces, page) }
+  prove every quarters in pinned { 0 <= quarters <= 4 }
   var places = List<List<Int>>(), shares = List<List<Int>>()
 
   // The page where the last unpinned piece ends, and how much of it is left.
   var previous_end: Size = 0, room_left = 0
-  for piece in issue.pieces {
+  for index, piece in issue.pieces {
+    invariant places.size == index and shares.size == index
+    invariant 0 <= room_left < 4 and (previous_end > 0 or room_left == 0)
+    invariant every i in 0..index { is_placed_properly(issue.pieces[i], places[i], shares[i]) }
+    invariant every i in 0..index { yields_only_to_pins(issue.pieces, places[i], shares[i]) }
+    invariant keeps_order(issue.pieces, places)
+    invariant every i in 0..index {
+      every page in places[i] { issue.pieces[i].pin is not none or page <= previous_end }
+    }
+
+    // Beside what unpinned pieces have of a page, there's room for all of its pins.
+    invariant every page: Int {
+      flowed = filled_on(places, shares, page) - pinned_on(issue.pieces[..index], page)
+      (page <= previous_end or flowed == 0)
+        and flowed + held(pinned, page) + (if page == previous_end { room_left } else { 0 }) <= 4
+    }
+
+    spec (places_before, shares_before) = (places, shares)
     if piece.pin is some(pin) {
-      places.push(List.filled_by(piece.run_size(), at => pin + at))
-      shares.push(List.filled_by(piece.run_size(), at => piece.run_share(at)))
+      (pages, taken) = pinned_run(piece, pin)
+      places.push(pages)
+      shares.push(taken)
     } else if piece.quarters <= room_left {
       room_left -= piece.quarters
       places.push([previous_end])
@@ -168,13 +190,38 @@ fn place_all(issue: Issue) -> (List<List<Int>>, List<List<Int>>) {
       places.push(pages)
       shares.push(taken)
     }
+
+    proof placing_fills(places, shares)
+    prove places[..index] == places_before and shares[..index] == shares_before
+    prove every page: Int {
+      pinned_on(issue.pieces[..index + 1], page)
+        == pinned_on(issue.pieces[..index], page) + pinned_share(piece, page)
+    }
   }
 
   (places, shares)
 }
 
+// Returns a pinned ad's pages, and its shares of them.
+fn pinned_run(ad: Piece, pin: Int) -> (List<Int>, List<Int>) {
+  proved require ad.pin is some(page) and page == pin and ad.has_valid_pin()
+
+  claim is_placed_properly(ad, result.0, result.1)
+  claim every page: Int { share_on(result.0, result.1, page) == pinned_share(ad, page) }
+
+  pages = List.filled_by(ad.run_size(), at => pin + at)
+  shares = List.filled_by(ad.run_size(), at => ad.run_share(at))
+  proof run_adds_up(ad.quarters, shares)
+  prove every page in pin..pin + pages.size { pages[page - pin] == page }
+  (pages, shares)
+}
+
 // This is 0 if nothing is pinned.
 fn last_pinned_page(pieces: [Piece]) -> Size {
+  claim every piece in pieces {
+    every page: Int { 1 <= page <= result or pinned_share(piece, page) == 0 }
+  }
+
   var last: Size = 0
   for piece in pieces {
     if piece.pin is some(pin) { last = max(last, pin + piece.run_size() - 1) }
@@ -184,15 +231,48 @@ fn last_pinned_page(pieces: [Piece]) -> Size {
 }
 
 // `pinned` has the quarters that pins need of each page, as far as the last that has any.
+spec fn held(pinned: [Int], page: Int) -> Int { pinned.get(page - 1) else 0 }
+
 fn room_beside_pins(pinned: [Int], page: Int) -> Int {
+  claim result == 4 - held(pinned, page)
+
   if page <= pinned.size { whole_page - pinned[page - 1] } else { whole_page }
 }
 
 // Returns the earliest pages after `previous_end` that a piece can have, and its shares of them.
 fn flow(piece: Piece, previous_end: Size, pinned: [Int]) -> (List<Int>, List<Int>) {
+  proved require piece.pin is none and every quarters in pinned { 0 <= quarters <= 4 }
+
+  claim is_placed_properly(piece, result.0, result.1)
+  claim every k, page in result.0 {
+    page > previous_end and result.1[k] + held(pinned, page) <= 4
+  }
+
+  claim takes_all_room(pinned, result.0, result.1)
+
   var pages = List<Int>(), shares = List<Int>()
   var page: Int = previous_end, unplaced: Int = piece.quarters
   while unplaced > 0 {
+    invariant shares.size == pages.size and page >= previous_end and is_rising(pages)
+    invariant unplaced >= 0 and shares.sum() + unplaced == piece.quarters
+    invariant every k, place in pages {
+      previous_end < place <= page and 1 <= shares[k] and shares[k] + held(pinned, place) <= 4
+    }
+
+    invariant piece.may_be_interrupted()
+      or (unplaced == max(piece.quarters - 4 * pages.size, 0)
+        and pages.size <= (piece.quarters + 3) / 4
+        and every k in 0..pages.size {
+          pages[k] == page + 1 - pages.size + k and shares[k] == min(piece.quarters - 4 * k, 4)
+        })
+
+    invariant if piece.quarters == 8 and pages.size > 0 { pages[0] % 2 == 0 }
+    invariant takes_all_room(pinned, pages, shares)
+    invariant if unplaced > 0 and pages.size > 0 {
+      shares[pages.size - 1] + held(pinned, pages[pages.size - 1]) >= 4
+        and every skipped in pages[pages.size - 1] + 1..page + 1 { held(pinned, skipped) >= 4 }
+    }
+
     page += 1
     share = min(room_beside_pins(pinned, page), unplaced)
     if share < min(unplaced, whole_page) and not piece.may_be_interrupted() {
@@ -208,6 +288,13 @@ fn flow(piece: Piece, previous_end: Size, pinned: [Int]) -> (List<Int>, List<Int
   }
 
   (pages, shares)
+}
+
+spec fn takes_all_room(pinned: [Int], pages: [Int], shares: [Int]) -> Bool {
+  shares.size == pages.size and every k in 1..pages.size {
+    shares[k - 1] + held(pinned, pages[k - 1]) >= 4
+      and every page in pages[k - 1] + 1..pages[k] { held(pinned, page) >= 4 }
+  }
 }
 
 // This is 1 if there are no pieces.
@@ -233,7 +320,30 @@ fn owners_of(places: [List<Int>], page_count: Size) -> List<Owners> {
 
   var owners = List.filled(page_count, Owners {})
   for index, pages in places {
-    for page in pages { owners[page - 1].add(index) }
+    invariant owners.size == page_count and owners_match(owners, places[..index])
+
+    for done, page in pages {
+      invariant owners.size == page_count
+      invariant every i in 0..index {
+        every place in places[i] {
+          1 <= place <= page_count and owners[place - 1].indexes().has(i)
+        }
+      }
+
+      invariant every k in 0..done {
+        1 <= pages[k] <= page_count and owners[pages[k] - 1].indexes().has(index)
+      }
+
+      invariant every at in 0..page_count {
+        every k, i in owners[at].indexes() {
+          (i < index or (i == index and done > 0 and at + 1 <= pages[done - 1]))
+            and places[i].has(at + 1)
+            and every j in 0..k { owners[at].indexes()[j] < i }
+        }
+      }
+
+      owners[page - 1].add(index)
+    }
   }
 
   owners
@@ -258,18 +368,47 @@ pub fn Plan.pages_before(self, index: Size, page: Int) -> Size {
 
 // In quarters, for a page that the piece is on.
 pub fn Plan.share_of(self, index: Size, page: Int) -> Size {
+  claim if @places[index].has(page) { result == share_on(@places[index], @shares[index], page) }
+
   @shares[index][@pages_before(index, page)]
 }
 
 // Returns what's on a page: the unpinned pieces in the editor's order, and then the pinned ads.
 pub fn Plan.parts_on(self, page: Int) -> List<Part> {
+  claim every index, pages in @places {
+    pages.has(page) == any part in result { part.index == index }
+  }
+
+  claim every part in result {
+    part.index < @places.size
+      and part.quarters == share_on(@places[part.index], @shares[part.index], page)
+  }
+
+  claim every k in 1..result.size {
+    is_listed_before(@issue.pieces, result[k - 1].index, result[k].index)
+  }
+
   @owners_on(page)
     .sorted_by(index => @issue.pieces[index].pin is not none)
     .map(index => Part { index, quarters: @share_of(index, page) })
 }
 
+spec fn is_listed_before(pieces: [Piece], a: Int, b: Int) -> Bool {
+  (flows_a, flows_b) = (pieces.get(a)?.pin is none, pieces.get(b)?.pin is none)
+  if flows_a == flows_b { a < b } else { flows_a }
+}
+
 // In quarters.
 pub fn Plan.room_on(self, page: Int) -> Size {
+  require 1 <= page <= @owners.size
+
+  claim result == 4 - filled_on(@places, @shares, page)
+
+  proof sum_of_listed(
+    @owners_on(page),
+    @places.size,
+    i => share_on(@places.get(i) else [], @shares.get(i) else [], page),
+  )
   whole_page - @owners_on(page).sum(index => @share_of(index, page))
 }
 

@@ -1,4 +1,6 @@
 // Finds the placement promises that a plan breaks.
+part proofs/promises
+
 import ./piece { Promise }
 import ./plan { Plan }
 import ./press
@@ -67,6 +69,15 @@ fn is_kept(promise: Promise, plan: Plan, index: Size) -> Bool {
   pages = plan.places[index]
   (first, last) = (plan.first_page(index), plan.last_page(index))
   middle = plan.page_count() / 2
+  prove every page in first..last {
+    (plan.owners[page - 1].indexes() == [index])
+      == (pages.has(page) and every other in 0..plan.places.size {
+        other == index or not plan.places[other].has(page)
+      })
+  } by {
+    has_page_to_itself(plan, index, page)
+  }
+
   match promise {
     :right_hand => press.is_right_hand(first)
     :left_hand => not press.is_right_hand(first)
