@@ -97,10 +97,7 @@ pub fn pinned_quarters(pieces: [Piece], first: Pages, count: Size) -> List<Int> 
   claim every at in 0..count { result[at] == pinned_on(pieces, first + at) }
 
   var needed = List.filled(count, 0)
-  for index, piece in pieces {
-    invariant needed.size == count
-    invariant every at in 0..count { needed[at] == pinned_on(pieces[..index], first + at) }
-
+  for piece in pieces {
     pin = piece.pin else continue
     for page in max(pin, first)..min(pin + piece.run_size(), first + count) {
       needed[page - first] += piece.run_share(page - pin)

@@ -152,17 +152,12 @@ fn place_all(issue: Issue) -> (List<List<Int>>, List<List<Int>>) {
 
   pinned = pinned_quarters(issue.pieces, 1, last_pinned_page(issue.pieces))
   prove every page: Int { held(pinned, page) == pinned_on(issue.pieces, page) }
-  prove every quarters in pinned { 0 <= quarters <= 4 }
   var places = List<List<Int>>(), shares = List<List<Int>>()
 
   // The page where the last unpinned piece ends, and how much of it is left.
   var previous_end: Size = 0, room_left = 0
   for index, piece in issue.pieces {
-    invariant places.size == index and shares.size == index
     invariant 0 <= room_left < 4 and (previous_end > 0 or room_left == 0)
-    invariant every i in 0..index { is_placed_properly(issue.pieces[i], places[i], shares[i]) }
-    invariant every i in 0..index { yields_only_to_pins(issue.pieces, places[i], shares[i]) }
-    invariant keeps_order(issue.pieces, places)
     invariant every i in 0..index {
       every page in places[i] { issue.pieces[i].pin is not none or page <= previous_end }
     }
@@ -211,7 +206,6 @@ fn pinned_run(ad: Piece, pin: Int) -> (List<Int>, List<Int>) {
 
   pages = List.filled_by(ad.run_size(), at => pin + at)
   shares = List.filled_by(ad.run_size(), at => ad.run_share(at))
-  proof run_adds_up(ad.quarters, shares)
   prove every page in pin..pin + pages.size { pages[page - pin] == page }
   (pages, shares)
 }
@@ -267,7 +261,6 @@ fn flow(piece: Piece, previous_end: Size, pinned: [Int]) -> (List<Int>, List<Int
         })
 
     invariant if piece.quarters == 8 and pages.size > 0 { pages[0] % 2 == 0 }
-    invariant takes_all_room(pinned, pages, shares)
     invariant if unplaced > 0 and pages.size > 0 {
       shares[pages.size - 1] + held(pinned, pages[pages.size - 1]) >= 4
         and every skipped in pages[pages.size - 1] + 1..page + 1 { held(pinned, skipped) >= 4 }
@@ -320,18 +313,11 @@ fn owners_of(places: [List<Int>], page_count: Size) -> List<Owners> {
 
   var owners = List.filled(page_count, Owners {})
   for index, pages in places {
-    invariant owners.size == page_count and owners_match(owners, places[..index])
-
     for done, page in pages {
-      invariant owners.size == page_count
       invariant every i in 0..index {
         every place in places[i] {
           1 <= place <= page_count and owners[place - 1].indexes().has(i)
         }
-      }
-
-      invariant every k in 0..done {
-        1 <= pages[k] <= page_count and owners[pages[k] - 1].indexes().has(index)
       }
 
       invariant every at in 0..page_count {

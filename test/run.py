@@ -1,5 +1,6 @@
 #!/usr/bin/env python3
 """Types into the built program, $PROGRAM, on a pseudo-terminal, and checks what it writes."""
+import collections
 import csv
 import fcntl
 import json
@@ -97,6 +98,33 @@ def a_huge_issue_can_be_edited():
     assert page_list("huge") == rows
 
 
+def a_huge_issue_of_shared_pages_can_be_edited():
+    """The longest essay runs around 2,000 quarter-page pins, and 2,000 short pieces follow it."""
+    pieces = [{"title": "Longest", "kind": "essay", "length": 9998.75}]
+    pieces += [{"title": f"Poem {n}", "kind": "poem", "length": (n % 3 + 1) / 4} for n in range(2000)]
+    pieces += [{"title": f"Ad {n}", "kind": "ad", "length": 0.25, "pin": n // 2 * 9 + 1} for n in range(2000)]
+    pieces += [{"title": "Last pin", "kind": "ad", "length": 9998.75, "pin": 9999}]
+    os.mkdir("shared")
+    with open("shared/plan.json", "w") as file:
+        json.dump({"press": {"section_size": 32}, "pieces": pieces}, file)
+
+    window = Window("shared")
+    window.press("g", "358\u00bd unfilled")
+    window.press("\x1b[F", "Poem 1999")
+    window.press("m", "Moving")
+    window.press("\x1b[A\r", "export")
+    window.press("x", "Wrote")
+    window.quit()
+
+    pages, lengths = collections.Counter(), collections.Counter()
+    for row in page_list("shared"):
+        pages[row["Page"]] += float(row["Share"])
+        lengths[row["Title"]] += float(row["Share"])
+    assert len(pages) % 32 == 0 and set(pages.values()) == {1}
+    assert lengths["Longest"] == 9999
+    assert all(lengths[piece["title"]] == piece["length"] for piece in pieces[1:])
+
+
 def a_pipe_in_place_of_the_list_does_not_freeze_the_screen():
     os.mkdir("piped")
     os.mkfifo("piped/pages.csv")
@@ -105,4 +133,5 @@ def a_pipe_in_place_of_the_list_does_not_freeze_the_screen():
 
 a_new_issue_is_entered_reopened_and_exported()
 a_huge_issue_can_be_edited()
+a_huge_issue_of_shared_pages_can_be_edited()
 a_pipe_in_place_of_the_list_does_not_freeze_the_screen()

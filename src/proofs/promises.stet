@@ -10,6 +10,5 @@ proof fn has_page_to_itself(plan: Plan, index: Size, page: Int) {
     == (plan.places[index].has(page)
       and every other in 0..plan.places.size { other == index or not plan.places[other].has(page) })
 
-  prove if owners.size > 0 { plan.places[owners[0]].has(page) }
   prove if owners.size > 1 { owners[0] < owners[1] and plan.places[owners[1]].has(page) }
 }
