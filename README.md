@@ -42,6 +42,38 @@ on doing that too, so run `tmp/main --terminal-bidi tmp/spring`.
   side 1B, which has none now, and `✗2` would break two promises that are kept now.
 - `⚑` is a pinned ad, `✓` means that a piece's promises are kept, and `✗` that one is broken.
 
+## Sharing a page
+
+A length is any multiple of ¼ page, from ¼ to 9,999. Type it as `3.5`, `3 1/2`, `3½` or `1/4`.
+
+- A piece under a page is never split. It takes the earliest page with room enough, beginning with
+  the page where the unpinned piece before it ends.
+- A piece of a page or more starts on a later page than that one. An essay takes whatever room
+  pinned ads leave on each page. Any other piece waits for a run of pages that it has to itself,
+  except that a final fraction needs only room enough.
+- Only a length of exactly 2 is a double page, and it has both facing pages to itself.
+- Pinned ads get their room first, and may share a page. An edit that would have them need more than
+  the page is refused, with the page's number.
+- A piece is on every page of which it has a part, so a quarter page of color makes its page and its
+  sheet side color.
+- "Faces editorial" needs an essay or a poem on the facing page, and not just on the same one.
+  "Uninterrupted" is broken if the piece skips a page, or shares any page but its last.
+
+"Unfilled" counts all the room that's left, as in "2¼ unfilled". In the strip, a shared or partly
+filled page lists its unpinned pieces in your order, then its pinned ads, and then the room left:
+
+    1A● 5 ─────────┬─────────◀4 1A●
+     ½     Rain    │½    Essay
+     ½     Dusk    │¼     Cafe    ◀
+                   │░░¼ unfilled░░
+
+The printer's list has a row for each of those, and its last column, Share, is 0.25, 0.5, 0.75 or 1.
+"Piece length" is a decimal such as 2.5, and "Piece page" counts the pages that the piece is on.
+"Page ink" is the whole page's, and is blank on unfilled rows.
+
+Your earlier plans open as they were, and aren't rewritten until you edit them. Their page lists
+have no Share column, so they're out of date until you press `x`.
+
 ## Keys
 
 The letter keys also work while the keyboard is set to Hebrew.
@@ -52,13 +84,14 @@ The letter keys also work while the keyboard is set to Hebrew.
 | `a`, `e` or Enter, `d` | Add a piece after it, edit it and its promises, delete it |
 | `m` or Space | Pick it up. ↑ and ↓ preview the move, Enter makes it and Esc doesn't |
 | `+` `-` | Make it a page longer or shorter |
+| `g`, `t` | Grow or trim it by a quarter of a page |
 | `c`, `p` | Switch its color on or off, pin or unpin an ad where it stands |
 | `u`, `r` | Undo, redo |
 | Tab | Switch between the spreads and the list of pages on each sheet side |
 | ← → | Leaf onward or back through those |
 | `s` | Set the section size, the binding and the prices |
 | `x` | Export the page list |
-| `?`, `q` | Help, quit |
+| `?`, `q` | Help, where Tab turns the page; quit |
 
 If `p`, or a new pin in a piece's form, would change any piece's pages, you get a preview first, with
 its cost, the sides that it would turn to color and the promises that it would break. Enter makes
@@ -71,12 +104,16 @@ the change, and Esc goes back.
 **The layout**
 - The page count is a whole number of sections: the fewest that reach the last filled page, and at
   least one.
-- Every piece gets exactly as many pages as its length, and no page is given to two pieces. Those
-  that aren't pinned are in your order. Only an essay is ever split, and only by pinned ads.
-- A two-page piece starts on an even, right-hand page and ends on the next.
+- No page holds more than a page's worth, and every piece gets exactly its length.
+- Pieces that aren't pinned are in your order, and only one that's under a page starts on the page
+  where an earlier one ends.
+- Only an essay of a page or more is ever split, and only by pinned ads. Any other piece has whole
+  pages in a row, and then any fraction.
+- A piece of exactly two pages has all of an even, right-hand page and all of the next.
 
 **Pins**
-- A pinned ad is on the pages that it was pinned to.
+- A pinned ad starts on the page that it was pinned to, and its pin and length alone decide how much
+  it has of each page.
 - No command but undo and redo changes or removes a pinned ad that isn't selected. The selected one
   also keeps its pin through a change of its length or color by key, a move, a new piece, and a
   change of section size, binding or prices.
@@ -87,8 +124,8 @@ the change, and Esc goes back.
 - For any number of sections, each page is on the side that it would have if the sheets were folded
   and bound as NOTES.md says. Each side has exactly half of a section's pages. No proof can say that
   your printer folds that way.
-- A sheet side is charged as color just when a page of a color piece is on it, and the total is the
-  sum of those charges.
+- A sheet side is charged as color just when any part of a color piece is on it, and the total is
+  the sum of those charges.
 
 **Promises and moves**
 - In any plan, the promises that are found broken are exactly those that are, by their meanings in
@@ -102,9 +139,11 @@ the change, and Esc goes back.
   issue that was judged, and leaving it changes neither the plan nor undo and redo.
 
 **The printer's list**
-- The cells for a page have the kind, length, ink and title of the piece that's on it, and which of
-  that piece's pages it is, or else say that it's unfilled. The cells for its number, hand, sheet,
-  side and side ink are only tested.
+- A page has one row for each piece on it, with the unpinned ones first and in your order, and then
+  an unfilled row just if there's room left, with how much.
+- A piece's row has its kind, length, title and share, which of its pages that is, and the whole
+  page's ink. Writing lengths and shares as decimals is only tested, and so are the cells for a
+  page's number, hand, sheet, side and side ink.
 
 The proofs stop at these values. Drawing them on the screen, writing them to a file, which key runs
 which command, and that an edit makes the change that you asked for are only tested.
@@ -112,22 +151,27 @@ which command, and that an edit makes the change that you asked for are only tes
 ## What's only tested
 
 On drawn plans, against plain models:
-- That each piece gets the earliest pages that it can, so that none is left unfilled without need.
+- That each piece gets the earliest room that it can, so that none is left unfilled without need,
+  and that the unfilled count is all the room that's left.
 - That no key or form moves a pinned ad unless it's meant to, that a fair form is accepted, and that
   undo and redo retrace the edits. These are sessions of up to 24 steps.
 - That in those sessions a pin is previewed just when it would change pages, that its warning says
   what it then does, and that meanwhile only Enter edits, and nothing exports or selects.
 - That the screen flags each broken promise after each of those steps, that "Move here" and a
   carried piece's warning say what the move then does, that an edit's warning has its cost and the
-  sides that it colored, and that the strip shows every page.
-- That pages.csv reads back with a row for each page, with its hand, side, inks and piece, and that
-  plan.json reads back as it was saved, with each promise once however often it was written.
+  sides that it colored, and that leafing through the strip shows every page, share and gap.
+- That the selected piece is in view in the strip, and that pinned ads keep their order.
+- That pages.csv reads back with the rows for each page, with its hand, side, inks, pieces and
+  shares, and that plan.json reads back as it was saved, with each promise once however often it was
+  written.
+- That a length reads back however it's written.
 - That the screen says NOT SAVED just when plan.json doesn't hold your plan, and that the plan is
   kept at the end, while the disk fills or someone replaces or removes the file.
 - That the screen, and a line at the end, say that the page list is out of date just when it is,
   while you edit, the disk fills or someone changes the list, and that only `x` writes it.
 
 On examples:
+- That a plan from before quarters opens as it did.
 - The rest of the screen, the forms' messages, where a new or unpinned piece joins the order, and
   the order of Hebrew letters.
 - Saving, including with a full disk, a retry, a power cut and two windows on one issue.
