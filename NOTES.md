@@ -11,6 +11,8 @@ None.
 5. A sheet side with even a quarter page of color is charged as color, and no other side is.
 6. Before I move, pin or unpin a piece, I'm told of each monochrome side that this would turn to color, and what I confirm is exactly what was shown. After any edit, every broken promise is flagged.
 7. My plan is never lost or overwritten in silence. The printer's list in the folder is the plan that I have, or the screen says that it's out of date.
+8. Sending a piece to the back cover never adds a page, and changes no other piece's pages.
+9. An issue with no promise of the back cover is laid out by its order, lengths and pins alone.
 
 ## Other rules
 **Lengths**
@@ -38,8 +40,17 @@ None.
 - A pin that changes no pages takes effect at once, even if its form also makes the ad color. So does a new piece's pin.
 - A pinned ad holds its pages, and no place in the order. So pinning it may let a later piece start before it, and once it's unpinned it joins the order ahead of the first unpinned piece that starts on a later page.
 
+**The back cover**
+- The issue is first laid out as if it had no promises, which settles the page count. Then, if the last unpinned piece is promised the back cover, it's sent to the closing pages.
+- It takes them in one run, even if it's an essay: whole pages to itself, then any fraction on the last page, where it needs only room enough. The room that it leaves is unfilled.
+- If it already ends on the last page, it stays as it is, even if pins have split it.
+- If pinned ads have room that it needs there, it stays, and its promise is flagged. So does a double-page piece, since the last two pages don't face each other (rule 3).
+- Ticking or clearing the promise is an ordinary edit, with no preview unless the same form changes the pin.
+- Everything goes by the pages that it was sent to. So `p` pins it there, and an ad that's unpinned from an earlier page, or a piece that's added after such an ad, joins the order ahead of it.
+- A saved plan follows this rule when it's opened, and isn't rewritten. If that moves a piece, its old page list is out of date.
+
 **Promises**
-- Promises don't steer the layout. Only a pin holds a page.
+- Only "back cover" steers the layout, and only a pin holds a page.
 - "Right-hand page", "left-hand page", "on page" and "by page" are about a piece's first page. "By page 6" includes page 6.
 - "Center spread" means that the piece has both middle pages, or one of them if it's on a single page. Any part of a page counts.
 - "Back cover" means that it ends on the last page.
