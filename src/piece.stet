@@ -16,8 +16,8 @@ pub type Quarters = Int where 1 <= it <= max_pages * whole_page
 // `other` is for the cover, the contents and the like.
 pub type Kind = essay | poem | ad | other
 
-// What an author or an advertiser was told about where a piece would be. The layout doesn't try to
-// keep a promise, but the editor is shown each one that's broken.
+// What an author or an advertiser was told about where a piece would be. The layout only tries to
+// keep `back_cover`, but the editor is shown each one that's broken.
 pub type Promise =
   | right_hand
   | left_hand

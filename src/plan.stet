@@ -1,5 +1,5 @@
 // Lays an issue out on pages. Every edit makes a new Plan, so none is ever stale.
-part proofs/plan
+part back_cover, proofs/plan
 
 import ./issue { Issue }
 import ./piece { Piece, pinned_on, pinned_quarters, pinned_share, whole_page }
@@ -133,6 +133,10 @@ pub fn Plan.of(take issue: Issue) -> Plan {
     any page in pages { page > result.owners.size - issue.press.section_size }
   }
 
+  with_back_cover(Plan.ignoring_promises(issue))
+}
+
+fn Plan.ignoring_promises(take issue: Issue) -> Plan {
   (places, shares) = place_all(issue)
   page_count = last_filled_page(places).round_up(issue.press.section_size)
   owners = owners_of(places, page_count)
@@ -171,7 +175,7 @@ fn place_all(issue: Issue) -> (List<List<Int>>, List<List<Int>>) {
 
     spec (places_before, shares_before) = (places, shares)
     if piece.pin is some(pin) {
-      (pages, taken) = pinned_run(piece, pin)
+      (pages, taken) = run_from(piece, pin)
       places.push(pages)
       shares.push(taken)
     } else if piece.quarters <= room_left {
@@ -197,16 +201,21 @@ fn place_all(issue: Issue) -> (List<List<Int>>, List<List<Int>>) {
   (places, shares)
 }
 
-// Returns a pinned ad's pages, and its shares of them.
-fn pinned_run(ad: Piece, pin: Int) -> (List<Int>, List<Int>) {
-  proved require ad.pin is some(page) and page == pin and ad.has_valid_pin()
+// Returns the pages of a piece that's in one run from `start`, and its shares of them.
+fn run_from(piece: Piece, start: Int) -> (List<Int>, List<Int>) {
+  proved require start >= 1 and (piece.quarters != 8 or start % 2 == 0)
+  proved require if piece.pin is some(pin) { pin == start }
 
-  claim is_placed_properly(ad, result.0, result.1)
-  claim every page: Int { share_on(result.0, result.1, page) == pinned_share(ad, page) }
+  claim is_placed_properly(piece, result.0, result.1)
+  claim if piece.pin is not none {
+    every page: Int {
+      share_on(result.0, result.1, page) == pinned_share(piece, page)
+    }
+  }
 
-  pages = List.filled_by(ad.run_size(), at => pin + at)
-  shares = List.filled_by(ad.run_size(), at => ad.run_share(at))
-  prove every page in pin..pin + pages.size { pages[page - pin] == page }
+  pages = List.filled_by(piece.run_size(), at => start + at)
+  shares = List.filled_by(piece.run_size(), at => piece.run_share(at))
+  prove every page in start..start + pages.size { pages[page - start] == page }
   (pages, shares)
 }
 

@@ -63,7 +63,7 @@ test "a page number is about where the piece starts" {
 }
 
 test "each of a piece's promises is judged by itself" {
-  plan = plan_of([Piece { ..ad(1), promises: [:right_hand, :by_page(3), :back_cover] }])
+  plan = plan_of([Piece { ..ad(1), promises: [:right_hand, :by_page(3), :back_cover] }, poem(1)])
   expect broken(plan, 0) == [:right_hand, :back_cover] and broken_count(plan) == 2
 }
 

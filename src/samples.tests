@@ -33,7 +33,9 @@ pub fn promised(piece: Piece, promise: Promise) -> Piece {
   Piece { ..piece, promises: piece.promises + [promise] }
 }
 
-// Each of the ticket's issues on sharing a page begins with this.
+pub fn for_back_cover(piece: Piece) -> Piece { promised(piece, :back_cover) }
+
+// Each of the tickets' issues on sharing a page and on the back cover begins with this.
 pub const cover = Piece { title: "Cover", kind: :other, quarters: 4, is_color: true }
 
 // The first of those issues. Page 4 is shared and partly filled, and page 5 is shared and full.
@@ -95,6 +97,10 @@ pub fn Sketch.crowded(self) -> Sketch {
     trim: @trim else if @length < 4 { Trim(4 - @length) } else { none },
     pin: @pin.map(page => crowded_page(page)),
   }
+}
+
+pub fn Sketch.for_back_cover(self) -> Sketch {
+  Sketch { ..self, promises: @promises.filter(other => other is not :back_cover) + [:back_cover] }
 }
 
 // If a pin is refused, the piece flows.

@@ -101,7 +101,7 @@ test "a piece's promises take a second line if they need it, and none is named t
     :faces_editorial,
     :on_page(12),
   ]
-  var screen = Screen.of([Piece { ..poem(1), promises }])
+  var screen = Screen.of([Piece { ..poem(1), promises }, ad(1)])
   text = screen.frame().text().words().list().join(" ")
   expect promises.all(promise => text.count("✗ {promise.label()}") == 1)
 }
