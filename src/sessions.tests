@@ -48,6 +48,7 @@ type Step =
   | add(Sketch)
   | rewrite(Sketch)
   | retitle
+  | tick_back_cover
   | pin(then: Strokes)
   | repin(EarlyPage?, then: Strokes)
   | set_up(SectionSize, Binding)
@@ -90,6 +91,7 @@ fn Session.take_step(edit self, step: Step) {
       @enter_piece(sketch, is_new: false)
     }
     :retitle => if @screen.app.selected_piece() is not none { @retitle() }
+    :tick_back_cover => if @screen.app.selected_piece() is not none { @tick_back_cover() }
     :pin(strokes) => {
       @press("p")
       @answer(strokes)
@@ -299,6 +301,20 @@ fn Session.retitle(edit self) {
     == before.issue.pieces.map(piece => piece.pin)
 }
 
+// Ticking or clearing the promise is made at once, and moves nothing but its own piece.
+fn Session.tick_back_cover(edit self) {
+  (before, index) = (@screen.app.plan, @screen.app.selected)
+  @press("e")
+  @press("{"\t".repeat(8)} \r")
+  after = @screen.app.plan
+  expect @is_at_table() and after.page_count() == before.page_count()
+  expect after.issue.pieces[index].promises.has(:back_cover)
+    != before.issue.pieces[index].promises.has(:back_cover)
+  for other in 0..before.places.size {
+    expect other == index or by_hand.room_of(after, other) == by_hand.room_of(before, other)
+  }
+}
+
 fn Session.set_up(edit self, section_size: SectionSize, binding: Binding) {
   before = @screen.app.plan.issue
   (from, to) = (PressForm.of(before.press), PressForm.of(Press { section_size, binding }))
@@ -338,4 +354,11 @@ test "that holds too where short pieces and pins crowd a few pages" (
   })
 
   run_session(sketches.map(sketch => sketch.crowded()), Press { section_size: 4 }, crowded_steps)
+}
+
+test "and where every piece begins with a promise of the back cover" (
+  sketches: Sketches,
+  steps: Steps,
+) {
+  run_session(sketches.map(sketch => sketch.for_back_cover()), Press { section_size: 8 }, steps)
 }

@@ -8,16 +8,16 @@ import ./samples { cover, essay, in_color, promised, sample_file, shared_pages, 
 import ./screens { down, end, escape, right, up }
 import ./windows { press, screen }
 
-const stale = "PAGE LIST OUT OF DATE"
+pub const stale = "PAGE LIST OUT OF DATE"
 
 // Exports the list, and returns its lines without the headings.
-fn exported(window: HostProcess) -> List<Text> {
+pub fn exported(window: HostProcess) -> List<Text> {
   press(window, "x", "Wrote pages.csv")
   list = read_file("spring/pages.csv") else panic("it was exported")
   list.lines()[1..].map(line => "{line}")
 }
 
-fn quit(window: HostProcess) {
+pub fn quit(window: HostProcess) {
   window.type_text("q")
   expect window.wait_for_exit(1s) == 0
 }

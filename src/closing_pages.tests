@@ -1,0 +1,147 @@
+// Runs the whole program on issues with a piece that's promised the back cover.
+import server/scenarios { read_file, read_file_bytes }
+import ./main
+import ./piece { Piece }
+import ./pin_previews { file_of, open_plan, shows }
+import ./samples { Length, cover, essay, for_back_cover, in_color, sample_file, titled }
+import ./screens { Screen, down, end, right, up }
+import ./sharing { exported, quit, stale }
+import ./windows { press }
+
+// In a piece's form, this ticks or clears the promise and finishes.
+const tick = "\t\t\t\t\t\t\t\t \r"
+
+fn with_wine(length: Length = 1) -> List<Piece> {
+  [cover, essay(4), for_back_cover(in_color(titled("Wine", :ad, length)))]
+}
+
+fn pinned_ad(title: Str, length: Length, pin: Int) -> Piece {
+  Piece { ..titled(title, :ad, length), pin }
+}
+
+test "a saved plan opens with the piece on the back cover, and isn't rewritten" with scenarios {
+  original = file_of(with_wine())
+  scenarios.run(main.main, autostart: false, () => {
+    window = open_plan(original)
+    expect shows(window, ["8 pages", ") 2 unfilled", "₪1,400", "✓ all kept", "8 Wine"])
+    press(window, down, "pages 2-5")
+    expect exported(window).last_items(3) == [
+      "6,right,1,B,mono,unfilled,,,,,1",
+      "7,left,1,B,mono,unfilled,,,,,1",
+      "8,right,1,A,color,ad,1,1,color,Wine,1",
+    ]
+
+    quit(window)
+    expect read_file("spring/plan.json") == original
+  })
+}
+
+test "the piece follows the last page as the issue grows and shrinks" with scenarios {
+  scenarios.run(main.main, autostart: false, () => {
+    window = open_plan(file_of(with_wine()))
+    press(window, down + "++", "pages 2-7")
+    expect shows(window, ["8 pages", ") 0 unfilled", "8 Wine"])
+    press(window, "+", "16 pages")
+    expect shows(window, [") 7 unfilled", "₪2,200", "16 Wine", "✓ all kept"])
+    press(window, "u", "Now 8 pages")
+    expect shows(window, ["8 pages (1×8", "8 Wine"])
+  })
+}
+
+test "clearing or ticking the promise is an ordinary edit" with scenarios {
+  original = file_of(with_wine())
+  scenarios.run(main.main, autostart: false, () => {
+    window = open_plan(original)
+    _ = exported(window)
+    press(window, end + "e" + tick, stale)
+    expect shows(window, ["6 Wine", "₪2,000", "Costs ₪600 more. Color is now on 1B."])
+    press(window, each("e" + tick, "u"), "Saves ₪600.")
+    scenarios.wait(100ms)
+    expect shows(window, ["8 Wine", "₪1,400", "✓ all kept"]) and not shows(window, [stale])
+    expect read_file("spring/plan.json") == original
+  })
+}
+
+test "a piece after it holds it back, until that one is carried ahead of it" with scenarios {
+  scenarios.run(main.main, autostart: false, () => {
+    window = open_plan(file_of(with_wine()))
+    press(window, end + "aRain\t{right}\t1/2\r", "black poem, page 7")
+    expect shows(window, ["6 Wine ad 1 ● ✗ saves", "₪2,000", "✗ 1 broken"])
+    press(window, "m" + up, "Saves ₪600.")
+    expect shows(window, ["Moving", "6 Rain", "8 Wine"])
+    press(window, "\r", "x export")
+    expect shows(window, ["6 Rain", "8 Wine", "1½ unfilled", "✓ all kept"])
+  })
+}
+
+test "it shares the last page with a pin, while there's room enough" with scenarios {
+  original = file_of(with_wine(0.5) + [pinned_ad("Bank", 1, 7), pinned_ad("Shop", 0.5, 8)])
+  scenarios.run(main.main, autostart: false, () => {
+    window = open_plan(original)
+    expect shows(window, ["₪1,400", "✓ all kept", "½ Wine", "½ Shop"])
+    expect exported(window).last_items(4) == [
+      "6,right,1,B,mono,unfilled,,,,,1",
+      "7,left,1,B,mono,ad,1,1,mono,Bank,1",
+      "8,right,1,A,color,ad,1,0.5,color,Wine,0.5",
+      "8,right,1,A,color,ad,1,0.5,color,Shop,0.5",
+    ]
+
+    press(window, end + up + "g", "color ad, page 6")
+    expect shows(window, ["6 Wine", ") ¾ unfilled", "₪2,000", "✗ 1 broken"])
+  })
+}
+
+test "it stays where it was if a pin has part of a page that it needs whole" with scenarios {
+  original = file_of([cover, essay(3), for_back_cover(titled("Index", :other, 1.5))])
+  scenarios.run(main.main, autostart: false, () => {
+    window = open_plan(original)
+    expect shows(window, ["2½ unfilled", "✓ all kept"])
+    expect exported(window).last_items(3) == [
+      "7,left,1,B,mono,other,1,1.5,mono,Index,1",
+      "8,right,1,A,color,other,2,1.5,mono,Index,0.5",
+      "8,right,1,A,color,unfilled,,,,,0.5",
+    ]
+
+    press(window, end + "aBank\t{right}{right}\t1/4\t\t7\r", "pinned black ad, page 7")
+    expect shows(window, ["2¼ unfilled", "✗ 1 broken"])
+    expect exported(window)[4..6] == [
+      "5,left,1,A,color,other,1,1.5,mono,Index,1",
+      "6,right,1,B,mono,other,2,1.5,mono,Index,0.5",
+    ]
+  })
+}
+
+test "the sample's last ad needs no pin to stay on the back cover" with scenarios {
+  scenarios.run(main.main, autostart: false, () => {
+    window = open_plan(sample_file)
+    expect shows(window, ["32 pages", ") 2 unfilled", "₪4,400", "✗ 1 broken"])
+    expect read_file_bytes("spring/plan.json") == sample_file
+    press(window, end + "p", "  color ad, page 32")
+    expect shows(window, ["x export"])
+    press(window, up + up, "pages 22-27")
+    press(window, "+++", "pages 22-30")
+    expect shows(window, ["40 pages", ") 7 unfilled", "₪5,800"])
+    press(window, end, "  color ad, page 40")
+  })
+}
+
+test "its other promises go by its new pages" {
+  wine = Piece { ..titled("Wine", :ad, 1), promises: [:left_hand, :back_cover, :on_page(8)] }
+  var screen = Screen.of([essay(4), wine])
+  screen.press(end)
+  expect screen.shows("✗ left-hand page ✓ back cover ✓ on page 8")
+}
+
+test "a pin that would take the back cover from it is previewed" {
+  var screen = Screen.of(with_wine() + [pinned_ad("Bank", 0.25, 7)])
+  screen.press(down + down + "e\t\t\t\t\x158\r")
+  expect screen.shows("Pin preview Costs ₪600 more. Breaks 1 promise. Puts color on mono 1B.")
+  expect screen.shows("6 Wine") and screen.pages() == "CEEEE.BW"
+}
+
+test "an ad in the room that it left joins the order ahead of it, and so does a piece added there" {
+  (keys, pages) = each(("p\r", "CEEEEB.W"), ("aRain\t\t1\r", "CEEEERBW"))
+  var screen = Screen.of(with_wine() + [pinned_ad("Bank", 1, 7)])
+  screen.press(down + down + keys)
+  expect screen.pages() == pages
+}
