@@ -71,8 +71,27 @@ The printer's list has a row for each of those, and its last column, Share, is 0
 "Piece length" is a decimal such as 2.5, and "Piece page" counts the pages that the piece is on.
 "Page ink" is the whole page's, and is blank on unfilled rows.
 
-Your earlier plans open as they were, and aren't rewritten until you edit them. Their page lists
-have no Share column, so they're out of date until you press `x`.
+Your plans from before quarters still open, and aren't rewritten until you edit them. Their page
+lists have no Share column, so they're out of date until you press `x`.
+
+## The back cover
+
+Tick "back cover" in a piece's form, and leave no unpinned piece after it. It then goes to the end of
+the issue, and follows the last page as the issue grows or shrinks. No other promise moves a piece.
+
+- It takes the closing pages in one run: whole pages to itself, then any fraction on the last page,
+  where it needs only room enough. The room that it leaves behind is unfilled.
+- No page is added for it, and no other piece moves.
+- If it already ends on the last page, it stays as it is.
+- It stays where it would be without the promise, which is flagged as broken, if an unpinned piece
+  comes after it or pinned ads have room that it needs. So does a double page, since the last two
+  pages don't face each other.
+- A pinned ad stays on its page, whatever it's promised. If you've been pinning your back cover by
+  its page number, unpin it with `p`.
+
+Ticking or clearing the promise is an ordinary edit, and `u` takes it back. Your saved plans follow
+this rule when they're opened, and aren't rewritten. If that moves a piece, the page list is out of
+date until you press `x`.
 
 ## Keys
 

@@ -12,7 +12,7 @@ import ./words { Reordering }
 
 pub type Pane = spreads | sheets
 
-pub type HelpPage = keys | sharing
+pub type HelpPage = keys | sharing | back_cover
 
 // What the last key did, or why it did nothing.
 pub data Notice { text: Text = "", is_warning: Bool = false }

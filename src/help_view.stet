@@ -1,6 +1,7 @@
-// The dialog that lists every key and mark, and on a second page explains how pieces share pages.
+// The dialog that lists every key and mark, and on later pages explains how pieces share pages and
+// how one is sent to the back cover.
 import extra/term_ui as ui
-import ./app { App }
+import ./app { App, HelpPage }
 import ./keys
 import ./styles
 
@@ -43,13 +44,48 @@ const sharing_entries = [
   ("", "room left; Share is 0.25, 0.5, 0.75 or 1"),
 ]
 
+const back_cover_entries = [
+  ("To send a piece", "tick \"back cover\" in its form, and leave no"),
+  ("", "unpinned piece after it; a pinned ad stays put"),
+  ("It takes", "the closing pages in one run: whole pages to"),
+  ("", "itself, then any fraction on the last page"),
+  ("It leaves", "its old room unfilled; no page is added, and no"),
+  ("", "other piece moves"),
+  ("It follows", "the last page as the issue grows or shrinks"),
+  ("It stays", "as it is if it already ends on the last page"),
+  ("It's flagged ✗", "and isn't sent if an unpinned piece is after it,"),
+  ("", "if pins have room that it needs, or if it's a"),
+  ("", "double page, as the last two pages don't face"),
+  ("Other promises", "are checked, but never move a piece"),
+]
+
+// `hint` is what the page before it calls it, beside the Tab key.
+data Page { title: Str, hint: Str, entries: [(Str, Str)], next: HelpPage }
+
+fn page_of(page: HelpPage) -> Page {
+  match page {
+    :keys => Page { title: "Keys and marks", hint: "keys", entries: key_entries, next: :sharing }
+    :sharing => Page {
+      title: "Sharing a page",
+      hint: "how pieces share a page",
+      entries: sharing_entries,
+      next: :back_cover,
+    }
+    :back_cover => Page {
+      title: "The back cover",
+      hint: "the back cover",
+      entries: back_cover_entries,
+      next: :keys,
+    }
+  }
+}
+
 pub fn show(edit app: App) {
   if not app.shows_help { return }
 
-  is_on_keys = app.help_page is :keys
-  title = if is_on_keys { "Keys and marks" } else { "Sharing a page" }
-  ui.dialog("help", title, width: :fixed(72), () => {
-    for (key, meaning) in if is_on_keys { key_entries[..] } else { sharing_entries[..] } {
+  page = page_of(app.help_page)
+  ui.dialog("help", page.title, width: :fixed(72), () => {
+    for (key, meaning) in page.entries {
       ui.row(() => {
         ui.label(key, style: styles.strong, width: :fixed(19))
         ui.label(meaning)
@@ -60,9 +96,7 @@ pub fn show(edit app: App) {
       app.shows_help = false
     }
 
-    if ui.is_pressed(:tab, help: if is_on_keys { "how pieces share a page" } else { "keys" }) {
-      app.help_page = if is_on_keys { :sharing } else { :keys }
-    }
+    if ui.is_pressed(:tab, help: page_of(page.next).hint) { app.help_page = page.next }
 
     ui.key_help()
   })
