@@ -130,6 +130,16 @@ the change, and Esc goes back.
   pages in a row, and then any fraction.
 - A piece of exactly two pages has all of an even, right-hand page and all of the next.
 
+**The back cover**
+
+The issue is laid out first, and then a piece may be sent to the end. These compare the two layouts.
+That the first one pays no attention to promises is only tested.
+- The last unpinned piece gets the closing pages, in one run, just when it's promised the back cover,
+  isn't on the last page already, isn't a double page, and finds room there.
+- The page count stays the same, and every other piece keeps its pages and its shares of them.
+- A piece only moves if that keeps a promise of the back cover that was broken. So with no such
+  promise, nothing does.
+
 **Pins**
 - A pinned ad starts on the page that it was pinned to, and its pin and length alone decide how much
   it has of each page.
@@ -170,8 +180,10 @@ which command, and that an edit makes the change that you asked for are only tes
 ## What's only tested
 
 On drawn plans, against plain models:
-- That each piece gets the earliest room that it can, so that none is left unfilled without need,
-  and that the unfilled count is all the room that's left.
+- That each piece gets the earliest room that it can, unless it's sent to the back cover, and that
+  the unfilled count is all the room that's left.
+- That taking every promise away changes neither the page count nor any piece's pages, apart from
+  one that was sent to the back cover.
 - That no key or form moves a pinned ad unless it's meant to, that a fair form is accepted, and that
   undo and redo retrace the edits. These are sessions of up to 24 steps.
 - That in those sessions a pin is previewed just when it would change pages, that its warning says

@@ -1,5 +1,5 @@
 // Lays an issue out on pages. Every edit makes a new Plan, so none is ever stale.
-part back_cover, proofs/plan
+part back_cover, proofs/back_cover, proofs/plan
 
 import ./issue { Issue }
 import ./piece { Piece, pinned_on, pinned_quarters, pinned_share, whole_page }
@@ -125,18 +125,24 @@ spec fn owners_match(owners: [Owners], places: [List<Int>]) -> Bool {
     }
 }
 
-pub fn Plan.of(take issue: Issue) -> Plan {
-  claim result.issue == issue
-
-  // No section is paid for after the last piece, though an empty issue has one.
-  claim result.owners.size == issue.press.section_size or any pages in result.places {
-    any page in pages { page > result.owners.size - issue.press.section_size }
+// No section is paid for after the last piece, though an empty issue has one.
+spec fn has_no_spare_section(plan: Plan) -> Bool {
+  plan.owners.size == plan.issue.press.section_size or any pages in plan.places {
+    any page in pages { page > plan.owners.size - plan.issue.press.section_size }
   }
+}
+
+pub fn Plan.of(take issue: Issue) -> Plan {
+  claim result.issue == issue and has_no_spare_section(result)
+  claim follows_back_cover_rule(Plan.ignoring_promises(issue), result)
+  claim only_sends_to_back_cover(Plan.ignoring_promises(issue), result)
 
   with_back_cover(Plan.ignoring_promises(issue))
 }
 
 fn Plan.ignoring_promises(take issue: Issue) -> Plan {
+  claim result.issue == issue and has_no_spare_section(result)
+
   (places, shares) = place_all(issue)
   page_count = last_filled_page(places).round_up(issue.press.section_size)
   owners = owners_of(places, page_count)
@@ -207,6 +213,7 @@ fn run_from(piece: Piece, start: Int) -> (List<Int>, List<Int>) {
   proved require if piece.pin is some(pin) { pin == start }
 
   claim is_placed_properly(piece, result.0, result.1)
+    and is_run_from(start, piece, result.0, result.1)
   claim if piece.pin is not none {
     every page: Int {
       share_on(result.0, result.1, page) == pinned_share(piece, page)
