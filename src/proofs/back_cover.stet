@@ -10,8 +10,6 @@ proof fn closing_pages_are_later(plan: Plan, index: Size) {
 
   spec (pages, shares) = (plan.places[index], plan.shares[index])
   rising_pages_spread(pages, pages.size - 1)
-  prove shares.sum() <= 4 * shares.size
-  prove pages[pages.size - 1] < plan.owners.size
 }
 
 proof fn rising_pages_spread(pages: [Int], at: Int) {
@@ -47,15 +45,12 @@ proof fn closing_pages_hold_it(
   claim filled_on(places, shares, page) <= 4
 
   spec start = start_at_end(plan, plan.issue.pieces[index])
-  spec had = share_on(plan.places[index], plan.shares[index], page)
-  spec has = share_on(places[index], shares[index], page)
   sum_differs_at(
     range_list(0, places.size),
     index,
     i => share_on(plan.places.get(i) else [], plan.shares.get(i) else [], page),
     i => share_on(places.get(i) else [], shares.get(i) else [], page),
   )
-  prove filled_on(places, shares, page) == filled_on(plan.places, plan.shares, page) - had + has
   if start <= page < plan.owners.size {
     sum_of_listed(
       [index],
