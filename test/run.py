@@ -125,6 +125,29 @@ def a_huge_issue_of_shared_pages_can_be_edited():
     assert all(lengths[piece["title"]] == piece["length"] for piece in pieces[1:])
 
 
+def the_longest_piece_follows_the_end_of_a_huge_issue():
+    """It comes after 2,000 others and the highest pin, and overlaps the pages that it leaves."""
+    pieces = [{"title": f"Piece {n}", "kind": "essay", "length": n % 5 + 1} for n in range(2000)]
+    pieces += [
+        {"title": "Last pin", "kind": "ad", "length": 9999, "pin": 9999},
+        {"title": "Back", "kind": "ad", "length": 9998.75, "promises": ["back_cover"]},
+    ]
+    os.mkdir("back")
+    with open("back/plan.json", "w") as file:
+        json.dump({"press": {"section_size": 32}, "pieces": pieces}, file)
+
+    window = Window("back")
+    window.press("\x1b[F", "20018-30016")
+    window.press("m", "Moving")
+    window.press("\x1b[H", "Breaks")
+    window.press("q", "export")
+    window.press("gx", "Wrote")
+    window.quit()
+    rows = page_list("back")
+    assert [int(row["Page"]) for row in rows if row["Title"] == "Back"] == list(range(20018, 30017))
+    assert rows[-1]["Title"] == "Back" and rows[20016]["Kind"] == "unfilled"
+
+
 def a_pipe_in_place_of_the_list_does_not_freeze_the_screen():
     os.mkdir("piped")
     os.mkfifo("piped/pages.csv")
@@ -134,4 +157,5 @@ def a_pipe_in_place_of_the_list_does_not_freeze_the_screen():
 a_new_issue_is_entered_reopened_and_exported()
 a_huge_issue_can_be_edited()
 a_huge_issue_of_shared_pages_can_be_edited()
+the_longest_piece_follows_the_end_of_a_huge_issue()
 a_pipe_in_place_of_the_list_does_not_freeze_the_screen()
