@@ -130,15 +130,16 @@ the change, and Esc goes back.
   pages in a row, and then any fraction.
 - A piece of exactly two pages has all of an even, right-hand page and all of the next.
 
-**The back cover**
+That the layout leaves no needless gap, which could cost you a section, is only tested.
 
-The issue is laid out first, and then a piece may be sent to the end. These compare the two layouts.
-That the first one pays no attention to promises is only tested.
-- The last unpinned piece gets the closing pages, in one run, just when it's promised the back cover,
-  isn't on the last page already, isn't a double page, and finds room there.
-- The page count stays the same, and every other piece keeps its pages and its shares of them.
-- A piece only moves if that keeps a promise of the back cover that was broken. So with no such
-  promise, nothing does.
+**The back cover**
+- The last unpinned piece is sent to the closing pages, in one run, if it's promised the back cover,
+  isn't on the last page already, isn't a double page, and finds room there. Otherwise nothing is sent.
+- Sending a piece keeps its promise of the back cover, which would have been broken.
+- Sending it doesn't change the page count, or any other piece's pages or its shares of them.
+
+The issue is laid out before a piece is sent. That promises have no effect on that first layout is
+only tested.
 
 **Pins**
 - A pinned ad starts on the page that it was pinned to, and its pin and length alone decide how much
@@ -159,23 +160,29 @@ That the first one pays no attention to promises is only tested.
 **Promises and moves**
 - In any plan, the promises that are found broken are exactly those that are, by their meanings in
   NOTES.md, and so is their count.
-- A move is judged on the layout of the issue with that piece at that place, and nothing else
-  changed. Only a pinned ad's move is refused.
-- The judgment of a move or a pin finds exactly the sides that would have color after it and have
-  none before. Its extra cost is the difference between the two bills, and it counts exactly the
-  promises that are kept before it and broken after.
-- What's held for a preview is that judgment, of the plan as it is now. Confirming it makes the
-  issue that was judged, and leaving it changes neither the plan nor undo and redo.
+- A move's preview is your current issue, laid out with that piece at its new place in the order and
+  nothing else changed. A pinned ad can't be moved that way. That you can pick up any other piece,
+  and carry it to the row that you want, is only tested.
+- The preview of a move or a pin finds exactly the sides that would have color after it and have
+  none now. Its extra cost is the difference between the two bills, and it counts exactly the
+  promises that are kept now and would break.
+- Confirming a preview makes the very change that was previewed. Leaving it changes neither the plan
+  nor undo and redo.
 
 **The printer's list**
 - A page has one row for each piece on it, with the unpinned ones first and in your order, and then
   an unfilled row just if there's room left, with how much.
 - A piece's row has its kind, length, title and share, which of its pages that is, and the whole
-  page's ink. Writing lengths and shares as decimals is only tested, and so are the cells for a
-  page's number, hand, sheet, side and side ink.
+  page's ink.
 
-The proofs stop at these values. Drawing them on the screen, writing them to a file, which key runs
-which command, and that an edit makes the change that you asked for are only tested.
+That the list has every page, once and in order, is only tested. So are its decimals, and its columns
+for a page's number, hand, sheet, side and side ink.
+
+**Where all these proofs stop**
+
+They cover what the program works out from a plan. The steps before and after are only tested:
+reading your keys, your forms and plan.json, making the edit that you asked for, drawing the screen
+(including "Move here"), and writing the files.
 
 ## What's only tested
 
