@@ -6,11 +6,17 @@ import fcntl
 import json
 import os
 import pty
+import re
 import select
 import struct
 import subprocess
 import termios
 import time
+
+# Scripts get a development build, which adds this to standard error if a frame takes 100 ms.
+SLOW_FRAME_NOTE = re.compile(
+    r"^(A task has held its core .*\n(  .*\n|in a task whose parent is at\n)*|It kept that core .*\n)", re.M
+)
 
 
 class Window:
@@ -42,7 +48,7 @@ class Window:
                 pass
         except OSError:
             pass  # On Linux, this is how a read says that the program has closed the terminal.
-        errors = self.program.stderr.read().decode().splitlines()
+        errors = SLOW_FRAME_NOTE.sub("", self.program.stderr.read().decode()).splitlines()
         assert self.program.wait() == 0, errors
         assert ["pages.csv is out of date" in line for line in errors] == [True] * is_list_stale, errors
 
