@@ -1,56 +1,11 @@
 #!/usr/bin/env python3
-"""Types into the built program, $PROGRAM, on a pseudo-terminal, and checks what it writes."""
+"""Types into the built program, and checks what it writes."""
 import collections
 import csv
-import fcntl
 import json
 import os
-import pty
-import re
-import select
-import struct
-import subprocess
-import termios
-import time
 
-# Scripts get a development build, which adds this to standard error if a frame takes 100 ms.
-SLOW_FRAME_NOTE = re.compile(
-    r"^(A task has held its core .*\n(  .*\n|in a task whose parent is at\n)*|It kept that core .*\n)", re.M
-)
-
-
-class Window:
-    def __init__(self, folder):
-        self.keyboard, terminal = pty.openpty()
-        fcntl.ioctl(terminal, termios.TIOCSWINSZ, struct.pack("4H", 40, 120, 0, 0))
-        self.program = subprocess.Popen(
-            [os.environ["PROGRAM"], folder], stdin=terminal, stdout=terminal, stderr=subprocess.PIPE
-        )
-        os.close(terminal)
-        self.press("", "unfilled")
-
-    def read(self):
-        assert select.select([self.keyboard], [], [], 60)[0], "the program went quiet"
-        return os.read(self.keyboard, 1 << 16)
-
-    def press(self, keys, expected):
-        started = time.monotonic()
-        os.write(self.keyboard, keys.encode())
-        output = b""
-        while expected.encode() not in output:
-            output += self.read()
-        print(f"{time.monotonic() - started:.3f} s for {keys!r}")
-
-    def quit(self, is_list_stale=False):
-        os.write(self.keyboard, b"q")
-        try:
-            while self.read():
-                pass
-        except OSError:
-            pass  # On Linux, this is how a read says that the program has closed the terminal.
-        errors = SLOW_FRAME_NOTE.sub("", self.program.stderr.read().decode()).splitlines()
-        assert self.program.wait() == 0, errors
-        assert ["pages.csv is out of date" in line for line in errors] == [True] * is_list_stale, errors
+from window import Window
 
 
 def page_list(folder):
