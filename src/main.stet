@@ -9,10 +9,10 @@ import system
 import terminal
 import extra/term_ui as ui
 import ./app { App }
-import ./issue { Issue }
 import ./list_file
 import ./plan { Plan }
 import ./plan_file { BadPiece, PlanFile }
+import ./rescued_plans
 import ./view
 
 // Plans the pages of a right-to-left magazine. The issue is kept in FOLDER.
@@ -37,8 +37,11 @@ const save_interval = 2s
 const list_interval = 1s
 
 // `compared` is the plan that the page list was last compared with, if it has been since it was
-// exported.
-type State { app: App, file: PlanFile, compared: Frozen<Plan>? = none }
+// exported. `unsaved` is set at the end.
+type State { app: App, file: PlanFile, compared: Frozen<Plan>? = none, unsaved: Unsaved? = none }
+
+// Why plan.json doesn't hold the plan, and the file that does, if the folder could take one.
+data Unsaved { reason: io.Error, rescued_as: Text? }
 
 // Saves each edit before it's drawn. The editor can go on working after a failure. It also saves on
 // a timer, which retries a save that failed, and notices if someone else has changed the file.
@@ -67,22 +70,27 @@ fn export(folder: Path, edit app: App) {
   app.note_export(list_file.name)
 }
 
-// Keeps a plan that couldn't be saved: beside plan.json if it can, or else on standard output.
-fn rescue(folder: Path, issue: Issue, reason: io.Error) -> u8 {
-  name = "unsaved-{Clock.now().ms()}.json"
-  text = plan_file.encode(issue)
-  {
-    io.make_folders(folder)
-    io.save_new("{folder}/{name}", text)
-  } catch _ {
-    Console.print(text)
+// Saves the plan for the last time, beside plan.json if it can't go there.
+fn save_or_rescue(folder: Path, edit state: State) {
+  issue = state.app.plan.issue
+  state.file.save(folder, issue) catch reason {
+    rescued_as: Text? = rescued_plans.save(folder, issue) catch _ { none }
+    state.unsaved = Unsaved { reason, rescued_as }
+  }
+}
+
+// Says where the plan is, and prints it if it's in no file.
+fn report_unsaved(app: App, unsaved: Unsaved) -> u8 {
+  Unsaved { reason, rescued_as } = unsaved
+  name = rescued_as else {
+    Console.print(plan_file.encode(app.plan.issue))
     return io.report(1, "pageplan: can't save the plan, so it's printed above: {reason}")
   }
 
   io.report(1, "pageplan: can't save the plan, so it's in {name} instead: {reason}")
 }
 
-// Takes over the terminal, runs the view until it ends, and then puts the terminal back.
+// Takes over the terminal, runs the view until it ends, keeps the plan, and puts the terminal back.
 fn run_on_screen(folder: Path, edit state: State) -> ui.Ending {
   reorders = state.app.reordering is :by_program
   (ending, received) = terminal.full_screen(time_to_stop, screen => with ScreenIo = screen.io() {
@@ -97,6 +105,8 @@ fn run_on_screen(folder: Path, edit state: State) -> ui.Ending {
       }
     })
 
+    // Once the terminal is put back, a Ctrl-C or a hangup would end the program at once.
+    as_cleanup(() => save_or_rescue(folder, edit state))
     if reorders { Stdout.write(resume_reordering) }
     ended
   })
@@ -122,6 +132,7 @@ fn main() -> u8 {
   app = App.new(file.issue, if options.terminal_bidi { :by_terminal } else { :by_program })
   var state = State { app, file }
   ending = run_on_screen(folder, edit state) catch e {
+    if state.unsaved is some(unsaved) { _ = report_unsaved(state.app, unsaved) }
     return io.report(1, "pageplan: can't use the terminal: {e}")
   }
 
@@ -129,8 +140,7 @@ fn main() -> u8 {
     Log.line("pageplan: pages.csv is out of date. Open the issue and press x to export it again.")
   }
 
-  issue = state.app.plan.issue
-  state.file.save(folder, issue) catch e { return rescue(folder, issue, e) }
+  if state.unsaved is some(unsaved) { return report_unsaved(state.app, unsaved) }
 
   match ending {
     :quit => 0

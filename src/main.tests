@@ -91,8 +91,8 @@ test "a save that failed is tried again with no key, and the warning then goes" 
 test "a plan is rescued even if its folder has gone" {
   run_as_written()
   issue = issue_of([essay(3)])
-  expect rescue("spring", issue, io.error("spring/plan.json", :changed)) == 1
-  expect io.list_names("spring") is [name]
+  name = rescued_plans.save("spring", issue)
+  expect io.list_names("spring") == [name]
     and io.read_text("spring/{name}") == plan_file.encode(issue)
 }
 
