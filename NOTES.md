@@ -14,6 +14,7 @@ None.
 8. Sending a piece to the back cover never adds a page, and changes no other piece's pages.
 9. An issue with no promise of the back cover is laid out by its order, lengths and pins alone.
 10. Every window that ends unsaved leaves its plan in a file of its own if the folder can take one.
+11. A window never replaces the printer's list while plan.json holds someone else's change.
 
 ## Other rules
 **Lengths**
@@ -82,10 +83,12 @@ None.
 - "Piece length" is a decimal, and "Piece page" counts the pages that the piece is on. "Page ink" is the whole page's, and is blank on unfilled rows.
 - The page list can be exported with unfilled pages or broken promises, and the message counts them. It replaces the last one, and has no promises or prices in it. Only `x` writes it.
 - While the folder has a pages.csv that can't be read, or differs by a byte from what `x` would write, the screen's second line says PAGE LIST OUT OF DATE. That follows edits, undos and exports at once, and anyone else's change within two seconds. A preview doesn't affect it.
+- While plan.json holds someone else's change, even a blank line, `x` says NOT EXPORTED and writes no list, even if there's none yet. No warning advises `x` then. A plan.json that's missing, or isn't a file, holds no change, and one that can't be read is judged by its size, time and identity.
+- Windows take turns to export, if the disk has locks. One that has waited five seconds says NOT EXPORTED.
 - If the list is out of date when the program ends, even by Ctrl-C or a signal, one line on standard error says so. That doesn't affect the exit code.
 - A title that a spreadsheet would run as a formula is exported with an apostrophe in it. Any other, such as "3-4", is exported as it is.
 - In plan.json a length is in pages, such as 3 or 2.5. A plan.json that's damaged or breaks a rule is refused and left alone.
 - A promise that plan.json gives a piece twice is one promise, in every count. Opening the file doesn't rewrite it, and the next save has the promise once. Two different "on page" or "by page" numbers for one piece are refused.
-- If a save fails, or someone else has changed or removed plan.json, the screen says NOT SAVED within two seconds, even in a window with no edits, and editing goes on. If that's still so at the end, the plan goes to an unsaved-….json beside it, or failing that to standard output, and the exit code is 1.
+- If a save fails, or someone else has changed or removed plan.json, the screen says NOT SAVED within two seconds, even in a window with no edits, and editing goes on. If that's still so at the end, the plan goes to an unsaved-….json beside it, or failing that to standard output, and the exit code is 1. The line that says so also says if the window made no edits. An edit that was saved or undone counts as one.
 - That file's name has the time in milliseconds, or the next number that's free, so it replaces no other. It's written at `q`, Ctrl-C, a closed terminal, SIGTERM, SIGINT, SIGHUP or SIGQUIT, even if more of those follow. A power cut or another signal, such as `kill -9`, ends the program before it can write anything, and so may a signal while the terminal is frozen.
 - Undo lasts until the program ends. Ctrl-Z undoes too, and doesn't suspend.

@@ -16,15 +16,36 @@ rows, and spells out more when it's wider.
 Edits don't rewrite pages.csv. While it isn't the list for your plan, the screen says PAGE LIST OUT
 OF DATE, and so does a line after you quit. Press `x` before you send it.
 
+If another window or someone else has changed plan.json, your window says NOT SAVED, and `x` says NOT
+EXPORTED and leaves pages.csv alone. Quit and reopen the issue to see their plan.
+
 The sides are worked out for the usual right-angle folds, so have your printer confirm the folds and
 the sides in your first page list. A title such as "3-4" is exported as it is, and a spreadsheet may
 show it as a date unless the Title column is read as text.
 
-If you quit while the screen says NOT SAVED, the program names a file, unsaved-….json, that has your
-plan. To go on from it, rename it to plan.json.
-
 The program puts Hebrew in drawing order itself. If titles come out backward, your terminal insists
 on doing that too, so run `tmp/main --terminal-bidi tmp/spring`.
+
+## Rescued plans
+
+A window that ends while it says NOT SAVED leaves its plan in the folder, in an unsaved-….json of its
+own. A line names the file, and says if you made no edits in that window.
+
+plan.json may have newer work than that file, so don't put one over the other. To look at a rescued
+plan, copy it into a new folder, and open that:
+
+    mkdir tmp/spring-rescued
+    cp tmp/spring/unsaved-1799364860123.json tmp/spring-rescued/plan.json
+    tmp/main tmp/spring-rescued
+
+You can keep both open, and enter what's missing in the issue's own window. Or go on from the rescued
+plan, by working and exporting in the new folder. The first folder's plan stays as it was.
+
+To go on from it in the issue's own folder, first quit every window, and set the present plan aside
+under a name that isn't in use:
+
+    mv -i tmp/spring/plan.json tmp/spring/plan-before-rescue.json
+    cp -i tmp/spring/unsaved-1799364860123.json tmp/spring/plan.json
 
 ## Reading the screen
 

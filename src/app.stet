@@ -14,6 +14,10 @@ pub type Pane = spreads | sheets
 
 pub type HelpPage = keys | sharing | back_cover
 
+// The folder's page list is this plan's or missing, or else it's stale. `superseded` is stale while
+// plan.json may hold someone else's change, so that exporting is no cure.
+pub type ListStatus = current | stale | superseded
+
 // What the last key did, or why it did nothing.
 pub data Notice { text: Text = "", is_warning: Bool = false }
 
@@ -41,8 +45,7 @@ pub type App {
   pub notice: Notice = Notice {},
   // Why the plan on the screen isn't in its file, if it isn't.
   pub save_error: Text? = none,
-  // Whether the folder has a page list that isn't this plan's.
-  pub is_list_stale: Bool = false,
+  pub list: ListStatus = :current,
   // The view sets this, and main writes the page list and clears it.
   pub wants_export: Bool = false,
   past: List<Version> = [],
@@ -100,6 +103,9 @@ pub fn App.shown_plan(self) -> Frozen<Plan> {
 
 // The index of the selected piece in the plan that's shown.
 pub fn App.cursor(self) -> Size { @preview?.to else @selected }
+
+// An edit that was undone counts too.
+pub fn App.has_edits(self) -> Bool { not @past.is_empty() or not @future.is_empty() }
 
 pub fn App.is_previewing_pin(self) -> Bool { @preview?.cause is some(:pin(_)) }
 

@@ -2,12 +2,32 @@
 import io
 import ./page_list
 import ./plan { Plan }
+import ./plan_file { PlanFile }
 
 pub const name = "pages.csv"
 
-pub fn save(folder: Path, plan: Plan) {
+// plan.json holds someone else's change, so the list in the folder may be newer than this plan.
+pub data Superseded {}
+
+// Another window's export takes a moment, unless that window has been stopped.
+const longest_wait = 5s
+
+// `file` is this window's plan.json.
+pub fn save(folder: Path, plan: Plan, file: PlanFile) {
+  claim before io.save(_, _, _) { last PlanFile.is_superseded(_, _) returned false }
+  claim never uses files except [files.read, io.make_folders, io.lock, io.save]
+
+  text = page_list.to_csv(plan)
   io.make_folders(folder)
-  io.save("{folder}/{name}", page_list.to_csv(plan))
+
+  // Exports take turns, where the disk has locks, so that no newer list comes after the check.
+  _turn: io.Lock? = io.lock("{folder}/", longest_wait) catch e {
+    if e.reason is :busy { fail e }
+    none
+  }
+
+  if file.is_superseded(folder) { fail Superseded {} }
+  io.save("{folder}/{name}", text)
 }
 
 // Returns whether there's a list that isn't this plan's, or that can't be read.

@@ -8,8 +8,8 @@ import screen_io { ScreenIo }
 import system
 import terminal
 import extra/term_ui as ui
-import ./app { App }
-import ./list_file
+import ./app { App, ListStatus }
+import ./list_file { Superseded }
 import ./plan { Plan }
 import ./plan_file { BadPiece, PlanFile }
 import ./rescued_plans
@@ -31,10 +31,8 @@ const time_to_stop = 5s
 const stop_reordering = "\x1b[8l"
 const resume_reordering = "\x1b[8h"
 
-const save_interval = 2s
-
-// This leaves time to notice and draw someone else's change to the list within two seconds.
-const list_interval = 1s
+// This leaves time to notice and draw someone else's change to a file within two seconds.
+const watch_interval = 1s
 
 // `compared` is the plan that the page list was last compared with, if it has been since it was
 // exported. `unsaved` is set at the end.
@@ -46,7 +44,7 @@ data Unsaved { reason: io.Error, rescued_as: Text? }
 // Saves each edit before it's drawn. The editor can go on working after a failure. It also saves on
 // a timer, which retries a save that failed, and notices if someone else has changed the file.
 fn autosave(folder: Path, edit state: State) {
-  is_due = ui.every("save", save_interval)
+  is_due = ui.every("save", watch_interval)
   if is_due or (state.app.save_error is none and state.app.plan.issue != state.file.issue) {
     state.app.save_error = none
     state.file.save(folder, state.app.plan.issue) catch e {
@@ -55,18 +53,33 @@ fn autosave(folder: Path, edit state: State) {
   }
 }
 
+// The list is read first, so if it's another window's, that window's plan is seen too.
+fn list_status(folder: Path, state: State) -> ListStatus {
+  if not list_file.is_stale(folder, state.app.plan) { return :current }
+  is_superseded = state.file.is_superseded(folder) catch _ { true }
+  if is_superseded { :superseded } else { :stale }
+}
+
 // Compares the page list with each new plan before that's drawn, and again on a timer.
 fn watch_list(folder: Path, edit state: State) {
-  is_due = ui.every("list", list_interval)
+  is_due = ui.every("list", watch_interval)
   if is_due or state.compared?.issue != state.app.plan.issue {
-    state.app.is_list_stale = list_file.is_stale(folder, state.app.plan)
+    state.app.list = list_status(folder, state)
     state.compared = state.app.plan
   }
 }
 
-fn export(folder: Path, edit app: App) {
+fn export(folder: Path, file: PlanFile, edit app: App) {
   app.wants_export = false
-  list_file.save(folder, app.plan) catch e { return app.warn("NOT EXPORTED: {e.unquoted()}") }
+  list_file.save(folder, app.plan, file) catch e {
+    reason: Text = match e {
+      Superseded(_) => "someone else has changed plan.json. Quit and reopen to see it."
+      io.Error(problem) => problem.unquoted()
+    }
+
+    return app.warn("NOT EXPORTED: {reason}")
+  }
+
   app.note_export(list_file.name)
 }
 
@@ -82,12 +95,13 @@ fn save_or_rescue(folder: Path, edit state: State) {
 // Says where the plan is, and prints it if it's in no file.
 fn report_unsaved(app: App, unsaved: Unsaved) -> u8 {
   Unsaved { reason, rescued_as } = unsaved
+  aside: LogLine = if app.has_edits() { "" } else { " (this window made no edits)" }
   name = rescued_as else {
     Console.print(plan_file.encode(app.plan.issue))
-    return io.report(1, "pageplan: can't save the plan, so it's printed above: {reason}")
+    return io.report(1, "pageplan: can't save the plan, so it's printed above{aside}: {reason}")
   }
 
-  io.report(1, "pageplan: can't save the plan, so it's in {name} instead: {reason}")
+  io.report(1, "pageplan: can't save the plan, so it's in {name} instead{aside}: {reason}")
 }
 
 // Takes over the terminal, runs the view until it ends, keeps the plan, and puts the terminal back.
@@ -100,7 +114,7 @@ fn run_on_screen(folder: Path, edit state: State) -> ui.Ending {
       watch_list(folder, edit draft)
       view.show(edit draft.app)
       if draft.app.wants_export {
-        export(folder, edit draft.app)
+        export(folder, draft.file, edit draft.app)
         draft.compared = none
       }
     })
@@ -136,8 +150,13 @@ fn main() -> u8 {
     return io.report(1, "pageplan: can't use the terminal: {e}")
   }
 
-  if list_file.is_stale(folder, state.app.plan) {
-    Log.line("pageplan: pages.csv is out of date. Open the issue and press x to export it again.")
+  match list_status(folder, state) {
+    :current => {}
+    :stale =>
+      Log.line("pageplan: pages.csv is out of date. Open the issue and press x to export it again.")
+    :superseded => Log.line(
+      "pageplan: pages.csv is out of date for this window, but plan.json may have a newer plan."
+    )
   }
 
   if state.unsaved is some(unsaved) { return report_unsaved(state.app, unsaved) }

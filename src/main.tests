@@ -1,4 +1,5 @@
 // These tests run the real main on a fake terminal. Time is simulated, so waiting takes no time.
+import file_details
 import sockets { FakeSignals }
 import system { FakeDisk, FakeEnv, FakeLog, FakeStdin, FakeStdout }
 import unix { FakeTerminal }
@@ -77,7 +78,7 @@ test "a save that failed is tried again with no key, and the warning then goes" 
   var session = ui.Session.new((80, 24))
   for free_bytes in [0, 0, 1_000_000] {
     Fs.free_bytes = free_bytes
-    session.advance(save_interval)
+    session.advance(watch_interval)
     frame = session.render((edit provider) => with ui.View = edit provider {
       autosave("spring", edit state)
       view.show(edit state.app)
@@ -107,10 +108,10 @@ test "x exports the plan as it is at that moment" {
 test "an export says what's still wrong with the issue, or that it failed" {
   var app = App.new(issue_of([essay(7)]))
   run_as_written()
-  export("spring", edit app)
+  export("spring", PlanFile.open("spring"), edit app)
   expect app.notice.text == "Wrote pages.csv, with 1 unfilled page and 0 broken promises."
   Fs.free_bytes = 0
-  export("spring", edit app)
+  export("spring", PlanFile.open("spring"), edit app)
   expect app.notice.text.starts_with("NOT EXPORTED")
 }
 
@@ -123,8 +124,40 @@ test "an export counts all the room that's left" {
   )
   var app = App.new(issue_of(pieces))
   run_as_written()
-  export("spring", edit app)
+  export("spring", PlanFile.open("spring"), edit app)
   expect app.notice.text == "Wrote pages.csv, with {unfilled} and 0 broken promises."
+}
+
+test "a plan.json that can't be read stops an export only if it has changed" {
+  start_with_an_essay()
+  var file = PlanFile.open("spring")
+  if each(false, true) { file.save("spring", issue_of([essay(4)])) }
+  is_changed = each(false, true)
+  if is_changed {
+    io.save("spring/plan.json", plan_file.encode(issue_of([essay(5)])))
+  }
+
+  file_details.chmod("spring/plan.json", 0)
+  expect io.read("spring/plan.json") fails io.Error { reason: :denied, .. }
+
+  var app = App.new(file.issue)
+  export("spring", file, edit app)
+  expect io.exists("spring/pages.csv") == not is_changed
+}
+
+test "x works with a folder in place of plan.json, and on a disk that has no locks" {
+  start_with_an_essay()
+  file = PlanFile.open("spring")
+  if each(false, true) {
+    io.remove("spring/plan.json")
+    io.make_folders("spring/plan.json")
+  } else {
+    Fs.has_flock = false
+  }
+
+  var app = App.new(file.issue)
+  export("spring", file, edit app)
+  expect io.read_text("spring/pages.csv") == page_list.to_csv(app.plan)
 }
 
 test "a list that can't be read is out of date" {
@@ -132,7 +165,7 @@ test "a list that can't be read is out of date" {
   if each(false, true) {
     io.make_folders("spring/pages.csv")
   } else {
-    list_file.save("spring", plan_of([essay(3)]))
+    list_file.save("spring", plan_of([essay(3)]), PlanFile.open("spring"))
     Fs.denied = ["spring/pages.csv"]
   }
 

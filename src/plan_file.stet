@@ -72,14 +72,28 @@ fn decode(bytes: [u8]) -> Issue {
   issue
 }
 
-// `issue` and `contents` are what the file held when it was last read or saved here.
-pub type PlanFile { pub readonly issue: Issue, contents: List<u8>?, is_synced: Bool = true }
+// `issue`, `contents` and `stat` are from when the file was last read or saved here.
+pub type PlanFile {
+  pub readonly issue: Issue,
+  contents: List<u8>?,
+  stat: io.Stat?,
+  is_synced: Bool = true,
+}
 
 // A folder that has no plan yet, or doesn't exist, is an empty issue.
 pub fn PlanFile.open(folder: Path) -> PlanFile {
-  contents = file_changes.snapshot("{folder}/plan.json").bytes
+  path: Path = "{folder}/plan.json"
+  contents = file_changes.snapshot(path).bytes
   issue = if contents is some(bytes) { decode(bytes) } else { Issue.new() }
-  PlanFile { issue, contents }
+  PlanFile { issue, contents, stat: io.stat(path) }
+}
+
+// Returns whether plan.json now holds someone else's change, which it doesn't if there's no such
+// file. One that can't be read is judged by its size, time and identity.
+pub fn PlanFile.is_superseded(self, folder: Path) -> Bool {
+  path: Path = "{folder}/plan.json"
+  stat = io.stat(path) else return false
+  stat.kind is :file and ((some(io.read(path)) != @contents) catch _ { some(stat) != @stat })
 }
 
 // Succeeds only if the file then holds the issue. Fails with `changed` if someone else has written
@@ -103,4 +117,5 @@ pub fn PlanFile.save(edit self, folder: Path, issue: Issue) {
   }
 
   (@issue, @contents, @is_synced) = (issue, contents, true)
+  @stat = io.stat(path) catch _ { none }
 }

@@ -21,8 +21,13 @@ pub fn show(edit app: App) {
   summary(app.shown_plan())
 
   // Up here, no dialog covers it, and it pushes no other warning under one.
-  if app.is_list_stale {
-    ui.text("PAGE LIST OUT OF DATE: x exports pages.csv again.", style: styles.bad)
+  match app.list {
+    :current => {}
+    :stale => ui.text("PAGE LIST OUT OF DATE: x exports pages.csv again.", style: styles.bad)
+    :superseded => ui.text(
+      "PAGE LIST OUT OF DATE for this window, but plan.json may have a newer plan.",
+      style: styles.bad,
+    )
   }
 
   ui.row(height: :fill, gap: 1, () => {

@@ -124,7 +124,7 @@ test "a failure's reason is shown after a long path" {
 
 test "an out-of-date list is flagged beside the other warnings, and above a dialog" {
   var screen = Screen.of([promised(poem(1), :right_hand), poem(1)])
-  (screen.app.is_list_stale, screen.app.save_error) = (true, "the disk is full")
+  (screen.app.list, screen.app.save_error) = (:stale, "the disk is full")
   screen.press("c")
   expect screen.shows("✗ 1 broken") and screen.footer().contains("NOT SAVED: the disk is full")
   expect screen.shows("✗ right-hand page") and screen.shows("Color is now on 1A.")
