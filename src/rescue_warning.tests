@@ -1,0 +1,80 @@
+// Runs the whole program, to see when it says RESCUED PLAN.
+import server/scenarios { HostProcess, read_file, remove_file, start_command, write_file }
+import ./main
+import ./rescues { disturb, open_window, rescued_files }
+import ./samples { sample_file }
+import ./windows { press, screen }
+
+// Returns the line of the screen that tells of rescued plans, if there's one.
+fn warning(window: HostProcess) -> Text? {
+  shown = screen(window)
+  "{(try shown.lines().first_where(line => line.contains("RESCUED PLAN"))).trim()}"
+}
+
+fn file_with(text: Str) -> Text {
+  [name] = rescued_files().filter((_, plan) => plan.contains(text)).keys()
+    else panic("just one file has {text}")
+  name
+}
+
+test "with plan.json removed, x works, and reopening tells of the rescued plan" with scenarios {
+  scenarios.run(main.main, autostart: false, () => {
+    write_file("spring/plan.json", sample_file)
+    window = open_window()
+    remove_file("spring/plan.json")
+    scenarios.wait(2s)
+    expect screen(window).contains("NOT SAVED")
+    press(window, "x", "Wrote pages.csv")
+    expect read_file("spring/pages.csv") is not none
+    window.type_text("q")
+    expect window.wait_for_exit(1s) == 1
+
+    reopened = open_window()
+    expect screen(reopened).contains("This issue has no pieces yet")
+    expect warning(reopened) == "RESCUED PLAN in {file_with("pieces")}."
+  })
+}
+
+test "she's told of the newest rescued plan until they're all moved away" with scenarios {
+  scenarios.run(main.main, autostart: false, () => {
+    write_file("spring/plan.json", sample_file)
+    first = open_window()
+    _ = disturb()
+    press(first, "aRain\r", "NOT SAVED")
+    first.signal(:hup)
+    expect first.wait_for_exit(1s) is not none
+
+    second = open_window()
+    for (key, shown) in [("", "₪4,400"), ("c", "Saves"), ("u", "Costs"), ("x", "Wrote")] {
+      press(second, key, shown)
+      expect warning(second) == "RESCUED PLAN in {file_with("Rain")}."
+    }
+
+    _ = disturb()
+    second.type_text("aDusk\rq")
+    expect second.wait_for_exit(1s) == 1
+
+    third = open_window()
+    expect warning(third) == "RESCUED PLAN in {file_with("Dusk")}, and 1 other."
+    for name in rescued_files().keys() { remove_file("spring/{name}") }
+    scenarios.wait(2s)
+    expect warning(third) is none
+  })
+}
+
+test "a refusal of plan.json names the rescued plan, and changes neither" with scenarios {
+  scenarios.run(main.main, autostart: false, () => {
+    write_file("spring/plan.json", sample_file)
+    window = open_window()
+    write_file("spring/plan.json", "\{")
+    window.type_text("cq")
+    expect window.wait_for_exit(1s) == 1
+
+    rescued = rescued_files()
+    refused = start_command("spring", has_terminal: true)
+    expect refused.wait_for_exit(1s) == 1
+    expect refused.terminal_output().contains("can't open plan.json")
+    expect refused.terminal_output().contains(file_with("pieces"))
+    expect read_file("spring/plan.json") == "\{" and rescued_files() == rescued
+  })
+}
