@@ -78,3 +78,71 @@ test "a refusal of plan.json names the rescued plan, and changes neither" with s
     expect read_file("spring/plan.json") == "\{" and rescued_files() == rescued
   })
 }
+
+// A file is rescued by another window, or `brought` from elsewhere with an old name, or `named` by
+// hand. A `decoy` has a name that's only like theirs.
+type Step = rescued | brought | named | decoy(Decoy) | removed(pick: u8) | reopened | edited
+type Steps = List<Step> where it.size <= 8
+
+table Decoy | path: Str {
+  backup    | "unsaved-1.json.bak"
+  hidden    | ".unsaved-2.json"
+  no_hyphen | "unsaved.json"
+  in_folder | "unsaved-3.json/plan.json"
+}
+
+fn rescue_elsewhere() {
+  (other, plan) = (open_window(), read_file("spring/plan.json") else panic("there's a plan"))
+  _ = disturb()
+  other.type_text("q")
+  expect other.wait_for_exit(1s) == 1
+  write_file("spring/plan.json", plan)
+}
+
+test "the screen names the newest rescued plan and counts the rest, and touches none" (steps: Steps)
+    with scenarios {
+  run_as_written()  // If a key were lost, the program would rightly keep running.
+  scenarios.run(main.main, autostart: false, () => {
+    write_file("spring/plan.json", sample_file)
+
+    // The oldest is first.
+    var window = open_window(), names = List<Text>()
+    for index, step in steps {
+      before = rescued_files()
+      match step {
+        :rescued => {
+          rescue_elsewhere()
+          names += rescued_files().keys().filter(name => not before.has(name))
+        }
+        :brought => {
+          names.insert(0, "unsaved-{1_700_000_000_000 - index}.json")
+          write_file("spring/{names[0]}", sample_file)
+        }
+        :named => {
+          names.push("unsaved-draft {9 - index}.json")
+          write_file("spring/{names[names.size - 1]}", "not even a plan")
+        }
+        :decoy(decoy) => write_file("spring/{decoy.path}", sample_file)
+        :removed(pick) => if not names.is_empty() {
+          remove_file("spring/{names.remove(pick % names.size)}")
+        }
+        :reopened => {
+          window.type_text("q")
+          expect window.wait_for_exit(1s) == 0
+          window = open_window()
+        }
+        :edited => window.type_text("cx")
+      }
+
+      if step is not :reopened { scenarios.wait(2s) }
+      if step is :reopened | :edited { expect rescued_files() == before }
+      others = match names.size {
+        0 | 1 => ""
+        2 => ", and 1 other"
+        else => ", and {names.size - 1} others"
+      }
+
+      expect warning(window) == names.last().map(newest => "RESCUED PLAN in {newest}{others}.")
+    }
+  })
+}
