@@ -31,6 +31,10 @@ on doing that too, so run `tmp/main --terminal-bidi tmp/spring`.
 A window that ends while it says NOT SAVED leaves its plan in the folder, in an unsaved-….json of its
 own. A line names the file, and says if you made no edits in that window.
 
+While the folder has any such file, the screen says RESCUED PLAN, names the newest and counts the
+others. So does the message if plan.json is refused at opening. The program never opens, changes or
+removes these files. When you're done with one, move it out of the folder.
+
 plan.json may have newer work than that file, so don't put one over the other. To look at a rescued
 plan, copy it into a new folder, and open that:
 

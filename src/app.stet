@@ -8,6 +8,7 @@ import ./moves { Move }
 import ./piece { Pages, Piece, Quarters, whole_page }
 import ./plan { Plan }
 import ./promises
+import ./rescued_plans { Rescued }
 import ./words { Reordering }
 
 pub type Pane = spreads | sheets
@@ -46,6 +47,7 @@ pub type App {
   // Why the plan on the screen isn't in its file, if it isn't.
   pub save_error: Text? = none,
   pub list: ListStatus = :current,
+  pub rescued: Rescued? = none,
   // The view sets this, and main writes the page list and clears it.
   pub wants_export: Bool = false,
   past: List<Version> = [],

@@ -12,8 +12,9 @@ import ./app { App, ListStatus }
 import ./list_file { Superseded }
 import ./plan { Plan }
 import ./plan_file { BadPiece, PlanFile }
-import ./rescued_plans
+import ./rescued_plans { Rescued }
 import ./view
+import ./words
 
 // Plans the pages of a right-to-left magazine. The issue is kept in FOLDER.
 data Options {
@@ -69,6 +70,13 @@ fn watch_list(folder: Path, edit state: State) {
   }
 }
 
+// While the folder can't be listed, what was last found there stays on the screen.
+fn watch_rescued(folder: Path, edit app: App) {
+  if ui.every("rescued", watch_interval) {
+    app.rescued = rescued_plans.find(folder) catch _ { return }
+  }
+}
+
 fn export(folder: Path, file: PlanFile, edit app: App) {
   app.wants_export = false
   list_file.save(folder, app.plan, file) catch e {
@@ -112,6 +120,7 @@ fn run_on_screen(folder: Path, edit state: State) -> ui.Ending {
     ended = ui.run(edit state, (edit draft, edit provider) => with ui.View = edit provider {
       autosave(folder, edit draft)
       watch_list(folder, edit draft)
+      watch_rescued(folder, edit draft.app)
       view.show(edit draft.app)
       if draft.app.wants_export {
         export(folder, draft.file, edit draft.app)
@@ -131,8 +140,12 @@ fn run_on_screen(folder: Path, edit state: State) -> ui.Ending {
 }
 
 fn main() -> u8 {
+  // Only these write, so the claims on them are about the whole program.
+  claim never uses files except [files.read, PlanFile.save, list_file.save, rescued_plans.save]
+
   options = cli.read<Options>("pageplan") catch e { return cli.report(e) }
   folder = options.folder.path()
+  rescued: Rescued? = rescued_plans.find(folder) catch _ { none }
   file = PlanFile.open(folder) catch e {
     reason: LogLine = match e {
       io.Error(problem) => "{problem}"
@@ -140,10 +153,17 @@ fn main() -> u8 {
       BadPiece(bad) => "piece {bad.number}: {system.unquoted_line(bad.refusal.message())}"
     }
 
-    return io.report(1, "pageplan: can't open plan.json: {reason}")
+    aside: LogLine = if rescued is some(found) {
+      ". There's a {system.unquoted_line(words.rescued_plans(found.newest, found.others))}"
+    } else {
+      ""
+    }
+
+    return io.report(1, "pageplan: can't open plan.json: {reason}{aside}")
   }
 
-  app = App.new(file.issue, if options.terminal_bidi { :by_terminal } else { :by_program })
+  var app = App.new(file.issue, if options.terminal_bidi { :by_terminal } else { :by_program })
+  app.rescued = rescued
   var state = State { app, file }
   ending = run_on_screen(folder, edit state) catch e {
     if state.unsaved is some(unsaved) { _ = report_unsaved(state.app, unsaved) }

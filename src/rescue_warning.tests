@@ -45,7 +45,12 @@ test "she's told of the newest rescued plan until they're all moved away" with s
     expect first.wait_for_exit(1s) is not none
 
     second = open_window()
-    for (key, shown) in [("", "₪4,400"), ("c", "Saves"), ("u", "Costs"), ("x", "Wrote")] {
+    for (key, shown) in [
+      ("", "₪4,400"),
+      ("c", "black other"),
+      ("u", "color other"),
+      ("x", "Wrote"),
+    ] {
       press(second, key, shown)
       expect warning(second) == "RESCUED PLAN in {file_with("Rain")}."
     }

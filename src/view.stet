@@ -30,6 +30,11 @@ pub fn show(edit app: App) {
     )
   }
 
+  if app.rescued is some(rescued) {
+    name = words.title(rescued.newest, rescued.newest.size, app.reordering)
+    ui.text(words.rescued_plans(name, rescued.others), style: styles.warning)
+  }
+
   ui.row(height: :fill, gap: 1, () => {
     table_view.show(edit app)
     pane_view.show(edit app)
