@@ -1,10 +1,13 @@
 // Checks that the warnings about the files stay in view, whatever else is on the screen.
 import server/scenarios { HostProcess, write_file }
+import ./app { ListStatus }
 import ./main
+import ./press { Press }
+import ./rescued_plans { Rescued }
 import ./rescues { disturb, open_window }
-import ./samples { sample_file }
-import ./screens { down, escape }
-import ./windows { press, screen }
+import ./samples { Sketch, plan_from, sample_file }
+import ./screens { Screen, down, escape }
+import ./windows { screen }
 
 const headings = ["NOT SAVED", "PAGE LIST OUT OF DATE", "RESCUED PLAN"]
 
@@ -26,7 +29,7 @@ const piece_fields = [
 
 // Types the keys, and then the screen has to show the text and all three warnings.
 fn press_with_warnings(window: HostProcess, keys: Str, expected: Str) {
-  press(window, keys, expected)
+  windows.press(window, keys, expected)
   shown = screen(window)
   for heading in headings { expect shown.count(heading) == 1 }
   expect not shown.contains("already saved")
@@ -38,7 +41,7 @@ test "all three warnings stay in view beside the help, the forms and a carried p
     write_file("spring/plan.json", sample_file)
     write_file("spring/unsaved-1799364860123.json", sample_file)
     window = open_window()
-    press(window, "xc", "black other")
+    windows.press(window, "xc", "black other")
     _ = disturb()
     scenarios.wait(2s)
     for (keys, expected) in [
@@ -69,4 +72,74 @@ test "all three warnings stay in view beside the help, the forms and a carried p
       "The length has to be a multiple of ¼, from ¼ to 9,999.",
     )
   })
+}
+
+// Whatever opens something, or changes its size or the footer's.
+table Stroke | keys: Str {
+  help       | "?"
+  tab        | "\t"
+  add        | "a"
+  open       | "e"
+  set_up     | "s"
+  carry      | "m"
+  pin        | "p"
+  color      | "c"
+  zero       | "0"
+  go_down    | "\x1b[B"
+  go_end     | "\x1b[F"
+  page_down  | "\x1b[6~"
+  enter      | "\r"
+  cancel     | "\x1b"
+}
+
+type Strokes = List<Stroke> where it.size <= 12
+type Sketches = List<Sketch> where it.size <= 8
+type Extra = Int where 0 <= it <= 3
+
+// A reason has a path in it, and a file's name has at most 255 bytes. The numbers lengthen them.
+data Trouble { unsaved: u8?, list: ListStatus, rescued: u8?, other_rescued: u8 }
+
+test "at 80 by 24 or more, each warning is in view just if it's true, and dialogs are whole" (
+  sketches: Sketches,
+  extra: (Extra, Extra),
+  trouble: Trouble,
+  strokes: Strokes,
+) {
+  var view =
+    Screen.of(plan_from(sketches, Press {}).issue.pieces, (80 + extra.0 * extra.0, 24 + extra.1))
+  view.app.save_error = trouble.unsaved.map(size => "{"d/".repeat(size)}plan.json: no room")
+  view.app.list = trouble.list
+  view.app.rescued = trouble.rescued.map(size => Rescued {
+    newest: "unsaved-{"1".repeat(size % 243)}.json",
+    others: trouble.other_rescued,
+  })
+
+  for stroke in strokes {
+    view.press(stroke.keys)
+    shown = view.frame().text().words().list().join(" ")
+    expect headings.map(heading => shown.contains(heading))
+      == [trouble.unsaved is not none, trouble.list is not :current, trouble.rescued is not none]
+    expect shown.contains("✓ all kept") or shown.contains(" broken")
+    if view.app.preview is not none {
+      expect shown.contains("Moving ↑↓") or shown.contains("Pin preview")
+    }
+
+    // These are the first and the last lines of each dialog.
+    if view.app.form is not none {
+      expect shown.contains("│ ▶ Title")
+        or shown.contains("│ Title")
+        or shown.contains("Section pages")
+      expect shown.contains("│ ▶")
+        and shown.contains(view.app.form_error)
+        and shown.contains("Esc cancel")
+    }
+
+    if view.app.shows_help {
+      expect ["select a piece", "go by quarters", "To send a piece"].any(
+        text => shown.contains(text)
+      )
+      expect shown.contains("│ Esc close")
+      expect trouble.unsaved is none or not shown.contains("already saved")
+    }
+  }
 }
