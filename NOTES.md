@@ -15,6 +15,7 @@ None.
 9. An issue with no promise of the back cover is laid out by its order, lengths and pins alone.
 10. Every window that ends unsaved leaves its plan in a file of its own if the folder can take one, and I'm told of that file whenever I open the issue.
 11. A window never replaces the printer's list while plan.json holds someone else's change.
+12. At 80 by 24 or larger, nothing hides a warning about my plan or my printer's list.
 
 ## Other rules
 **Lengths**
@@ -92,4 +93,5 @@ None.
 - If a save fails, or someone else has changed or removed plan.json, the screen says NOT SAVED within two seconds, even in a window with no edits, and editing goes on. If that's still so at the end, the plan goes to an unsaved-….json beside it, or failing that to standard output, and the exit code is 1. The line that says so also says if the window made no edits. An edit that was saved or undone counts as one.
 - That file's name has the time in milliseconds, or the next number that's free, so it replaces no other. It's written at `q`, Ctrl-C, a closed terminal, SIGTERM, SIGINT, SIGHUP or SIGQUIT, even if more of those follow. A power cut or another signal, such as `kill -9`, ends the program before it can write anything, and so may a signal while the terminal is frozen.
 - RESCUED PLAN counts everything named unsaved-….json but folders, whatever it holds. The newest goes by the 13-digit time in its name, which survives a copy, or else by when it was last modified. While the folder can't be listed, the screen keeps what was last found, which at opening is nothing.
+- While a form or the help is open, NOT SAVED and RESCUED PLAN share the screen's last row, and the reason for NOT SAVED is left out. The help says that edits are saved only while they are.
 - Undo lasts until the program ends. Ctrl-Z undoes too, and doesn't suspend.

@@ -109,6 +109,8 @@ pub fn App.cursor(self) -> Size { @preview?.to else @selected }
 // An edit that was undone counts too.
 pub fn App.has_edits(self) -> Bool { not @past.is_empty() or not @future.is_empty() }
 
+pub fn App.has_dialog(self) -> Bool { @form is not none or @shows_help }
+
 pub fn App.is_previewing_pin(self) -> Bool { @preview?.cause is some(:pin(_)) }
 
 // Selects a row of the table, or carries the piece there. The rows are in reading order.

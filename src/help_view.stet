@@ -5,7 +5,10 @@ import ./app { App, HelpPage }
 import ./keys
 import ./styles
 
-// Each page has at most 17 entries, or at 24 rows it would cover the page list's warning.
+const quit_when_saved = "quit; every edit is already saved"
+const quit_when_unsaved = "quit; the plan then goes to a file of its own"
+
+// Each page has at most 17 entries, or at 24 rows it would cover a warning.
 const key_entries = [
   ("↑ ↓", "select a piece"),
   ("a  e or Enter  d", "add a piece after it, edit it, delete it"),
@@ -16,7 +19,7 @@ const key_entries = [
   ("u  r", "undo, redo"),
   ("Tab  ← →", "switch spreads and sheets; leaf on or back"),
   ("s  x", "set up printing; export pages.csv"),
-  ("q", "quit; every edit is already saved"),
+  ("q", quit_when_saved),
   ("", ""),
   ("1A●  1B○  2A!", "a color side; a mono one; one this move colors"),
   ("underlined side", "the selected piece is printed on it"),
@@ -88,7 +91,8 @@ pub fn show(edit app: App) {
     for (key, meaning) in page.entries {
       ui.row(() => {
         ui.label(key, style: styles.strong, width: :fixed(19))
-        ui.label(meaning)
+        is_untrue = meaning == quit_when_saved and app.save_error is not none
+        ui.label(if is_untrue { quit_when_unsaved } else { meaning })
       })
     }
 

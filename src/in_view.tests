@@ -27,6 +27,10 @@ const piece_fields = [
   "Starts by page",
 ]
 
+fn has_focus(window: HostProcess, field: Str) -> Bool {
+  screen(window).lines().any(line => line.cut_text("│ ▶").1 is some(rest) and rest.contains(field))
+}
+
 // Types the keys, and then the screen has to show the text and all three warnings.
 fn press_with_warnings(window: HostProcess, keys: Str, expected: Str) {
   windows.press(window, keys, expected)
@@ -61,9 +65,7 @@ test "all three warnings stay in view beside the help, the forms and a carried p
 
     for field in piece_fields[1..] {
       press_with_warnings(window, down, field)
-      expect screen(window).lines().any(line => {
-        line.cut_text("│ ▶").1 is some(rest) and rest.contains(field)
-      })
+      expect scenarios.becomes_true(1s, () => has_focus(window, field))
     }
 
     press_with_warnings(
@@ -138,7 +140,7 @@ test "at 80 by 24 or more, each warning is in view just if it's true, and dialog
       expect ["select a piece", "go by quarters", "To send a piece"].any(
         text => shown.contains(text)
       )
-      expect shown.contains("│ Esc close")
+      expect shown.contains("│ escape close")
       expect trouble.unsaved is none or not shown.contains("already saved")
     }
   }

@@ -1,7 +1,7 @@
 // The whole screen, and what each key does.
 import extra/term_ui as ui
 import extra/tui { Run }
-import ./app { App }
+import ./app { App, ListStatus }
 import ./bill { Bill }
 import ./form_view
 import ./help_view
@@ -12,27 +12,20 @@ import ./pane_view
 import ./piece { whole_page }
 import ./plan { Plan }
 import ./promises
+import ./rescued_plans { Rescued }
 import ./styles
 import ./table_view
-import ./words
+import ./words { Reordering }
 
 // This runs again after every key, so change the state only inside a handler.
 pub fn show(edit app: App) {
   summary(app.shown_plan())
 
-  // Up here, no dialog covers it, and it pushes no other warning under one.
-  match app.list {
-    :current => {}
-    :stale => ui.text("PAGE LIST OUT OF DATE: x exports pages.csv again.", style: styles.bad)
-    :superseded => ui.text(
-      "PAGE LIST OUT OF DATE for this window, but plan.json may have a newer plan.",
-      style: styles.bad,
-    )
-  }
-
-  if app.rescued is some(rescued) {
-    name = words.title(rescued.newest, rescued.newest.size, app.reordering)
-    ui.text(words.rescued_plans(name, rescued.others), style: styles.warning)
+  // At 24 rows a dialog leaves just the first two and the last two. So the list's warning is up
+  // here, and while a dialog is open the other two share the last row.
+  list_warning(app.list)
+  if app.rescued is some(rescued) and not app.has_dialog() {
+    ui.styled_text([rescued_warning(rescued, app.reordering)])
   }
 
   ui.row(height: :fill, gap: 1, () => {
@@ -41,7 +34,7 @@ pub fn show(edit app: App) {
   })
 
   // What's below the table wraps, so that no warning is cut off.
-  if app.save_error is some(reason) {
+  if app.save_error is some(reason) and not app.has_dialog() {
     ui.text("NOT SAVED: {reason}", style: styles.bad)
   } else {
     ui.separator()
@@ -60,16 +53,39 @@ pub fn show(edit app: App) {
     table_keys(edit app)
   }
 
-  ui.key_help()
+  if app.has_dialog() { warnings_under_dialog(app) } else { ui.key_help() }
   form_view.show(edit app)
   help_view.show(edit app)
 
   // Ctrl-Z undoes. Suspending would leave the shell with its Hebrew reordering turned off.
   ui.intercept_keys(event => {
     if event is not :key(:char('z'), :ctrl) { return false }
-    if app.preview is none and app.form is none and not app.shows_help { app.undo() }
+    if app.preview is none and not app.has_dialog() { app.undo() }
     true
   })
+}
+
+fn list_warning(list: ListStatus) {
+  advice = match list {
+    :current => return
+    :stale => ": x exports pages.csv again."
+    :superseded => " for this window, but plan.json may have a newer plan."
+  }
+
+  ui.text("PAGE LIST OUT OF DATE{advice}", style: styles.bad)
+}
+
+fn rescued_warning(rescued: Rescued, reordering: Reordering) -> Run {
+  name = words.title(rescued.newest, rescued.newest.size, reordering)
+  Run { text: words.rescued_plans(name, rescued.others), style: styles.warning }
+}
+
+// A save's reason is left out, since its path may be long enough to fill the row.
+fn warnings_under_dialog(app: App) {
+  var runs = List<Run>()
+  if app.save_error is not none { runs.push(Run { text: "NOT SAVED  ", style: styles.bad }) }
+  if app.rescued is some(rescued) { runs.push(rescued_warning(rescued, app.reordering)) }
+  ui.styled_text(runs, wraps: false)
 }
 
 fn carry_keys(edit app: App) {
