@@ -131,3 +131,28 @@ test "an out-of-date list is flagged beside the other warnings, and above a dial
   screen.press(each("", "m" + down, "e", "s", "?", "?\t"))
   expect screen.shows("PAGE LIST OUT OF DATE: x exports")
 }
+
+// Here H stands for a Hebrew word, and the second of each pair is as drawn from left to right.
+test "signs in a Hebrew title are drawn in their places, in the table, the strip and the form" {
+  (typed, drawn) = each(
+    ("H CO₂", "CO₂ H"),
+    ("H (CO₂)", "(CO₂) H"),
+    ("H E=mc²", "E=mc² H"),
+    ("H 10²³", "10²³ H"),
+    ("H ±5", "±5 H"),
+    ("H ¥50", "¥50 H"),
+    ("H 50¢", "50¢ H"),
+    ("H 5‰", "5‰ H"),
+    ("‹H›", "‹H›"),
+    ("H ⟨H⟩", "⟨H⟩ H"),
+    ("H ≤ H", "H ≥ H"),
+    ("H 20%", "20% H"),
+  )
+  (title, expected) = (typed.replace("H", "\u{5e2}\u{5dc}"), drawn.replace("H", "\u{5dc}\u{5e2}"))
+  var screen = Screen.of([], (100, 24))
+  screen.press("a{title}")
+  expect screen.shows("Title {expected} │")
+  screen.press("\r")
+  expect screen.shows("1 {expected} essay") and screen.shows("1▶ {expected}")
+  expect screen.app.plan.issue.pieces[0].title == title
+}
