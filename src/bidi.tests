@@ -73,3 +73,19 @@ test "a direction mark orders a title as a letter of its direction would" (token
   expect drawn_text(marked).replace(rlm, "\u{5d0}").replace(lrm, "a") == drawn_text(lettered)
   expect is_right_to_left(marked) == is_right_to_left(lettered)
 }
+
+// test/titles.py compares every sign with ICU. This needs no library, and has newer signs.
+test "every currency sign, and every raised or lowered digit, stays on its side of a number" {
+  for code in 0..0x20000 {
+    sign = Char.of(u32(code)) else continue
+    is_placed_alike = match unicode.category(sign) {
+      :currency_symbol => unicode.script(sign) is not :arabic | :nko and code != 0x1ecb0  // Siyaq's
+      :other_number => code is 0xb2..=0xb9 | 0x2070..=0x209f
+      else => false
+    }
+
+    if is_placed_alike {
+      expect draws("A 10{sign} B {sign}5 C", "C {sign}5 B 10{sign} A")
+    }
+  }
+}

@@ -39,11 +39,14 @@ class Window:
             preexec_fn=take_the_terminal if is_own_terminal else None,
         )
         os.close(terminal)
+        self.output = b""
         self.press("", "unfilled")
 
     def read(self):
         assert select.select([self.keyboard], [], [], 60)[0], "the program went quiet"
-        return os.read(self.keyboard, 1 << 16)
+        chunk = os.read(self.keyboard, 1 << 16)
+        self.output += chunk
+        return chunk
 
     def press(self, keys, expected):
         started = time.monotonic()
@@ -54,6 +57,7 @@ class Window:
         print(f"{time.monotonic() - started:.3f} s for {keys!r}")
 
     def quit(self, is_list_stale=False):
+        """Returns all that the program has drawn."""
         os.write(self.keyboard, b"q")
         try:
             while self.read():
@@ -63,3 +67,5 @@ class Window:
         errors = SLOW_FRAME_NOTE.sub("", self.program.stderr.read().decode()).splitlines()
         assert self.program.wait() == 0, errors
         assert ["pages.csv is out of date" in line for line in errors] == [True] * is_list_stale, errors
+        os.close(self.keyboard)
+        return self.output
