@@ -76,7 +76,7 @@ None.
 - The strip follows the selected piece's own line, until she leafs away.
 
 **Titles**
-- A title reads in the direction of its first letter. An invisible right-to-left or left-to-right mark counts as a letter, and Unicode's other direction controls are ignored.
+- A title reads in the direction of its first letter. An invisible right-to-left or left-to-right mark counts as a letter, and so does a Roman numeral such as Ⅻ. Unicode's other direction controls are ignored.
 - With `--terminal-bidi`, the strip shows each piece's kind in place of its title.
 
 **Files**

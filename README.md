@@ -26,6 +26,17 @@ show it as a date unless the Title column is read as text.
 The program puts Hebrew in drawing order itself. If titles come out backward, your terminal insists
 on doing that too, so run `tmp/main --terminal-bidi tmp/spring`.
 
+Raised and lowered digits, currency and number signs, brackets and other signs that mirror are drawn
+by Unicode's rules for mixed directions. Titles are saved and exported as you typed them. These are
+left out of those rules:
+
+- A sign that has no mirror image among Unicode's characters, such as √, ∑, ∫, ≈ or ≠, is in the right
+  place but isn't turned around, since a terminal can't do that.
+- Signs that Unicode treats as letters, such as ⓐ, ㎏, Braille and flags, are placed as punctuation is.
+  Accents that stand alone, such as ʹ and ˆ, are placed as Latin letters are.
+- Arabic's letters and most of its signs are ordered as Hebrew letters are, and the digits of every
+  script as 0 to 9 are. No other script is drawn from the right.
+
 ## Rescued plans
 
 A window that ends while it says NOT SAVED leaves its plan in the folder, in an unsaved-….json of its

@@ -4,6 +4,7 @@
 // This is the part of Unicode's bidirectional algorithm (UAX #9) that one line needs, if it has no
 // embeddings, overrides or isolates. The comments name its rules.
 import unicode
+import ./signs
 
 // One character as a reader sees it, such as a letter with its vowel points. `offset` is where it
 // starts in the text.
@@ -14,8 +15,6 @@ type Class = left | right | number | neutral
 // These can't be seen, and count as letters.
 const right_to_left_mark: Char = '\u{200f}'
 const left_to_right_mark: Char = '\u{200e}'
-
-const brackets = [("(", ")"), ("[", "]"), ("\{", "}")]
 
 // A title's direction is that of its first letter or direction mark.
 pub fn is_right_to_left(text: Str) -> Bool {
@@ -31,14 +30,17 @@ pub fn drawn_text(text: Str) -> Text { drawn_glyphs(text).map(glyph => glyph.tex
 pub fn drawn_glyphs(text: Str) -> List<Glyph> {
   parts = unicode.graphemes(text).list()
   base: Class = if is_right_to_left(text) { :right } else { :left }
-  var classes = parts.map(part => class_of(part.char_list()[0]))
-  resolve_numbers(edit classes, parts, base)
-  resolve_brackets(edit classes, parts, base)
+
+  // A character's vowel points and other marks go wherever it does.
+  chars = parts.map(part => part.char_list()[0])
+  var classes = chars.map(class_of)
+  resolve_numbers(edit classes, chars, base)
+  resolve_brackets(edit classes, chars, base)
   resolve_neutrals(edit classes, base)
 
   var glyphs = List<(Int, Glyph)>(), offset = 0
   for index, part in parts {
-    shown = if classes[index] is :right { mirrored(part) } else { part }
+    shown = if classes[index] is :right { mirrored(part) } else { "{part}" }
     glyphs.push((level_of(classes[index], base), Glyph { offset, text: shown }))
     offset += part.size
   }
@@ -52,13 +54,14 @@ pub fn drawn_glyphs(text: Str) -> List<Glyph> {
 }
 
 fn class_of(char: Char) -> Class {
-  if unicode.is_digit(char) { return :number }
+  if signs.is_digit(char) { return :number }
+  if signs.is_separator(char) or signs.is_terminator(char) { return :neutral }
   if char == right_to_left_mark { return :right }
   if char == left_to_right_mark { return :left }
 
   // Hebrew's own punctuation, such as maqaf and geresh, runs with its letters.
   if unicode.script(char) is :hebrew | :arabic { return :right }
-  if unicode.is_letter(char) { :left } else { :neutral }
+  if unicode.is_letter(char) or signs.is_roman_numeral(char) { :left } else { :neutral }
 }
 
 // Returns the start and the end of each run of trues.
@@ -73,17 +76,15 @@ fn runs(flags: [Bool]) -> List<(Size, Size)> {
   found
 }
 
-fn resolve_numbers(edit classes: [Class], parts: [Str], base: Class) {
+fn resolve_numbers(edit classes: [Class], chars: [Char], base: Class) {
   // W4: 3.5 and 1948-1967 are each one number.
-  for at in 1..parts.size - 1 {
+  for at in 1..chars.size - 1 {
     is_between_digits = classes[at - 1] is :number and classes[at + 1] is :number
-    if is_between_digits and parts[at] is "." | "," | ":" | "/" | "-" | "+" {
-      classes[at] = :number
-    }
+    if is_between_digits and signs.is_separator(chars[at]) { classes[at] = :number }
   }
 
   // W5: so are 20% and ₪50.
-  for (start, end) in runs(parts.map(part => part is "%" | "#" | "°" | "₪" | "$" | "€" | "£")) {
+  for (start, end) in runs(chars.map(signs.is_terminator)) {
     if classes.get(start - 1) == some(:number) or classes.get(end) == some(:number) {
       for edit class in classes[start..end] { class = :number }
     }
@@ -104,8 +105,8 @@ fn direction_of(class: Class) -> Class {
 
 // N0: a pair of brackets goes one way. That's against the title's direction only if what's inside
 // them and what's before them both are.
-fn resolve_brackets(edit classes: [Class], parts: [Str], base: Class) {
-  for (open, close) in bracket_pairs(parts) {
+fn resolve_brackets(edit classes: [Class], chars: [Char], base: Class) {
+  for (open, close) in bracket_pairs(chars) {
     inside = classes[open..close].filter(class => class is not :neutral).map(direction_of)
     if inside.is_empty() { continue }
     before = direction_of(classes[..open].last_where(class => class is not :neutral) else base)
@@ -114,13 +115,14 @@ fn resolve_brackets(edit classes: [Class], parts: [Str], base: Class) {
   }
 }
 
-fn bracket_pairs(parts: [Str]) -> List<(Size, Size)> {
-  var pairs = List<(Size, Size)>(), unclosed = List<Size>()
-  for at, part in parts {
-    for (open, close) in brackets {
-      if part == open { unclosed.push(at) }
-      if part == close and unclosed.find_last_where(start => parts[start] == open) is some(depth) {
-        pairs.push((unclosed[depth], at))
+fn bracket_pairs(chars: [Char]) -> List<(Size, Size)> {
+  var pairs = List<(Size, Size)>(), unclosed = List<(Size, Char)>()
+  for at, char in chars {
+    bracket = signs.bracket(char) else continue
+    match bracket {
+      :opening(kind) => unclosed.push((at, kind))
+      :closing(kind) => if unclosed.find_last_where(open => open.1 == kind) is some(depth) {
+        pairs.push((unclosed[depth].0, at))
         unclosed.truncate(depth)
       }
     }
@@ -147,16 +149,8 @@ table level_of(class: Class, base: Class) -> Int {
   _      | _     => 2
 }
 
-table mirrored(part: Str) -> Str {
-  "("  => ")"
-  ")"  => "("
-  "["  => "]"
-  "]"  => "["
-  "\{" => "}"
-  "}"  => "\{"
-  "<"  => ">"
-  ">"  => "<"
-  "«"  => "»"
-  "»"  => "«"
-  else => part
+// L4: a sign in right-to-left text is drawn as its mirror image, and keeps its marks.
+fn mirrored(part: Str) -> Text {
+  sign = part.char_list()[0]
+  "{signs.mirrored(sign)}{part[sign.utf8_size()..]}"
 }

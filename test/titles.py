@@ -49,6 +49,8 @@ def compare(name, titles, direction):
             json.dump({"press": {}, "pieces": pieces}, file)
 
         window = Window(folder, 300, 110)
+
+        # A row that isn't all ASCII is sent whole, and every title has a letter that isn't.
         rows = re.split(r"\x1b\[\d+;1H", window.quit().decode())
         cells = [re.sub(r"\x1b\[[0-9;?]*[A-Za-z]", "", row).partition("poem") for row in rows]
         drawn = [page_and_title.split(None, 1)[1].strip() for page_and_title, kind, _ in cells if kind]
@@ -63,6 +65,7 @@ def is_sign(char):
     return (
         unicodedata.category(char)[0] in "NPS"
         and unicodedata.bidirectional(char) in ["EN", "ES", "ET", "CS", "ON"]
+        and not (unicodedata.name(char).startswith("ARABIC") and unicodedata.bidirectional(char) == "ON")
         and not "\U0001f3fb" <= char <= "\U0001f3ff"
     )
 
@@ -81,6 +84,6 @@ compare(
 
 draw = random.Random(1)
 tokens = [HEBREW, "ab", " ", " ", *"12²₂Ⅳ½+-−⁻,.:⁄%¥±‰!≤<‹›()[]⟨⟩⁽⁾\u2329\u232a\u3008\u3009"]
-for first, direction in [(HEBREW, RIGHT_TO_LEFT), ("ab", LEFT_TO_RIGHT)]:
+for first, direction in [(HEBREW, RIGHT_TO_LEFT), ("caf\u00e9", LEFT_TO_RIGHT)]:
     titles = [first + "".join(draw.choices(tokens, k=draw.randint(1, 14))).rstrip() for _ in range(1500)]
     compare(f"mixed {direction}", titles, direction)
