@@ -214,11 +214,17 @@ only tested.
 That the list has every page, once and in order, is only tested. So are its decimals, and its columns
 for a page's number, hand, sheet, side and side ink.
 
+**Files**
+- An export writes the list only if its last look at plan.json found nobody else's change. That the
+  look gives the right answer, and that the list is written otherwise, is only tested.
+- Rescuing a plan replaces and removes no file, and looking for rescued plans opens none. That each
+  unsaved window does leave its file is only tested.
+
 **Where all these proofs stop**
 
-They cover what the program works out from a plan. The steps before and after are only tested:
-reading your keys, your forms and plan.json, making the edit that you asked for, drawing the screen
-(including "Move here"), and writing the files.
+Apart from those last two, they cover what the program works out from a plan. The steps before and
+after are only tested: reading your keys, your forms and plan.json, making the edit that you asked
+for, drawing the screen (including "Move here"), and writing the files.
 
 ## What's only tested
 
@@ -243,12 +249,20 @@ On drawn plans, against plain models:
   kept at the end, while the disk fills or someone replaces or removes the file.
 - That the screen, and a line at the end, say that the page list is out of date just when it is,
   while you edit, the disk fills or someone changes the list, and that only `x` writes it.
+- That up to four unsaved windows each leave a file of their own, however and whenever they end, and
+  that the screen names the newest such file and counts the rest.
+- That `x` writes the list, and is advised, just when plan.json holds nobody else's change.
+- That at 80 by 24 or a little more, no form, help page or preview hides NOT SAVED, PAGE LIST OUT OF
+  DATE or RESCUED PLAN.
+- That titles are drawn in the order that Unicode's own library, ICU, gives, with every sign that
+  isn't named above as left out. That test is skipped on a machine without ICU.
 
 On examples:
 - That a plan from before quarters opens as it did.
 - The rest of the screen, the forms' messages, where a new or unpinned piece joins the order, and
   the order of Hebrew letters.
 - Saving, including with a full disk, a retry, a power cut and two windows on one issue.
+- That an export that's held up doesn't replace the list that another window writes meanwhile.
 
 ## What's checked as it runs
 
