@@ -10,12 +10,10 @@ None.
 4. A pinned advertisement never moves or loses any of its room, whatever I do to the rest of the issue.
 5. A sheet side with even a quarter page of color is charged as color, and no other side is.
 6. Before I move, pin or unpin a piece, I'm told of each monochrome side that this would turn to color, and what I confirm is exactly what was shown. After any edit, every broken promise is flagged.
-7. My plan is never lost or overwritten in silence. The printer's list in the folder is the plan that I have, or the screen says that it's out of date.
-8. Sending a piece to the back cover never adds a page, and changes no other piece's pages.
-9. An issue with no promise of the back cover is laid out by its order, lengths and pins alone.
-10. Every window that ends unsaved leaves its plan in a file of its own if the folder can take one, and I'm told of that file whenever I open the issue.
-11. A window never replaces the printer's list while plan.json holds someone else's change.
-12. At 80 by 24 or larger, nothing hides a warning about my plan or my printer's list.
+7. My order, lengths and pins alone decide each piece's pages, except that one may be sent to the back cover. Sending it never adds a page, and changes no other piece's pages.
+8. My plan is never lost or overwritten in silence. Every window that ends unsaved leaves its plan in a file of its own if the folder can take one, and I'm told of that file whenever I open the issue.
+9. The printer's list in the folder is the plan that I have, or the screen says that it's out of date. A window never replaces it while plan.json holds someone else's change.
+10. At 80 by 24 or larger, nothing hides a warning about my plan or my printer's list.
 
 ## Other rules
 **Lengths**
