@@ -1,8 +1,9 @@
 // These drive the app by its keys.
 import ./by_hand
+import ./keyboard { click_first_row, ctrl_z, delete, down, end, escape, home, left, up }
 import ./press { Press }
 import ./samples { Sketch, ad, essay, in_color, plan_from, poem, promised, shared_pages }
-import ./screens { Screen, down, end, escape, left, up }
+import ./screens { Screen }
 
 test "a longer piece reflows the issue around a pin, and flags what that breaks" {
   var screen = Screen.of([essay(3), promised(poem(1), :right_hand), ad(1, pin: 6)])
@@ -57,7 +58,7 @@ test "a pin's preview lets her leaf and switch panes, and leaving it keeps undo 
   var screen = Screen.of([ad(1, pin: 48), poem(1)])
   screen.press("c+u" + down + "p")
   expect screen.shows("Pin preview Saves ₪4,000.") and screen.shows("8 pages")
-  screen.press("\x1a m+-gtcpdaesurx?\x1b[3~\x1b[<0;2;3M\x1b[<0;2;3m" + up)
+  screen.press(ctrl_z + " m+-gtcpdaesurx?" + delete + click_first_row + up)
   expect screen.shows("Pin preview") and not screen.app.wants_export
   screen.press("\t" + left)
   expect screen.shows("Pages that share a sheet side") and screen.app.pane_top is not none
@@ -145,12 +146,12 @@ test "a carried piece passes over a pinned ad on its own page" {
 }
 
 table Step | keys: Str {
-  go_up    | "\x1b[A"
-  go_down  | "\x1b[B"
-  go_home  | "\x1b[H"
-  go_end   | "\x1b[F"
+  go_up    | up
+  go_down  | down
+  go_home  | home
+  go_end   | end
   carry    | "m"
-  cancel   | "\x1b"
+  cancel   | escape
   longer   | "+"
   shorter  | "-"
   grow     | "g"

@@ -1,10 +1,11 @@
 // Runs the whole program on issues with a piece that's promised the back cover.
 import server/scenarios { read_file, read_file_bytes }
+import ./keyboard { down, end, right, up }
 import ./main
 import ./piece { Piece }
 import ./pin_previews { file_of, open_plan, shows }
 import ./samples { Length, cover, essay, for_back_cover, in_color, sample_file, titled }
-import ./screens { Screen, down, end, right, up }
+import ./screens { Screen }
 import ./sharing { exported, quit, stale }
 import ./windows { press }
 

@@ -1,8 +1,7 @@
 // These fill in the forms by their keys.
+import ./keyboard { backspace, click_second_row, down, escape, right, wheel_down }
 import ./samples { ad, essay, poem, promised }
-import ./screens { Screen, down, escape, right }
-
-const backspace = "\x7f"
+import ./screens { Screen }
 
 test "every field of a new piece can be filled in" {
   var screen = Screen.of([])
@@ -94,8 +93,6 @@ test "a form has no preview unless it changes both a pin and some piece's pages"
 
 // A form changes whichever piece is selected when it's finished, and no claim says which that is.
 test "the mouse can't select another piece from under a form" {
-  click_second_row = "\x1b[<0;2;4M\x1b[<0;2;4m"
-  wheel_down = "\x1b[<65;2;4M"
   mouse = each(click_second_row, wheel_down)
   var screen = Screen.of([poem(1), ad(1, pin: 2)])
   screen.press("e{mouse}s\r")

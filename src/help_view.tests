@@ -1,5 +1,6 @@
+import ./keyboard { escape }
 import ./samples { poem }
-import ./screens { Screen, escape }
+import ./screens { Screen }
 
 fn shows_all(edit screen: Screen, entries: [(Str, Str)]) -> Bool {
   entries.all(((key, meaning)) => screen.shows("{key} {meaning}".words().list().join(" ")))

@@ -1,12 +1,13 @@
 // Checks that the warnings about the files stay in view, whatever else is on the screen.
 import server/scenarios { HostProcess, write_file }
 import ./app { ListStatus }
+import ./keyboard { down, end, escape, page_down }
 import ./main
 import ./press { Press }
 import ./rescued_plans { Rescued }
 import ./rescues { disturb, open_window }
 import ./samples { Sketch, plan_from, sample_file }
-import ./screens { Screen, down, escape }
+import ./screens { Screen }
 import ./windows { screen }
 
 const headings = ["NOT SAVED", "PAGE LIST OUT OF DATE", "RESCUED PLAN"]
@@ -87,11 +88,11 @@ table Stroke | keys: Str {
   pin        | "p"
   color      | "c"
   zero       | "0"
-  go_down    | "\x1b[B"
-  go_end     | "\x1b[F"
-  page_down  | "\x1b[6~"
+  go_down    | down
+  go_end     | end
+  page_down  | page_down
   enter      | "\r"
-  cancel     | "\x1b"
+  cancel     | escape
 }
 
 type Strokes = List<Stroke> where it.size <= 12

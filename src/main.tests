@@ -3,6 +3,7 @@ import file_details
 import sockets { FakeSignals }
 import system { FakeDisk, FakeEnv, FakeLog, FakeStdin, FakeStdout }
 import unix { FakeTerminal }
+import ./keyboard { ctrl_c }
 import ./page_list
 import ./samples { ad, essay, issue_of, plan_of, shared_pages }
 
@@ -24,7 +25,7 @@ test "q quits, and the terminal is put back" {
 
 test "Ctrl-C isn't a success" {
   run_as_written()
-  Stdin.after(1s, "\x03")
+  Stdin.after(1s, ctrl_c)
   expect main() == 130
 }
 
@@ -57,7 +58,7 @@ fn saved_length() -> Int { PlanFile.open("spring").issue.pieces[0].quarters / 4 
 
 test "an edit is saved however the program ends" {
   start_with_an_essay()
-  Stdin.after(1s, each("+q", "+\x03", "+"))
+  Stdin.after(1s, each("+q", "+{ctrl_c}", "+"))
   Signals.after(2s, :hup)
   _ = main()
   expect saved_length() == 4

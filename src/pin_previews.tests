@@ -1,10 +1,10 @@
 // Runs the whole program, to see what she's shown before a pin moves pages.
 import server/scenarios { HostProcess, read_file, read_file_bytes, start_command, write_file }
+import ./keyboard { down, escape }
 import ./main
 import ./piece { Piece }
 import ./plan_file
 import ./samples { ad, cover, essay, in_color, issue_of, promised, sample_file }
-import ./screens { down, escape }
 import ./windows { press, screen }
 
 pub fn open_plan(contents: [u8]) -> HostProcess {

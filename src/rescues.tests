@@ -1,5 +1,6 @@
 // Runs whole copies of the program, to see what becomes of a plan that plan.json doesn't hold.
 import server/scenarios { HostProcess, main_host, read_file, start_command, write_file }
+import ./keyboard { ctrl_c }
 import ./main
 import ./plan_file
 import ./samples { issue_of, sample_file, titled }
@@ -75,7 +76,7 @@ type Stop = hup | term | int | quit
 fn Ending.happen(self, window: HostProcess) {
   match self {
     :quit => window.type_text("q")
-    :ctrl_c => window.type_text("\x03")
+    :ctrl_c => window.type_text(ctrl_c)
     :signal(:hup) => window.signal(:hup)
     :signal(:term) => window.signal(:term)
     :signal(:int) => window.signal(:int)

@@ -8,13 +8,6 @@ import ./piece { Piece }
 import ./samples { issue_of }
 import ./view
 
-pub const up = "\x1b[A"
-pub const down = "\x1b[B"
-pub const right = "\x1b[C"
-pub const end = "\x1b[F"
-pub const escape = "\x1b"
-pub const left = "\x1b[D"
-
 pub type Screen { pub app: App, pub session: ui.Session }
 
 // The issue has stitched sections of 8 pages.

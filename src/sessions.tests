@@ -3,22 +3,23 @@ import ./app { App }
 import ./by_hand
 import ./forms { PieceForm, PressForm }
 import ./issue { Issue }
+import ./keyboard { click_second_row, ctrl_z, down, end, escape, home, left, right, up, wheel_down }
 import ./piece { Piece }
 import ./plan { Plan }
 import ./press { Binding, Press, SectionSize }
 import ./samples { EarlyPage, Sketch, crowded_page, plan_from }
-import ./screens { Screen, down, escape, left, right }
+import ./screens { Screen }
 import ./warnings { warning_for }
 
 // Any of these may be pressed at any time, even in a form or while a piece is carried.
 table Stroke | keys: Str {
-  go_up      | "\x1b[A"
-  go_down    | "\x1b[B"
-  go_end     | "\x1b[F"
-  go_right   | "\x1b[C"
+  go_up      | up
+  go_down    | down
+  go_end     | end
+  go_right   | right
   tab        | "\t"
   enter      | "\r"
-  cancel     | "\x1b"
+  cancel     | escape
   digit      | "2"
   carry      | "m"
   longer     | "+"
@@ -32,12 +33,12 @@ table Stroke | keys: Str {
   set_up     | "s"
   help       | "?"
   undo       | "u"
-  ctrl_z     | "\x1a"
+  ctrl_z     | ctrl_z
   redo       | "r"
   space      | " "
   export     | "x"
-  click      | "\x1b[<0;2;4M\x1b[<0;2;4m"
-  wheel      | "\x1b[<65;2;4M"
+  click      | click_second_row
+  wheel      | wheel_down
 }
 
 // All but the first first close whatever is open.
@@ -80,10 +81,10 @@ fn Session.take_step(edit self, step: Step) {
 
   match step {
     :stroke(stroke) => @press(stroke.keys)
-    :select(row) => @press("\x1b[H" + down.repeat(row))
+    :select(row) => @press(home + down.repeat(row))
     :move(row) => {
       @press("m")
-      @press("\x1b[H" + down.repeat(row))
+      @press(home + down.repeat(row))
       @press("m")
     }
     :add(sketch) => @enter_piece(sketch, is_new: true)
@@ -177,7 +178,7 @@ fn Session.press(edit self, keys: Str) {
   footer = if @is_previewing() { @screen.footer() } else { "" }
   app = @screen.app
   (before, selected) = (app.plan, app.selected)
-  is_undo = @is_at_table() and keys is "u" | "\x1a"
+  is_undo = @is_at_table() and (keys == "u" or keys == ctrl_z)
   is_redo = @is_at_table() and keys == "r"
 
   // Only these are meant to change the selected ad's pin.

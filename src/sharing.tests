@@ -1,11 +1,11 @@
 // Runs the whole program on issues whose pieces share pages.
 import csv
 import server/scenarios { HostProcess, read_file, read_file_bytes, start_command, write_file }
+import ./keyboard { down, end, right, up }
 import ./main
 import ./piece { Piece }
 import ./pin_previews { file_of, open_plan, shows }
 import ./samples { cover, essay, in_color, promised, sample_file, shared_pages, titled }
-import ./screens { down, end, escape, right, up }
 import ./windows { press, screen }
 
 pub const stale = "PAGE LIST OUT OF DATE"

@@ -1,10 +1,11 @@
 // Runs the whole program, to see when it says that pages.csv is out of date.
 import server/scenarios { HostProcess, read_file, remove_file, start_command, write_file }
+import ./keyboard { ctrl_c, down, escape }
 import ./main
 import ./page_list
 import ./plan_file
 import ./samples { ad, essay, in_color, poem, sample_file }
-import ./screens { Screen, down, escape }
+import ./screens { Screen }
 import ./windows { press, screen }
 
 const stale = "PAGE LIST OUT OF DATE"
@@ -80,11 +81,11 @@ table Step  | keys: Str {
   undo      | "u"
   redo      | "r"
   pin       | "p"
-  carry     | "m\x1b[B"
-  next_row  | "\x1b[B"
+  carry     | "m{down}"
+  next_row  | down
   retitle   | "e!"
   enter     | "\r"
-  cancel    | "\x1b"
+  cancel    | escape
   help      | "?"
   put_right | ""
   tamper    | ""
@@ -143,7 +144,7 @@ test "the list is her plan's, or else she's told, and only x writes it" (
       expect is_warning(window) == is_stale
     }
 
-    window.type_text("\x03")
+    window.type_text(ctrl_c)
     expect window.wait_for_exit(10s) is not none
     expect window.terminal_output().count("pages.csv is out of date") == Int(is_stale)
   })

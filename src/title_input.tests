@@ -1,3 +1,5 @@
+import ./keyboard { home, left, right }
+
 // Returns the text, the field as it's drawn, and what's under the cursor.
 fn after_typing(keys: Str, reordering: Reordering = :by_program) -> (Text, Text, Text) {
   var editor = Editor.new([]), session = ui.Session.new((10, 1))
@@ -11,8 +13,6 @@ fn after_typing(keys: Str, reordering: Reordering = :by_program) -> (Text, Text,
 
 const alef = "\u{5d0}"
 const bet = "\u{5d1}"
-const left = "\x1b[D"
-const right = "\x1b[C"
 
 test "Hebrew is kept as it's typed, and drawn from the right" {
   expect after_typing(alef + bet) == (alef + bet, bet + alef, "")
@@ -27,5 +27,5 @@ test "the arrows go the way that they point" {
 test "a long title scrolls to keep the cursor in sight" {
   expect after_typing("abcdefghijklmnop" + left).2 == "p"
   expect after_typing(alef.repeat(20) + bet + right).2 == bet
-  expect after_typing(bet + alef.repeat(20) + "\x1b[H").2 == bet
+  expect after_typing(bet + alef.repeat(20) + home).2 == bet
 }

@@ -1,7 +1,8 @@
+import ./keyboard { ctrl_z, down, end, escape, left, right }
 import ./piece { Piece, Promise }
 import ./press { Press }
 import ./samples { Sketch, ad, essay, in_color, issue_of, plan_from, poem, promised, shared_pages }
-import ./screens { Screen, down, end, escape, left, right }
+import ./screens { Screen }
 
 test "the top line sums up the issue" {
   var screen = Screen.of([in_color(poem(1)), promised(essay(8), :left_hand)])
@@ -56,9 +57,9 @@ test "? lists the keys, which do nothing until it's closed" {
 
 test "Ctrl-Z undoes, but not from under a form" {
   var screen = Screen.of([])
-  screen.press("aNew\re\x1a\r")
+  screen.press("aNew\re{ctrl_z}\r")
   expect screen.pages() == "N......."
-  screen.press("\x1a")
+  screen.press(ctrl_z)
   expect screen.pages() == "........"
 }
 

@@ -1,10 +1,11 @@
 // Compares what the screen says of a move or an edit with what comes of making it.
 import ./by_hand
+import ./keyboard { down, up }
 import ./piece { Piece }
 import ./plan { Plan }
 import ./press { Press, side_name }
 import ./samples { Sketch, ad, essay, in_color, issue_of, plan_from, promised }
-import ./screens { Screen, down, up }
+import ./screens { Screen }
 
 data Outcome { after: Plan, new_sides: List<Text>, lost_promises: Int, extra_cost: Int }
 
