@@ -1,6 +1,7 @@
 // Runs the whole program on issues with a piece that's promised the back cover.
 import server/scenarios { read_file, read_file_bytes }
-import ./keyboard { down, end, right, up }
+import ./form_keys { add_piece, choose, edit_piece, retype, toggle }
+import ./keyboard { down, end, up }
 import ./main
 import ./piece { Piece }
 import ./pin_previews { file_of, open_plan, shows }
@@ -8,9 +9,6 @@ import ./samples { Length, cover, essay, for_back_cover, in_color, sample_file, 
 import ./screens { Screen }
 import ./sharing { exported, quit, stale }
 import ./windows { press }
-
-// In a piece's form, this ticks or clears the promise and finishes.
-const tick = "\t\t\t\t\t\t\t\t \r"
 
 fn with_wine(length: Length = 1) -> List<Piece> {
   [cover, essay(4), for_back_cover(in_color(titled("Wine", :ad, length)))]
@@ -50,13 +48,14 @@ test "the piece follows the last page as the issue grows and shrinks" with scena
 }
 
 test "clearing or ticking the promise is an ordinary edit" with scenarios {
+  toggle_promise = edit_piece([(:back_cover, toggle)])
   original = file_of(with_wine())
   scenarios.run(main.main, autostart: false, () => {
     window = open_plan(original)
     _ = exported(window)
-    press(window, end + "e" + tick, stale)
+    press(window, end + toggle_promise, stale)
     expect shows(window, ["6 Wine", "₪2,000", "Costs ₪600 more. Color is now on 1B."])
-    press(window, each("e" + tick, "u"), "Saves ₪600.")
+    press(window, each(toggle_promise, "u"), "Saves ₪600.")
     scenarios.wait(100ms)
     expect shows(window, ["8 Wine", "₪1,400", "✓ all kept"]) and not shows(window, [stale])
     expect read_file("spring/plan.json") == original
@@ -66,7 +65,8 @@ test "clearing or ticking the promise is an ordinary edit" with scenarios {
 test "a piece after it holds it back, until that one is carried ahead of it" with scenarios {
   scenarios.run(main.main, autostart: false, () => {
     window = open_plan(file_of(with_wine()))
-    press(window, end + "aRain\t{right}\t1/2\r", "black poem, page 7")
+    add_rain = add_piece([(:title, "Rain"), (:kind, choose(:poem)), (:length, "1/2")])
+    press(window, end + add_rain, "black poem, page 7")
     expect shows(window, ["6 Wine ad 1 ● ✗ saves", "₪2,000", "✗ 1 broken"])
     press(window, "m" + up, "Saves ₪600.")
     expect shows(window, ["Moving", "6 Rain", "8 Wine"])
@@ -103,7 +103,8 @@ test "it stays where it was if a pin has part of a page that it needs whole" wit
       "8,right,1,A,color,unfilled,,,,,0.5",
     ]
 
-    press(window, end + "aBank\t{right}{right}\t1/4\t\t7\r", "pinned black ad, page 7")
+    add_bank = add_piece([(:title, "Bank"), (:kind, choose(:ad)), (:length, "1/4"), (:pin, "7")])
+    press(window, end + add_bank, "pinned black ad, page 7")
     expect shows(window, ["2¼ unfilled", "✗ 1 broken"])
     expect exported(window)[4..6] == [
       "5,left,1,A,color,other,1,1.5,mono,Index,1",
@@ -135,13 +136,14 @@ test "its other promises go by its new pages" {
 
 test "a pin that would take the back cover from it is previewed" {
   var screen = Screen.of(with_wine() + [pinned_ad("Bank", 0.25, 7)])
-  screen.press(down + down + "e\t\t\t\t\x158\r")
+  screen.press(down + down + edit_piece([(:pin, retype("8"))]))
   expect screen.shows("Pin preview Costs ₪600 more. Breaks 1 promise. Puts color on mono 1B.")
   expect screen.shows("6 Wine") and screen.pages() == "CEEEE.BW"
 }
 
 test "an ad in the room that it left joins the order ahead of it, and so does a piece added there" {
-  (keys, pages) = each(("p\r", "CEEEEB.W"), ("aRain\t\t1\r", "CEEEERBW"))
+  add_rain = add_piece([(:title, "Rain"), (:length, "1")])
+  (keys, pages) = each(("p\r", "CEEEEB.W"), (add_rain, "CEEEERBW"))
   var screen = Screen.of(with_wine() + [pinned_ad("Bank", 1, 7)])
   screen.press(down + down + keys)
   expect screen.pages() == pages

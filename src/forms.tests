@@ -1,11 +1,22 @@
 // These fill in the forms by their keys.
+import ./form_keys { add_piece, choose, edit_piece, fill, fill_press, toggle }
 import ./keyboard { backspace, click_second_row, down, escape, right, wheel_down }
 import ./samples { ad, essay, poem, promised }
 import ./screens { Screen }
 
 test "every field of a new piece can be filled in" {
   var screen = Screen.of([])
-  keys = "a Bank  quest \t{right}{right}\t2\t \t4\t \t\t\t\t \t\t4\t10\r"
+  keys = add_piece([
+    (:title, " Bank  quest "),
+    (:kind, choose(:ad)),
+    (:length, "2"),
+    (:color, toggle),
+    (:pin, "4"),
+    (:right_hand, toggle),
+    (:faces_editorial, toggle),
+    (:on_page, "4"),
+    (:by_page, "10"),
+  ])
   screen.press(keys.replace("\t", each("\t", down)))
   expect screen.app.form is none and screen.pages() == "...BB..."
   expect screen.app.selected_piece() == Piece {
@@ -28,7 +39,7 @@ test "a new piece goes after the selected one, even if that's pinned" {
 
 test "on a shared page, a new piece goes right after the selected one" {
   var screen = Screen.of([poem(0.25), essay(0.25)])
-  screen.press("aNew\t\t1/4\r")
+  screen.press(add_piece([(:title, "New"), (:length, "1/4")]))
   expect screen.pages() == "(PNE)......."
 }
 
@@ -36,9 +47,10 @@ test "a form that's refused stays open and says why, and Esc changes nothing" {
   var screen = Screen.of([ad(1, pin: 2)])
   screen.press("a\r")
   expect screen.shows("Give it a title.")
-  screen.press("New{down}{right}{right}{down}{each("0", "10000", "x", "-1", "1.3")}\r")
+  length = each("0", "10000", "x", "-1", "1.3")
+  screen.press(fill([(:title, "New"), (:kind, choose(:ad)), (:length, length)]))
   expect screen.shows("The length has to be a multiple of ¼, from ¼ to 9,999.")
-  screen.press(backspace.repeat(5) + "{down}{down}2\r")
+  screen.press(fill([(:length, backspace.repeat(5)), (:pin, "2")], from: :length))
   expect screen.shows("Another ad is pinned to page 2.")
   screen.press(escape)
   expect screen.app.form is none and screen.pages() == ".A......"
@@ -54,7 +66,7 @@ test "a length can be typed in quarters, in several ways" {
     ("¼", 1, "¼"),
   )
   var screen = Screen.of([])
-  screen.press("aNew\t\t{typed}\r")
+  screen.press(add_piece([(:title, "New"), (:length, typed)]))
   expect screen.app.selected_piece()?.quarters == quarters and screen.shows("New essay {shown}")
   screen.press("e")
   expect screen.shows("Length {shown}")
@@ -62,29 +74,29 @@ test "a length can be typed in quarters, in several ways" {
 
 test "any other fraction is refused, and the form stays open" {
   var screen = Screen.of([poem(1)])
-  screen.press("e\t\t{backspace}{each("1/3", "0.3", "0", "9999.25")}\r")
+  screen.press(edit_piece([(:length, backspace + each("1/3", "0.3", "0", "9999.25"))]))
   expect screen.shows("The length has to be a multiple of ¼, from ¼ to 9,999.")
   expect screen.app.form is not none and screen.app.plan.issue.pieces == [poem(1)]
 }
 
 test "the editor can pin an ad to another page herself" {
   var screen = Screen.of([ad(1, pin: 2)])
-  screen.press("\r\t\t\t\t{backspace}7\r\r")
+  screen.press("\r" + fill([(:pin, "{backspace}7")]) + "\r")
   expect screen.pages() == "......A."
 }
 
 test "a pin's preview doesn't count a promise that its form adds or takes away" {
   var screen = Screen.of([promised(promised(ad(1, pin: 2), :right_hand), :by_page(2))])
-  screen.press("e\t\t\t\t{backspace}3\t \t\t\t \r")
+  screen.press(edit_piece([(:pin, "{backspace}3"), (:right_hand, toggle), (:back_cover, toggle)]))
   expect screen.shows("✗ back cover ✗ by page 2") and screen.shows("✗ 2 broken")
   expect screen.shows("Breaks 1 promise.")
 }
 
 test "a form has no preview unless it changes both a pin and some piece's pages" {
   (keys, pages) = each(
-    ("e\t\t\t \t1\r", "AP......"),
-    ("e\t\t{backspace}3\r", "AAAP...."),
-    ("aNew\t{right}{right}\t\t\t1\r", "NAP....."),
+    (edit_piece([(:color, toggle), (:pin, "1")]), "AP......"),
+    (edit_piece([(:length, "{backspace}3")]), "AAAP...."),
+    (add_piece([(:title, "New"), (:kind, choose(:ad)), (:pin, "1")]), "NAP....."),
   )
   var screen = Screen.of([ad(1), poem(1)])
   screen.press(keys)
@@ -109,7 +121,13 @@ test "a piece goes through its form unchanged" (piece: Piece) {
 
 test "the printing form changes the sections and the prices, and can be undone" {
   var screen = Screen.of([essay(9)])
-  screen.press("s{right}{right}{down}{right}{down}0{down}x\r")
+  keys = fill_press([
+    (:section_size, right + right),
+    (:binding, right),
+    (:mono_price, "0"),
+    (:color_price, "x"),
+  ])
+  screen.press("s" + keys.replace("\t", each("\t", down)))
   expect screen.shows("A price is whole shekels")
   screen.press("{backspace}\r")
   expect screen.shows("32 pages (1×32 glued) 23 unfilled ● 0 of 2 sides ₪8,000")

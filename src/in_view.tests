@@ -1,6 +1,7 @@
 // Checks that the warnings about the files stay in view, whatever else is on the screen.
 import server/scenarios { HostProcess, write_file }
 import ./app { ListStatus }
+import ./form_keys { PieceField, fill, retype }
 import ./keyboard { down, end, escape, page_down }
 import ./main
 import ./press { Press }
@@ -11,22 +12,6 @@ import ./screens { Screen }
 import ./windows { screen }
 
 const headings = ["NOT SAVED", "PAGE LIST OUT OF DATE", "RESCUED PLAN"]
-
-const piece_fields = [
-  "Title",
-  "Kind",
-  "Length",
-  "Ink",
-  "Pin to page",
-  "Promises",
-  "left-hand page",
-  "center spread",
-  "back cover",
-  "faces editorial",
-  "uninterrupted",
-  "Starts on page",
-  "Starts by page",
-]
 
 fn has_focus(window: HostProcess, field: Str) -> Bool {
   screen(window).lines().any(line => line.cut_text("│ ▶").1 is some(rest) and rest.contains(field))
@@ -64,14 +49,15 @@ test "all three warnings stay in view beside the help, the forms and a carried p
       press_with_warnings(window, keys, expected)
     }
 
-    for field in piece_fields[1..] {
-      press_with_warnings(window, down, field)
-      expect scenarios.becomes_true(1s, () => has_focus(window, field))
+    for field in PieceField.all[1..] {
+      press_with_warnings(window, down, field.label)
+      expect scenarios.becomes_true(1s, () => has_focus(window, field.label))
     }
 
+    // Tab goes round from the last field to the first.
     press_with_warnings(
       window,
-      "\tRain\t\t\x150\r",
+      "\t" + fill([(:title, "Rain"), (:length, retype("0"))]),
       "The length has to be a multiple of ¼, from ¼ to 9,999.",
     )
   })

@@ -1,5 +1,6 @@
 // Runs the whole program, to see what she's shown before a pin moves pages.
 import server/scenarios { HostProcess, read_file, read_file_bytes, start_command, write_file }
+import ./form_keys { edit_piece, retype }
 import ./keyboard { down, escape }
 import ./main
 import ./piece { Piece }
@@ -56,7 +57,7 @@ test "a form's new pin is previewed with its other changes, and Esc returns to i
   warning = "Costs ₪600 more. Breaks 1 promise. Puts color on mono 1B."
   scenarios.run(main.main, autostart: false, () => {
     window = open_plan(original)
-    press(window, down + down + "e North\t\t\t\t\x153\r", warning)
+    press(window, down + down + edit_piece([(:title, " North"), (:pin, retype("3"))]), warning)
     expect shows(window, ["Bank North pinned color ad, page 3", "5 Essay 4", "Essay 2 1B!"])
     press(window, escape, "Edit the piece")
     expect shows(window, ["Title Bank North", "Pin to page 3"])
@@ -84,7 +85,7 @@ test "a pin that moves no page takes effect at once" with scenarios {
 test "a pin that's refused has no preview" with scenarios {
   scenarios.run(main.main, autostart: false, () => {
     window = open_plan(sample_file)
-    press(window, down + "e\t\t\t\t\x157\r", "Another ad is pinned to page 7.")
+    press(window, down + edit_piece([(:pin, retype("7"))]), "Another ad is pinned to page 7.")
     expect shows(window, ["Edit the piece"]) and not shows(window, ["Costs"])
   })
 }

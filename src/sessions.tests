@@ -1,9 +1,10 @@
 // Drawn sessions at the keyboard, with the forms, undo and redo among the other keys.
 import ./app { App }
 import ./by_hand
+import ./form_keys { arrows, fill, fill_press, retype, toggle }
 import ./forms { PieceForm, PressForm }
 import ./issue { Issue }
-import ./keyboard { click_second_row, ctrl_z, down, end, escape, home, left, right, up, wheel_down }
+import ./keyboard { click_second_row, ctrl_z, down, end, escape, home, right, up, wheel_down }
 import ./piece { Piece }
 import ./plan { Plan }
 import ./press { Binding, Press, SectionSize }
@@ -99,7 +100,7 @@ fn Session.take_step(edit self, step: Step) {
     }
     :repin(page, strokes) => if @screen.app.selected_piece() is not none {
       @press("e")
-      @press("\t\t\t\t{retyped(page.map(number => "{number}") else "")}\r")
+      @press(fill([(:pin, retype(page.map(number => "{number}") else ""))]))
       @answer(strokes)
     }
     :set_up(section_size, binding) => @set_up(section_size, binding)
@@ -223,29 +224,21 @@ fn Session.press(edit self, keys: Str) {
   }
 }
 
-// Returns the arrow keys that go from one choice to another.
-fn arrows(from: Int, to: Int) -> Text {
-  (if from < to { right } else { left }).repeat((to - from).abs())
-}
-
 fn tick(is_on: Bool, should_be_on: Bool) -> Text {
-  if is_on == should_be_on { "" } else { " " }
+  if is_on == should_be_on { "" } else { toggle }
 }
-
-// Ctrl-U empties a field.
-fn retyped(text: Str) -> Text { "\x15{text}" }
 
 // Returns the keys that turn one form into another, and finish it.
 fn keys_for(from: PieceForm, to: PieceForm) -> Text {
   var fields: List<Text> = [
-    retyped(to.title.text()),
+    retype(to.title.text()),
     arrows(from.kind, to.kind),
-    retyped(to.length),
+    retype(to.length),
     tick(from.is_color, to.is_color),
-    retyped(to.pin),
+    retype(to.pin),
   ]
   for at, box in from.ticks { fields.push(tick(box.is_on, to.ticks[at].is_on)) }
-  (fields + [retyped(to.on_page), retyped(to.by_page)]).join("\t") + "\r"
+  (fields + [retype(to.on_page), retype(to.by_page)]).join("\t") + "\r"
 }
 
 // Whether a piece can have the room that it asks for, beside all but the piece that it replaces.
@@ -306,7 +299,7 @@ fn Session.retitle(edit self) {
 fn Session.tick_back_cover(edit self) {
   (before, index) = (@screen.app.plan, @screen.app.selected)
   @press("e")
-  @press("{"\t".repeat(8)} \r")
+  @press(fill([(:back_cover, toggle)]))
   after = @screen.app.plan
   expect @is_at_table() and after.page_count() == before.page_count()
   expect after.issue.pieces[index].promises.has(:back_cover)
@@ -320,7 +313,10 @@ fn Session.set_up(edit self, section_size: SectionSize, binding: Binding) {
   before = @screen.app.plan.issue
   (from, to) = (PressForm.of(before.press), PressForm.of(Press { section_size, binding }))
   @press("s")
-  @press("{arrows(from.section_size, to.section_size)}\t{arrows(from.binding, to.binding)}\r")
+  @press(fill_press([
+    (:section_size, arrows(from.section_size, to.section_size)),
+    (:binding, arrows(from.binding, to.binding)),
+  ]))
   expect @screen.app.plan.issue.press == Press { ..before.press, section_size, binding }
   expect @is_at_table() and @screen.app.plan.issue.pieces == before.pieces
 }

@@ -1,7 +1,8 @@
 // Runs the whole program on issues whose pieces share pages.
 import csv
 import server/scenarios { HostProcess, read_file, read_file_bytes, start_command, write_file }
-import ./keyboard { down, end, right, up }
+import ./form_keys { add_piece, choose, edit_piece, fill, retype, toggle }
+import ./keyboard { down, end, up }
 import ./main
 import ./piece { Piece }
 import ./pin_previews { file_of, open_plan, shows }
@@ -65,17 +66,30 @@ test "an essay shares a page with a pin, and moving the pin is previewed" with s
       "5,left,1,A,color,poem,1,0.5,mono,Rain,0.5",
     ]
 
-    press(window, down + down + "e\t\t\t\t\x155\r", "Pin preview Saves ₪600. No new color side.")
+    press(
+      window,
+      down + down + edit_piece([(:pin, retype("5"))]),
+      "Pin preview Saves ₪600. No new color side.",
+    )
     expect shows(window, ["✓ all kept", "3 Essay 2", "½ Rain │ Essay", "▶½ Bank │"])
   })
 }
 
 test "lengths, pins and pages are as they were when the issue is reopened" with scenarios {
+  add_essay = add_piece([(:title, "Essay"), (:length, "3"), (:uninterrupted, toggle)])
+  add_bank = add_piece([
+    (:title, "Bank"),
+    (:kind, choose(:ad)),
+    (:length, "1/2"),
+    (:color, toggle),
+    (:pin, "3"),
+  ])
+  add_rain = add_piece([(:title, "Rain"), (:kind, choose(:poem)), (:length, "0.5")])
   scenarios.run(main.main, autostart: false, () => {
     first = open_plan(file_of([cover]))
-    press(first, "aEssay\t\t3\t\t\t\t\t\t\t\t \r", "✓ uninterrupted")
-    press(first, "aBank\t{right}{right}\t1/2\t \t3\r", "pinned color ad")
-    press(first, "aRain\t{right}\t0.5\r", "black poem, page 5")
+    press(first, add_essay, "✓ uninterrupted")
+    press(first, add_bank, "pinned color ad")
+    press(first, add_rain, "black poem, page 5")
     list = exported(first)
     quit(first)
     expect read_file("spring/plan.json") == file_of(essay_around_bank())
@@ -99,10 +113,11 @@ test "pins fill a page, and an edit that would overfill it is refused" with scen
   scenarios.run(main.main, autostart: false, () => {
     window = open_plan(original)
     expect shows(window, ["2½ unfilled", "₪2,000", "½ Ode │ Ode", "7 Photo 6", "8 Haiku"])
-    press(window, end + "aNew\t{right}{right}\t3/4\t\t3\r", refusal)
+    add_ad = add_piece([(:title, "New"), (:kind, choose(:ad)), (:length, "3/4"), (:pin, "3")])
+    press(window, end + add_ad, refusal)
     expect shows(window, ["Add a piece"]) and read_file("spring/plan.json") == original
 
-    press(window, "{up}{up}\x151/2\r", "pinned black ad, page 3")
+    press(window, fill([(:length, retype("1/2"))], from: :pin), "pinned black ad, page 3")
     expect shows(window, [") 2 unfilled", "4 Ode", "½ Bank │░░░unfilled", "▶½ New", "½ Ode │ Ode"])
     accepted = read_file("spring/plan.json")
     press(window, up + "g", refusal)

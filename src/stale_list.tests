@@ -1,5 +1,6 @@
 // Runs the whole program, to see when it says that pages.csv is out of date.
 import server/scenarios { HostProcess, read_file, remove_file, start_command, write_file }
+import ./form_keys { edit_piece, fill_press, retype, toggle }
 import ./keyboard { ctrl_c, down, escape }
 import ./main
 import ./page_list
@@ -38,8 +39,8 @@ test "the warning follows an edit, an undo, a redo and an export" with scenarios
 test "prices, promises and a carried piece aren't in the list, but titles are" with scenarios {
   scenarios.run(main.main, autostart: false, () => {
     window = export_the_sample()
-    press(window, "s\t\t\t\x151200\r", "Costs ₪400 more.")
-    press(window, "e\t\t\t\t\t\t \r", "✓ left-hand page")
+    press(window, "s" + fill_press([(:color_price, retype("1200"))]), "Costs ₪400 more.")
+    press(window, edit_piece([(:left_hand, toggle)]), "✓ left-hand page")
     press(window, "m" + down, "Moving")
     scenarios.wait(3s)
     expect not is_warning(window)
