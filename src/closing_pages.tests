@@ -4,11 +4,9 @@ import ./form_keys { add_piece, choose, edit_piece, retype, toggle }
 import ./keyboard { down, end, up }
 import ./main
 import ./piece { Piece }
-import ./pin_previews { file_of, open_plan, shows }
-import ./samples { Length, cover, essay, for_back_cover, in_color, sample_file, titled }
+import ./samples { Length, cover, essay, file_of, for_back_cover, in_color, sample_file, titled }
 import ./screens { Screen }
-import ./sharing { exported, quit, stale }
-import ./windows { press }
+import ./windows { exported, open_plan, press, quit, shows, stale }
 
 fn with_wine(length: Length = 1) -> List<Piece> {
   [cover, essay(4), for_back_cover(in_color(titled("Wine", :ad, length)))]

@@ -4,12 +4,9 @@ import server/scenarios { HostProcess, read_file, remove_file, write_file }
 import ./main
 import ./page_list
 import ./plan_file
-import ./rescues { open_window, rescued_files }
-import ./samples { essay, issue_of, plan_of, sample_file }
+import ./samples { essay, file_of, plan_of, sample_file }
 import ./screens { Screen }
-import ./windows { press, screen }
-
-const stale = "PAGE LIST OUT OF DATE"
+import ./windows { disturb, open_window, press, rescued_files, screen, stale }
 
 fn advises_export(window: HostProcess) -> Bool { screen(window).contains("x exports") }
 
@@ -109,7 +106,7 @@ test "x writes the list, and is advised, just when plan.json holds nobody else's
 test "an export that's held up at any point doesn't replace a newer plan's list" with scenarios {
   operation = each(1..=40)
   scenarios.run(main.main, autostart: false, () => {
-    write_file("spring/plan.json", plan_file.encode(issue_of([essay(3)])))
+    write_file("spring/plan.json", file_of([essay(3)]))
     forgotten = open_window()
     (_, other) = sim.pause_at_file_operation(
       operation,

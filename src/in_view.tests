@@ -6,12 +6,11 @@ import ./keyboard { down, end, escape, page_down }
 import ./main
 import ./press { Press }
 import ./rescued_plans { Rescued }
-import ./rescues { disturb, open_window }
 import ./samples { Sketch, plan_from, sample_file }
 import ./screens { Screen }
-import ./windows { screen }
+import ./windows { disturb, open_window, screen, stale }
 
-const headings = ["NOT SAVED", "PAGE LIST OUT OF DATE", "RESCUED PLAN"]
+const headings = ["NOT SAVED", stale, "RESCUED PLAN"]
 
 fn has_focus(window: HostProcess, field: Str) -> Bool {
   screen(window).lines().any(line => line.cut_text("│ ▶").1 is some(rest) and rest.contains(field))

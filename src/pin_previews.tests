@@ -1,27 +1,11 @@
 // Runs the whole program, to see what she's shown before a pin moves pages.
-import server/scenarios { HostProcess, read_file, read_file_bytes, start_command, write_file }
+import server/scenarios { read_file, read_file_bytes }
 import ./form_keys { edit_piece, retype }
 import ./keyboard { down, escape }
 import ./main
 import ./piece { Piece }
-import ./plan_file
-import ./samples { ad, cover, essay, in_color, issue_of, promised, sample_file }
-import ./windows { press, screen }
-
-pub fn open_plan(contents: [u8]) -> HostProcess {
-  write_file("spring/plan.json", contents)
-  window = start_command("spring", has_terminal: true)
-  press(window, "", "stitched")
-  window
-}
-
-pub fn file_of(pieces: [Piece]) -> Text { plan_file.encode(issue_of(pieces)) }
-
-// Returns whether the screen has all of these, with each run of spaces taken as one.
-pub fn shows(window: HostProcess, texts: [Str]) -> Bool {
-  shown = screen(window).words().list().join(" ")
-  texts.all(text => shown.contains(text))
-}
+import ./samples { ad, cover, essay, file_of, in_color, promised, sample_file }
+import ./windows { open_plan, press, screen, shows }
 
 test "p previews a pin or an unpinning that moves pages" with scenarios {
   contents = Piece { title: "Contents", kind: :other, quarters: 4 }

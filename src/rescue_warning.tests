@@ -1,9 +1,8 @@
 // Runs the whole program, to see when it says RESCUED PLAN.
 import server/scenarios { HostProcess, read_file, remove_file, start_command, write_file }
 import ./main
-import ./rescues { disturb, open_window, rescued_files }
 import ./samples { sample_file }
-import ./windows { press, screen }
+import ./windows { disturb, open_window, press, rescued_files, screen }
 
 // Returns the line of the screen that tells of rescued plans, if there's one.
 fn warning(window: HostProcess) -> Text? {

@@ -1,38 +1,9 @@
 // Runs whole copies of the program, to see what becomes of a plan that plan.json doesn't hold.
-import server/scenarios { HostProcess, main_host, read_file, start_command, write_file }
+import server/scenarios { HostProcess, main_host, read_file, write_file }
 import ./keyboard { ctrl_c }
 import ./main
-import ./plan_file
-import ./samples { issue_of, sample_file, titled }
-import ./windows { press }
-
-// Opens a window on the issue, and waits for it to be drawn.
-pub fn open_window() -> HostProcess {
-  window = start_command("spring", has_terminal: true)
-  press(window, "", "unfilled")
-  window
-}
-
-// Adds a blank line to plan.json from outside, and returns what it then holds.
-pub fn disturb() -> Text {
-  text = (read_file("spring/plan.json") else panic("there's a plan")) + "\n"
-  write_file("spring/plan.json", text)
-  text
-}
-
-// Returns the name and the contents of each unsaved-….json.
-pub fn rescued_files() -> Map<Text, Text> {
-  var files = Map<Text, Text>()
-  for path in main_host().edit_disk(disk => disk.files.keys()).sorted() {
-    if path.strip_prefix("spring/") is some(name)
-        and name.starts_with("unsaved-")
-        and name.ends_with(".json") {
-      files[name] = read_file(path) else panic("it's listed")
-    }
-  }
-
-  files
-}
+import ./samples { file_of, sample_file, titled }
+import ./windows { disturb, open_window, press, rescued_files }
 
 // The simulated machine runs one program at a time, so no two would read the same millisecond.
 fn crowd_the_clock() { main_host().set_clock_speed(1) }
@@ -110,7 +81,7 @@ test "however windows end, each unsaved plan gets a file of its own, and replace
   run_as_written()  // If a key were lost, the program would rightly keep running.
   scenarios.run(main.main, autostart: false, () => {
     crowd_the_clock()
-    write_file("spring/plan.json", plan_file.encode(issue_of([])))
+    write_file("spring/plan.json", file_of([]))
     for round, exits in [rounds.0, rounds.1] {
       before = rescued_files()
       windows = exits.map(_ => open_window())
@@ -126,7 +97,7 @@ test "however windows end, each unsaved plan gets a file of its own, and replace
       after = rescued_files()
       expect before.all((name, plan) => after.get(name) == some(plan))
       expect after.filter((name, _) => not before.has(name)).values().sorted()
-        == titles.map(title => plan_file.encode(issue_of([titled(title, :essay, 1)])))
+        == titles.map(title => file_of([titled(title, :essay, 1)]))
       expect read_file("spring/plan.json") == theirs
     }
   })

@@ -2,6 +2,7 @@
 import ./issue { Issue }
 import ./piece { Kind, Pages, Piece, Promise, Promises, Quarters }
 import ./plan { Plan }
+import ./plan_file
 import ./press { Press }
 
 pub const sample_file: [u8] = embed "../sample/plan.json"
@@ -59,6 +60,9 @@ pub fn issue_of(pieces: [Piece], press: Press = Press { section_size: 8 }) -> Is
 pub fn plan_of(pieces: [Piece], press: Press = Press { section_size: 8 }) -> Plan {
   Plan.of(issue_of(pieces, press))
 }
+
+// Returns such an issue's plan.json.
+pub fn file_of(pieces: [Piece]) -> Text { plan_file.encode(issue_of(pieces)) }
 
 // For generated tests. The numbers are small, so that pieces and pins get in each other's way.
 pub type ShortLength = Int where 1 <= it <= 5

@@ -1,27 +1,12 @@
 // Runs the whole program on issues whose pieces share pages.
 import csv
-import server/scenarios { HostProcess, read_file, read_file_bytes, start_command, write_file }
+import server/scenarios { read_file, read_file_bytes, start_command, write_file }
 import ./form_keys { add_piece, choose, edit_piece, fill, retype, toggle }
 import ./keyboard { down, end, up }
 import ./main
 import ./piece { Piece }
-import ./pin_previews { file_of, open_plan, shows }
-import ./samples { cover, essay, in_color, promised, sample_file, shared_pages, titled }
-import ./windows { press, screen }
-
-pub const stale = "PAGE LIST OUT OF DATE"
-
-// Exports the list, and returns its lines without the headings.
-pub fn exported(window: HostProcess) -> List<Text> {
-  press(window, "x", "Wrote pages.csv")
-  list = read_file("spring/pages.csv") else panic("it was exported")
-  list.lines()[1..].map(line => "{line}")
-}
-
-pub fn quit(window: HostProcess) {
-  window.type_text("q")
-  expect window.wait_for_exit(1s) == 0
-}
+import ./samples { cover, essay, file_of, in_color, promised, sample_file, shared_pages, titled }
+import ./windows { exported, open_plan, press, quit, shows, stale }
 
 test "g and t reflow shared pages, and the list's warning follows them" with scenarios {
   original = file_of(shared_pages())

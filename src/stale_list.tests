@@ -7,9 +7,7 @@ import ./page_list
 import ./plan_file
 import ./samples { ad, essay, in_color, poem, sample_file }
 import ./screens { Screen }
-import ./windows { press, screen }
-
-const stale = "PAGE LIST OUT OF DATE"
+import ./windows { press, screen, stale }
 
 fn is_warning(window: HostProcess) -> Bool { screen(window).contains(stale) }
 

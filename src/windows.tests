@@ -1,11 +1,25 @@
-// Runs whole copies of the program on a simulated machine.
+// Helpers for the tests that run the whole program on a simulated machine. The issue's folder is
+// always spring, and the screen is 80 by 24.
 import extra/tui
 import server/scenarios {
-  HostProcess, becomes_true, read_file, remove_file, start_command, write_file,
+  HostProcess, becomes_true, main_host, read_file, start_command, write_file,
 }
-import ./main
-import ./plan_file
-import ./samples { Length, essay, issue_of, poem }
+
+pub const stale = "PAGE LIST OUT OF DATE"
+
+// Opens a window on the issue, and waits for it to be drawn.
+pub fn open_window() -> HostProcess {
+  window = start_command("spring", has_terminal: true)
+  press(window, "", "unfilled")
+  window
+}
+
+pub fn open_plan(contents: [u8]) -> HostProcess {
+  write_file("spring/plan.json", contents)
+  window = start_command("spring", has_terminal: true)
+  press(window, "", "stitched")
+  window
+}
 
 pub fn screen(window: HostProcess) -> Text {
   var pane = tui.Pane.new(80, 24, 0)
@@ -19,156 +33,41 @@ pub fn press(window: HostProcess, keys: Str, expected: Str) {
   expect becomes_true(1s, () => screen(window).contains(expected))
 }
 
-fn plan_with_essay(length: Int) -> Text { plan_file.encode(issue_of([essay(Length(length))])) }
-
-// Returns what's in the file that a window named as it ended, if it named one.
-fn rescued_plan(window: HostProcess) -> Text? {
-  output = window.terminal_output()
-  rest = try output.cut_text("unsaved-").1
-  read_file("spring/unsaved-{rest.cut('.').0}.json")
+// Returns whether the screen has all of these, with each run of spaces taken as one.
+pub fn shows(window: HostProcess, texts: [Str]) -> Bool {
+  shown = screen(window).words().list().join(" ")
+  texts.all(text => shown.contains(text))
 }
 
-test "an edit that's on the screen survives a kill" with scenarios {
-  scenarios.run(main.main, autostart: false, () => {
-    write_file("spring/plan.json", plan_with_essay(3))
-    window = start_command("spring", has_terminal: true)
-    press(window, "+", "pages 1-4")
-    window.signal(:kill)
-    press(start_command("spring", has_terminal: true), "", "pages 1-4")
-  })
+// Exports the list, and returns its lines without the headings.
+pub fn exported(window: HostProcess) -> List<Text> {
+  press(window, "x", "Wrote pages.csv")
+  list = read_file("spring/pages.csv") else panic("it was exported")
+  list.lines()[1..].map(line => "{line}")
 }
 
-test "when two windows edit one issue, the second is told, and both plans are kept" with scenarios {
-  scenarios.run(main.main, autostart: false, () => {
-    write_file("spring/plan.json", plan_with_essay(3))
-    first = start_command("spring", has_terminal: true)
-    second = start_command("spring", has_terminal: true)
-    press(second, "", "pages 1-3")
-    press(first, "+", "pages 1-4")
-    press(second, "-", "NOT SAVED")
-    second.type_text("q")
-    expect second.wait_for_exit(1s) == 1
-    expect read_file("spring/plan.json") == plan_with_essay(4)
-    expect rescued_plan(second) == plan_with_essay(2)
-  })
+pub fn quit(window: HostProcess) {
+  window.type_text("q")
+  expect window.wait_for_exit(1s) == 0
 }
 
-test "a saved plan that's then replaced or removed isn't lost in silence" with scenarios {
-  (is_removed, keys) = (each(false, true), each("", "+u"))
-  scenarios.run(main.main, autostart: false, () => {
-    write_file("spring/plan.json", plan_with_essay(3))
-    window = start_command("spring", has_terminal: true)
-    press(window, "+", "pages 1-4")
-    if is_removed {
-      remove_file("spring/plan.json")
-    } else {
-      write_file("spring/plan.json", plan_with_essay(3))
+// Adds a blank line to plan.json from outside, and returns what it then holds.
+pub fn disturb() -> Text {
+  text = (read_file("spring/plan.json") else panic("there's a plan")) + "\n"
+  write_file("spring/plan.json", text)
+  text
+}
+
+// Returns the name and the contents of each unsaved-….json.
+pub fn rescued_files() -> Map<Text, Text> {
+  var files = Map<Text, Text>()
+  for path in main_host().edit_disk(disk => disk.files.keys()).sorted() {
+    if path.strip_prefix("spring/") is some(name)
+        and name.starts_with("unsaved-")
+        and name.ends_with(".json") {
+      files[name] = read_file(path) else panic("it's listed")
     }
-
-    window.type_text(keys)
-    scenarios.wait(3s)
-    expect screen(window).contains("NOT SAVED")
-    window.type_text("q")
-    expect window.wait_for_exit(1s) == 1 and rescued_plan(window) == plan_with_essay(4)
-  })
-}
-
-// The first four are the editor's, and the rest happen behind her back.
-type Step =
-  | longer
-  | shorter
-  | undo
-  | redo
-  | replace
-  | damage
-  | remove
-  | restore
-  | fill_disk
-  | free_disk
-
-// Her essay starts with more pages than this, so it always has some.
-type Steps = List<Step> where it.size <= 8
-
-fn essay_length_on(window: HostProcess) -> Int {
-  shown = screen(window)
-  rest = shown.cut_text("pages 1-").1 else panic("the essay isn't shown: {shown}")
-  rest.cut(',').0.to_int() else panic("that's its last page")
-}
-
-fn put_plan_file(contents: Text?) {
-  if contents is some(text) {
-    write_file("spring/plan.json", text)
-  } else {
-    remove_file("spring/plan.json")
   }
-}
 
-test "the plan on the screen is in plan.json, or else she's told, and it's kept at the end" (
-  steps: Steps,
-  is_hung_up: Bool,
-) with scenarios {
-  run_as_written()  // If a key were lost, the program would rightly keep running.
-  scenarios.run(main.main, autostart: false, () => {
-    write_file("spring/plan.json", plan_with_essay(10))
-    window = start_command("spring", has_terminal: true)
-    press(window, "", "pages 1-10")
-
-    // What the window last had in plan.json, and what someone else has left there since.
-    var ours = read_file("spring/plan.json"), theirs: Text? = none, is_theirs = false
-    for step in steps {
-      match step {
-        :longer => window.type_text("+")
-        :shorter => window.type_text("-")
-        :undo => window.type_text("u")
-        :redo => window.type_text("r")
-        :replace => (theirs, is_theirs) = (plan_file.encode(issue_of([poem(1)])), true)
-        :damage => (theirs, is_theirs) = ("shopping list", true)
-        :remove => (theirs, is_theirs) = (none, true)
-        :restore => is_theirs = false
-        :fill_disk => scenarios.set_disk_fault(:full, optional: true)
-        :free_disk => scenarios.set_disk_fault(:ok, optional: true)
-      }
-
-      if step is :replace | :damage | :remove | :restore {
-        put_plan_file(if is_theirs { theirs } else { ours })
-      }
-
-      scenarios.wait(3s)
-      found = read_file("spring/plan.json")
-      if is_theirs { expect found == theirs } else { ours = found }
-      expect screen(window).contains("NOT SAVED")
-        == (found != plan_with_essay(essay_length_on(window)))
-    }
-
-    length = essay_length_on(window)
-    if is_hung_up { window.signal(:hup) } else { window.type_text("q") }
-    exit_code = window.wait_for_exit(10s)
-    if is_theirs { expect read_file("spring/plan.json") == theirs }
-
-    is_saved = read_file("spring/plan.json") == plan_with_essay(length)
-    is_rescued = rescued_plan(window) == plan_with_essay(length)
-      or window.terminal_output().contains("\"length\": {length},")
-    expect is_rescued == not is_saved
-    if not is_hung_up {
-      expect exit_code == if is_saved { 0 } else { 1 }
-    }
-  })
-}
-
-test "a promise that's written twice is one promise, and the next save has it once" with scenarios {
-  promise = each(`"right_hand"`, `{"on_page": 2}`)
-  cover = `{"title": "Cover", "kind": "other", "length": 1, "promises": [P, P]}`
-  written = "\{\"press\": \{}, \"pieces\": [{cover.replace("P", promise)}]}"
-  scenarios.run(main.main, autostart: false, () => {
-    write_file("spring/plan.json", written)
-    first = start_command("spring", has_terminal: true)
-    press(first, "", "✗ 1 broken")
-    scenarios.wait(3s)
-    first.type_text("q")
-    expect first.wait_for_exit(1s) == 0 and read_file("spring/plan.json") == written
-
-    press(start_command("spring", has_terminal: true), "c", "Color is now on 1A.")
-    expect read_file("spring/plan.json") is some(saved)
-      and saved.count("right_hand") + saved.count("on_page") == 1
-  })
+  files
 }

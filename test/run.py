@@ -16,7 +16,8 @@ def page_list(folder):
 def a_new_issue_is_entered_reopened_and_exported():
     title = "\u05d2\u05e9\u05dd"
     window = Window("spring")
-    window.press(f"a{title}\t\t2\t \r", "1B")
+    fields = {"title": title, "kind": "", "length": "2", "color": " "}
+    window.press("a" + "\t".join(fields.values()) + "\r", "1B")
     window.quit()
 
     window = Window("spring")
