@@ -8,25 +8,25 @@ import ./screens { Screen }
 test "a longer piece reflows the issue around a pin, and flags what that breaks" {
   var screen = Screen.of([essay(3), promised(poem(1), :right_hand), ad(1, pin: 6)])
   expect screen.pages() == "EEEP.A.." and screen.shows("all kept")
-  screen.press("+")
+  screen.type_keys("+")
   expect screen.pages() == "EEEEPA.." and screen.shows("✗ 1 broken")
-  screen.press("+++")
+  screen.type_keys("+++")
   expect screen.pages() == "EEEEEAEEP......."
   expect screen.shows("Now 16 pages, not 8. Costs ₪800 more.")
 }
 
 test "a length stays within its range" {
   var screen = Screen.of([poem(1)])
-  screen.press("-")
+  screen.type_keys("-")
   expect screen.pages() == "P......." and screen.shows("A piece has ¼ to 9,999 pages.")
 }
 
 test "g and t go by a quarter, and + and - by a page, in either layout" {
   (grow, trim) = each(("g", "t"), ("\u{5e2}", "\u{5d0}"))
   var screen = Screen.of([poem(1), essay(1)])
-  screen.press(down)
+  screen.type_keys(down)
   for (keys, length) in [(grow, "1¼"), ("+", "2¼"), (trim + trim, "1¾"), ("-", "¾"), ("u", "1¾")] {
-    screen.press(keys)
+    screen.type_keys(keys)
     expect screen.shows("2 Essay essay {length}") and screen.app.selected == 1
   }
 }
@@ -34,66 +34,66 @@ test "g and t go by a quarter, and + and - by a page, in either layout" {
 test "a quarter can't take a length out of its range either" {
   (piece, key) = each((poem(0.25), "t"), (poem(9999), "g"), (poem(9998.25), "+"))
   var screen = Screen.of([piece])
-  screen.press(key)
+  screen.type_keys(key)
   expect screen.app.past.is_empty() and screen.shows("A piece has ¼ to 9,999 pages.")
 }
 
 test "an edit says which sides it turned to color" {
   var screen = Screen.of([essay(1), in_color(poem(1))])
-  screen.press("c")
+  screen.type_keys("c")
   expect screen.shows("Costs ₪600 more. Color is now on 1A.")
-  screen.press("c")
+  screen.type_keys("c")
   expect screen.shows("Saves ₪600.")
 }
 
 test "an ad is pinned where it is, and flows from there once it's unpinned" {
   var screen = Screen.of([essay(3), ad(1), poem(1)])
-  screen.press(down + "p" + up + "--")
+  screen.type_keys(down + "p" + up + "--")
   expect screen.pages() == "EP.A...."
-  screen.press(down + down + "p\r")
+  screen.type_keys(down + down + "p\r")
   expect screen.pages() == "EPA....." and screen.app.selected_piece() == ad(1)
 }
 
 test "a pin's preview lets her leaf and switch panes, and leaving it keeps undo and redo" {
   var screen = Screen.of([ad(1, pin: 48), poem(1)])
-  screen.press("c+u" + down + "p")
+  screen.type_keys("c+u" + down + "p")
   expect screen.shows("Pin preview Saves ₪4,000.") and screen.shows("8 pages")
-  screen.press(ctrl_z + " m+-gtcpdaesurx?" + delete + click_first_row + up)
+  screen.type_keys(ctrl_z + " m+-gtcpdaesurx?" + delete + click_first_row + up)
   expect screen.shows("Pin preview") and not screen.app.wants_export
-  screen.press("\t" + left)
+  screen.type_keys("\t" + left)
   expect screen.shows("Pages that share a sheet side") and screen.app.pane_top is not none
-  screen.press(each(escape, "q"))
+  screen.type_keys(each(escape, "q"))
   expect screen.app.selected_piece() == ad(1, pin: 48) and not screen.session.has_quit()
   expect (screen.app.past.size, screen.app.future.size) == (1, 1)
 }
 
 test "an edit that a pin couldn't survive is refused, with the reason" {
   var screen = Screen.of([poem(1), ad(1, pin: 3)])
-  screen.press("p")
+  screen.type_keys("p")
   expect screen.shows("Only an advertisement can be pinned.")
-  screen.press(down + "+")
+  screen.type_keys(down + "+")
   expect screen.shows("an even, right-hand page") and screen.pages() == "P.A....."
 }
 
 test "deleting selects the next row, and undo and redo go back and forth" {
   var screen = Screen.of([ad(1, pin: 5), essay(1), poem(1)])
-  screen.press("d")
+  screen.type_keys("d")
   expect screen.pages() == "P...A..." and screen.app.selected_piece() == poem(1)
-  screen.press("ddd")
+  screen.type_keys("ddd")
   expect screen.pages() == "........"
-  screen.press("uuuu")
+  screen.type_keys("uuuu")
   expect screen.pages() == "EP..A..." and screen.shows("There's nothing to undo.")
-  screen.press("r")
+  screen.type_keys("r")
   expect screen.pages() == "P...A..."
-  screen.press("+r")
+  screen.type_keys("+r")
   expect screen.shows("There's nothing to redo.")
 }
 
 test "the keys work in the Hebrew layout" {
   var screen = Screen.of([poem(1)])
-  screen.press("\u{5d2}")
+  screen.type_keys("\u{5d2}")
   expect screen.pages() == "........"
-  screen.press("\u{5d5}/")
+  screen.type_keys("\u{5d5}/")
   expect screen.pages() == "P......." and screen.session.has_quit()
 }
 
@@ -106,42 +106,42 @@ test "each row says what moving the selected piece there would do" {
 
 test "a carried piece shows the move, which isn't made until it's dropped" {
   var screen = Screen.of([in_color(poem(1)), promised(ad(1), :right_hand)])
-  screen.press("m" + down)
+  screen.type_keys("m" + down)
   expect screen.shows("Costs the same. Breaks 1 promise. Puts color on mono 1B.")
   expect screen.shows("Poem ◀2 1B!") and screen.pages() == "PA......"
-  screen.press(escape)
+  screen.type_keys(escape)
   expect screen.shows("all kept") and screen.pages() == "PA......"
-  screen.press("m" + down + "\r")
+  screen.type_keys("m" + down + "\r")
   expect screen.pages() == "AP......" and screen.app.selected_piece() == in_color(poem(1))
-  screen.press("u")
+  screen.type_keys("u")
   expect screen.pages() == "PA......"
 }
 
 test "a carried piece passes over pinned ads, which can't be picked up" {
   var screen = Screen.of([ad(1, pin: 8), poem(1), ad(1, pin: 2), essay(1)])
-  screen.press("m" + each(down, down + down, end) + "m")
+  screen.type_keys("m" + each(down, down + down, end) + "m")
   expect screen.pages() == "EAP....A"
-  screen.press("m" + up + "m")
+  screen.type_keys("m" + up + "m")
   expect screen.pages() == "PAE....A"
-  screen.press(down + "m")
+  screen.type_keys(down + "m")
   expect screen.shows("A pinned ad never moves.") and screen.app.preview is none
 }
 
 test "a piece is carried among the pieces of a shared page, and off it" {
   var screen = Screen.of(shared_pages())
-  screen.press(down + down)
+  screen.type_keys(down + down)
   expect screen.shows("5 Dusk poem ½ ok") and screen.shows("6 Letter essay 1 ●1B")
-  screen.press("m" + down + down + down)
+  screen.type_keys("m" + down + down + down)
   expect screen.shows("4 Rain") and screen.shows("5 Dusk")
   expect screen.shows("6 Letter") and screen.shows("7 Cafe")
   expect screen.shows("Costs ₪600 more. Puts color on mono 1B.")
-  screen.press("\r")
+  screen.type_keys("\r")
   expect screen.pages() == "CEE(ER)DLC." and screen.shows("₪2,000")
 }
 
 test "a carried piece passes over a pinned ad on its own page" {
   var screen = Screen.of([poem(0.25), ad(0.25, pin: 1), essay(1)])
-  screen.press("m" + down + "m")
+  screen.type_keys("m" + down + "m")
   expect screen.pages() == "(EA)(EP)......"
 }
 
@@ -169,8 +169,8 @@ test "no edit to one piece moves another that's pinned, and all of them can be u
   start = screen.app.plan
   for step in steps.first_items(30) {
     (before, selected) = (screen.app.plan, screen.app.selected)
-    screen.press(step.keys)
-    if screen.app.is_previewing_pin() { screen.press("\r") }
+    screen.type_keys(step.keys)
+    if screen.app.is_previewing_pin() { screen.type_keys("\r") }
     for after in [screen.app.plan, screen.app.shown_plan()] {
       expect by_hand.keeps_pinned_ads(before, after, apart_from: selected)
     }
@@ -178,7 +178,7 @@ test "no edit to one piece moves another that's pinned, and all of them can be u
     expect screen.app.selected < max(screen.app.plan.places.size, 1)
   }
 
-  screen.press(escape)
-  screen.press("u".repeat(screen.app.past.size))
+  screen.type_keys(escape)
+  screen.type_keys("u".repeat(screen.app.past.size))
   expect screen.app.plan.issue == start.issue
 }

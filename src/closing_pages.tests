@@ -128,13 +128,13 @@ test "the sample's last ad needs no pin to stay on the back cover" with scenario
 test "its other promises go by its new pages" {
   wine = Piece { ..titled("Wine", :ad, 1), promises: [:left_hand, :back_cover, :on_page(8)] }
   var screen = Screen.of([essay(4), wine])
-  screen.press(end)
+  screen.type_keys(end)
   expect screen.shows("✗ left-hand page ✓ back cover ✓ on page 8")
 }
 
 test "a pin that would take the back cover from it is previewed" {
   var screen = Screen.of(with_wine() + [pinned_ad("Bank", 0.25, 7)])
-  screen.press(down + down + edit_piece([(:pin, retype("8"))]))
+  screen.type_keys(down + down + edit_piece([(:pin, retype("8"))]))
   expect screen.shows("Pin preview Costs ₪600 more. Breaks 1 promise. Puts color on mono 1B.")
   expect screen.shows("6 Wine") and screen.pages() == "CEEEE.BW"
 }
@@ -143,6 +143,6 @@ test "an ad in the room that it left joins the order ahead of it, and so does a 
   add_rain = add_piece([(:title, "Rain"), (:length, "1")])
   (keys, pages) = each(("p\r", "CEEEEB.W"), (add_rain, "CEEEERBW"))
   var screen = Screen.of(with_wine() + [pinned_ad("Bank", 1, 7)])
-  screen.press(down + down + keys)
+  screen.type_keys(down + down + keys)
   expect screen.pages() == pages
 }

@@ -64,7 +64,7 @@ test "x writes the list, and is advised, just when plan.json holds nobody else's
         :longer | :undo | :export => {
           keys = if step is :longer { "+" } else if step is :undo { "u" } else { "x" }
           window.type_text(keys)
-          twin.press(keys)
+          twin.type_keys(keys)
           has_edits = has_edits or step is :longer
           scenarios.wait(100ms)
         }

@@ -17,7 +17,7 @@ test "every field of a new piece can be filled in" {
     (:on_page, "4"),
     (:by_page, "10"),
   ])
-  screen.press(keys.replace("\t", each("\t", down)))
+  screen.type_keys(keys.replace("\t", each("\t", down)))
   expect screen.app.form is none and screen.pages() == "...BB..."
   expect screen.app.selected_piece() == Piece {
     title: "Bank quest",
@@ -31,28 +31,28 @@ test "every field of a new piece can be filled in" {
 
 test "a new piece goes after the selected one, even if that's pinned" {
   var screen = Screen.of([ad(1, pin: 2), essay(1), poem(1)])
-  screen.press(down + "aNew\r")
+  screen.type_keys(down + "aNew\r")
   expect screen.pages() == "EANP...."
-  screen.press("aLater\r")
+  screen.type_keys("aLater\r")
   expect screen.pages() == "EANLP..."
 }
 
 test "on a shared page, a new piece goes right after the selected one" {
   var screen = Screen.of([poem(0.25), essay(0.25)])
-  screen.press(add_piece([(:title, "New"), (:length, "1/4")]))
+  screen.type_keys(add_piece([(:title, "New"), (:length, "1/4")]))
   expect screen.pages() == "(PNE)......."
 }
 
 test "a form that's refused stays open and says why, and Esc changes nothing" {
   var screen = Screen.of([ad(1, pin: 2)])
-  screen.press("a\r")
+  screen.type_keys("a\r")
   expect screen.shows("Give it a title.")
   length = each("0", "10000", "x", "-1", "1.3")
-  screen.press(fill([(:title, "New"), (:kind, choose(:ad)), (:length, length)]))
+  screen.type_keys(fill([(:title, "New"), (:kind, choose(:ad)), (:length, length)]))
   expect screen.shows("The length has to be a multiple of ¼, from ¼ to 9,999.")
-  screen.press(fill([(:length, backspace.repeat(5)), (:pin, "2")], from: :length))
+  screen.type_keys(fill([(:length, backspace.repeat(5)), (:pin, "2")], from: :length))
   expect screen.shows("Another ad is pinned to page 2.")
-  screen.press(escape)
+  screen.type_keys(escape)
   expect screen.app.form is none and screen.pages() == ".A......"
 }
 
@@ -66,28 +66,32 @@ test "a length can be typed in quarters, in several ways" {
     ("¼", 1, "¼"),
   )
   var screen = Screen.of([])
-  screen.press(add_piece([(:title, "New"), (:length, typed)]))
+  screen.type_keys(add_piece([(:title, "New"), (:length, typed)]))
   expect screen.app.selected_piece()?.quarters == quarters and screen.shows("New essay {shown}")
-  screen.press("e")
+  screen.type_keys("e")
   expect screen.shows("Length {shown}")
 }
 
 test "any other fraction is refused, and the form stays open" {
   var screen = Screen.of([poem(1)])
-  screen.press(edit_piece([(:length, backspace + each("1/3", "0.3", "0", "9999.25"))]))
+  screen.type_keys(edit_piece([(:length, backspace + each("1/3", "0.3", "0", "9999.25"))]))
   expect screen.shows("The length has to be a multiple of ¼, from ¼ to 9,999.")
   expect screen.app.form is not none and screen.app.plan.issue.pieces == [poem(1)]
 }
 
 test "the editor can pin an ad to another page herself" {
   var screen = Screen.of([ad(1, pin: 2)])
-  screen.press("\r" + fill([(:pin, "{backspace}7")]) + "\r")
+  screen.type_keys("\r" + fill([(:pin, "{backspace}7")]) + "\r")
   expect screen.pages() == "......A."
 }
 
 test "a pin's preview doesn't count a promise that its form adds or takes away" {
   var screen = Screen.of([promised(promised(ad(1, pin: 2), :right_hand), :by_page(2))])
-  screen.press(edit_piece([(:pin, "{backspace}3"), (:right_hand, toggle), (:back_cover, toggle)]))
+  screen.type_keys(edit_piece([
+    (:pin, "{backspace}3"),
+    (:right_hand, toggle),
+    (:back_cover, toggle),
+  ]))
   expect screen.shows("✗ back cover ✗ by page 2") and screen.shows("✗ 2 broken")
   expect screen.shows("Breaks 1 promise.")
 }
@@ -99,7 +103,7 @@ test "a form has no preview unless it changes both a pin and some piece's pages"
     (add_piece([(:title, "New"), (:kind, choose(:ad)), (:pin, "1")]), "NAP....."),
   )
   var screen = Screen.of([ad(1), poem(1)])
-  screen.press(keys)
+  screen.type_keys(keys)
   expect screen.app.preview is none and screen.app.past.size == 1 and screen.pages() == pages
 }
 
@@ -107,9 +111,9 @@ test "a form has no preview unless it changes both a pin and some piece's pages"
 test "the mouse can't select another piece from under a form" {
   mouse = each(click_second_row, wheel_down)
   var screen = Screen.of([poem(1), ad(1, pin: 2)])
-  screen.press("e{mouse}s\r")
+  screen.type_keys("e{mouse}s\r")
   expect screen.app.plan.issue.pieces == [Piece { ..poem(1), title: "Poems" }, ad(1, pin: 2)]
-  screen.press(mouse)
+  screen.type_keys(mouse)
   expect screen.app.selected == 1
 }
 
@@ -127,11 +131,11 @@ test "the printing form changes the sections and the prices, and can be undone" 
     (:mono_price, "0"),
     (:color_price, "x"),
   ])
-  screen.press("s" + keys.replace("\t", each("\t", down)))
+  screen.type_keys("s" + keys.replace("\t", each("\t", down)))
   expect screen.shows("A price is whole shekels")
-  screen.press("{backspace}\r")
+  screen.type_keys("{backspace}\r")
   expect screen.shows("32 pages (1×32 glued) 23 unfilled ● 0 of 2 sides ₪8,000")
-  screen.press("u")
+  screen.type_keys("u")
   expect screen.shows("16 pages (2×8 stitched)")
 }
 

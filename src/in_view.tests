@@ -103,7 +103,7 @@ test "at 80 by 24 or more, each warning is in view just if it's true, and dialog
   })
 
   for stroke in strokes {
-    view.press(stroke.keys)
+    view.type_keys(stroke.keys)
     shown = view.frame().text().words().list().join(" ")
     expect headings.map(heading => shown.contains(heading))
       == [trouble.unsaved is not none, trouble.list is not :current, trouble.rescued is not none]

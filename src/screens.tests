@@ -23,7 +23,7 @@ pub fn Screen.frame(edit self) -> Frame {
   @session.render((edit provider) => with ui.View = edit provider { view.show(edit @app) })
 }
 
-pub fn Screen.press(edit self, keys: Str) {
+pub fn Screen.type_keys(edit self, keys: Str) {
   @session.send_keys(keys, uses_alt: false)
   _ = @frame()
 }

@@ -77,16 +77,16 @@ fn Session.is_at_table(self) -> Bool {
 fn Session.take_step(edit self, step: Step) {
   // Leaving a pin's preview may return to its form.
   for _ in 0..2 {
-    if step is not :stroke(_) and not @is_at_table() { @press(escape) }
+    if step is not :stroke(_) and not @is_at_table() { @type_keys(escape) }
   }
 
   match step {
-    :stroke(stroke) => @press(stroke.keys)
-    :select(row) => @press(home + down.repeat(row))
+    :stroke(stroke) => @type_keys(stroke.keys)
+    :select(row) => @type_keys(home + down.repeat(row))
     :move(row) => {
-      @press("m")
-      @press(home + down.repeat(row))
-      @press("m")
+      @type_keys("m")
+      @type_keys(home + down.repeat(row))
+      @type_keys("m")
     }
     :add(sketch) => @enter_piece(sketch, is_new: true)
     :rewrite(sketch) => if @screen.app.selected_piece() is not none {
@@ -95,17 +95,17 @@ fn Session.take_step(edit self, step: Step) {
     :retitle => if @screen.app.selected_piece() is not none { @retitle() }
     :tick_back_cover => if @screen.app.selected_piece() is not none { @tick_back_cover() }
     :pin(strokes) => {
-      @press("p")
+      @type_keys("p")
       @answer(strokes)
     }
     :repin(page, strokes) => if @screen.app.selected_piece() is not none {
-      @press("e")
-      @press(fill([(:pin, retype(page.map(number => "{number}") else ""))]))
+      @type_keys("e")
+      @type_keys(fill([(:pin, retype(page.map(number => "{number}") else ""))]))
       @answer(strokes)
     }
     :set_up(section_size, binding) => @set_up(section_size, binding)
-    :undo => @press("u")
-    :redo => @press("r")
+    :undo => @type_keys("u")
+    :redo => @type_keys("r")
   }
 
   if @screen.app.form is none and not @screen.app.shows_help { expect_flags(edit @screen) }
@@ -115,8 +115,8 @@ fn Session.is_previewing(self) -> Bool { @screen.app.shown_plan() != @screen.app
 
 // Presses some keys, and then accepts the preview if there's one.
 fn Session.answer(edit self, strokes: [Stroke]) {
-  for stroke in strokes { @press(stroke.keys) }
-  if @is_previewing() { @press("\r") }
+  for stroke in strokes { @type_keys(stroke.keys) }
+  if @is_previewing() { @type_keys("\r") }
 }
 
 // Whether any piece has other pages, where one piece's index went from `from` to `to`.
@@ -175,7 +175,7 @@ fn expect_flags(edit screen: Screen) {
 }
 
 // Presses keys that make at most one edit, and checks the pins and the history.
-fn Session.press(edit self, keys: Str) {
+fn Session.type_keys(edit self, keys: Str) {
   footer = if @is_previewing() { @screen.footer() } else { "" }
   app = @screen.app
   (before, selected) = (app.plan, app.selected)
@@ -185,7 +185,7 @@ fn Session.press(edit self, keys: Str) {
   // Only these are meant to change the selected ad's pin.
   is_repinning =
     (@is_at_table() and keys is "p" | "d") or app.form is some(:piece(_)) or app.is_previewing_pin()
-  @screen.press(keys)
+  @screen.type_keys(keys)
   after = @screen.app.plan
 
   // Only Enter gets anything done during a pin's preview, which there is only if pages would
@@ -262,8 +262,8 @@ fn Session.enter_piece(edit self, sketch: Sketch, is_new: Bool) {
   @titles_used += 1
   wanted = PieceForm.of(sketch.piece("N{@titles_used}"))
   piece = wanted.piece()
-  @press(if is_new { "a" } else { "e" })
-  @press(
+  @type_keys(if is_new { "a" } else { "e" })
+  @type_keys(
     keys_for(
       if is_new { PieceForm.blank() } else { PieceForm.of(before.issue.pieces[selected]) },
       wanted,
@@ -288,8 +288,8 @@ fn Session.enter_piece(edit self, sketch: Sketch, is_new: Bool) {
 // If the pin's field is left alone, even the selected ad stays where it is.
 fn Session.retitle(edit self) {
   before = @screen.app.plan
-  @press("e")
-  @press("x\r")
+  @type_keys("e")
+  @type_keys("x\r")
   expect @is_at_table() and @screen.app.plan.places == before.places
   expect @screen.app.plan.issue.pieces.map(piece => piece.pin)
     == before.issue.pieces.map(piece => piece.pin)
@@ -298,8 +298,8 @@ fn Session.retitle(edit self) {
 // Ticking or clearing the promise is made at once, and moves nothing but its own piece.
 fn Session.tick_back_cover(edit self) {
   (before, index) = (@screen.app.plan, @screen.app.selected)
-  @press("e")
-  @press(fill([(:back_cover, toggle)]))
+  @type_keys("e")
+  @type_keys(fill([(:back_cover, toggle)]))
   after = @screen.app.plan
   expect @is_at_table() and after.page_count() == before.page_count()
   expect after.issue.pieces[index].promises.has(:back_cover)
@@ -312,8 +312,8 @@ fn Session.tick_back_cover(edit self) {
 fn Session.set_up(edit self, section_size: SectionSize, binding: Binding) {
   before = @screen.app.plan.issue
   (from, to) = (PressForm.of(before.press), PressForm.of(Press { section_size, binding }))
-  @press("s")
-  @press(fill_press([
+  @type_keys("s")
+  @type_keys(fill_press([
     (:section_size, arrows(from.section_size, to.section_size)),
     (:binding, arrows(from.binding, to.binding)),
   ]))

@@ -133,7 +133,7 @@ test "the list is her plan's, or else she's told, and only x writes it" (
       } else {
         before = read_file("spring/pages.csv")
         window.type_text(step.keys)
-        twin.press(step.keys)
+        twin.type_keys(step.keys)
         scenarios.wait(100ms)
         expect step is :export or read_file("spring/pages.csv") == before
       }

@@ -154,14 +154,14 @@ test "leafing through the strip shows every page, piece and gap, with the even p
   has_narrow_margins = plan.page_count() / setup.section_size < 10
   (columns, rows) = if is_narrow and has_narrow_margins { (80, 24) } else { (160, 16) }
   var screen = Screen.of_issue(plan.issue, (columns, rows)), seen = 0
-  screen.press(keyboard.right.repeat(wanted.size / 4 + 1))
+  screen.type_keys(keyboard.right.repeat(wanted.size / 4 + 1))
   for _ in 0..=wanted.size / 4 {
     lines =
       pane_lines(edit screen, columns).map(line => without_marks(line)).filter(line => line != "")
     top = screen.app.pane_top else panic("she has leafed")
     expect top <= seen and lines == wanted[top..top + lines.size]
     seen = top + lines.size
-    screen.press(keyboard.left)
+    screen.type_keys(keyboard.left)
   }
 
   expect seen == wanted.size
@@ -174,7 +174,10 @@ test "the selected piece is in view, wherever she had leafed to" (
   plan = drawn_plan(sketches, is_crowded, Press {})
   var screen = Screen.of_issue(plan.issue, (80, 24))
   for row, index in plan.reading_order() {
-    if row > 0 { screen.press(keyboard.left.repeat(row % 4) + keyboard.down) }
+    if row > 0 {
+      screen.type_keys(keyboard.left.repeat(row % 4) + keyboard.down)
+    }
+
     expect pane_lines(edit screen, 80).any(line => {
       (line.contains("▶") or line.contains("◀"))
         and "{without_marks(line)} ".contains("Piece {index} ")

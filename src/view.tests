@@ -18,7 +18,7 @@ test "the table is in reading order, and marks pins, color and broken promises" 
   var screen = Screen.of([promised(ad(1, pin: 3), :right_hand), in_color(essay(4))])
   expect screen.shows("1 Essay essay 4 ●") and screen.shows("3 Ad ad ⚑ 1 ✗")
   expect screen.shows("Essay color essay, pages 1-2, 4-5, printed on 1A 1B")
-  screen.press(down)
+  screen.type_keys(down)
   expect screen.shows("Ad pinned black ad, page 3, printed on 1B")
   expect screen.shows("✗ right-hand page")
 }
@@ -31,42 +31,42 @@ test "a Hebrew title is drawn from the right" {
 test "the strip leafs onward with the left arrow, and returns to the selected piece" {
   var screen = Screen.of([poem(1), essay(1), essay(46)])
   expect screen.shows("1A○ 1▶") and not screen.shows("48 1A○")
-  screen.press(left + left + left)
+  screen.type_keys(left + left + left)
   expect not screen.shows("1A○ 1▶") and screen.shows("48 1A○")
-  screen.press(right)
+  screen.type_keys(right)
   expect screen.shows("1A○ 1▶")
-  screen.press(left + down)
+  screen.type_keys(left + down)
   expect screen.shows("1A○ 1 ") and screen.shows("◀ 2 1B○")
 }
 
 test "Tab switches between the spreads and the sheets" {
   var screen = Screen.of([in_color(poem(1))])
-  screen.press("\t")
+  screen.type_keys("\t")
   expect screen.shows("1A● color ₪1,000") and not screen.shows("Spreads")
-  screen.press("\t")
+  screen.type_keys("\t")
   expect screen.shows("Spreads")
 }
 
 test "? lists the keys, which do nothing until it's closed" {
   var screen = Screen.of([poem(1)])
-  screen.press("?d")
+  screen.type_keys("?d")
   expect screen.shows("pin or unpin an ad") and screen.pages() == "P......."
-  screen.press(escape + "d")
+  screen.type_keys(escape + "d")
   expect screen.pages() == "........"
 }
 
 test "Ctrl-Z undoes, but not from under a form" {
   var screen = Screen.of([])
-  screen.press("aNew\re{ctrl_z}\r")
+  screen.type_keys("aNew\re{ctrl_z}\r")
   expect screen.pages() == "N......."
-  screen.press(ctrl_z)
+  screen.type_keys(ctrl_z)
   expect screen.pages() == "........"
 }
 
 test "a screen of any size can be drawn" (columns: u8, rows: u8, sketches: List<Sketch>) {
   var screen = Screen.of(plan_from(sketches, Press {}).issue.pieces, (Int(columns), Int(rows)))
   for keys in [down, "m" + down + escape, "\t" + left, "?", escape + "a\u{5d0}", escape + "s"] {
-    screen.press(keys)
+    screen.type_keys(keys)
   }
 }
 
@@ -112,7 +112,7 @@ test "a warning names the sides that get color, even if that takes a second line
   for _ in 0..12 { pieces += [in_color(ad(1)), essay(7)] }
   var screen =
     Screen.of_issue(issue_of(pieces, Press { section_size: 8, binding: :glued }), (80, 24))
-  screen.press(each("d", "m" + end))
+  screen.type_keys(each("d", "m" + end))
   expect screen.footer().contains("1A 2A 3A 4A 5A 6A 7A 8A 9A 10A 11A 12A.")
 }
 
@@ -126,10 +126,10 @@ test "a failure's reason is shown after a long path" {
 test "an out-of-date list is flagged beside the other warnings, and above a dialog" {
   var screen = Screen.of([promised(poem(1), :right_hand), poem(1)])
   (screen.app.list, screen.app.save_error) = (:stale, "the disk is full")
-  screen.press("c")
+  screen.type_keys("c")
   expect screen.shows("✗ 1 broken") and screen.footer().contains("NOT SAVED: the disk is full")
   expect screen.shows("✗ right-hand page") and screen.shows("Color is now on 1A.")
-  screen.press(each("", "m" + down, "e", "s", "?", "?\t"))
+  screen.type_keys(each("", "m" + down, "e", "s", "?", "?\t"))
   expect screen.shows("PAGE LIST OUT OF DATE: x exports")
 }
 
@@ -151,9 +151,9 @@ test "signs in a Hebrew title are drawn in their places, in the table, the strip
   )
   (title, expected) = (typed.replace("H", "\u{5e2}\u{5dc}"), drawn.replace("H", "\u{5dc}\u{5e2}"))
   var screen = Screen.of([], (100, 24))
-  screen.press("a{title}")
+  screen.type_keys("a{title}")
   expect screen.shows("Title {expected} │")
-  screen.press("\r")
+  screen.type_keys("\r")
   expect screen.shows("1 {expected} essay") and screen.shows("1▶ {expected}")
   expect screen.app.plan.issue.pieces[0].title == title
 }

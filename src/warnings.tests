@@ -109,7 +109,7 @@ test "every row says what moving the selected piece there would do" (
 ) {
   plan = plan_from(sketches, press)
   var screen = Screen.of_issue(plan.issue, (80, 24))
-  screen.press(down.repeat(row % sketches.size))
+  screen.type_keys(down.repeat(row % sketches.size))
   (from, pieces) = (screen.app.selected, plan.issue.pieces)
   expect move_cells(edit screen) == plan.reading_order().map(to => {
     is_offered = to != from and pieces[from].pin is none and pieces[to].pin is none
@@ -125,18 +125,18 @@ test "a carried piece's warning is what happens when it's dropped" (
 ) {
   plan = plan_from(sketches, press)
   var screen = Screen.of_issue(plan.issue, (80, 24))
-  screen.press(down.repeat(row % sketches.size) + "m")
+  screen.type_keys(down.repeat(row % sketches.size) + "m")
   from = screen.app.selected
   if plan.issue.pieces[from].pin is not none { return }
 
   for is_down in goes_down.first_items(6) {
-    screen.press(if is_down { down } else { up })
+    screen.type_keys(if is_down { down } else { up })
     outcome = outcome_of(plan, from, screen.app.cursor())
     expect screen.footer().contains("Moving ↑↓ {outcome.line()}")
   }
 
   (to, preview) = (screen.app.cursor(), screen.app.shown_plan())
-  screen.press("\r")
+  screen.type_keys("\r")
   expect screen.app.plan == preview and preview == Frozen.of(outcome_of(plan, from, to).after)
 }
 
@@ -155,11 +155,11 @@ test "an edit's warning has all that it did to the bill, and the piece's sides a
   })
 
   var screen = Screen.of_issue(issue, (80, 24))
-  screen.press(down.repeat(row % issue.pieces.size))
+  screen.type_keys(down.repeat(row % issue.pieces.size))
   for key in ["c", "+", "g", "t", "p", "d", "u"] {
     before = screen.app.plan
-    screen.press(key)
-    if screen.app.is_previewing_pin() { screen.press("\r") }
+    screen.type_keys(key)
+    if screen.app.is_previewing_pin() { screen.type_keys("\r") }
     footer = screen.footer()
     after = screen.app.plan
     if after == before { continue }
