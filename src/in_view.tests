@@ -1,5 +1,5 @@
 // Checks that the warnings about the files stay in view, whatever else is on the screen.
-import server/scenarios { HostProcess, write_file }
+import server/scenarios { write_file }
 import ./app { ListStatus }
 import ./form_keys { PieceField, fill, retype }
 import ./keyboard { down, end, escape, page_down }
@@ -8,18 +8,18 @@ import ./press { Press }
 import ./rescued_plans { Rescued }
 import ./samples { Sketch, plan_from, sample_file }
 import ./screens { Screen }
-import ./windows { disturb, open_window, screen, stale }
+import ./windows { Window, disturb, stale }
 
 const headings = ["NOT SAVED", stale, "RESCUED PLAN"]
 
-fn has_focus(window: HostProcess, field: Str) -> Bool {
-  screen(window).lines().any(line => line.cut_text("│ ▶").1 is some(rest) and rest.contains(field))
+fn has_focus(window: Window, field: Str) -> Bool {
+  window.text().lines().any(line => line.cut_text("│ ▶").1 is some(rest) and rest.contains(field))
 }
 
 // Types the keys, and then the screen has to show the text and all three warnings.
-fn press_with_warnings(window: HostProcess, keys: Str, expected: Str) {
-  windows.press(window, keys, expected)
-  shown = screen(window)
+fn press_with_warnings(window: Window, keys: Str, expected: Str) {
+  window.type_keys(keys, wait_for: expected)
+  shown = window.text()
   for heading in headings { expect shown.count(heading) == 1 }
   expect not shown.contains("already saved")
 }
@@ -29,8 +29,8 @@ test "all three warnings stay in view beside the help, the forms and a carried p
   scenarios.run(main.main, autostart: false, () => {
     write_file("spring/plan.json", sample_file)
     write_file("spring/unsaved-1799364860123.json", sample_file)
-    window = open_window()
-    windows.press(window, "xc", "black other")
+    window = Window.open()
+    window.type_keys("xc", wait_for: "black other")
     _ = disturb()
     scenarios.wait(2s)
     for (keys, expected) in [

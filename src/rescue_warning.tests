@@ -1,12 +1,12 @@
 // Runs the whole program, to see when it says RESCUED PLAN.
-import server/scenarios { HostProcess, read_file, remove_file, start_command, write_file }
+import server/scenarios { read_file, remove_file, write_file }
 import ./main
 import ./samples { sample_file }
-import ./windows { disturb, open_window, press, rescued_files, screen }
+import ./windows { Window, disturb, refusal_to_open, rescued_files }
 
 // Returns the line of the screen that tells of rescued plans, if there's one.
-fn warning(window: HostProcess) -> Text? {
-  shown = screen(window)
+fn warning(window: Window) -> Text? {
+  shown = window.text()
   "{(try shown.lines().first_where(line => line.contains("RESCUED PLAN"))).trim()}"
 }
 
@@ -18,47 +18,44 @@ fn file_with(text: Str) -> Text {
 
 test "with plan.json removed, x works, and reopening tells of the rescued plan" with scenarios {
   scenarios.run(main.main, autostart: false, () => {
-    write_file("spring/plan.json", sample_file)
-    window = open_window()
+    window = Window.open(sample_file)
     remove_file("spring/plan.json")
     scenarios.wait(2s)
-    expect screen(window).contains("NOT SAVED")
-    press(window, "x", "Wrote pages.csv")
+    expect window.shows("NOT SAVED")
+    window.type_keys("x", wait_for: "Wrote pages.csv")
     expect read_file("spring/pages.csv") is not none
-    window.type_text("q")
-    expect window.wait_for_exit(1s) == 1
+    expect window.quit() == 1
 
-    reopened = open_window()
-    expect screen(reopened).contains("This issue has no pieces yet")
+    reopened = Window.open()
+    expect reopened.shows("This issue has no pieces yet")
     expect warning(reopened) == "RESCUED PLAN in {file_with("pieces")}."
   })
 }
 
 test "she's told of the newest rescued plan until they're all moved away" with scenarios {
   scenarios.run(main.main, autostart: false, () => {
-    write_file("spring/plan.json", sample_file)
-    first = open_window()
+    first = Window.open(sample_file)
     _ = disturb()
-    press(first, "aRain\r", "NOT SAVED")
-    first.signal(:hup)
-    expect first.wait_for_exit(1s) is not none
+    first.type_keys("aRain\r", wait_for: "NOT SAVED")
+    first.process.signal(:hup)
+    expect first.wait_for_exit() is not none
 
-    second = open_window()
+    second = Window.open()
     for (key, shown) in [
       ("", "₪4,400"),
       ("c", "black other"),
       ("u", "color other"),
       ("x", "Wrote"),
     ] {
-      press(second, key, shown)
+      second.type_keys(key, wait_for: shown)
       expect warning(second) == "RESCUED PLAN in {file_with("Rain")}."
     }
 
     _ = disturb()
-    second.type_text("aDusk\rq")
-    expect second.wait_for_exit(1s) == 1
+    second.type_keys("aDusk\rq")
+    expect second.wait_for_exit() == 1
 
-    third = open_window()
+    third = Window.open()
     expect warning(third) == "RESCUED PLAN in {file_with("Dusk")}, and 1 other."
     for name in rescued_files().keys() { remove_file("spring/{name}") }
     scenarios.wait(2s)
@@ -68,17 +65,15 @@ test "she's told of the newest rescued plan until they're all moved away" with s
 
 test "a refusal of plan.json names the rescued plan, and changes neither" with scenarios {
   scenarios.run(main.main, autostart: false, () => {
-    write_file("spring/plan.json", sample_file)
-    window = open_window()
+    window = Window.open(sample_file)
     write_file("spring/plan.json", "\{")
-    window.type_text("cq")
-    expect window.wait_for_exit(1s) == 1
+    window.type_keys("cq")
+    expect window.wait_for_exit() == 1
 
     rescued = rescued_files()
-    refused = start_command("spring", has_terminal: true)
-    expect refused.wait_for_exit(1s) == 1
-    expect refused.terminal_output().contains("can't open plan.json")
-    expect refused.terminal_output().contains(file_with("pieces"))
+    refusal = refusal_to_open()
+    expect refusal.contains("can't open plan.json")
+    expect refusal.contains(file_with("pieces"))
     expect read_file("spring/plan.json") == "\{" and rescued_files() == rescued
   })
 }
@@ -96,10 +91,9 @@ table Decoy | path: Str {
 }
 
 fn rescue_elsewhere() {
-  (other, plan) = (open_window(), read_file("spring/plan.json") else panic("there's a plan"))
+  (other, plan) = (Window.open(), read_file("spring/plan.json") else panic("there's a plan"))
   _ = disturb()
-  other.type_text("q")
-  expect other.wait_for_exit(1s) == 1
+  expect other.quit() == 1
   write_file("spring/plan.json", plan)
 }
 
@@ -110,7 +104,7 @@ test "the screen names the newest rescued plan and counts the rest, and touches 
     write_file("spring/plan.json", sample_file)
 
     // The oldest is first.
-    var window = open_window(), names = List<Text>()
+    var window = Window.open(), names = List<Text>()
     for index, step in steps {
       before = rescued_files()
       match step {
@@ -131,11 +125,10 @@ test "the screen names the newest rescued plan and counts the rest, and touches 
           remove_file("spring/{names.remove(pick % names.size)}")
         }
         :reopened => {
-          window.type_text("q")
-          expect window.wait_for_exit(1s) == 0
-          window = open_window()
+          expect window.quit() == 0
+          window = Window.open()
         }
-        :edited => window.type_text("cx")
+        :edited => window.type_keys("cx")
       }
 
       if step is not :reopened { scenarios.wait(2s) }

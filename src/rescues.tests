@@ -1,9 +1,9 @@
 // Runs whole copies of the program, to see what becomes of a plan that plan.json doesn't hold.
-import server/scenarios { HostProcess, main_host, read_file, write_file }
+import server/scenarios { main_host, read_file, write_file }
 import ./keyboard { ctrl_c }
 import ./main
 import ./samples { file_of, sample_file, titled }
-import ./windows { disturb, open_window, press, rescued_files }
+import ./windows { Window, disturb, rescued_files }
 
 // The simulated machine runs one program at a time, so no two would read the same millisecond.
 fn crowd_the_clock() { main_host().set_clock_speed(1) }
@@ -11,14 +11,14 @@ fn crowd_the_clock() { main_host().set_clock_speed(1) }
 test "two unsaved windows that quit together each leave a file" with scenarios {
   scenarios.run(main.main, autostart: false, () => {
     write_file("spring/plan.json", sample_file)
-    windows = [open_window(), open_window()]
+    windows = [Window.open(), Window.open()]
     theirs = disturb()
-    press(windows[0], "aRain\r", "NOT SAVED")
-    press(windows[1], "aDusk\r", "NOT SAVED")
+    windows[0].type_keys("aRain\r", wait_for: "NOT SAVED")
+    windows[1].type_keys("aDusk\r", wait_for: "NOT SAVED")
     crowd_the_clock()
-    for window in windows { window.type_text("q") }
+    for window in windows { window.type_keys("q") }
     for window in windows {
-      expect window.wait_for_exit(1s) == 1 and not window.terminal_output().contains("\"pieces\"")
+      expect window.wait_for_exit() == 1 and not window.output().contains("\"pieces\"")
     }
 
     found = rescued_files().values().map(plan => (plan.contains("Rain"), plan.contains("Dusk")))
@@ -29,14 +29,13 @@ test "two unsaved windows that quit together each leave a file" with scenarios {
 
 test "closing the terminal just after q doesn't stop the rescue" with scenarios {
   scenarios.run(main.main, autostart: false, () => {
-    write_file("spring/plan.json", sample_file)
-    window = open_window()
+    window = Window.open(sample_file)
     _ = disturb()
-    press(window, "aRain\r", "NOT SAVED")
-    window.type_text("q")
+    window.type_keys("aRain\r", wait_for: "NOT SAVED")
+    window.type_keys("q")
     scenarios.wait(each(0..10) * 1ms)
-    window.signal(:hup)
-    expect window.wait_for_exit(1s) is not none
+    window.process.signal(:hup)
+    expect window.wait_for_exit() is not none
     expect rescued_files().values() is [plan] and plan.contains("Rain")
   })
 }
@@ -44,15 +43,15 @@ test "closing the terminal just after q doesn't stop the rescue" with scenarios 
 type Ending = quit | ctrl_c | signal(Stop) | end_of_input
 type Stop = hup | term | int | quit
 
-fn Ending.happen(self, window: HostProcess) {
+fn Ending.happen(self, window: Window) {
   match self {
-    :quit => window.type_text("q")
-    :ctrl_c => window.type_text(ctrl_c)
-    :signal(:hup) => window.signal(:hup)
-    :signal(:term) => window.signal(:term)
-    :signal(:int) => window.signal(:int)
-    :signal(:quit) => window.signal(:quit)
-    :end_of_input => window.close_input()
+    :quit => window.type_keys("q")
+    :ctrl_c => window.type_keys(ctrl_c)
+    :signal(:hup) => window.process.signal(:hup)
+    :signal(:term) => window.process.signal(:term)
+    :signal(:int) => window.process.signal(:int)
+    :signal(:quit) => window.process.signal(:quit)
+    :end_of_input => window.process.close_input()
   }
 }
 
@@ -62,7 +61,7 @@ data Exit { first: Ending, at: Instant, second: Ending?, later_by: Instant }
 type Instant = Int where 0 <= it <= 12
 type Exits = List<Exit> where 1 <= it.size <= 4
 
-fn end_all(windows: [HostProcess], exits: [Exit]) {
+fn end_all(windows: [Window], exits: [Exit]) {
   for now in 0..=24 {
     for index, exit in exits {
       if exit.at == now { exit.first.happen(windows[index]) }
@@ -84,14 +83,17 @@ test "however windows end, each unsaved plan gets a file of its own, and replace
     write_file("spring/plan.json", file_of([]))
     for round, exits in [rounds.0, rounds.1] {
       before = rescued_files()
-      windows = exits.map(_ => open_window())
+      windows = exits.map(_ => Window.open())
       theirs = disturb()
       titles = List.filled_by(windows.size, index => "Piece {round}.{index}")
-      for index, window in windows { press(window, "a{titles[index]}\r", "NOT SAVED") }
+      for index, window in windows {
+        window.type_keys("a{titles[index]}\r", wait_for: "NOT SAVED")
+      }
+
       end_all(windows, exits)
       for window in windows {
-        expect window.wait_for_exit(1s) is some(code) and code != 0
-        expect not window.terminal_output().contains("\"pieces\"")
+        expect window.wait_for_exit() is some(code) and code != 0
+        expect not window.output().contains("\"pieces\"")
       }
 
       after = rescued_files()

@@ -1,38 +1,35 @@
 // Runs whole copies of the program on a simulated machine, to see what they save.
-import server/scenarios { HostProcess, read_file, remove_file, start_command, write_file }
+import server/scenarios { read_file, remove_file, write_file }
 import ./main
 import ./samples { Length, essay, file_of, poem }
-import ./windows { press, screen }
+import ./windows { Window }
 
 fn plan_with_essay(length: Int) -> Text { file_of([essay(Length(length))]) }
 
 // Returns what's in the file that a window named as it ended, if it named one.
-fn rescued_plan(window: HostProcess) -> Text? {
-  output = window.terminal_output()
+fn rescued_plan(window: Window) -> Text? {
+  output = window.output()
   rest = try output.cut_text("unsaved-").1
   read_file("spring/unsaved-{rest.cut('.').0}.json")
 }
 
 test "an edit that's on the screen survives a kill" with scenarios {
   scenarios.run(main.main, autostart: false, () => {
-    write_file("spring/plan.json", plan_with_essay(3))
-    window = start_command("spring", has_terminal: true)
-    press(window, "+", "pages 1-4")
-    window.signal(:kill)
-    press(start_command("spring", has_terminal: true), "", "pages 1-4")
+    window = Window.open(plan_with_essay(3))
+    window.type_keys("+", wait_for: "pages 1-4")
+    window.process.signal(:kill)
+    expect Window.open().shows("pages 1-4")
   })
 }
 
 test "when two windows edit one issue, the second is told, and both plans are kept" with scenarios {
   scenarios.run(main.main, autostart: false, () => {
-    write_file("spring/plan.json", plan_with_essay(3))
-    first = start_command("spring", has_terminal: true)
-    second = start_command("spring", has_terminal: true)
-    press(second, "", "pages 1-3")
-    press(first, "+", "pages 1-4")
-    press(second, "-", "NOT SAVED")
-    second.type_text("q")
-    expect second.wait_for_exit(1s) == 1
+    first = Window.open(plan_with_essay(3))
+    second = Window.open()
+    expect second.shows("pages 1-3")
+    first.type_keys("+", wait_for: "pages 1-4")
+    second.type_keys("-", wait_for: "NOT SAVED")
+    expect second.quit() == 1
     expect read_file("spring/plan.json") == plan_with_essay(4)
     expect rescued_plan(second) == plan_with_essay(2)
   })
@@ -41,20 +38,18 @@ test "when two windows edit one issue, the second is told, and both plans are ke
 test "a saved plan that's then replaced or removed isn't lost in silence" with scenarios {
   (is_removed, keys) = (each(false, true), each("", "+u"))
   scenarios.run(main.main, autostart: false, () => {
-    write_file("spring/plan.json", plan_with_essay(3))
-    window = start_command("spring", has_terminal: true)
-    press(window, "+", "pages 1-4")
+    window = Window.open(plan_with_essay(3))
+    window.type_keys("+", wait_for: "pages 1-4")
     if is_removed {
       remove_file("spring/plan.json")
     } else {
       write_file("spring/plan.json", plan_with_essay(3))
     }
 
-    window.type_text(keys)
+    window.type_keys(keys)
     scenarios.wait(3s)
-    expect screen(window).contains("NOT SAVED")
-    window.type_text("q")
-    expect window.wait_for_exit(1s) == 1 and rescued_plan(window) == plan_with_essay(4)
+    expect window.shows("NOT SAVED")
+    expect window.quit() == 1 and rescued_plan(window) == plan_with_essay(4)
   })
 }
 
@@ -74,8 +69,8 @@ type Step =
 // Her essay starts with more pages than this, so it always has some.
 type Steps = List<Step> where it.size <= 8
 
-fn essay_length_on(window: HostProcess) -> Int {
-  shown = screen(window)
+fn essay_length_on(window: Window) -> Int {
+  shown = window.text()
   rest = shown.cut_text("pages 1-").1 else panic("the essay isn't shown: {shown}")
   rest.cut(',').0.to_int() else panic("that's its last page")
 }
@@ -94,18 +89,17 @@ test "the plan on the screen is in plan.json, or else she's told, and it's kept 
 ) with scenarios {
   run_as_written()  // If a key were lost, the program would rightly keep running.
   scenarios.run(main.main, autostart: false, () => {
-    write_file("spring/plan.json", plan_with_essay(10))
-    window = start_command("spring", has_terminal: true)
-    press(window, "", "pages 1-10")
+    window = Window.open(plan_with_essay(10))
+    expect window.shows("pages 1-10")
 
     // What the window last had in plan.json, and what someone else has left there since.
     var ours = read_file("spring/plan.json"), theirs: Text? = none, is_theirs = false
     for step in steps {
       match step {
-        :longer => window.type_text("+")
-        :shorter => window.type_text("-")
-        :undo => window.type_text("u")
-        :redo => window.type_text("r")
+        :longer => window.type_keys("+")
+        :shorter => window.type_keys("-")
+        :undo => window.type_keys("u")
+        :redo => window.type_keys("r")
         :replace => (theirs, is_theirs) = (file_of([poem(1)]), true)
         :damage => (theirs, is_theirs) = ("shopping list", true)
         :remove => (theirs, is_theirs) = (none, true)
@@ -121,18 +115,17 @@ test "the plan on the screen is in plan.json, or else she's told, and it's kept 
       scenarios.wait(3s)
       found = read_file("spring/plan.json")
       if is_theirs { expect found == theirs } else { ours = found }
-      expect screen(window).contains("NOT SAVED")
-        == (found != plan_with_essay(essay_length_on(window)))
+      expect window.shows("NOT SAVED") == (found != plan_with_essay(essay_length_on(window)))
     }
 
     length = essay_length_on(window)
-    if is_hung_up { window.signal(:hup) } else { window.type_text("q") }
+    if is_hung_up { window.process.signal(:hup) } else { window.type_keys("q") }
     exit_code = window.wait_for_exit(10s)
     if is_theirs { expect read_file("spring/plan.json") == theirs }
 
     is_saved = read_file("spring/plan.json") == plan_with_essay(length)
     is_rescued = rescued_plan(window) == plan_with_essay(length)
-      or window.terminal_output().contains("\"length\": {length},")
+      or window.output().contains("\"length\": {length},")
     expect is_rescued == not is_saved
     if not is_hung_up {
       expect exit_code == if is_saved { 0 } else { 1 }
@@ -145,14 +138,12 @@ test "a promise that's written twice is one promise, and the next save has it on
   cover = `{"title": "Cover", "kind": "other", "length": 1, "promises": [P, P]}`
   written = "\{\"press\": \{}, \"pieces\": [{cover.replace("P", promise)}]}"
   scenarios.run(main.main, autostart: false, () => {
-    write_file("spring/plan.json", written)
-    first = start_command("spring", has_terminal: true)
-    press(first, "", "✗ 1 broken")
+    first = Window.open(written)
+    expect first.shows("✗ 1 broken")
     scenarios.wait(3s)
-    first.type_text("q")
-    expect first.wait_for_exit(1s) == 0 and read_file("spring/plan.json") == written
+    expect first.quit() == 0 and read_file("spring/plan.json") == written
 
-    press(start_command("spring", has_terminal: true), "c", "Color is now on 1A.")
+    Window.open().type_keys("c", wait_for: "Color is now on 1A.")
     expect read_file("spring/plan.json") is some(saved)
       and saved.count("right_hand") + saved.count("on_page") == 1
   })

@@ -39,9 +39,11 @@ pub fn Screen.pages(self) -> Text {
   pages.join("")
 }
 
-// Returns whether some line has this text, with each run of spaces taken as one.
-pub fn Screen.shows(edit self, text: Str) -> Bool {
-  @frame().text().lines().any(line => line.words().list().join(" ").contains(text))
+pub fn Screen.shows(edit self, text: Str) -> Bool { has_line_with(@frame().text(), text) }
+
+// Each run of spaces on the screen is taken as one.
+pub fn has_line_with(shown: Str, text: Str) -> Bool {
+  shown.lines().any(line => line.words().list().join(" ").contains(text))
 }
 
 // Returns what's written below the table and the strip, as one line.

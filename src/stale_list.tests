@@ -1,5 +1,5 @@
 // Runs the whole program, to see when it says that pages.csv is out of date.
-import server/scenarios { HostProcess, read_file, remove_file, start_command, write_file }
+import server/scenarios { read_file, remove_file, write_file }
 import ./form_keys { edit_piece, fill_press, retype, toggle }
 import ./keyboard { ctrl_c, down, escape }
 import ./main
@@ -7,65 +7,66 @@ import ./page_list
 import ./plan_file
 import ./samples { ad, essay, in_color, poem, sample_file }
 import ./screens { Screen }
-import ./windows { press, screen, stale }
+import ./windows { Window, stale }
 
-fn is_warning(window: HostProcess) -> Bool { screen(window).contains(stale) }
-
-// Opens the sample, exports it, and selects the contents on page 3.
-fn export_the_sample() -> HostProcess {
-  write_file("spring/plan.json", sample_file)
-  window = start_command("spring", has_terminal: true)
-  press(window, "", "32 pages")
-  expect not is_warning(window)
-  press(window, "x", "Wrote pages.csv")
-  press(window, down + down, "page 3, printed on 1B")
-  expect not is_warning(window)
-  window
+// Exports the sample, and selects the contents on page 3.
+fn export_the_sample(window: Window) {
+  expect window.shows("32 pages")
+  expect not window.shows(stale)
+  window.type_keys("x", wait_for: "Wrote pages.csv")
+  window.type_keys(down + down, wait_for: "page 3, printed on 1B")
+  expect not window.shows(stale)
 }
 
 test "the warning follows an edit, an undo, a redo and an export" with scenarios {
   scenarios.run(main.main, autostart: false, () => {
-    window = export_the_sample()
+    window = Window.open(sample_file)
+    export_the_sample(window)
     colored = "Costs ₪600 more. Color is now on 1B."
     for (key, notice) in [("c", colored), ("u", "Saves ₪600."), ("r", colored), ("x", "Wrote")] {
-      press(window, key, notice)
-      expect is_warning(window) == (key is "c" | "r")
+      window.type_keys(key, wait_for: notice)
+      expect window.shows(stale) == (key is "c" | "r")
     }
   })
 }
 
 test "prices, promises and a carried piece aren't in the list, but titles are" with scenarios {
   scenarios.run(main.main, autostart: false, () => {
-    window = export_the_sample()
-    press(window, "s" + fill_press([(:color_price, retype("1200"))]), "Costs ₪400 more.")
-    press(window, edit_piece([(:left_hand, toggle)]), "✓ left-hand page")
-    press(window, "m" + down, "Moving")
+    window = Window.open(sample_file)
+    export_the_sample(window)
+    window.type_keys(
+      "s" + fill_press([(:color_price, retype("1200"))]),
+      wait_for: "Costs ₪400 more.",
+    )
+    window.type_keys(edit_piece([(:left_hand, toggle)]), wait_for: "✓ left-hand page")
+    window.type_keys("m" + down, wait_for: "Moving")
     scenarios.wait(3s)
-    expect not is_warning(window)
-    press(window, escape, "x export")
-    press(window, "e!\r", stale)
+    expect not window.shows(stale)
+    window.type_keys(escape, wait_for: "x export")
+    window.type_keys("e!\r", wait_for: stale)
   })
 }
 
 test "she's told at the end, when she reopens, and when someone changes the list" with scenarios {
   scenarios.run(main.main, autostart: false, () => {
-    first = export_the_sample()
+    first = Window.open(sample_file)
+    export_the_sample(first)
     exported = read_file("spring/pages.csv")
-    first.type_text("cq")
-    expect first.wait_for_exit(1s) == 0 and read_file("spring/pages.csv") == exported
-    expect first.terminal_output().count("pages.csv is out of date") == 1
+    first.type_keys("cq")
+    expect first.wait_for_exit() == 0 and read_file("spring/pages.csv") == exported
+    expect first.output().count("pages.csv is out of date") == 1
 
-    window = start_command("spring", has_terminal: true)
-    press(window, "", "32 pages")
-    expect is_warning(window)
-    press(window, "x", "Wrote")
-    expect not is_warning(window)
+    window = Window.open()
+    expect window.shows("32 pages")
+    expect window.shows(stale)
+    window.type_keys("x", wait_for: "Wrote")
+    expect not window.shows(stale)
     write_file("spring/pages.csv", "old")
     scenarios.wait(2s)
-    expect is_warning(window)
+    expect window.shows(stale)
     remove_file("spring/pages.csv")
     scenarios.wait(2s)
-    expect not is_warning(window)
+    expect not window.shows(stale)
   })
 }
 
@@ -122,8 +123,8 @@ test "the list is her plan's, or else she's told, and only x writes it" (
       write_file("spring/pages.csv", page_list.to_csv(twin.app.plan))
     }
 
-    window = start_command("spring", has_terminal: true)
-    press(window, "", "8 pages")
+    window = Window.open()
+    expect window.shows("8 pages")
 
     var is_stale = false
     for step in steps {
@@ -132,7 +133,7 @@ test "the list is her plan's, or else she's told, and only x writes it" (
         scenarios.wait(2s)
       } else {
         before = read_file("spring/pages.csv")
-        window.type_text(step.keys)
+        window.type_keys(step.keys)
         twin.type_keys(step.keys)
         scenarios.wait(100ms)
         expect step is :export or read_file("spring/pages.csv") == before
@@ -140,11 +141,11 @@ test "the list is her plan's, or else she's told, and only x writes it" (
 
       is_stale =
         read_file("spring/pages.csv") is some(list) and list != page_list.to_csv(twin.app.plan)
-      expect is_warning(window) == is_stale
+      expect window.shows(stale) == is_stale
     }
 
-    window.type_text(ctrl_c)
+    window.type_keys(ctrl_c)
     expect window.wait_for_exit(10s) is not none
-    expect window.terminal_output().count("pages.csv is out of date") == Int(is_stale)
+    expect window.output().count("pages.csv is out of date") == Int(is_stale)
   })
 }

@@ -4,51 +4,66 @@ import extra/tui
 import server/scenarios {
   HostProcess, becomes_true, main_host, read_file, start_command, write_file,
 }
+import ./screens { has_line_with }
 
 pub const stale = "PAGE LIST OUT OF DATE"
 
-// Opens a window on the issue, and waits for it to be drawn.
-pub fn open_window() -> HostProcess {
-  window = start_command("spring", has_terminal: true)
-  press(window, "", "unfilled")
+// One running copy of the program.
+pub type Window { pub process: HostProcess }
+
+// Starts the program, and waits for it to be drawn. If there's a `plan`, it's written first.
+pub fn Window.open(plan: [u8]? = none) -> Window {
+  if plan is some(contents) { write_file("spring/plan.json", contents) }
+  window = Window { process: start_command("spring", has_terminal: true) }
+  window.wait_for("unfilled")
   window
 }
 
-pub fn open_plan(contents: [u8]) -> HostProcess {
-  write_file("spring/plan.json", contents)
-  window = start_command("spring", has_terminal: true)
-  press(window, "", "stitched")
-  window
+// Returns what the program says as it refuses to open the issue.
+pub fn refusal_to_open() -> Text {
+  process = start_command("spring", has_terminal: true)
+  expect process.wait_for_exit(1s) == 1
+  process.terminal_output()
 }
 
-pub fn screen(window: HostProcess) -> Text {
+// Returns all that the program has sent to its terminal, including its closing messages.
+pub fn Window.output(self) -> Text { @process.terminal_output() }
+
+// Returns what's on the screen now.
+pub fn Window.text(self) -> Text {
   var pane = tui.Pane.new(80, 24, 0)
-  _ = pane.push(window.terminal_output().bytes)
+  _ = pane.push(@output().bytes)
   pane.frame(0).text()
 }
 
-// Types the keys, and waits for the screen to show the text.
-pub fn press(window: HostProcess, keys: Str, expected: Str) {
-  window.type_text(keys)
-  expect becomes_true(1s, () => screen(window).contains(expected))
+pub fn Window.shows(self, text: Str) -> Bool { has_line_with(@text(), text) }
+
+pub fn Window.shows_all(self, texts: [Str]) -> Bool {
+  shown = @text()
+  texts.all(text => has_line_with(shown, text))
 }
 
-// Returns whether the screen has all of these, with each run of spaces taken as one.
-pub fn shows(window: HostProcess, texts: [Str]) -> Bool {
-  shown = screen(window).words().list().join(" ")
-  texts.all(text => shown.contains(text))
+// Unlike `shows`, this counts every space.
+pub fn Window.wait_for(self, text: Str) { expect becomes_true(1s, () => @text().contains(text)) }
+
+pub fn Window.type_keys(self, keys: Str, wait_for: Str? = none) {
+  @process.type_text(keys)
+  if wait_for is some(text) { @wait_for(text) }
+}
+
+// Returns the exit code, or none if the program keeps running.
+pub fn Window.wait_for_exit(self, time: Duration = 1s) -> Int? { @process.wait_for_exit(time) }
+
+pub fn Window.quit(self) -> Int? {
+  @type_keys("q")
+  @wait_for_exit()
 }
 
 // Exports the list, and returns its lines without the headings.
-pub fn exported(window: HostProcess) -> List<Text> {
-  press(window, "x", "Wrote pages.csv")
+pub fn Window.export(self) -> List<Text> {
+  @type_keys("x", wait_for: "Wrote pages.csv")
   list = read_file("spring/pages.csv") else panic("it was exported")
   list.lines()[1..].map(line => "{line}")
-}
-
-pub fn quit(window: HostProcess) {
-  window.type_text("q")
-  expect window.wait_for_exit(1s) == 0
 }
 
 // Adds a blank line to plan.json from outside, and returns what it then holds.
