@@ -2,7 +2,9 @@
 import ./by_hand
 import ./keyboard { click_first_row, ctrl_z, delete, down, end, escape, home, left, up }
 import ./press { Press }
-import ./samples { Sketch, ad, essay, in_color, plan_from, poem, promised, shared_pages }
+import ./samples {
+  Sketch, ad, cover, essay, in_color, plan_from, poem, promised, shared_pages, titled,
+}
 import ./screens { Screen }
 
 test "a longer piece reflows the issue around a pin, and flags what that breaks" {
@@ -87,6 +89,18 @@ test "deleting selects the next row, and undo and redo go back and forth" {
   expect screen.pages() == "P...A..."
   screen.type_keys("+r")
   expect screen.shows("There's nothing to redo.")
+}
+
+test "=, Space and Delete do as +, m and d do" {
+  var screen = Screen.of([cover, essay(3), titled("Rain", :poem, 1)])
+  screen.type_keys(down + "=")
+  expect screen.pages() == "CEEEER.." and screen.shows("pages 2-5") and screen.shows(") 2 unfilled")
+  screen.type_keys(" {down} ")
+  expect screen.pages() == "CREEEE.." and screen.shows("pages 3-6")
+  screen.type_keys(delete)
+  expect screen.pages() == "CR......" and screen.shows("Deleted; u brings it back.")
+  expect screen.shows("Rain black poem, page 2")
+  expect screen.shows(") 6 unfilled") and screen.shows("₪1,400")
 }
 
 test "the keys work in the Hebrew layout" {

@@ -1,4 +1,5 @@
 // Runs whole copies of the program, to see what a window does once plan.json has moved on.
+import io
 import sim
 import server/scenarios { read_file, remove_file, write_file }
 import ./main
@@ -122,5 +123,21 @@ test "an export that's held up at any point doesn't replace a newer plan's list"
     scenarios.wait(1s)
     expect read_file("spring/pages.csv")
       == page_list.to_csv(plan_of([essay(if other is none { 3 } else { 4 })]))
+  })
+}
+
+test "x waits five seconds for another window's export, and then gives up" with scenarios {
+  scenarios.run(main.main, autostart: false, () => {
+    window = Window.open(sample_file)
+    scenarios.main_host().run_function(() => {
+      _lock = io.lock("spring/")
+      window.type_keys("x")
+      scenarios.wait(4900ms)
+      expect not window.shows("NOT EXPORTED")
+      window.wait_for("NOT EXPORTED")
+      expect read_file("spring/pages.csv") is none
+    })
+
+    window.type_keys("x", wait_for: "Wrote pages.csv, with 2 unfilled pages and 1 broken promise.")
   })
 }

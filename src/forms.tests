@@ -1,8 +1,11 @@
 // These fill in the forms by their keys.
-import ./form_keys { add_piece, choose, edit_piece, fill, fill_press, toggle }
+import server/scenarios { read_file }
+import ./form_keys { PieceField, add_piece, choose, edit_piece, fill, fill_press, toggle }
 import ./keyboard { backspace, click_second_row, down, escape, right, wheel_down }
-import ./samples { ad, essay, poem, promised }
+import ./main
+import ./samples { ad, essay, file_of, poem, promised, titled }
 import ./screens { Screen }
+import ./windows { Window }
 
 test "every field of a new piece can be filled in" {
   var screen = Screen.of([])
@@ -77,6 +80,21 @@ test "any other fraction is refused, and the form stays open" {
   screen.type_keys(edit_piece([(:length, backspace + each("1/3", "0.3", "0", "9999.25"))]))
   expect screen.shows("The length has to be a multiple of ¼, from ¼ to 9,999.")
   expect screen.app.form is not none and screen.app.plan.issue.pieces == [poem(1)]
+}
+
+test "a page number that's refused is named, and nothing is saved" with scenarios {
+  (field, typed, name) = each(
+    (PieceField.pin, "0", "The pin"),
+    (PieceField.on_page, "10000", `"Starts on page"`),
+    (PieceField.by_page, "x", `"Starts by page"`),
+  )
+  original = file_of([titled("Bank", :ad, 1)])
+  scenarios.run(main.main, autostart: false, () => {
+    window = Window.open(original)
+    window.type_keys(edit_piece([(field, typed)]))
+    window.wait_for("{name} has to be a number from 1 to 9,999.")
+    expect window.shows("Edit the piece") and read_file("spring/plan.json") == original
+  })
 }
 
 test "the editor can pin an ad to another page herself" {

@@ -4,7 +4,7 @@ import ./form_keys { edit_piece, retype }
 import ./keyboard { down, escape }
 import ./main
 import ./piece { Piece }
-import ./samples { ad, cover, essay, file_of, in_color, promised, sample_file }
+import ./samples { ad, cover, essay, file_of, in_color, promised, sample_file, titled }
 import ./windows { Window }
 
 test "p previews a pin or an unpinning that moves pages" with scenarios {
@@ -77,5 +77,15 @@ test "a pin that's refused has no preview" with scenarios {
       wait_for: "Another ad is pinned to page 7.",
     )
     expect window.shows("Edit the piece") and not window.shows("Costs")
+  })
+}
+
+test "p is refused past the last page that a pin can name" with scenarios {
+  original = file_of([essay(9999), titled("Bank", :ad, 1)])
+  scenarios.run(main.main, autostart: false, () => {
+    window = Window.open(original)
+    window.type_keys(down, wait_for: "Bank  black ad, page 10000")
+    window.type_keys("p", wait_for: "A pin is on page 1 to 9,999.")
+    expect read_file("spring/plan.json") == original
   })
 }

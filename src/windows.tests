@@ -12,9 +12,9 @@ pub const stale = "PAGE LIST OUT OF DATE"
 pub type Window { pub process: HostProcess }
 
 // Starts the program, and waits for it to be drawn. If there's a `plan`, it's written first.
-pub fn Window.open(plan: [u8]? = none) -> Window {
+pub fn Window.open(plan: [u8]? = none, arguments: Str = "spring") -> Window {
   if plan is some(contents) { write_file("spring/plan.json", contents) }
-  window = Window { process: start_command("spring", has_terminal: true) }
+  window = Window { process: start_command(arguments, has_terminal: true) }
   window.wait_for("unfilled")
   window
 }
