@@ -1,10 +1,6 @@
 // These drive the app by its keys.
-import ./by_hand
-import ./keyboard { click_first_row, ctrl_z, delete, down, end, escape, home, left, up }
-import ./press { Press }
-import ./samples {
-  Sketch, ad, cover, essay, in_color, plan_from, poem, promised, shared_pages, titled,
-}
+import ./keyboard { click_first_row, ctrl_z, delete, down, end, escape, left, up }
+import ./samples { ad, cover, essay, in_color, poem, promised, shared_pages, titled }
 import ./screens { Screen }
 
 test "a longer piece reflows the issue around a pin, and flags what that breaks" {
@@ -157,42 +153,4 @@ test "a carried piece passes over a pinned ad on its own page" {
   var screen = Screen.of([poem(0.25), ad(0.25, pin: 1), essay(1)])
   screen.type_keys("m" + down + "m")
   expect screen.pages() == "(EA)(EP)......"
-}
-
-table Step | keys: Str {
-  go_up    | up
-  go_down  | down
-  go_home  | home
-  go_end   | end
-  carry    | "m"
-  cancel   | escape
-  longer   | "+"
-  shorter  | "-"
-  grow     | "g"
-  trim     | "t"
-  color    | "c"
-  pin      | "p"
-  delete   | "d"
-}
-
-test "no edit to one piece moves another that's pinned, and all of them can be undone" (
-  sketches: List<Sketch>,
-  steps: List<Step>,
-) {
-  var screen = Screen.of(plan_from(sketches.first_items(12), Press {}).issue.pieces)
-  start = screen.app.plan
-  for step in steps.first_items(30) {
-    (before, selected) = (screen.app.plan, screen.app.selected)
-    screen.type_keys(step.keys)
-    if screen.app.is_previewing_pin() { screen.type_keys("\r") }
-    for after in [screen.app.plan, screen.app.shown_plan()] {
-      expect by_hand.keeps_pinned_ads(before, after, apart_from: selected)
-    }
-
-    expect screen.app.selected < max(screen.app.plan.places.size, 1)
-  }
-
-  screen.type_keys(escape)
-  screen.type_keys("u".repeat(screen.app.past.size))
-  expect screen.app.plan.issue == start.issue
 }

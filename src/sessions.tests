@@ -16,6 +16,7 @@ import ./warnings { warning_for }
 table Stroke | keys: Str {
   go_up      | up
   go_down    | down
+  go_home    | home
   go_end     | end
   go_right   | right
   tab        | "\t"
@@ -42,7 +43,7 @@ table Stroke | keys: Str {
   wheel      | wheel_down
 }
 
-// All but the first first close whatever is open.
+// Every step but a stroke begins by closing whatever is open.
 type Step =
   | stroke(Stroke)
   | select(row: Row)
@@ -187,6 +188,7 @@ fn Session.type_keys(edit self, keys: Str) {
     (@is_at_table() and keys is "p" | "d") or app.form is some(:piece(_)) or app.is_previewing_pin()
   @screen.type_keys(keys)
   after = @screen.app.plan
+  expect @screen.app.selected < max(after.places.size, 1)
 
   // Only Enter gets anything done during a pin's preview, which there is only if pages would
   // change.
@@ -358,4 +360,30 @@ test "and where every piece begins with a promise of the back cover" (
   steps: Steps,
 ) {
   run_session(sketches.map(sketch => sketch.for_back_cover()), Press { section_size: 8 }, steps)
+}
+
+// Any one key is rare among all the steps, so few of those sessions delete or carry several pieces.
+const table_strokes: List<Stroke> = [
+  :go_up,
+  :go_down,
+  :go_home,
+  :go_end,
+  :carry,
+  :cancel,
+  :longer,
+  :shorter,
+  :grow,
+  :trim,
+  :color,
+  :pin,
+  :delete,
+]
+
+test "and in longer sessions that keep to the table" (sketches: List<Sketch>, picks: List<u8>) {
+  steps = picks.first_items(30).map(pick => match table_strokes[pick % table_strokes.size] {
+    :pin => Step.pin([])
+    stroke => :stroke(stroke)
+  })
+
+  run_session(sketches.first_items(12), Press {}, steps)
 }
