@@ -1,6 +1,7 @@
 // Checks that the warnings about the files stay in view, whatever else is on the screen.
 import server/scenarios { write_file }
 import ./app { ListStatus }
+import ./by_hand
 import ./form_keys { PieceField, fill, retype }
 import ./keyboard { down, end, escape, page_down }
 import ./main
@@ -87,6 +88,20 @@ type Extra = Int where 0 <= it <= 3
 // A reason has a path in it, and a file's name has at most 255 bytes. The numbers lengthen them.
 data Trouble { unsaved: u8?, list: ListStatus, rescued: u8?, other_rescued: u8 }
 
+// NOT SAVED has its reason, beside the selected piece's broken promises and what the last key did.
+fn expect_whole_footer(edit view: Screen) {
+  (app, plan) = (view.app, view.app.shown_plan())
+  var wanted: List<Text> = [app.notice.text]
+  if app.save_error is some(reason) { wanted.push("NOT SAVED: {reason}") }
+  if not plan.places.is_empty() {
+    wanted += by_hand.broken(plan, app.cursor()).map(promise => "✗ {promise.label()}")
+  }
+
+  // A long path wraps where it has no space.
+  footer = view.footer().replace(" ", "")
+  for text in wanted { expect footer.contains(text.replace(" ", "")) }
+}
+
 test "at 80 by 24 or more, each warning is in view just if it's true, and dialogs are whole" (
   sketches: Sketches,
   extra: (Extra, Extra),
@@ -107,7 +122,10 @@ test "at 80 by 24 or more, each warning is in view just if it's true, and dialog
     shown = view.frame().text().words().list().join(" ")
     expect headings.map(heading => shown.contains(heading))
       == [trouble.unsaved is not none, trouble.list is not :current, trouble.rescued is not none]
-    expect shown.contains("✓ all kept") or shown.contains(" broken")
+    expect view.shows("{stale}: x exports") == (trouble.list is :stale)
+    broken = by_hand.broken_count(view.app.shown_plan())
+    expect view.shows(if broken > 0 { "✗ {broken} broken" } else { "✓ all kept" })
+    if not view.app.has_dialog() { expect_whole_footer(edit view) }
     if view.app.preview is not none {
       expect shown.contains("Moving ↑↓") or shown.contains("Pin preview")
     }

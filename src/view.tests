@@ -123,16 +123,6 @@ test "a failure's reason is shown after a long path" {
   expect screen.footer().contains(reason)
 }
 
-test "an out-of-date list is flagged beside the other warnings, and above a dialog" {
-  var screen = Screen.of([promised(poem(1), :right_hand), poem(1)])
-  (screen.app.list, screen.app.save_error) = (:stale, "the disk is full")
-  screen.type_keys("c")
-  expect screen.shows("✗ 1 broken") and screen.footer().contains("NOT SAVED: the disk is full")
-  expect screen.shows("✗ right-hand page") and screen.shows("Color is now on 1A.")
-  screen.type_keys(each("", "m" + down, "e", "s", "?", "?\t"))
-  expect screen.shows("PAGE LIST OUT OF DATE: x exports")
-}
-
 // Here H stands for a Hebrew word, and the second of each pair is as drawn from left to right.
 test "signs in a Hebrew title are drawn in their places, in the table, the strip and the form" {
   (typed, drawn) = each(
