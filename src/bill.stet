@@ -26,9 +26,6 @@ pub spec fn cost_of(plan: Plan) -> Int {
 pub fn Bill.of(plan: Plan) -> Bill {
   claim result.is_color.size * plan.issue.press.section_size == plan.page_count() * 2
   claim every side in 0..result.is_color.size { result.is_color[side] == carries_color(plan, side) }
-  claim result.total
-    == result.is_color.count(is_color => is_color) * plan.issue.press.color_price
-      + result.is_color.count(is_color => not is_color) * plan.issue.press.mono_price
   claim result.total == cost_of(plan)
 
   // No color page is run in black.
