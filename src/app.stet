@@ -4,7 +4,7 @@ import ./bill { Bill }
 import ./forms { Form, Invalid, PieceForm, PressForm }
 import ./issue { Issue, Refusal, moved }
 import ./lengths
-import ./moves { Move }
+import ./forecasts { Forecast }
 import ./piece { Pages, Piece, Quarters, whole_page }
 import ./plan { Plan }
 import ./promises
@@ -26,7 +26,7 @@ pub data Notice { text: Text = "", is_warning: Bool = false }
 pub type Cause = carry | pin(Form?)
 
 // An edit that's shown, and not yet made. The selected piece would have the index `to`.
-pub data Preview { cause: Cause, to: Size, move: Move }
+pub data Preview { cause: Cause, to: Size, forecast: Forecast }
 
 type Version { plan: Frozen<Plan>, selected: Size }
 
@@ -57,13 +57,14 @@ pub type App {
   claim if @preview is some(preview) {
     @selected < @plan.places.size
       and preview.to < @plan.places.size
-      and preview.move.after.places.size == @plan.places.size
+      and preview.forecast.after.places.size == @plan.places.size
       and match preview.cause {
-        :carry => preview.move.after.issue.pieces
+        :carry => preview.forecast.after.issue.pieces
             == moved(@plan.issue.pieces, @selected, preview.to)
-          and preview.move == Move.of(@plan, @selected, preview.to)
-        :pin(_) => keeps_pinned_ads(@plan, preview.move.after, apart_from: @selected)
-          and preview.move == Move.onto(@plan, preview.move.after.issue, @selected, preview.to)
+          and preview.forecast == Forecast.of_move(@plan, @selected, preview.to)
+        :pin(_) => keeps_pinned_ads(@plan, preview.forecast.after, apart_from: @selected)
+          and preview.forecast
+            == Forecast.of_change(@plan, preview.forecast.after.issue, @selected, preview.to)
       }
   }
   // An edit leaves every pinned ad but the selected one as it was. Undo and redo take back an edit
@@ -100,7 +101,7 @@ pub fn App.selected_piece(self) -> read Piece? { @plan.issue.pieces.get(@selecte
 
 // During a preview, the screen shows the plan that confirming it would make.
 pub fn App.shown_plan(self) -> Frozen<Plan> {
-  if @preview is some(preview) { preview.move.after } else { @plan }
+  if @preview is some(preview) { preview.forecast.after } else { @plan }
 }
 
 // The index of the selected piece in the plan that's shown.
@@ -123,15 +124,15 @@ pub fn App.go_to_row(edit self, row: Size) {
 
 // Returns what would come of moving the selected piece to the row of the one at this index. It's
 // none if either of them is pinned.
-pub fn App.move_to(self, index: Size) -> Move? {
+pub fn App.forecast_move_to(self, index: Size) -> Forecast? {
   if @shown_plan().issue.pieces[index].pin is not none { return none }
-  Move.of(@plan, @selected, index) catch _ { none }  // Only a pin refuses a move.
+  Forecast.of_move(@plan, @selected, index) catch _ { none }  // Only a pin refuses a move.
 }
 
 pub fn App.pick_up(edit self) {
   if @selected_piece() is none { return }
-  move = @move_to(@selected) else return @warn(Refusal.is_pinned.message())
-  @preview = Preview { cause: :carry, to: @selected, move }
+  forecast = @forecast_move_to(@selected) else return @warn(Refusal.is_pinned.message())
+  @preview = Preview { cause: :carry, to: @selected, forecast }
   @notice = Notice {}
 }
 
@@ -149,17 +150,17 @@ fn App.carry_to_row(edit self, row: Size) {
 
   to = candidates.first_where(index => plan.issue.pieces[index].pin is none)
     else panic("the carried piece isn't pinned")
-  move = @move_to(to) else panic("neither piece is pinned")
-  @preview = Preview { cause: :carry, to, move }
+  forecast = @forecast_move_to(to) else panic("neither piece is pinned")
+  @preview = Preview { cause: :carry, to, forecast }
 }
 
 pub fn App.confirm_preview(edit self) {
   // The edit that's made is the one that was shown.
-  claim if old @preview is some(preview) { @plan.issue == preview.move.after.issue }
+  claim if old @preview is some(preview) { @plan.issue == preview.forecast.after.issue }
   claim (old self).is_previewing_pin() or keeps_pinned_ads(old @plan, @plan, apart_from: none)
 
   preview = @preview.take() else return
-  @commit(preview.move.after.issue, preview.to)
+  @commit(preview.forecast.after.issue, preview.to)
 }
 
 pub fn App.cancel_preview(edit self) {
@@ -262,9 +263,9 @@ fn App.replace_selected(edit self, take piece: Piece) {
   is_repinned = piece.pin != @plan.issue.pieces[@selected].pin
   (issue, to) = with_replaced(@plan, @selected, piece)
   if is_repinned {
-    move = Move.onto(@plan, issue, @selected, to)
-    if not moves.keeps_pages(@plan, move.after, @selected, to) {
-      @preview = Preview { cause: :pin(@form), to, move }
+    forecast = Forecast.of_change(@plan, issue, @selected, to)
+    if not forecasts.keeps_pages(@plan, forecast.after, @selected, to) {
+      @preview = Preview { cause: :pin(@form), to, forecast }
       (@pane_top, @notice) = (none, Notice {})
       return
     }

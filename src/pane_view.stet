@@ -9,7 +9,7 @@ import ./styles
 pub fn show(edit app: App) {
   ui.with_size(width: :percent(40), (columns, rows) => {
     plan = app.shown_plan()
-    newly_color = if app.preview is some(preview) { preview.move.newly_color } else { [] }
+    newly_color = if app.preview is some(preview) { preview.forecast.newly_color } else { [] }
     picture = Picture.of(plan, app.cursor(), app.reordering, newly_color)
     match app.pane {
       :spreads => {

@@ -17,7 +17,7 @@ pub data Picture {
   selected: Size?,
   // The sides that the selected piece is printed on.
   shared_sides: Set<Side>,
-  // The sides that the move being tried would turn to color.
+  // The sides that the move or pin being previewed would turn to color.
   newly_color: Set<Side>,
   reordering: Reordering,
 }

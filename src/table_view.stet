@@ -4,7 +4,7 @@ import extra/tui { Run }
 import ./app { App }
 import ./bidi
 import ./lengths
-import ./moves { Move }
+import ./forecasts { Forecast }
 import ./plan { Plan }
 import ./promises
 import ./styles
@@ -72,30 +72,32 @@ fn cell(app: App, index: Size, column: Column, is_wide: Bool) {
       ui.styled_text(if is_wide { runs } else { copy runs.first_items(1) }, wraps: false)
     }
     :move if app.is_previewing_pin() or (index == app.selected and app.preview is none) => {}
-    :move => if app.move_to(index) is some(move) { ui.styled_text(move_runs(move), wraps: false) }
+    :move => if app.forecast_move_to(index) is some(forecast) {
+      ui.styled_text(move_runs(forecast), wraps: false)
+    }
   }
 }
 
 // Sums up a move in ten columns. The lines below the table spell it out once the piece is carried.
-fn move_runs(move: Move) -> List<Run> {
+fn move_runs(forecast: Forecast) -> List<Run> {
   var runs = List<Run>()
-  if not move.newly_color.is_empty() {
-    names = words.side_names(move.newly_color)
-    has_room = names.size <= 5 and names.size + "{move.newly_broken}".size <= 7
-    text = if has_room { "●{names} " } else { "●×{move.newly_color.size} " }
+  if not forecast.newly_color.is_empty() {
+    names = words.side_names(forecast.newly_color)
+    has_room = names.size <= 5 and names.size + "{forecast.newly_broken}".size <= 7
+    text = if has_room { "●{names} " } else { "●×{forecast.newly_color.size} " }
     runs.push(Run { text, style: styles.warning })
   }
 
-  if move.newly_broken > 0 {
-    runs.push(Run { text: "✗{move.newly_broken} ", style: styles.bad })
+  if forecast.newly_broken > 0 {
+    runs.push(Run { text: "✗{forecast.newly_broken} ", style: styles.bad })
   }
 
-  if runs.is_empty() and move.extra_cost > 0 {
+  if runs.is_empty() and forecast.extra_cost > 0 {
     return [Run { text: "costs more", style: styles.warning }]
   }
 
   if runs.is_empty() {
-    return [Run { text: if move.extra_cost < 0 { "saves" } else { "ok" }, style: styles.good }]
+    return [Run { text: if forecast.extra_cost < 0 { "saves" } else { "ok" }, style: styles.good }]
   }
 
   runs

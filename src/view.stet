@@ -7,7 +7,7 @@ import ./form_view
 import ./help_view
 import ./keys
 import ./lengths
-import ./moves { Move }
+import ./forecasts { Forecast }
 import ./pane_view
 import ./piece { whole_page }
 import ./plan { Plan }
@@ -43,7 +43,7 @@ pub fn show(edit app: App) {
   selected_piece(app)
   if app.preview is some(preview) {
     is_carried = preview.cause is :carry
-    move_warning(if is_carried { "Moving ↑↓" } else { "Pin preview" }, preview.move)
+    preview_warning(if is_carried { "Moving ↑↓" } else { "Pin preview" }, preview.forecast)
     if is_carried { carry_keys(edit app) } else { pin_keys(edit app) }
   } else {
     ui.text(
@@ -175,24 +175,24 @@ fn selected_piece(app: App) {
   ui.styled_text(table_view.promise_runs(plan, app.cursor()))
 }
 
-fn move_warning(heading: Str, move: Move) {
+fn preview_warning(heading: Str, forecast: Forecast) {
   var runs: List<Run> = [
     Run { text: heading, style: styles.alarm },
-    Run { text: " {words.cost_change(move.extra_cost)} " },
+    Run { text: " {words.cost_change(forecast.extra_cost)} " },
   ]
-  if move.newly_broken > 0 {
+  if forecast.newly_broken > 0 {
     runs.push(Run {
-      text: "Breaks {move.newly_broken.with_noun("promise", "promises")}. ",
+      text: "Breaks {forecast.newly_broken.with_noun("promise", "promises")}. ",
       style: styles.bad,
     })
   }
 
   runs.push(
-    if move.newly_color.is_empty() {
+    if forecast.newly_color.is_empty() {
       Run { text: "No new color side.", style: styles.good }
     } else {
       Run {
-        text: "Puts color on mono {words.side_names(move.newly_color)}.",
+        text: "Puts color on mono {words.side_names(forecast.newly_color)}.",
         style: styles.warning,
       }
     }

@@ -5,7 +5,8 @@ import ./plan { Plan }
 import ./press { Side }
 import ./promises { honors }
 
-pub data Move {
+// What would come of a change to the issue.
+pub data Forecast {
   after: Frozen<Plan>,
   // The sides that would get color and have none now, whichever piece would bring it.
   newly_color: List<Side>,
@@ -26,14 +27,14 @@ spec fn promises_lost(before: Plan, old_index: Int, after: Plan, new_index: Int)
   })
 }
 
-spec fn promises_lost_by_move(before: Plan, after: Plan, from: Int, to: Int) -> Int {
+spec fn all_promises_lost(before: Plan, after: Plan, from: Int, to: Int) -> Int {
   old_indexes = moved(range_list(0, before.places.size), from, to)
   range_list(0, old_indexes.size)
     .sum(index => promises_lost(before, old_indexes.get(index) else 0, after, index))
 }
 
 // Fails if the piece is pinned.
-pub fn Move.of(plan: Plan, from: Size, to: Size) -> Move {
+pub fn Forecast.of_move(plan: Plan, from: Size, to: Size) -> Forecast {
   require from < plan.places.size and to < plan.places.size
 
   claim fails == (plan.issue.pieces[from].pin is not none)
@@ -47,7 +48,7 @@ pub fn Move.of(plan: Plan, from: Size, to: Size) -> Move {
 
   claim if succeeds { result.extra_cost == cost_of(result.after) - cost_of(plan) }
   claim if succeeds {
-    result.newly_broken == promises_lost_by_move(plan, result.after, from, to)
+    result.newly_broken == all_promises_lost(plan, result.after, from, to)
   }
 
   claim if succeeds {
@@ -69,18 +70,18 @@ pub fn Move.of(plan: Plan, from: Size, to: Size) -> Move {
 
   var issue = plan.issue
   issue.move(from, to)
-  Move.onto(plan, issue, from, to)
+  Forecast.of_change(plan, issue, from, to)
 }
 
 // Judges an issue that has the plan's pieces, with the one at `from` now at `to`. That one may have
 // changed too, as it does when it's pinned.
-pub fn Move.onto(plan: Plan, take issue: Issue, from: Size, to: Size) -> Move {
+pub fn Forecast.of_change(plan: Plan, take issue: Issue, from: Size, to: Size) -> Forecast {
   require from < plan.places.size and to < plan.places.size
   require issue.pieces.size == plan.places.size
 
   claim result.after.issue == issue and result.after == Plan.of(issue)
   claim result.extra_cost == cost_of(result.after) - cost_of(plan)
-  claim result.newly_broken == promises_lost_by_move(plan, result.after, from, to)
+  claim result.newly_broken == all_promises_lost(plan, result.after, from, to)
   claim every side: Side {
     result.newly_color.has(side)
       == (carries_color(result.after, side) and not carries_color(plan, side))
@@ -89,7 +90,7 @@ pub fn Move.onto(plan: Plan, take issue: Issue, from: Size, to: Size) -> Move {
   after = Plan.of(issue)
   newly_broken = count_newly_broken(plan, after, from, to)
   (old_bill, new_bill) = (Bill.of(plan), Bill.of(after))
-  Move {
+  Forecast {
     after: Frozen.of(after),
     newly_color: new_bill.newly_color(old_bill),
     extra_cost: new_bill.total - old_bill.total,
@@ -113,7 +114,7 @@ fn count_newly_broken(before: Plan, after: Plan, from: Size, to: Size) -> Int {
   proved require from < before.places.size and to < before.places.size
   proved require after.places.size == before.places.size
 
-  claim result == promises_lost_by_move(before, after, from, to)
+  claim result == all_promises_lost(before, after, from, to)
 
   spec old_indexes = moved(range_list(0, before.places.size), from, to)
   var count = 0
