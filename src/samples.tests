@@ -36,10 +36,10 @@ pub fn promised(piece: Piece, promise: Promise) -> Piece {
 
 pub fn for_back_cover(piece: Piece) -> Piece { promised(piece, :back_cover) }
 
-// Each of the tickets' issues on sharing a page and on the back cover begins with this.
+// As an issue's first piece, this makes side 1A color.
 pub const cover = Piece { title: "Cover", kind: :other, quarters: 4, is_color: true }
 
-// The first of those issues. Page 4 is shared and partly filled, and page 5 is shared and full.
+// Page 4 is shared and partly filled, and page 5 is shared and full.
 pub fn shared_pages() -> List<Piece> {
   [
     cover,

@@ -5,12 +5,12 @@ import ./form_keys { arrows, fill, fill_press, retype, toggle }
 import ./forms { PieceForm, PressForm }
 import ./issue { Issue }
 import ./keyboard { click_second_row, ctrl_z, down, end, escape, home, right, up, wheel_down }
+import ./outcomes { warning_for }
 import ./piece { Piece }
 import ./plan { Plan }
 import ./press { Binding, Press, SectionSize }
 import ./samples { EarlyPage, Sketch, crowded_page, plan_from }
 import ./screens { Screen }
-import ./warnings { warning_for }
 
 // Any of these may be pressed at any time, even in a form or while a piece is carried.
 table Stroke | keys: Str {
