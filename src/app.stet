@@ -5,7 +5,7 @@ import ./forms { Form, Invalid, PieceForm, PressForm }
 import ./issue { Issue, Refusal, moved }
 import ./lengths
 import ./forecasts { Forecast }
-import ./piece { Pages, Piece, Quarters, whole_page }
+import ./piece { Pages, Piece, Quarters, max_pages, whole_page }
 import ./plan { Plan }
 import ./promises
 import ./rescued_plans { Rescued }
@@ -282,8 +282,8 @@ pub fn App.lengthen(edit self, extra_quarters: Int) {
   claim pins_of(@plan) == pins_of(old @plan)
 
   piece = @selected_piece() else return
-  quarters =
-    Quarters.of(piece.quarters + extra_quarters) else return @warn("A piece has ¼ to 9,999 pages.")
+  quarters = Quarters.of(piece.quarters + extra_quarters)
+    else return @warn("A piece has ¼ to {max_pages.with_commas()} pages.")
   @try_replacing(Piece { ..piece, quarters })
 }
 
@@ -299,7 +299,8 @@ pub fn App.toggle_pin(edit self) {
 
   piece = @selected_piece() else return
   if piece.pin is not none { return @try_replacing(Piece { ..piece, pin: none }) }
-  pin = Pages.of(@plan.first_page(@selected)) else return @warn("A pin is on page 1 to 9,999.")
+  pin = Pages.of(@plan.first_page(@selected))
+    else return @warn("A pin is on page 1 to {max_pages.with_commas()}.")
   @try_replacing(Piece { ..piece, pin })
 }
 
