@@ -15,6 +15,9 @@ pub type Pane = spreads | sheets
 
 pub type HelpPage = keys | sharing | back_cover
 
+// What's open over the table. `error` says why the form was last refused, and is empty until it is.
+pub type Dialog = form(form: Form, error: Text) | help(HelpPage)
+
 // The folder's page list is this plan's or missing, or else it's stale. `superseded` is stale while
 // plan.json may hold someone else's change, so that exporting is no cure.
 pub type ListStatus = current | stale | superseded
@@ -39,10 +42,7 @@ pub type App {
   pub readonly pane: Pane = :spreads,
   // The first line that the pane shows, or none while it follows the selected piece.
   pub pane_top: Size? = none,
-  pub form: Form? = none,
-  pub readonly form_error: Text = "",
-  pub shows_help: Bool = false,
-  pub help_page: HelpPage = :keys,
+  pub dialog: Dialog? = none,
   pub notice: Notice = Notice {},
   // Why the plan on the screen isn't in its file, if it isn't.
   pub save_error: Text? = none,
@@ -110,7 +110,11 @@ pub fn App.cursor(self) -> Size { @preview?.to else @selected }
 // An edit that was undone counts too.
 pub fn App.has_edits(self) -> Bool { not @past.is_empty() or not @future.is_empty() }
 
-pub fn App.has_dialog(self) -> Bool { @form is not none or @shows_help }
+pub fn App.has_dialog(self) -> Bool { @dialog is not none }
+
+pub fn App.form(self) -> Form? {
+  if @dialog is some(:form(form, _)) { form } else { none }
+}
 
 pub fn App.is_previewing_pin(self) -> Bool { @preview?.cause is some(:pin(_)) }
 
@@ -166,7 +170,7 @@ pub fn App.confirm_preview(edit self) {
 pub fn App.cancel_preview(edit self) {
   claim @plan == old @plan and @past == old @past and @future == old @future
 
-  if @preview?.cause is some(:pin(form)) { @form = form }
+  if @preview?.cause is some(:pin(some(form))) { @open_form(form) }
   (@preview, @pane_top) = (none, none)
 }
 
@@ -265,7 +269,7 @@ fn App.replace_selected(edit self, take piece: Piece) {
   if is_repinned {
     forecast = Forecast.of_change(@plan, issue, @selected, to)
     if not forecasts.keeps_pages(@plan, forecast.after, @selected, to) {
-      @preview = Preview { cause: :pin(@form), to, forecast }
+      @preview = Preview { cause: :pin(@form()), to, forecast }
       (@pane_top, @notice) = (none, Notice {})
       return
     }
@@ -315,34 +319,44 @@ pub fn App.delete_selected(edit self) {
   @notice.text = "Deleted; u brings it back. {@notice.text}"
 }
 
-pub fn App.start_adding(edit self) { @form = :new_piece(PieceForm.blank()) }
+fn App.open_form(edit self, take form: Form) { @dialog = :form(form, "") }
 
-pub fn App.start_editing(edit self) { @form = :piece(PieceForm.of(@selected_piece() else return)) }
+pub fn App.start_adding(edit self) { @open_form(:new_piece(PieceForm.blank())) }
 
-pub fn App.start_press_setup(edit self) { @form = :press(PressForm.of(@plan.issue.press)) }
+pub fn App.start_editing(edit self) {
+  @open_form(:piece(PieceForm.of(@selected_piece() else return)))
+}
 
-pub fn App.close_form(edit self) { (@form, @form_error) = (none, "") }
+pub fn App.start_press_setup(edit self) { @open_form(:press(PressForm.of(@plan.issue.press))) }
+
+pub fn App.open_help(edit self, page: HelpPage) { @dialog = :help(page) }
+
+pub fn App.close_dialog(edit self) { @dialog = none }
 
 // A form that's refused stays open, to be corrected.
 pub fn App.submit_form(edit self) {
+  spec is_own_form = old @dialog is some(:form(:piece(_), _))
+
   // Only its own form can move the selected ad.
-  claim old @form is some(:piece(_)) or keeps_pinned_ads(old @plan, @plan, apart_from: none)
+  claim is_own_form or keeps_pinned_ads(old @plan, @plan, apart_from: none)
 
   // A piece's form either leaves every pin as it was, or moves nothing before it's confirmed.
-  claim if old @form is some(:piece(_)) {
+  claim if is_own_form {
     pins_of(@plan) == pins_of(old @plan) or moves_no_page(old self, self)
   }
 
-  @apply(@form else return) catch e {
-    @form_error = match e {
+  form = @form() else return
+  @apply(form) catch e {
+    error = match e {
       Invalid(invalid) => invalid.message
       Refusal(refusal) => refusal.message()
     }
 
+    @dialog = :form(form, error)
     return
   }
 
-  @close_form()
+  @close_dialog()
 }
 
 fn App.apply(edit self, form: Form) {

@@ -1,7 +1,7 @@
 // The dialogs in which the editor types.
 import extra/term_ui as ui
 import ./app { App }
-import ./forms { PieceForm, PressForm, section_sizes }
+import ./forms { Form, PieceForm, PressForm, section_sizes }
 import ./piece { Kind }
 import ./press { Binding }
 import ./styles
@@ -9,20 +9,23 @@ import ./title_input
 import ./words { Reordering }
 
 pub fn show(edit app: App) {
-  if app.form is none { return }
+  if app.dialog is not some(:form(_, _)) { return }
 
   // Enter finishes the form from any field, even a checkbox.
   ui.intercept_keys(event => {
     match event {
       :key(:enter, :plain) => app.submit_form()
-      :key(:escape, :plain) => app.close_form()
+      :key(:escape, :plain) => app.close_dialog()
       else => return false
     }
 
     true
   })
 
-  edit form = app.form else return
+  if edit app.dialog is some(:form(form, error)) { dialog(edit form, error, app.reordering) }
+}
+
+fn dialog(edit form: Form, error: Str, reordering: Reordering) {
   title = match form {
     :new_piece(_) => "Add a piece"
     :piece(_) => "Edit the piece"
@@ -31,11 +34,11 @@ pub fn show(edit app: App) {
 
   ui.dialog("form", title, width: :fixed(68), () => {
     match edit form {
-      :new_piece(fields) | :piece(fields) => piece_fields(edit fields, app.reordering)
+      :new_piece(fields) | :piece(fields) => piece_fields(edit fields, reordering)
       :press(fields) => press_fields(edit fields)
     }
 
-    ui.label(app.form_error, style: styles.bad)
+    ui.label(error, style: styles.bad)
     ui.label("↑↓ field  ←→ choose  Space tick  Enter done  Esc cancel", style: styles.muted)
   })
 }

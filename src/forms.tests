@@ -21,7 +21,7 @@ test "every field of a new piece can be filled in" {
     (:by_page, "10"),
   ])
   screen.type_keys(keys.replace("\t", each("\t", down)))
-  expect screen.app.form is none and screen.pages() == "...BB..."
+  expect screen.app.form() is none and screen.pages() == "...BB..."
   expect screen.app.selected_piece() == Piece {
     title: "Bank quest",
     kind: :ad,
@@ -56,7 +56,7 @@ test "a form that's refused stays open and says why, and Esc changes nothing" {
   screen.type_keys(fill([(:length, backspace.repeat(5)), (:pin, "2")], from: :length))
   expect screen.shows("Another ad is pinned to page 2.")
   screen.type_keys(escape)
-  expect screen.app.form is none and screen.pages() == ".A......"
+  expect screen.app.form() is none and screen.pages() == ".A......"
 }
 
 test "a length can be typed in quarters, in several ways" {
@@ -79,7 +79,7 @@ test "any other fraction is refused, and the form stays open" {
   var screen = Screen.of([poem(1)])
   screen.type_keys(edit_piece([(:length, backspace + each("1/3", "0.3", "0", "9999.25"))]))
   expect screen.shows("The length has to be a multiple of ¼, from ¼ to 9,999.")
-  expect screen.app.form is not none and screen.app.plan.issue.pieces == [poem(1)]
+  expect screen.app.form() is not none and screen.app.plan.issue.pieces == [poem(1)]
 }
 
 test "a page number that's refused is named, and nothing is saved" with scenarios {

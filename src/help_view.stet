@@ -5,11 +5,10 @@ import ./app { App, HelpPage }
 import ./keys
 import ./styles
 
-const quit_when_saved = "quit; every edit is already saved"
-const quit_when_unsaved = "quit; the plan then goes to a file of its own"
+// A key or a term, and what it means.
+type Entry = (Str, Str)
 
-// Each page has at most 17 entries, or at 24 rows it would cover a warning.
-const key_entries = [
+const command_entries = [
   ("↑ ↓", "select a piece"),
   ("a  e or Enter  d", "add a piece after it, edit it, delete it"),
   ("m or Space", "pick it up; then ↑ ↓ and Enter, or Esc"),
@@ -19,8 +18,14 @@ const key_entries = [
   ("u  r", "undo, redo"),
   ("Tab  ← →", "switch spreads and sheets; leaf on or back"),
   ("s  x", "set up printing; export pages.csv"),
-  ("q", quit_when_saved),
-  ("", ""),
+]
+
+fn quit_entry(is_saved: Bool) -> Entry {
+  if is_saved { return ("q", "quit; every edit is already saved") }
+  ("q", "quit; the plan then goes to a file of its own")
+}
+
+const mark_entries = [
   ("1A●  1B○  2A!", "a color side; a mono one; one this move colors"),
   ("underlined side", "the selected piece is printed on it"),
   ("⚑  ✓  ✗", "pinned; promises kept; a promise broken"),
@@ -62,45 +67,46 @@ const back_cover_entries = [
   ("Other promises", "are checked, but never move a piece"),
 ]
 
-// `hint` is what the page before it calls it, beside the Tab key.
-data Page { title: Str, hint: Str, entries: [(Str, Str)], next: HelpPage }
-
-fn page_of(page: HelpPage) -> Page {
+// A page has at most 17, or at 24 rows it would cover a warning.
+fn entries_of(page: HelpPage, is_saved: Bool) -> List<Entry> {
   match page {
-    :keys => Page { title: "Keys and marks", hint: "keys", entries: key_entries, next: :sharing }
-    :sharing => Page {
-      title: "Sharing a page",
-      hint: "how pieces share a page",
-      entries: sharing_entries,
-      next: :back_cover,
-    }
-    :back_cover => Page {
-      title: "The back cover",
-      hint: "the back cover",
-      entries: back_cover_entries,
-      next: :keys,
-    }
+    :keys => command_entries[..] + [quit_entry(is_saved), ("", "")] + mark_entries[..]
+    :sharing => sharing_entries[..]
+    :back_cover => back_cover_entries[..]
   }
 }
 
-pub fn show(edit app: App) {
-  if not app.shows_help { return }
+// `hint` is what the page before it calls it, beside the Tab key.
+data Heading { title: Str, hint: Str, next: HelpPage }
 
-  page = page_of(app.help_page)
-  ui.dialog("help", page.title, width: :fixed(72), () => {
-    for (key, meaning) in page.entries {
+fn heading_of(page: HelpPage) -> Heading {
+  match page {
+    :keys => Heading { title: "Keys and marks", hint: "keys", next: :sharing }
+    :sharing => Heading {
+      title: "Sharing a page",
+      hint: "how pieces share a page",
+      next: :back_cover,
+    }
+    :back_cover => Heading { title: "The back cover", hint: "the back cover", next: :keys }
+  }
+}
+
+pub fn show(edit app: App, is_saved: Bool) {
+  some(:help(page)) = app.dialog else return
+  Heading { title, next, .. } = heading_of(page)
+  ui.dialog("help", title, width: :fixed(72), () => {
+    for (key, meaning) in entries_of(page, is_saved) {
       ui.row(() => {
         ui.label(key, style: styles.strong, width: :fixed(19))
-        is_untrue = meaning == quit_when_saved and app.save_error is not none
-        ui.label(if is_untrue { quit_when_unsaved } else { meaning })
+        ui.label(meaning)
       })
     }
 
     if ui.is_pressed(:escape, help: "close") or ui.is_pressed(:char('?')) or keys.is_pressed('q') {
-      app.shows_help = false
+      app.close_dialog()
     }
 
-    if ui.is_pressed(:tab, help: page_of(page.next).hint) { app.help_page = page.next }
+    if ui.is_pressed(:tab, help: heading_of(next).hint) { app.open_help(next) }
 
     ui.key_help()
   })

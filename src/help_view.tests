@@ -5,21 +5,22 @@ import ./samples { poem, sample_file }
 import ./screens { Screen }
 import ./windows { Window, disturb, rescued_files }
 
-fn shows_all(edit screen: Screen, entries: [(Str, Str)]) -> Bool {
+fn shows_all(edit screen: Screen, page: HelpPage) -> Bool {
+  entries = entries_of(page, is_saved: true)
   entries.all(((key, meaning)) => screen.shows("{key} {meaning}".words().list().join(" ")))
 }
 
 test "all three pages of the help fit at 80 by 24, and Tab turns them" {
   var screen = Screen.of([poem(1)])
   screen.type_keys("?")
-  expect shows_all(edit screen, key_entries) and screen.shows("how pieces share a page")
+  expect shows_all(edit screen, :keys) and screen.shows("how pieces share a page")
   screen.type_keys("\t")
-  expect shows_all(edit screen, sharing_entries) and screen.app.pane is :spreads
+  expect shows_all(edit screen, :sharing) and screen.app.pane is :spreads
   expect screen.shows("the back cover")
   screen.type_keys("\t")
-  expect shows_all(edit screen, back_cover_entries)
+  expect shows_all(edit screen, :back_cover)
   screen.type_keys(each("\t", escape))
-  if not screen.app.shows_help { screen.type_keys("?") }
+  if not screen.app.has_dialog() { screen.type_keys("?") }
   expect screen.shows("g t grow or trim it by a quarter")
 }
 

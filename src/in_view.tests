@@ -131,16 +131,14 @@ test "at 80 by 24 or more, each warning is in view just if it's true, and dialog
     }
 
     // These are the first and the last lines of each dialog.
-    if view.app.form is not none {
+    if view.app.dialog is some(:form(_, error)) {
       expect shown.contains("│ ▶ Title")
         or shown.contains("│ Title")
         or shown.contains("Section pages")
-      expect shown.contains("│ ▶")
-        and shown.contains(view.app.form_error)
-        and shown.contains("Esc cancel")
+      expect shown.contains("│ ▶") and shown.contains(error) and shown.contains("Esc cancel")
     }
 
-    if view.app.shows_help {
+    if view.app.dialog is some(:help(_)) {
       expect ["select a piece", "go by quarters", "To send a piece"].any(
         text => shown.contains(text)
       )

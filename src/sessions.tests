@@ -72,7 +72,7 @@ fn Session.of(sketches: [Sketch], press: Press) -> Session {
 }
 
 fn Session.is_at_table(self) -> Bool {
-  @screen.app.form is none and @screen.app.preview is none and not @screen.app.shows_help
+  @screen.app.preview is none and not @screen.app.has_dialog()
 }
 
 fn Session.take_step(edit self, step: Step) {
@@ -109,7 +109,7 @@ fn Session.take_step(edit self, step: Step) {
     :redo => @type_keys("r")
   }
 
-  if @screen.app.form is none and not @screen.app.shows_help { expect_flags(edit @screen) }
+  if not @screen.app.has_dialog() { expect_flags(edit @screen) }
 }
 
 fn Session.is_previewing(self) -> Bool { @screen.app.shown_plan() != @screen.app.plan }
@@ -184,8 +184,9 @@ fn Session.type_keys(edit self, keys: Str) {
   is_redo = @is_at_table() and keys == "r"
 
   // Only these are meant to change the selected ad's pin.
-  is_repinning =
-    (@is_at_table() and keys is "p" | "d") or app.form is some(:piece(_)) or app.is_previewing_pin()
+  is_repinning = (@is_at_table() and keys is "p" | "d")
+    or app.form() is some(:piece(_))
+    or app.is_previewing_pin()
   @screen.type_keys(keys)
   after = @screen.app.plan
   expect @screen.app.selected < max(after.places.size, 1)
@@ -283,7 +284,7 @@ fn Session.enter_piece(edit self, sketch: Sketch, is_new: Bool) {
     expect after.issue.press == before.issue.press
     if piece.pin is some(pin) { expect by_hand.pieces_on(after, pin).has(piece) }
   } else {
-    expect @screen.app.form is not none and after == before
+    expect @screen.app.form() is not none and after == before
   }
 }
 

@@ -55,7 +55,7 @@ pub fn show(edit app: App) {
 
   if app.has_dialog() { warnings_under_dialog(app) } else { ui.key_help() }
   form_view.show(edit app)
-  help_view.show(edit app)
+  help_view.show(edit app, is_saved: app.save_error is none)
 
   // Ctrl-Z undoes. Suspending would leave the shell with its Hebrew reordering turned off.
   ui.intercept_keys(event => {
@@ -118,7 +118,7 @@ fn table_keys(edit app: App) {
   if keys.is_pressed('u', help: "undo") { app.undo() }
   if keys.is_pressed('r') { app.redo() }
   if keys.is_pressed('x', help: "export") { app.wants_export = true }
-  if ui.is_pressed(:char('?'), help: "help") { (app.shows_help, app.help_page) = (true, :keys) }
+  if ui.is_pressed(:char('?'), help: "help") { app.open_help(:keys) }
   if keys.is_pressed('q', help: "quit") { ui.quit() }
 }
 
