@@ -7,6 +7,7 @@ import ./lengths
 import ./forecasts { Forecast }
 import ./piece { Pages, Piece, Quarters, max_pages, whole_page }
 import ./plan { Plan }
+import ./plan_file { OutsideChange }
 import ./promises
 import ./rescued_plans { Rescued }
 import ./words { Reordering }
@@ -18,9 +19,9 @@ pub type HelpPage = keys | sharing | back_cover
 // What's open over the table. `error` says why the form was last refused, and is empty until it is.
 pub type Dialog = form(form: Form, error: Text) | help(HelpPage)
 
-// The folder's page list is this plan's or missing, or else it's stale. `superseded` is stale while
-// plan.json may hold someone else's change, so that exporting is no cure.
-pub type ListStatus = current | stale | superseded
+// The folder's page list is this plan's or missing, or else it's stale. Whether exporting would
+// then cure it depends on what has become of plan.json.
+pub type ListStatus = current | stale(OutsideChange)
 
 // What the last key did, or why it did nothing.
 pub data Notice { text: Text = "", is_warning: Bool = false }

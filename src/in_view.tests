@@ -122,7 +122,7 @@ test "at 80 by 24 or more, each warning is in view just if it's true, and dialog
     shown = view.frame().text().words().list().join(" ")
     expect headings.map(heading => shown.contains(heading))
       == [trouble.unsaved is not none, trouble.list is not :current, trouble.rescued is not none]
-    expect view.shows("{stale}: x exports") == (trouble.list is :stale)
+    expect view.shows("{stale}: x exports") == (trouble.list is :stale(:untouched | :removed))
     broken = by_hand.broken_count(view.app.shown_plan())
     expect view.shows(if broken > 0 { "✗ {broken} broken" } else { "✓ all kept" })
     if not view.app.has_dialog() { expect_whole_footer(edit view) }

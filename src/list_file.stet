@@ -2,19 +2,19 @@
 import io
 import ./page_list
 import ./plan { Plan }
-import ./plan_file { PlanFile }
+import ./plan_file { OutsideChange, PlanFile }
 
 pub const name = "pages.csv"
-
-// plan.json holds someone else's change, so the list in the folder may be newer than this plan.
-pub data Superseded {}
 
 // Another window's export takes a moment, unless that window has been stopped.
 const longest_wait = 5s
 
-// `file` is this window's plan.json.
+// `file` is this window's plan.json. If someone else has replaced that, this fails.
 pub fn save(folder: Path, plan: Plan, file: PlanFile) {
-  claim before io.save(_, _, _) { last PlanFile.is_superseded(_, _) returned false }
+  claim before io.save(_, _, _) {
+    last PlanFile.outside_change(_, _) returned :untouched | :removed
+  }
+
   claim never uses files except [files.read, io.make_folders, io.lock, io.save]
 
   text = page_list.to_csv(plan)
@@ -26,7 +26,7 @@ pub fn save(folder: Path, plan: Plan, file: PlanFile) {
     none
   }
 
-  if file.is_superseded(folder) { fail Superseded {} }
+  if file.outside_change(folder) is :replaced { fail OutsideChange.replaced }
   io.save("{folder}/{name}", text)
 }
 

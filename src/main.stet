@@ -9,9 +9,9 @@ import system
 import terminal
 import extra/term_ui as ui
 import ./app { App, ListStatus }
-import ./list_file { Superseded }
+import ./list_file
 import ./plan { Plan }
-import ./plan_file { BadPiece, PlanFile }
+import ./plan_file { BadPiece, OutsideChange, PlanFile }
 import ./rescued_plans { Rescued }
 import ./view
 import ./words
@@ -57,8 +57,8 @@ fn autosave(folder: Path, edit state: State) {
 // The list is read first, so if it's another window's, that window's plan is seen too.
 fn list_status(folder: Path, state: State) -> ListStatus {
   if not list_file.is_stale(folder, state.app.plan) { return :current }
-  is_superseded = state.file.is_superseded(folder) catch _ { true }
-  if is_superseded { :superseded } else { :stale }
+  change = state.file.outside_change(folder) catch _ { OutsideChange.replaced }
+  :stale(change)
 }
 
 // Compares the page list with each new plan before that's drawn, and again on a timer.
@@ -81,7 +81,7 @@ fn export(folder: Path, file: PlanFile, edit app: App) {
   app.wants_export = false
   list_file.save(folder, app.plan, file) catch e {
     reason: Text = match e {
-      Superseded(_) => "someone else has changed plan.json. Quit and reopen to see it."
+      OutsideChange(_) => "someone else has changed plan.json. Quit and reopen to see it."
       io.Error(problem) => problem.unquoted()
     }
 
@@ -172,9 +172,9 @@ fn main() -> u8 {
 
   match list_status(folder, state) {
     :current => {}
-    :stale =>
+    :stale(:untouched | :removed) =>
       Log.line("pageplan: pages.csv is out of date. Open the issue and press x to export it again.")
-    :superseded => Log.line(
+    :stale(:replaced) => Log.line(
       "pageplan: pages.csv is out of date for this window, but plan.json may have a newer plan."
     )
   }

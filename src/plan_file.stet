@@ -80,28 +80,46 @@ pub type PlanFile {
   is_synced: Bool = true,
 }
 
+// What someone else has done to the file since then. Either change stops a save. Only `replaced`
+// stops an export, since only then may the folder hold a newer plan, and its list.
+pub type OutsideChange = untouched | removed | replaced
+
+fn path_in(folder: Path) -> Path { "{folder}/plan.json" }
+
 // A folder that has no plan yet, or doesn't exist, is an empty issue.
 pub fn PlanFile.open(folder: Path) -> PlanFile {
-  path: Path = "{folder}/plan.json"
+  path = path_in(folder)
   contents = file_changes.snapshot(path).bytes
   issue = if contents is some(bytes) { decode(bytes) } else { Issue.new() }
   PlanFile { issue, contents, stat: io.stat(path) }
 }
 
-// Returns whether plan.json now holds someone else's change, which it doesn't if there's no such
-// file. One that can't be read is judged by its size, time and identity.
-pub fn PlanFile.is_superseded(self, folder: Path) -> Bool {
-  path: Path = "{folder}/plan.json"
-  stat = io.stat(path) else return false
-  stat.kind is :file and ((some(io.read(path)) != @contents) catch _ { some(stat) != @stat })
+// `found` is what's in the file now, if there's a file.
+fn PlanFile.compare(self, found: List<u8>?) -> OutsideChange {
+  if found == @contents { return :untouched }
+  if found is none { :removed } else { :replaced }
 }
 
-// Succeeds only if the file then holds the issue. Fails with `changed` if someone else has written
-// or removed the file since, even if there's nothing new to save, and leaves their version alone.
+// Anything but a file counts as no file. One that can't be read is judged by its size, time and
+// identity.
+pub fn PlanFile.outside_change(self, folder: Path) -> OutsideChange {
+  path = path_in(folder)
+  stat = io.stat(path)
+  if stat?.kind is not some(:file) { return @compare(none) }
+  found = io.read(path) catch _ {
+    return if stat == @stat { :untouched } else { :replaced }
+  }
+
+  @compare(found)
+}
+
+// Succeeds only if the file then holds the issue. After any outside change it fails with io's
+// `changed`, even if there's nothing new to save, and leaves the file alone.
 pub fn PlanFile.save(edit self, folder: Path, issue: Issue) {
-  path: Path = "{folder}/plan.json"
+  path = path_in(folder)
   if issue == @issue and @is_synced {
-    if file_changes.snapshot(path).bytes != @contents { fail io.error(path, :changed) }
+    change = @compare(file_changes.snapshot(path).bytes)
+    if change is not :untouched { fail io.error(path, :changed) }
     return
   }
 

@@ -68,8 +68,8 @@ pub fn show(edit app: App) {
 fn list_warning(list: ListStatus) {
   advice = match list {
     :current => return
-    :stale => ": x exports pages.csv again."
-    :superseded => " for this window, but plan.json may have a newer plan."
+    :stale(:untouched | :removed) => ": x exports pages.csv again."
+    :stale(:replaced) => " for this window, but plan.json may have a newer plan."
   }
 
   ui.text("PAGE LIST OUT OF DATE{advice}", style: styles.bad)
