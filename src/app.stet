@@ -7,9 +7,7 @@ import ./lengths
 import ./forecasts { Forecast }
 import ./piece { Pages, Piece, Quarters, max_pages, whole_page }
 import ./plan { Plan }
-import ./plan_file { OutsideChange }
 import ./promises
-import ./rescued_plans { Rescued }
 import ./words { Reordering }
 
 pub type Pane = spreads | sheets
@@ -18,10 +16,6 @@ pub type HelpPage = keys | sharing | back_cover
 
 // What's open over the table. `error` says why the form was last refused, and is empty until it is.
 pub type Dialog = form(form: Form, error: Text) | help(HelpPage)
-
-// The folder's page list is this plan's or missing, or else it's stale. Whether exporting would
-// then cure it depends on what has become of plan.json.
-pub type ListStatus = current | stale(OutsideChange)
 
 // What the last key did, or why it did nothing.
 pub data Notice { text: Text = "", is_warning: Bool = false }
@@ -45,10 +39,6 @@ pub type App {
   pub pane_top: Size? = none,
   pub dialog: Dialog? = none,
   pub notice: Notice = Notice {},
-  // Why the plan on the screen isn't in its file, if it isn't.
-  pub save_error: Text? = none,
-  pub list: ListStatus = :current,
-  pub rescued: Rescued? = none,
   // The view sets this, and main writes the page list and clears it.
   pub wants_export: Bool = false,
   past: List<Version> = [],

@@ -1,8 +1,9 @@
 // Checks that the warnings about the files stay in view, whatever else is on the screen.
+import io
 import server/scenarios { write_file }
-import ./app { ListStatus }
 import ./by_hand
 import ./form_keys { PieceField, fill, retype }
+import ./issue_folder { ListStatus }
 import ./keyboard { down, end, escape, page_down }
 import ./main
 import ./press { Press }
@@ -92,7 +93,7 @@ data Trouble { unsaved: u8?, list: ListStatus, rescued: u8?, other_rescued: u8 }
 fn expect_whole_footer(edit view: Screen) {
   (app, plan) = (view.app, view.app.shown_plan())
   var wanted: List<Text> = [app.notice.text]
-  if app.save_error is some(reason) { wanted.push("NOT SAVED: {reason}") }
+  if view.files.save_error is some(reason) { wanted.push("NOT SAVED: {reason.unquoted()}") }
   if not plan.places.is_empty() {
     wanted += by_hand.broken(plan, app.cursor()).map(promise => "✗ {promise.label()}")
   }
@@ -110,9 +111,10 @@ test "at 80 by 24 or more, each warning is in view just if it's true, and dialog
 ) {
   var view =
     Screen.of(plan_from(sketches, Press {}).issue.pieces, (80 + extra.0 * extra.0, 24 + extra.1))
-  view.app.save_error = trouble.unsaved.map(size => "{"d/".repeat(size)}plan.json: no room")
-  view.app.list = trouble.list
-  view.app.rescued = trouble.rescued.map(size => Rescued {
+  view.files.save_error =
+    trouble.unsaved.map(size => io.Error { path: "{"d/".repeat(size)}plan.json", reason: :full })
+  view.files.list = trouble.list
+  view.files.rescued = trouble.rescued.map(size => Rescued {
     newest: "unsaved-{"1".repeat(size % 243)}.json",
     others: trouble.other_rescued,
   })

@@ -75,15 +75,12 @@ test "a plan that can't be saved says so, and is printed at the end" {
 
 test "a save that failed is tried again with no key, and the warning then goes" {
   start_with_an_essay()
-  var state = State { app: App.new(issue_of([essay(4)])), file: PlanFile.open("spring") }
+  var state = State { app: App.new(issue_of([essay(4)])), folder: IssueFolder.open("spring") }
   var session = ui.Session.new((80, 24))
   for free_bytes in [0, 0, 1_000_000] {
     Fs.free_bytes = free_bytes
     session.advance(watch_interval)
-    frame = session.render((edit provider) => with ui.View = edit provider {
-      autosave("spring", edit state)
-      view.show(edit state.app)
-    })
+    frame = session.render((edit provider) => with ui.View = edit provider { run_pass(edit state) })
 
     expect frame.text().contains("NOT SAVED") == (free_bytes == 0)
     expect saved_length() == if free_bytes == 0 { 3 } else { 4 }
@@ -109,10 +106,11 @@ test "x exports the plan as it is at that moment" {
 test "an export says what's still wrong with the issue, or that it failed" {
   var app = App.new(issue_of([essay(7)]))
   run_as_written()
-  export("spring", PlanFile.open("spring"), edit app)
+  var folder = IssueFolder.open("spring")
+  export(edit folder, edit app)
   expect app.notice.text == "Wrote pages.csv, with 1 unfilled page and 0 broken promises."
   Fs.free_bytes = 0
-  export("spring", PlanFile.open("spring"), edit app)
+  export(edit folder, edit app)
   expect app.notice.text.starts_with("NOT EXPORTED")
 }
 
@@ -125,14 +123,17 @@ test "an export counts all the room that's left" {
   )
   var app = App.new(issue_of(pieces))
   run_as_written()
-  export("spring", PlanFile.open("spring"), edit app)
+  var folder = IssueFolder.open("spring")
+  export(edit folder, edit app)
   expect app.notice.text == "Wrote pages.csv, with {unfilled} and 0 broken promises."
 }
 
 test "a plan.json that can't be read stops an export only if it has changed" {
   start_with_an_essay()
-  var file = PlanFile.open("spring")
-  if each(false, true) { file.save("spring", issue_of([essay(4)])) }
+  var folder = IssueFolder.open("spring")
+  if each(false, true) { folder.save(issue_of([essay(4)])) }
+  expect folder.status.save_error is none
+
   is_changed = each(false, true)
   if is_changed {
     io.save("spring/plan.json", plan_file.encode(issue_of([essay(5)])))
@@ -141,14 +142,14 @@ test "a plan.json that can't be read stops an export only if it has changed" {
   file_details.chmod("spring/plan.json", 0)
   expect io.read("spring/plan.json") fails io.Error { reason: :denied, .. }
 
-  var app = App.new(file.issue)
-  export("spring", file, edit app)
+  var app = App.new(folder.saved_issue())
+  export(edit folder, edit app)
   expect io.exists("spring/pages.csv") == not is_changed
 }
 
 test "x works with a folder in place of plan.json, and on a disk that has no locks" {
   start_with_an_essay()
-  file = PlanFile.open("spring")
+  var folder = IssueFolder.open("spring")
   if each(false, true) {
     io.remove("spring/plan.json")
     io.make_folders("spring/plan.json")
@@ -156,8 +157,8 @@ test "x works with a folder in place of plan.json, and on a disk that has no loc
     Fs.has_flock = false
   }
 
-  var app = App.new(file.issue)
-  export("spring", file, edit app)
+  var app = App.new(folder.saved_issue())
+  export(edit folder, edit app)
   expect io.read_text("spring/pages.csv") == page_list.to_csv(app.plan)
 }
 

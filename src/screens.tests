@@ -4,11 +4,12 @@ import extra/tui { Frame }
 import ./app { App }
 import ./by_hand
 import ./issue { Issue }
+import ./issue_folder { FileStatus }
 import ./piece { Piece }
 import ./samples { issue_of }
 import ./view
 
-pub type Screen { pub app: App, pub session: ui.Session }
+pub type Screen { pub app: App, pub files: FileStatus = FileStatus {}, pub session: ui.Session }
 
 // The issue has stitched sections of 8 pages.
 pub fn Screen.of(pieces: [Piece], size: (Int, Int) = (80, 24)) -> Screen {
@@ -20,7 +21,7 @@ pub fn Screen.of_issue(issue: Issue, size: (Int, Int)) -> Screen {
 }
 
 pub fn Screen.frame(edit self) -> Frame {
-  @session.render((edit provider) => with ui.View = edit provider { view.show(edit @app) })
+  @session.render((edit provider) => with ui.View = edit provider { view.show(edit @app, @files) })
 }
 
 pub fn Screen.type_keys(edit self, keys: Str) {

@@ -1,10 +1,11 @@
 // The whole screen, and what each key does.
 import extra/term_ui as ui
 import extra/tui { Run }
-import ./app { App, ListStatus }
+import ./app { App }
 import ./bill { Bill }
 import ./form_view
 import ./help_view
+import ./issue_folder { FileStatus, ListStatus }
 import ./keys
 import ./lengths
 import ./forecasts { Forecast }
@@ -18,13 +19,13 @@ import ./table_view
 import ./words { Reordering }
 
 // This runs again after every key, so change the state only inside a handler.
-pub fn show(edit app: App) {
+pub fn show(edit app: App, files: FileStatus) {
   summary(app.shown_plan())
 
   // At 24 rows a dialog leaves just the first two and the last two. So the list's warning is up
   // here, and while a dialog is open the other two share the last row.
-  list_warning(app.list)
-  if app.rescued is some(rescued) and not app.has_dialog() {
+  list_warning(files.list)
+  if files.rescued is some(rescued) and not app.has_dialog() {
     ui.styled_text([rescued_warning(rescued, app.reordering)])
   }
 
@@ -34,8 +35,8 @@ pub fn show(edit app: App) {
   })
 
   // What's below the table wraps, so that no warning is cut off.
-  if app.save_error is some(reason) and not app.has_dialog() {
-    ui.text("NOT SAVED: {reason}", style: styles.bad)
+  if files.save_error is some(reason) and not app.has_dialog() {
+    ui.text("NOT SAVED: {reason.unquoted()}", style: styles.bad)
   } else {
     ui.separator()
   }
@@ -53,9 +54,9 @@ pub fn show(edit app: App) {
     table_keys(edit app)
   }
 
-  if app.has_dialog() { warnings_under_dialog(app) } else { ui.key_help() }
+  if app.has_dialog() { warnings_under_dialog(app, files) } else { ui.key_help() }
   form_view.show(edit app)
-  help_view.show(edit app, is_saved: app.save_error is none)
+  help_view.show(edit app, is_saved: files.save_error is none)
 
   // Ctrl-Z undoes. Suspending would leave the shell with its Hebrew reordering turned off.
   ui.intercept_keys(event => {
@@ -81,10 +82,10 @@ fn rescued_warning(rescued: Rescued, reordering: Reordering) -> Run {
 }
 
 // A save's reason is left out, since its path may be long enough to fill the row.
-fn warnings_under_dialog(app: App) {
+fn warnings_under_dialog(app: App, files: FileStatus) {
   var runs = List<Run>()
-  if app.save_error is not none { runs.push(Run { text: "NOT SAVED  ", style: styles.bad }) }
-  if app.rescued is some(rescued) { runs.push(rescued_warning(rescued, app.reordering)) }
+  if files.save_error is not none { runs.push(Run { text: "NOT SAVED  ", style: styles.bad }) }
+  if files.rescued is some(rescued) { runs.push(rescued_warning(rescued, app.reordering)) }
   ui.styled_text(runs, wraps: false)
 }
 

@@ -1,3 +1,4 @@
+import io
 import ./keyboard { ctrl_z, down, end, escape, left, right }
 import ./piece { Piece, Promise }
 import ./press { Press }
@@ -117,9 +118,11 @@ test "a warning names the sides that get color, even if that takes a second line
 }
 
 test "a failure's reason is shown after a long path" {
-  reason = "Documents/magazine/issues/2027/spring-and-passover-double/plan.json: the disk is full"
+  path = "Documents/magazine/issues/2027/spring-and-passover-double/plan.json"
+  error = io.Error { path, reason: :full }
+  reason = error.unquoted()
   var screen = Screen.of([poem(1)])
-  if each(false, true) { screen.app.save_error = reason } else { screen.app.warn(reason) }
+  if each(false, true) { screen.files.save_error = error } else { screen.app.warn(reason) }
   expect screen.footer().contains(reason)
 }
 
