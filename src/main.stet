@@ -9,6 +9,7 @@ import system
 import terminal
 import extra/term_ui as ui
 import ./app { App }
+import ./file_messages
 import ./issue_folder { IssueFolder }
 import ./list_file
 import ./plan { Plan }
@@ -54,11 +55,11 @@ fn export(edit folder: IssueFolder, edit app: App) {
   app.wants_export = false
   folder.export(app.plan) catch e {
     reason: Text = match e {
-      OutsideChange(_) => "someone else has changed plan.json. Quit and reopen to see it."
+      OutsideChange(_) => file_messages.plan_was_replaced
       io.Error(problem) => problem.unquoted()
     }
 
-    return app.warn("NOT EXPORTED: {reason}")
+    return app.warn(file_messages.not_exported(reason))
   }
 
   app.note_export(list_file.name)
@@ -74,13 +75,8 @@ fn run_pass(edit state: State) {
 // Says where the plan is if it isn't in plan.json, and prints it if it's in no file.
 fn report_unsaved(app: App, folder: IssueFolder) {
   reason = folder.status.save_error else return
-  aside: LogLine = if app.has_edits() { "" } else { " (this window made no edits)" }
-  if folder.rescued_as is some(name) {
-    Log.line("pageplan: can't save the plan, so it's in {name} instead{aside}: {reason}")
-  } else {
-    Console.print(plan_file.encode(app.plan.issue))
-    Log.line("pageplan: can't save the plan, so it's printed above{aside}: {reason}")
-  }
+  if folder.rescued_as is none { Console.print(plan_file.encode(app.plan.issue)) }
+  Log.line(file_messages.not_saved_at_exit(reason, folder.rescued_as, app.has_edits()))
 }
 
 // Takes over the terminal, runs the view until it ends, keeps the plan, and puts the terminal back.
@@ -113,17 +109,11 @@ fn main() -> u8 {
     reason: LogLine = match e {
       io.Error(problem) => "{problem}"
       json.Error(problem) => "{problem}"
-      BadPiece(bad) => "piece {bad.number}: {system.unquoted_line(bad.refusal.message())}"
+      BadPiece(bad) => file_messages.bad_piece(bad)
     }
 
     rescued: Rescued? = rescued_plans.find(path) catch _ { none }
-    aside: LogLine = if rescued is some(found) {
-      ". There's a {system.unquoted_line(words.rescued_plans(found.newest, found.others))}"
-    } else {
-      ""
-    }
-
-    return io.report(1, "pageplan: can't open plan.json: {reason}{aside}")
+    return io.report(1, file_messages.cannot_open(reason, rescued))
   }
 
   app = App.new(
@@ -137,15 +127,7 @@ fn main() -> u8 {
   }
 
   state.folder.compare_list(state.app.plan)
-  match state.folder.status.list {
-    :current => {}
-    :stale(:untouched | :removed) =>
-      Log.line("pageplan: pages.csv is out of date. Open the issue and press x to export it again.")
-    :stale(:replaced) => Log.line(
-      "pageplan: pages.csv is out of date for this window, but plan.json may have a newer plan."
-    )
-  }
-
+  if file_messages.stale_list_at_exit(state.folder.status.list) is some(line) { Log.line(line) }
   report_unsaved(state.app, state.folder)
   if state.folder.status.save_error is not none { return 1 }
 

@@ -3,9 +3,10 @@ import extra/term_ui as ui
 import extra/tui { Run }
 import ./app { App }
 import ./bill { Bill }
+import ./file_warnings { FileWarnings }
 import ./form_view
 import ./help_view
-import ./issue_folder { FileStatus, ListStatus }
+import ./issue_folder { FileStatus }
 import ./keys
 import ./lengths
 import ./forecasts { Forecast }
@@ -13,21 +14,15 @@ import ./pane_view
 import ./piece { whole_page }
 import ./plan { Plan }
 import ./promises
-import ./rescued_plans { Rescued }
 import ./styles
 import ./table_view
-import ./words { Reordering }
+import ./words
 
 // This runs again after every key, so change the state only inside a handler.
 pub fn show(edit app: App, files: FileStatus) {
+  warnings = FileWarnings.of(files, app)
   summary(app.shown_plan())
-
-  // At 24 rows a dialog leaves just the first two and the last two. So the list's warning is up
-  // here, and while a dialog is open the other two share the last row.
-  list_warning(files.list)
-  if files.rescued is some(rescued) and not app.has_dialog() {
-    ui.styled_text([rescued_warning(rescued, app.reordering)])
-  }
+  for warning in warnings.above_table { ui.styled_text([warning]) }
 
   ui.row(height: :fill, gap: 1, () => {
     table_view.show(edit app)
@@ -35,12 +30,7 @@ pub fn show(edit app: App, files: FileStatus) {
   })
 
   // What's below the table wraps, so that no warning is cut off.
-  if files.save_error is some(reason) and not app.has_dialog() {
-    ui.text("NOT SAVED: {reason.unquoted()}", style: styles.bad)
-  } else {
-    ui.separator()
-  }
-
+  if warnings.below_table is some(warning) { ui.styled_text([warning]) } else { ui.separator() }
   selected_piece(app)
   if app.preview is some(preview) {
     is_carried = preview.cause is :carry
@@ -54,7 +44,7 @@ pub fn show(edit app: App, files: FileStatus) {
     table_keys(edit app)
   }
 
-  if app.has_dialog() { warnings_under_dialog(app, files) } else { ui.key_help() }
+  if warnings.last_row is some(runs) { ui.styled_text(runs, wraps: false) } else { ui.key_help() }
   form_view.show(edit app)
   help_view.show(edit app, is_saved: files.save_error is none)
 
@@ -64,29 +54,6 @@ pub fn show(edit app: App, files: FileStatus) {
     if app.preview is none and not app.has_dialog() { app.undo() }
     true
   })
-}
-
-fn list_warning(list: ListStatus) {
-  advice = match list {
-    :current => return
-    :stale(:untouched | :removed) => ": x exports pages.csv again."
-    :stale(:replaced) => " for this window, but plan.json may have a newer plan."
-  }
-
-  ui.text("PAGE LIST OUT OF DATE{advice}", style: styles.bad)
-}
-
-fn rescued_warning(rescued: Rescued, reordering: Reordering) -> Run {
-  name = words.title(rescued.newest, rescued.newest.size, reordering)
-  Run { text: words.rescued_plans(name, rescued.others), style: styles.warning }
-}
-
-// A save's reason is left out, since its path may be long enough to fill the row.
-fn warnings_under_dialog(app: App, files: FileStatus) {
-  var runs = List<Run>()
-  if files.save_error is not none { runs.push(Run { text: "NOT SAVED  ", style: styles.bad }) }
-  if files.rescued is some(rescued) { runs.push(rescued_warning(rescued, app.reordering)) }
-  ui.styled_text(runs, wraps: false)
 }
 
 fn carry_keys(edit app: App) {

@@ -40,11 +40,6 @@ pub fn page_ranges(pages: [Int]) -> Text {
   listed(ranges, ", ")
 }
 
-pub fn rescued_plans(newest: Str, others: Size) -> Text {
-  rest = if others == 0 { "" } else { ", and {others.with_noun("other", "others")}" }
-  "RESCUED PLAN in {newest}{rest}."
-}
-
 pub fn side_names(sides: [Side]) -> Text { listed(sides.map(side => press.side_name(side)), " ") }
 
 expect page_ranges([4, 5, 6, 7, 9, 11, 12]) == "4-7, 9, 11-12"
