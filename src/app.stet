@@ -1,10 +1,10 @@
 // The state of the interface, and what the editor can do to it. Nothing here knows about the
 // screen.
 import ./bill { Bill }
+import ./forecasts { Forecast }
 import ./forms { Form, Invalid, PieceForm, PressForm }
 import ./issue { Issue, Refusal, moved }
 import ./lengths
-import ./forecasts { Forecast }
 import ./piece { Pages, Piece, Quarters, max_pages, whole_page }
 import ./plan { Plan }
 import ./promises

@@ -3,8 +3,8 @@ import extra/term_ui as ui
 import extra/tui { Run }
 import ./app { App }
 import ./bidi
-import ./lengths
 import ./forecasts { Forecast }
+import ./lengths
 import ./plan { Plan }
 import ./promises
 import ./styles

@@ -2,13 +2,12 @@
 import server/scenarios { read_file, remove_file }
 import ./main
 import ./samples { file_of, titled }
-import ./windows { Window }
+import ./windows { Window, resume_reordering, stop_reordering }
 
 const typed = "\u{5d2}\u{5e9}\u{5dd}"
 const reversed = "\u{5dd}\u{5e9}\u{5d2}"
 
-// These tell a terminal to stop its own reordering, and to resume it.
-const reordering_codes = ["\x1b[8l", "\x1b[8h"]
+const reordering_codes = [stop_reordering, resume_reordering]
 
 test "--terminal-bidi leaves Hebrew to the terminal, and exports the same list" with scenarios {
   scenarios.run(main.main, autostart: false, () => {

@@ -4,12 +4,12 @@ import extra/tui { Run }
 import ./app { App }
 import ./bill { Bill }
 import ./file_warnings { FileWarnings }
+import ./forecasts { Forecast }
 import ./form_view
 import ./help_view
 import ./issue_folder { FileStatus }
 import ./keys
 import ./lengths
-import ./forecasts { Forecast }
 import ./pane_view
 import ./piece { whole_page }
 import ./plan { Plan }

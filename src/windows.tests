@@ -8,6 +8,10 @@ import ./screens { has_line_with }
 
 pub const stale = "PAGE LIST OUT OF DATE"
 
+// These tell a terminal to stop its own reordering of Hebrew, and to resume it.
+pub const stop_reordering = "\x1b[8l"
+pub const resume_reordering = "\x1b[8h"
+
 // One running copy of the program.
 pub type Window { pub process: HostProcess }
 
