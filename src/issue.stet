@@ -1,12 +1,12 @@
 // What the editor has decided: the pieces in her order, and how they're printed. An edit that the
 // pins couldn't survive is refused here, so every Issue can be laid out.
-import ./piece { Piece, pinned_on, pinned_quarters, pinned_share, whole_page }
+import ./piece { Piece, piece_pin_share, pin_total, pin_totals_from, whole_page }
 import ./press { Press }
 
 pub type Issue { pub press: Press = Press {}, pub readonly pieces: List<Piece> = [] }
   claim every piece in @pieces { piece.has_valid_pin() }
   // Pinned advertisements never need more of a page than there is.
-  claim every page: Int { pinned_on(@pieces, page) <= 4 }
+  claim every page: Int { pin_total(@pieces, page) <= 4 }
 
 pub type Refusal = not_an_ad | spread_starts_on_left | page_is_pinned(Int) | is_pinned
 
@@ -31,10 +31,10 @@ fn check_pin(piece: Piece, others: [Piece], replaced: Size?) {
   if piece.kind is not :ad { fail Refusal.not_an_ad }
   if not piece.has_valid_pin() { fail Refusal.spread_starts_on_left }
 
-  for at, needed in pinned_quarters(others, start, piece.run_size()) {
+  for at, needed in pin_totals_from(others, start, piece.run_size()) {
     invariant every page in start..start + at { has_room_on(page, piece, others, replaced) }
 
-    freed = if replaced is some(index) { others[index].pinned_part(start + at) } else { 0 }
+    freed = if replaced is some(index) { others[index].pin_share(start + at) } else { 0 }
     if needed - freed + piece.run_share(at) > whole_page { fail Refusal.page_is_pinned(start + at) }
   }
 }
@@ -46,7 +46,7 @@ spec fn has_room_on(page: Int, piece: Piece, others: [Piece], replaced: Size?) -
     others
   }
 
-  pinned_share(piece, page) == 0 or pinned_on(rest, page) + pinned_share(piece, page) <= 4
+  piece_pin_share(piece, page) == 0 or pin_total(rest, page) + piece_pin_share(piece, page) <= 4
 }
 
 pub fn Issue.insert(edit self, index: Size, take piece: Piece) {

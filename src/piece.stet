@@ -73,28 +73,28 @@ pub fn Piece.may_be_interrupted(self) -> Bool {
   @kind is :essay and @quarters >= whole_page and not @is_double_page()
 }
 
-// How many quarters of a page its pin holds. Any fraction is on its last page.
-pub spec fn pinned_share(piece: Piece, page: Int) -> Int {
+// How many quarters of a page one piece's pin holds. Any fraction is on its last page.
+pub spec fn piece_pin_share(piece: Piece, page: Int) -> Int {
   pin = piece.pin else return 0
   if page < pin { 0 } else { max(min(piece.quarters - (page - pin) * 4, 4), 0) }
 }
 
-// How many quarters of a page these pieces' pins need.
-pub spec fn pinned_on(pieces: [Piece], page: Int) -> Int {
-  pieces.sum(piece => pinned_share(piece, page))
+// How many quarters of a page all these pieces' pins need together.
+pub spec fn pin_total(pieces: [Piece], page: Int) -> Int {
+  pieces.sum(piece => piece_pin_share(piece, page))
 }
 
-pub fn Piece.pinned_part(self, page: Int) -> Int {
-  claim result == pinned_share(self, page)
+pub fn Piece.pin_share(self, page: Int) -> Int {
+  claim result == piece_pin_share(self, page)
 
   pin = @pin else return 0
   if pin <= page < pin + @run_size() { @run_share(page - pin) } else { 0 }
 }
 
-// Returns how many quarters the pins need of each of `count` pages, starting with `first`.
-pub fn pinned_quarters(pieces: [Piece], first: Pages, count: Size) -> List<Int> {
+// Returns the `pin_total` of each of `count` pages, starting with `first`.
+pub fn pin_totals_from(pieces: [Piece], first: Pages, count: Size) -> List<Int> {
   claim result.size == count
-  claim every at in 0..count { result[at] == pinned_on(pieces, first + at) }
+  claim every at in 0..count { result[at] == pin_total(pieces, first + at) }
 
   var needed = List.filled(count, 0)
   for piece in pieces {

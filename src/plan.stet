@@ -2,7 +2,7 @@
 part back_cover, proofs/back_cover, proofs/plan
 
 import ./issue { Issue }
-import ./piece { Piece, pinned_on, pinned_quarters, pinned_share, whole_page }
+import ./piece { Piece, piece_pin_share, pin_total, pin_totals_from, whole_page }
 import ./press
 
 pub type Plan {
@@ -77,8 +77,8 @@ spec fn is_run_from(start: Int, piece: Piece, pages: [Int], shares: [Int]) -> Bo
 // Whatever a piece doesn't have, from its first page until its last, is held by pinned ads.
 spec fn yields_only_to_pins(pieces: [Piece], pages: [Int], shares: [Int]) -> Bool {
   shares.size == pages.size and every k in 1..pages.size {
-    shares[k - 1] + pinned_on(pieces, pages[k - 1]) >= 4
-      and every page in pages[k - 1] + 1..pages[k] { pinned_on(pieces, page) >= 4 }
+    shares[k - 1] + pin_total(pieces, pages[k - 1]) >= 4
+      and every page in pages[k - 1] + 1..pages[k] { pin_total(pieces, page) >= 4 }
   }
 }
 
@@ -160,8 +160,11 @@ fn place_all(issue: Issue) -> (List<List<Int>>, List<List<Int>>) {
   claim every i in 0..result.0.size { yields_only_to_pins(issue.pieces, result.0[i], result.1[i]) }
   claim every page: Int { filled_on(result.0, result.1, page) <= 4 }
 
-  pinned = pinned_quarters(issue.pieces, 1, last_pinned_page(issue.pieces))
-  prove every page: Int { held(pinned, page) == pinned_on(issue.pieces, page) }
+  pin_totals = pin_totals_from(issue.pieces, 1, last_pinned_page(issue.pieces))
+  prove every page: Int {
+    listed_pin_total(pin_totals, page) == pin_total(issue.pieces, page)
+  }
+
   var places = List<List<Int>>(), shares = List<List<Int>>()
 
   // The page where the last unpinned piece ends, and how much of it is left.
@@ -174,9 +177,12 @@ fn place_all(issue: Issue) -> (List<List<Int>>, List<List<Int>>) {
 
     // Beside what unpinned pieces have of a page, there's room for all of its pins.
     invariant every page: Int {
-      flowed = filled_on(places, shares, page) - pinned_on(issue.pieces[..index], page)
+      flowed = filled_on(places, shares, page) - pin_total(issue.pieces[..index], page)
       (page <= previous_end or flowed == 0)
-        and flowed + held(pinned, page) + (if page == previous_end { room_left } else { 0 }) <= 4
+        and flowed
+            + listed_pin_total(pin_totals, page)
+            + (if page == previous_end { room_left } else { 0 })
+          <= 4
     }
 
     spec (places_before, shares_before) = (places, shares)
@@ -189,9 +195,9 @@ fn place_all(issue: Issue) -> (List<List<Int>>, List<List<Int>>) {
       places.push([previous_end])
       shares.push([piece.quarters])
     } else {
-      (pages, taken) = flow(piece, previous_end, pinned)
+      (pages, taken) = flow(piece, previous_end, pin_totals)
       previous_end = pages[pages.size - 1]
-      room_left = room_beside_pins(pinned, previous_end) - taken[taken.size - 1]
+      room_left = room_beside_pins(pin_totals, previous_end) - taken[taken.size - 1]
       places.push(pages)
       shares.push(taken)
     }
@@ -199,8 +205,8 @@ fn place_all(issue: Issue) -> (List<List<Int>>, List<List<Int>>) {
     proof placing_fills(places, shares)
     prove places[..index] == places_before and shares[..index] == shares_before
     prove every page: Int {
-      pinned_on(issue.pieces[..index + 1], page)
-        == pinned_on(issue.pieces[..index], page) + pinned_share(piece, page)
+      pin_total(issue.pieces[..index + 1], page)
+        == pin_total(issue.pieces[..index], page) + piece_pin_share(piece, page)
     }
   }
 
@@ -216,7 +222,7 @@ fn run_from(piece: Piece, start: Int) -> (List<Int>, List<Int>) {
     and is_run_from(start, piece, result.0, result.1)
   claim if piece.pin is not none {
     every page: Int {
-      share_on(result.0, result.1, page) == pinned_share(piece, page)
+      share_on(result.0, result.1, page) == piece_pin_share(piece, page)
     }
   }
 
@@ -229,7 +235,7 @@ fn run_from(piece: Piece, start: Int) -> (List<Int>, List<Int>) {
 // This is 0 if nothing is pinned.
 fn last_pinned_page(pieces: [Piece]) -> Size {
   claim every piece in pieces {
-    every page: Int { 1 <= page <= result or pinned_share(piece, page) == 0 }
+    every page: Int { 1 <= page <= result or piece_pin_share(piece, page) == 0 }
   }
 
   var last: Size = 0
@@ -240,25 +246,25 @@ fn last_pinned_page(pieces: [Piece]) -> Size {
   last
 }
 
-// `pinned` has the quarters that pins need of each page, as far as the last that has any.
-spec fn held(pinned: [Int], page: Int) -> Int { pinned.get(page - 1) else 0 }
+// `pin_totals` has each page's `pin_total`, from page 1 to the last that has a pin.
+spec fn listed_pin_total(pin_totals: [Int], page: Int) -> Int { pin_totals.get(page - 1) else 0 }
 
-fn room_beside_pins(pinned: [Int], page: Int) -> Int {
-  claim result == 4 - held(pinned, page)
+fn room_beside_pins(pin_totals: [Int], page: Int) -> Int {
+  claim result == 4 - listed_pin_total(pin_totals, page)
 
-  if page <= pinned.size { whole_page - pinned[page - 1] } else { whole_page }
+  if page <= pin_totals.size { whole_page - pin_totals[page - 1] } else { whole_page }
 }
 
 // Returns the earliest pages after `previous_end` that a piece can have, and its shares of them.
-fn flow(piece: Piece, previous_end: Size, pinned: [Int]) -> (List<Int>, List<Int>) {
-  proved require piece.pin is none and every quarters in pinned { 0 <= quarters <= 4 }
+fn flow(piece: Piece, previous_end: Size, pin_totals: [Int]) -> (List<Int>, List<Int>) {
+  proved require piece.pin is none and every quarters in pin_totals { 0 <= quarters <= 4 }
 
   claim is_placed_properly(piece, result.0, result.1)
   claim every k, page in result.0 {
-    page > previous_end and result.1[k] + held(pinned, page) <= 4
+    page > previous_end and result.1[k] + listed_pin_total(pin_totals, page) <= 4
   }
 
-  claim takes_all_room(pinned, result.0, result.1)
+  claim takes_all_room(pin_totals, result.0, result.1)
 
   var pages = List<Int>(), shares = List<Int>()
   var page: Int = previous_end, unplaced: Int = piece.quarters
@@ -266,7 +272,9 @@ fn flow(piece: Piece, previous_end: Size, pinned: [Int]) -> (List<Int>, List<Int
     invariant shares.size == pages.size and page >= previous_end and is_rising(pages)
     invariant unplaced >= 0 and shares.sum() + unplaced == piece.quarters
     invariant every k, place in pages {
-      previous_end < place <= page and 1 <= shares[k] and shares[k] + held(pinned, place) <= 4
+      previous_end < place <= page
+        and 1 <= shares[k]
+        and shares[k] + listed_pin_total(pin_totals, place) <= 4
     }
 
     invariant piece.may_be_interrupted()
@@ -278,12 +286,14 @@ fn flow(piece: Piece, previous_end: Size, pinned: [Int]) -> (List<Int>, List<Int
 
     invariant if piece.quarters == 8 and pages.size > 0 { pages[0] % 2 == 0 }
     invariant if unplaced > 0 and pages.size > 0 {
-      shares[pages.size - 1] + held(pinned, pages[pages.size - 1]) >= 4
-        and every skipped in pages[pages.size - 1] + 1..page + 1 { held(pinned, skipped) >= 4 }
+      shares[pages.size - 1] + listed_pin_total(pin_totals, pages[pages.size - 1]) >= 4
+        and every skipped in pages[pages.size - 1] + 1..page + 1 {
+          listed_pin_total(pin_totals, skipped) >= 4
+        }
     }
 
     page += 1
-    share = min(room_beside_pins(pinned, page), unplaced)
+    share = min(room_beside_pins(pin_totals, page), unplaced)
     if share < min(unplaced, whole_page) and not piece.may_be_interrupted() {
       pages.clear()
       shares.clear()
@@ -299,10 +309,10 @@ fn flow(piece: Piece, previous_end: Size, pinned: [Int]) -> (List<Int>, List<Int
   (pages, shares)
 }
 
-spec fn takes_all_room(pinned: [Int], pages: [Int], shares: [Int]) -> Bool {
+spec fn takes_all_room(pin_totals: [Int], pages: [Int], shares: [Int]) -> Bool {
   shares.size == pages.size and every k in 1..pages.size {
-    shares[k - 1] + held(pinned, pages[k - 1]) >= 4
-      and every page in pages[k - 1] + 1..pages[k] { held(pinned, page) >= 4 }
+    shares[k - 1] + listed_pin_total(pin_totals, pages[k - 1]) >= 4
+      and every page in pages[k - 1] + 1..pages[k] { listed_pin_total(pin_totals, page) >= 4 }
   }
 }
 
