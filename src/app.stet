@@ -224,39 +224,42 @@ pub fn App.redo(edit self) {
   @switch_to(version)
 }
 
-// Returns the issue with one piece replaced, and that piece's index in it. An ad that loses its pin
-// joins the flow where it stood.
-fn with_replaced(plan: Plan, index: Size, take piece: Piece) -> (Issue, Size) {
+// An issue with one piece replaced, and that piece's index in it.
+data Replaced { issue: Issue, to: Size }
+
+// An ad that loses its pin joins the flow where it stood.
+fn with_replaced(plan: Plan, index: Size, take piece: Piece) -> Replaced {
   require index < plan.places.size
 
   spec pieces = plan.issue.pieces
   claim if succeeds {
-    result.1 < pieces.size
-      and result.0.pieces == moved(pieces[..index] + [piece] + pieces[index + 1..], index, result.1)
+    result.to < pieces.size
+      and result.issue.pieces
+        == moved(pieces[..index] + [piece] + pieces[index + 1..], index, result.to)
   }
 
-  claim if succeeds and piece.pin == pieces[index].pin { result.1 == index }
+  claim if succeeds and piece.pin == pieces[index].pin { result.to == index }
   claim if succeeds {
     every other in pieces {
-      result.0.pieces.count_of(other) >= pieces.count_of(other) - Int(other == pieces[index])
+      result.issue.pieces.count_of(other) >= pieces.count_of(other) - Int(other == pieces[index])
     }
   }
 
   is_unpinned = plan.issue.pieces[index].pin is not none and piece.pin is none
   var issue = plan.issue
   issue.replace(index, piece)
-  if not is_unpinned { return (issue, index) }
+  if not is_unpinned { return Replaced { issue, to: index } }
 
   next = plan.next_flowing(index)
   to = if next > index { next - 1 } else { next }
   issue.move(index, to)
-  (issue, to)
+  Replaced { issue, to }
 }
 
 // If the piece's pin changes and so would any piece's pages, that's only previewed.
 fn App.replace_selected(edit self, take piece: Piece) {
   is_repinned = piece.pin != @plan.issue.pieces[@selected].pin
-  (issue, to) = with_replaced(@plan, @selected, piece)
+  Replaced { issue, to } = with_replaced(@plan, @selected, piece)
   if is_repinned {
     forecast = Forecast.of_change(@plan, issue, @selected, to)
     if not forecasts.keeps_pages(@plan, forecast.after, @selected, to) {

@@ -97,7 +97,7 @@ fn with_piece_at_end(take plan: Plan, index: Size) -> Plan {
   claim every other in 0..plan.places.size { other == index or keeps_room(plan, result, other) }
 
   proof closing_pages_are_later(plan, index)
-  (pages, taken) = run_from(plan.issue.pieces[index], plan.closing_start(index))
+  Placement { pages, shares: taken } = run_from(plan.issue.pieces[index], plan.closing_start(index))
   page_count = plan.page_count()
   var places = plan.places, shares = plan.shares
   places[index] = pages

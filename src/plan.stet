@@ -43,6 +43,12 @@ fn Owners.add(edit self, index: Size) {
 // The piece at this index has so many quarters of a page.
 pub data Part { index: Size, quarters: Size }
 
+// One piece's pages, and how many quarters it has of each.
+data Placement { pages: List<Int>, shares: List<Int> }
+
+// Every piece's pages and shares, as a Plan keeps them.
+data Layout { places: List<List<Int>>, shares: List<List<Int>> }
+
 spec fn is_placed_properly(piece: Piece, pages: [Int], shares: [Int]) -> Bool {
   pages.size > 0
     and shares.size == pages.size
@@ -143,22 +149,24 @@ pub fn Plan.of(take issue: Issue) -> Plan {
 fn Plan.ignoring_promises(take issue: Issue) -> Plan {
   claim result.issue == issue and has_no_spare_section(result)
 
-  (places, shares) = place_all(issue)
+  Layout { places, shares } = place_all(issue)
   page_count = last_filled_page(places).round_up(issue.press.section_size)
   owners = owners_of(places, page_count)
   Plan { issue, places, shares, owners }
 }
 
-// Returns each piece's pages, and its shares of them.
-fn place_all(issue: Issue) -> (List<List<Int>>, List<List<Int>>) {
-  claim result.0.size == issue.pieces.size and result.1.size == issue.pieces.size
-  claim every i in 0..result.0.size {
-    is_placed_properly(issue.pieces[i], result.0[i], result.1[i])
+fn place_all(issue: Issue) -> Layout {
+  claim result.places.size == issue.pieces.size and result.shares.size == issue.pieces.size
+  claim every i in 0..result.places.size {
+    is_placed_properly(issue.pieces[i], result.places[i], result.shares[i])
   }
 
-  claim keeps_order(issue.pieces, result.0)
-  claim every i in 0..result.0.size { yields_only_to_pins(issue.pieces, result.0[i], result.1[i]) }
-  claim every page: Int { filled_on(result.0, result.1, page) <= 4 }
+  claim keeps_order(issue.pieces, result.places)
+  claim every i in 0..result.places.size {
+    yields_only_to_pins(issue.pieces, result.places[i], result.shares[i])
+  }
+
+  claim every page: Int { filled_on(result.places, result.shares, page) <= 4 }
 
   pin_totals = pin_totals_from(issue.pieces, 1, last_pinned_page(issue.pieces))
   prove every page: Int {
@@ -187,7 +195,7 @@ fn place_all(issue: Issue) -> (List<List<Int>>, List<List<Int>>) {
 
     spec (places_before, shares_before) = (places, shares)
     if piece.pin is some(pin) {
-      (pages, taken) = run_from(piece, pin)
+      Placement { pages, shares: taken } = run_from(piece, pin)
       places.push(pages)
       shares.push(taken)
     } else if piece.quarters <= room_left {
@@ -195,7 +203,7 @@ fn place_all(issue: Issue) -> (List<List<Int>>, List<List<Int>>) {
       places.push([previous_end])
       shares.push([piece.quarters])
     } else {
-      (pages, taken) = flow(piece, previous_end, pin_totals)
+      Placement { pages, shares: taken } = flow(piece, previous_end, pin_totals)
       previous_end = pages[pages.size - 1]
       room_left = room_beside_pins(pin_totals, previous_end) - taken[taken.size - 1]
       places.push(pages)
@@ -210,26 +218,26 @@ fn place_all(issue: Issue) -> (List<List<Int>>, List<List<Int>>) {
     }
   }
 
-  (places, shares)
+  Layout { places, shares }
 }
 
-// Returns the pages of a piece that's in one run from `start`, and its shares of them.
-fn run_from(piece: Piece, start: Int) -> (List<Int>, List<Int>) {
+// Places a piece in one run from `start`.
+fn run_from(piece: Piece, start: Int) -> Placement {
   proved require start >= 1 and (piece.quarters != 8 or start % 2 == 0)
   proved require if piece.pin is some(pin) { pin == start }
 
-  claim is_placed_properly(piece, result.0, result.1)
-    and is_run_from(start, piece, result.0, result.1)
+  claim is_placed_properly(piece, result.pages, result.shares)
+    and is_run_from(start, piece, result.pages, result.shares)
   claim if piece.pin is not none {
     every page: Int {
-      share_on(result.0, result.1, page) == piece_pin_share(piece, page)
+      share_on(result.pages, result.shares, page) == piece_pin_share(piece, page)
     }
   }
 
   pages = List.filled_by(piece.run_size(), at => start + at)
   shares = List.filled_by(piece.run_size(), at => piece.run_share(at))
   prove every page in start..start + pages.size { pages[page - start] == page }
-  (pages, shares)
+  Placement { pages, shares }
 }
 
 // This is 0 if nothing is pinned.
@@ -256,15 +264,15 @@ fn room_beside_pins(pin_totals: [Int], page: Int) -> Int {
 }
 
 // Returns the earliest pages after `previous_end` that a piece can have, and its shares of them.
-fn flow(piece: Piece, previous_end: Size, pin_totals: [Int]) -> (List<Int>, List<Int>) {
+fn flow(piece: Piece, previous_end: Size, pin_totals: [Int]) -> Placement {
   proved require piece.pin is none and every quarters in pin_totals { 0 <= quarters <= 4 }
 
-  claim is_placed_properly(piece, result.0, result.1)
-  claim every k, page in result.0 {
-    page > previous_end and result.1[k] + listed_pin_total(pin_totals, page) <= 4
+  claim is_placed_properly(piece, result.pages, result.shares)
+  claim every k, page in result.pages {
+    page > previous_end and result.shares[k] + listed_pin_total(pin_totals, page) <= 4
   }
 
-  claim takes_all_room(pin_totals, result.0, result.1)
+  claim takes_all_room(pin_totals, result.pages, result.shares)
 
   var pages = List<Int>(), shares = List<Int>()
   var page: Int = previous_end, unplaced: Int = piece.quarters
@@ -306,7 +314,7 @@ fn flow(piece: Piece, previous_end: Size, pin_totals: [Int]) -> (List<Int>, List
     }
   }
 
-  (pages, shares)
+  Placement { pages, shares }
 }
 
 spec fn takes_all_room(pin_totals: [Int], pages: [Int], shares: [Int]) -> Bool {
