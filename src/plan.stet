@@ -263,36 +263,41 @@ fn room_beside_pins(pin_totals: [Int], page: Int) -> Int {
   if page <= pin_totals.size { whole_page - pin_totals[page - 1] } else { whole_page }
 }
 
-// Returns the earliest pages after `previous_end` that a piece can have, and its shares of them.
+// Gives an unpinned piece the earliest pages after `previous_end` that it can have.
 fn flow(piece: Piece, previous_end: Size, pin_totals: [Int]) -> Placement {
   proved require piece.pin is none and every quarters in pin_totals { 0 <= quarters <= 4 }
 
   claim is_placed_properly(piece, result.pages, result.shares)
-  claim every k, page in result.pages {
-    page > previous_end and result.shares[k] + listed_pin_total(pin_totals, page) <= 4
-  }
+  claim fits_after(previous_end, pin_totals, result.pages, result.shares)
+  claim takes_all_room(pin_totals, result.pages, result.shares)
 
+  if piece.may_be_interrupted() {
+    flow_around_pins(piece, previous_end, pin_totals)
+  } else {
+    run_from(piece, first_free_run(piece, previous_end, pin_totals))
+  }
+}
+
+// An essay takes whatever room the pins leave on each page, until it has its length.
+fn flow_around_pins(essay: Piece, previous_end: Size, pin_totals: [Int]) -> Placement {
+  proved require essay.pin is none and essay.may_be_interrupted()
+  proved require every quarters in pin_totals { 0 <= quarters <= 4 }
+
+  claim is_placed_properly(essay, result.pages, result.shares)
+  claim fits_after(previous_end, pin_totals, result.pages, result.shares)
   claim takes_all_room(pin_totals, result.pages, result.shares)
 
   var pages = List<Int>(), shares = List<Int>()
-  var page: Int = previous_end, unplaced: Int = piece.quarters
+  var page: Int = previous_end, unplaced: Int = essay.quarters
   while unplaced > 0 {
     invariant shares.size == pages.size and page >= previous_end and is_rising(pages)
-    invariant unplaced >= 0 and shares.sum() + unplaced == piece.quarters
+    invariant unplaced >= 0 and shares.sum() + unplaced == essay.quarters
     invariant every k, place in pages {
       previous_end < place <= page
         and 1 <= shares[k]
         and shares[k] + listed_pin_total(pin_totals, place) <= 4
     }
 
-    invariant piece.may_be_interrupted()
-      or (unplaced == max(piece.quarters - 4 * pages.size, 0)
-        and pages.size <= (piece.quarters + 3) / 4
-        and every k in 0..pages.size {
-          pages[k] == page + 1 - pages.size + k and shares[k] == min(piece.quarters - 4 * k, 4)
-        })
-
-    invariant if piece.quarters == 8 and pages.size > 0 { pages[0] % 2 == 0 }
     invariant if unplaced > 0 and pages.size > 0 {
       shares[pages.size - 1] + listed_pin_total(pin_totals, pages[pages.size - 1]) >= 4
         and every skipped in pages[pages.size - 1] + 1..page + 1 {
@@ -302,12 +307,7 @@ fn flow(piece: Piece, previous_end: Size, pin_totals: [Int]) -> Placement {
 
     page += 1
     share = min(room_beside_pins(pin_totals, page), unplaced)
-    if share < min(unplaced, whole_page) and not piece.may_be_interrupted() {
-      pages.clear()
-      shares.clear()
-      unplaced = piece.quarters
-    } else if share > 0
-        and (not (pages.is_empty() and piece.is_double_page()) or press.is_right_hand(page)) {
+    if share > 0 {
       pages.push(page)
       shares.push(share)
       unplaced -= share
@@ -315,6 +315,46 @@ fn flow(piece: Piece, previous_end: Size, pin_totals: [Int]) -> Placement {
   }
 
   Placement { pages, shares }
+}
+
+// Any other piece waits for a run in which the pins leave it all that it needs of each page.
+// Returns the first page of the earliest such run.
+fn first_free_run(piece: Piece, previous_end: Size, pin_totals: [Int]) -> Int {
+  claim result > previous_end and (piece.quarters != 8 or result % 2 == 0)
+  claim every page in result..result + piece.run_size() {
+    piece.run_share(page - result) + listed_pin_total(pin_totals, page) <= 4
+  }
+
+  var start = next_start(piece, previous_end)
+  loop {
+    invariant start > previous_end and (piece.quarters != 8 or start % 2 == 0)
+
+    blocked = first_blocked_page(piece, start, pin_totals) else return start
+
+    // A later run that still had that page would need at least as much of it.
+    start = next_start(piece, blocked)
+  }
+}
+
+// A double page has to lie open, so it skips a left-hand page.
+fn next_start(piece: Piece, after: Int) -> Int {
+  if piece.is_double_page() and not press.is_right_hand(after + 1) { after + 2 } else { after + 1 }
+}
+
+// Returns the first page on which the pins leave too little room for a run from `start`.
+fn first_blocked_page(piece: Piece, start: Int, pin_totals: [Int]) -> Int? {
+  for page in start..start + piece.run_size() {
+    if room_beside_pins(pin_totals, page) < piece.run_share(page - start) { return page }
+  }
+
+  none
+}
+
+// It has only pages after `previous_end`, and only room that the pins leave.
+spec fn fits_after(previous_end: Int, pin_totals: [Int], pages: [Int], shares: [Int]) -> Bool {
+  shares.size == pages.size and every k, page in pages {
+    page > previous_end and shares[k] + listed_pin_total(pin_totals, page) <= 4
+  }
 }
 
 spec fn takes_all_room(pin_totals: [Int], pages: [Int], shares: [Int]) -> Bool {
