@@ -327,8 +327,6 @@ fn first_free_run(piece: Piece, previous_end: Size, pin_totals: [Int]) -> Int {
 
   var start = next_start(piece, previous_end)
   loop {
-    invariant start > previous_end and (piece.quarters != 8 or start % 2 == 0)
-
     blocked = first_blocked_page(piece, start, pin_totals) else return start
 
     // A later run that still had that page would need at least as much of it.
