@@ -22,7 +22,8 @@ import ./words
 pub fn show(edit app: App, files: FileStatus) {
   warnings = FileWarnings.of(files, app)
   summary(app.shown_plan())
-  for warning in warnings.above_table { ui.styled_text([warning]) }
+  if warnings.second_row is some(text) { ui.text(text, style: styles.bad) }
+  if warnings.above_table is some(run) { ui.styled_text([run]) }
 
   ui.row(height: :fill, gap: 1, () => {
     table_view.show(edit app)
@@ -30,7 +31,7 @@ pub fn show(edit app: App, files: FileStatus) {
   })
 
   // What's below the table wraps, so that no warning is cut off.
-  if warnings.below_table is some(warning) { ui.styled_text([warning]) } else { ui.separator() }
+  if warnings.below_table is some(text) { ui.text(text, style: styles.bad) } else { ui.separator() }
   selected_piece(app)
   if app.preview is some(preview) {
     is_carried = preview.cause is :carry
