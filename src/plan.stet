@@ -235,7 +235,8 @@ fn run_from(piece: Piece, start: Int) -> Placement {
   }
 
   pages = List.filled_by(piece.run_size(), at => start + at)
-  shares = List.filled_by(piece.run_size(), at => piece.run_share(at))
+  var shares = List.filled(pages.size, whole_page)
+  shares[pages.size - 1] = piece.run_share(pages.size - 1)
   prove every page in start..start + pages.size { pages[page - start] == page }
   Placement { pages, shares }
 }
@@ -288,6 +289,9 @@ fn flow_around_pins(essay: Piece, previous_end: Size, pin_totals: [Int]) -> Plac
   claim takes_all_room(pin_totals, result.pages, result.shares)
 
   var pages = List<Int>(), shares = List<Int>()
+  pages.reserve(essay.run_size())
+  shares.reserve(essay.run_size())
+
   var page: Int = previous_end, unplaced: Int = essay.quarters
   while unplaced > 0 {
     invariant shares.size == pages.size and page >= previous_end and is_rising(pages)
