@@ -16,42 +16,34 @@ None.
 10. At 80 by 24 or larger, nothing hides a warning about my plan or my printer's list.
 
 ## Other rules
+These are the ones that neither SPEC.md nor README.md gives.
+
 **Lengths**
-- A length is a multiple of ¼ page, from ¼ to 9,999. A pin or a promised page is at most 9,999.
-- The form takes a decimal, a fraction, or a whole number and a fraction under 1, if it comes to such a length. So "2/4" is ½, and "7/2" is 3½. A blank is one page.
-- `g`, `t`, `+` and `-` are refused if the length would leave that range.
+- The form takes a decimal, a fraction, or a whole number and a fraction under 1, if it comes to a length that's allowed. So "2/4" is ½, and "7/2" is 3½. A blank is one page.
+- `g`, `t`, `+` and `-` are refused if the length would leave its range.
+- A pin or a promised page is from 1 to 9,999.
 
 **Layout**
 - Page 1 is the front cover, and is a left-hand page. The cover is printed with the rest, and the kind "other" is for it, the contents and the like.
-- A piece under a page is never split. It takes the earliest page with room enough, beginning with the page where the unpinned piece before it ends. No piece jumps back past that one into a gap.
-- A piece of a page or more starts on a later page than that one. An essay takes whatever room pinned ads leave on each page, until it has its length. Any other piece waits for a run of pages that it has to itself, except that a final fraction needs only room enough.
-- Only a length of exactly 2 is a double-page piece, and it has both facing pages to itself. So a two-page essay faces too, even if that leaves a page unfilled before it.
-- On one page, unpinned pieces are listed in her order, and then pinned ads, which keep their order among themselves through every edit and a reopening. The table, the strip and the printer's list all follow that.
-- The issue has the fewest sections that hold its pieces and reach its pins, and at least one.
-- A piece is all color or all black, and is on every page of which it has a part. A page is color if any piece on it is.
-- "Unfilled" counts all the room that's left, on partly filled pages too.
+- A two-page essay is a double page too, even if that leaves a page unfilled before it. No later piece jumps back into a gap.
+- Pinned ads on one page keep their order among themselves through every edit and a reopening. The table lists a page's pieces in the strip's order.
+- A piece is all color or all black.
 
 **Pins**
-- Only an ad can be pinned, and a pin is a page number. So an ad pinned to the back cover stays on that page when the issue grows, and its "back cover" promise is then flagged.
-- Pinned ads may share a page, and get their room first. One that's longer than a page has whole pages from its pin, and any fraction on its last.
-- An edit is refused if pins would need more than a page, and the message names the first such page. So is one that would pin a double-page ad to an odd page.
+- Only an ad can be pinned, and a pin is a page number. So an ad pinned to the last page stays on that page when the issue grows, and its "back cover" promise is then flagged.
+- A pinned ad that's longer than a page has whole pages from its pin, and any fraction on its last.
+- If pins would overfill several pages, the refusal names the first. An edit that would pin a double-page ad to an odd page is refused too.
 - A pinned ad can't be picked up. The editor can change its page in its form.
-- If `p`, or an existing piece's form that sets, changes or clears its pin, would change any piece's pages, it's previewed with the form's other changes. The warning has the change in cost, the sides that would turn to color, and the count of promises that are kept now and would break. A promise that the form adds or takes away isn't in that count.
-- Enter makes a previewed pin, as one edit. Esc or `q` leaves the plan, undo and redo as they were, and returns to the form if there was one, with what was typed and the cursor in its title. Until then she can only leaf and switch panes, and "Move here" is blank.
+- A form's pin is previewed with the form's other changes. A promise that the form adds or takes away isn't counted among those that would break.
+- Enter makes a previewed pin as one edit. Esc or `q` returns to the form if there was one, with what was typed and the cursor in its title. Until then she can only leaf and switch panes, and "Move here" is blank.
 - A pin that changes no pages takes effect at once, even if its form also makes the ad color. So does a new piece's pin.
 - A pinned ad holds its pages, and no place in the order. So pinning it may let a later piece start before it, and once it's unpinned it joins the order ahead of the first unpinned piece that starts on a later page.
 
 **The back cover**
-- The issue is first laid out as if it had no promises, which settles the page count. Then, if the last unpinned piece is promised the back cover, it's sent to the closing pages.
-- It takes them in one run, even if it's an essay: whole pages to itself, then any fraction on the last page, where it needs only room enough. The room that it leaves is unfilled.
-- If it already ends on the last page, it stays as it is, even if pins have split it.
-- If pinned ads have room that it needs there, it stays, and its promise is flagged. So does a double-page piece, since the last two pages don't face each other (rule 3).
-- Ticking or clearing the promise is an ordinary edit, with no preview unless the same form changes the pin.
-- Everything goes by the pages that it was sent to. So `p` pins it there, and an ad that's unpinned from an earlier page, or a piece that's added after such an ad, joins the order ahead of it.
-- A saved plan follows this rule when it's opened, and isn't rewritten. If that moves a piece, its old page list is out of date.
+- Even an essay is sent in one run. One that already ends on the last page stays as it is, even if pins have split it.
+- Everything goes by the pages that a piece was sent to. So `p` pins it there, and an ad that's unpinned from an earlier page, or a piece that's added after such an ad, joins the order ahead of it.
 
 **Promises**
-- Only "back cover" steers the layout, and only a pin holds a page.
 - "Right-hand page", "left-hand page", "on page" and "by page" are about a piece's first page. "By page 6" includes page 6.
 - "Center spread" means that the piece has both middle pages, or one of them if it's on a single page. Any part of a page counts.
 - "Back cover" means that it ends on the last page.
@@ -78,18 +70,16 @@ None.
 - With `--terminal-bidi`, the strip shows each piece's kind in place of its title.
 
 **Files**
-- The page list has a row for each piece on a page, and then an "unfilled" row for any room that's left. Its last column, Share, is 0.25, 0.5, 0.75 or 1. So a list from before it had that column is out of date.
-- "Piece length" is a decimal, and "Piece page" counts the pages that the piece is on. "Page ink" is the whole page's, and is blank on unfilled rows.
-- The page list can be exported with unfilled pages or broken promises, and the message counts them. It replaces the last one, and has no promises or prices in it. Only `x` writes it.
+- The page list can be exported with unfilled pages or broken promises, and the message counts them. It replaces the last one, and has no promises or prices in it.
 - While the folder has a pages.csv that can't be read, or differs by a byte from what `x` would write, the screen's second line says PAGE LIST OUT OF DATE. That follows edits, undos and exports at once, and anyone else's change within two seconds. A preview doesn't affect it.
 - While plan.json holds someone else's change, even a blank line, `x` says NOT EXPORTED and writes no list, even if there's none yet. No warning advises `x` then. A plan.json that's missing, or isn't a file, holds no change, and one that can't be read is judged by its size, time and identity.
 - Windows take turns to export, if the disk has locks. One that has waited five seconds says NOT EXPORTED.
 - If the list is out of date when the program ends, even by Ctrl-C or a signal, one line on standard error says so. That doesn't affect the exit code.
-- A title that a spreadsheet would run as a formula is exported with an apostrophe in it. Any other, such as "3-4", is exported as it is.
-- In plan.json a length is in pages, such as 3 or 2.5. A plan.json that's damaged or breaks a rule is refused and left alone.
-- A promise that plan.json gives a piece twice is one promise, in every count. Opening the file doesn't rewrite it, and the next save has the promise once. Two different "on page" or "by page" numbers for one piece are refused.
-- If a save fails, or someone else has changed or removed plan.json, the screen says NOT SAVED within two seconds, even in a window with no edits, and editing goes on. If that's still so at the end, the plan goes to an unsaved-….json beside it, or failing that to standard output, and the exit code is 1. The line that says so also says if the window made no edits. An edit that was saved or undone counts as one.
-- That file's name has the time in milliseconds, or the next number that's free, so it replaces no other. It's written at `q`, Ctrl-C, a closed terminal, SIGTERM, SIGINT, SIGHUP or SIGQUIT, even if more of those follow. A power cut or another signal, such as `kill -9`, ends the program before it can write anything, and so may a signal while the terminal is frozen.
+- A title that a spreadsheet would run as a formula is exported with an apostrophe in it.
+- In plan.json a length is in pages, such as 3 or 2.5. Opening a plan.json never rewrites it, and one that's damaged or breaks a rule is refused.
+- A promise that plan.json gives a piece twice is one promise, in every count. The next save has the promise once. Two different "on page" or "by page" numbers for one piece are refused.
+- If a save fails, or someone else has changed or removed plan.json, the screen says NOT SAVED within two seconds, even in a window with no edits, and editing goes on. If that's still so at the end, the exit code is 1, and the plan goes to standard output if no unsaved-….json can be written. An edit that was saved or undone still counts as one of that window's edits.
+- A rescued plan's name has the time in milliseconds, or the next number that's free, so it replaces no other. It's written at `q`, Ctrl-C, a closed terminal, SIGTERM, SIGINT, SIGHUP or SIGQUIT, even if more of those follow. A power cut or another signal, such as `kill -9`, ends the program before it can write anything, and so may a signal while the terminal is frozen.
 - RESCUED PLAN counts everything named unsaved-….json but folders, whatever it holds. The newest goes by the 13-digit time in its name, which survives a copy, or else by when it was last modified. While the folder can't be listed, the screen keeps what was last found, which at opening is nothing.
 - While a form or the help is open, NOT SAVED and RESCUED PLAN share the screen's last row, and the reason for NOT SAVED is left out. The help says that edits are saved only while they are.
 - Undo lasts until the program ends. Ctrl-Z undoes too, and doesn't suspend.
