@@ -19,7 +19,7 @@ fn has_focus(window: Window, field: Str) -> Bool {
 }
 
 // Types the keys, and then the screen has to show the text and all three warnings.
-fn press_with_warnings(window: Window, keys: Str, expected: Str) {
+fn type_with_warnings(window: Window, keys: Str, expected: Str) {
   window.type_keys(keys, wait_for: expected)
   shown = window.text()
   for heading in headings { expect shown.count(heading) == 1 }
@@ -47,16 +47,16 @@ test "all three warnings stay in view beside the help, the forms and a carried p
       (escape, "a add"),
       (each("a", "e"), "▶ Title"),
     ] {
-      press_with_warnings(window, keys, expected)
+      type_with_warnings(window, keys, expected)
     }
 
     for field in PieceField.all[1..] {
-      press_with_warnings(window, down, field.label)
+      type_with_warnings(window, down, field.label)
       expect scenarios.becomes_true(1s, () => has_focus(window, field.label))
     }
 
     // Tab goes round from the last field to the first.
-    press_with_warnings(
+    type_with_warnings(
       window,
       "\t" + fill([(:title, "Rain"), (:length, retype("0"))]),
       "The length has to be a multiple of ¼, from ¼ to 9,999.",
